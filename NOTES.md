@@ -1,0 +1,15 @@
+# Notes
+
+## Open questions about the spec
+- **Does "the most bytes" mean the messages' bytes, or the blocks that they take up?** It's taken as the messages' bytes, as it is for credit. So a queue that's flooded with tiny messages can fill more blocks than a "longer" queue that loses messages to it.
+- **Does an arriving message count toward its queue's length?** It does. Otherwise one huge sonar ping, arriving at an empty queue, could push out everything that the small instruments have waiting.
+- **May a message be empty?** It's refused. It would take a block while costing no credit and adding nothing to its queue's length, so a stream of them could hold both the link and the store.
+
+## Rules that must always hold
+1. No message goes missing: each one that's accepted is sent, still waiting, or counted as dropped.
+2. A message reaches the ship intact, once, and in its queue's order.
+3. Each block is either free or belongs to exactly one message.
+4. Queues that stay busy get bytes in proportion to their weights, give or take a turn's credit and a largest message.
+5. Messages are dropped only when the store is full, only whole, and only from the queue holding the most bytes.
+6. Nothing is allocated after setup.
+7. Idle queues are never visited to choose what to send.
