@@ -1,0 +1,75 @@
+// Gives each queue messages of these sizes, and returns the queues in the order that they send.
+fn sending_order(weights: [Weight], quantum: Quantum, sizes: [List<u32>]) -> List<u32> {
+  var turns = Turns.new(weights, quantum), sent = List.filled(sizes.size, 0), order = List<u32>()
+  for queue, messages in sizes {
+    if messages.first() is some(size) { turns.join(u32(queue), size) }
+  }
+
+  loop {
+    queue = turns.choose() else return order
+    order.push(queue)
+    sent[queue] += 1
+    turns.charge(sizes[queue].get(sent[queue]))
+  }
+}
+
+test "a turn's length goes by weight" {
+  expect sending_order([1, 2], 10, [[10, 10, 10], [10, 10, 10, 10]]) == [0, 1, 1, 0, 1, 1, 0]
+}
+
+test "a queue saves up for a message that's larger than a turn's credit" {
+  // Queue 0 has 30 bytes of credit on its third turn, and carries 5 of them into its fourth.
+  expect sending_order([1, 1], 10, [[25, 15], [10, 10, 10, 10]]) == [1, 1, 0, 1, 0, 1]
+}
+
+test "a queue that goes idle loses its credit" {
+  var turns = Turns.new([1, 1], 10)
+  turns.join(0, 1)
+  expect turns.choose() == 0
+  turns.charge(none)
+  expect turns.choose() is none
+
+  turns.join(0, 11)
+  turns.join(1, 10)
+  expect turns.choose() == 1
+}
+
+test "a queue can leave from anywhere in the line" {
+  leaver = each(u32(0), u32(1), u32(2))
+  var turns = Turns.new([1, 1, 1], 10)
+  for queue in 0..3 { turns.join(u32(queue), 10) }
+  turns.leave(leaver)
+
+  for queue in 0..6 {
+    if queue % 3 == leaver { continue }
+    expect turns.choose() == u32(queue % 3)
+    turns.charge(10)
+  }
+}
+
+type Sender = u32 where it < 6
+
+test "choosing never reads or changes an idle queue" (steps: List<(Sender, u8, Bool)>) {
+  // The first visit to a seat like this would overflow its credit, or follow a link out of range.
+  trap = Seat {
+    credit_per_turn: Int.max_value(),
+    credit: 1,
+    previous: u32.max_value(),
+    next: u32.max_value(),
+  }
+
+  var turns = Turns { seats: List.filled(6, trap) }
+  for (queue, size, has_more) in steps {
+    if turns.seats[queue] == trap {
+      turns.seats[queue] = Seat { credit_per_turn: 10 }
+      turns.join(queue, u32(size) + 1)
+      continue
+    }
+
+    idle = turns.seats.map(seat => seat == trap)
+    chosen = turns.choose() else panic("a queue is busy")
+    expect not idle[chosen] and turns.seats.map(seat => seat == trap) == idle
+    turns.charge(if has_more { u32(size) + 1 } else { none })
+    if not has_more { turns.seats[chosen] = trap }
+  }
+}
