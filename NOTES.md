@@ -13,3 +13,9 @@
 5. Messages are dropped only when the store is full, only whole, and only from the queue holding the most bytes.
 6. Nothing is allocated after setup.
 7. Idle queues are never visited to choose what to send.
+
+## Other rules
+- If an arrival would make its queue exactly as long as the longest, the arrival is dropped. If other queues tie for longest, the one with the highest number loses a message.
+- Longer queues may lose messages to an arrival that's then dropped too, because its own queue has become the longest before there's room.
+- A queue that has been idle joins the back of the line, with no credit left from before. That goes for one that drops have emptied too.
+- A turn ends when a `dequeue` finds that the queue can't afford its next message. So a queue that joins while that turn's last message is on the link goes ahead of the sender's next turn.

@@ -24,6 +24,11 @@ internal fn Stats.count_sent(edit self, size: Size) {
   @sent.add(size)
 }
 
+internal fn Stats.count_dropped(edit self, size: Size) {
+  @waiting.remove(size)
+  @dropped.add(size)
+}
+
 internal fn Stats.count_dropped_on_arrival(edit self, size: Size) {
   @accepted.add(size)
   @dropped.add(size)

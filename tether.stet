@@ -1,9 +1,11 @@
 // Shares one thin link among weighted queues, whose messages all live in one fixed store.
 //
-// Queues with something waiting take turns, by deficit round-robin. Only Scheduler.new allocates.
+// Queues with something waiting take turns, by deficit round-robin. When the store is full, the
+// queue holding the most bytes loses its newest messages. Only Scheduler.new allocates.
 
 pub module
 
+import ./longest { Longest }
 import ./stats
 import ./store { Block, Store }
 import ./turns { Turns }
@@ -22,7 +24,7 @@ pub type Quantum = turns.Quantum
 pub type Stats = stats.Stats
 pub type Tally = stats.Tally
 
-// What became of an accepted message as it arrived.
+// What became of an accepted message as it arrived. One that's queued may still be dropped later.
 pub type Arrival = queued | dropped
 
 // Why a message wasn't accepted. An empty one would hold a block and the link without paying for
@@ -52,7 +54,7 @@ BufferTooSmall is Shown {
 type Queue { stats: Stats, oldest: Block = 0, newest: Block = 0 }
 
 // A message's neighbors in its queue. A link that would lead past either end means nothing.
-type Neighbors { newer: Block = 0 }
+type Neighbors { older: Block = 0, newer: Block = 0 }
 
 // It's unique so that the whole store can't be copied by accident.
 pub unique type Scheduler {
@@ -61,6 +63,7 @@ pub unique type Scheduler {
   // Indexed by a message's first block.
   neighbors: List<Neighbors>,
   turns: Turns,
+  longest: Longest,
 }
 
 // Makes a queue for each weight, numbered from 0, and a store that they all share. A smaller
@@ -77,10 +80,12 @@ pub fn Scheduler.new(
     queues: weights.map(_ => Queue { stats: Stats.new() }),
     neighbors: List.filled(block_count, Neighbors {}),
     turns: Turns.new(weights, quantum),
+    longest: Longest.new(weights.size),
   }
 }
 
-// Copies a message to the back of a queue, or drops it if the store has no room.
+// Copies a message to the back of a queue. Until the store has room for it, the queue holding the
+// most bytes drops its newest message. This one counts as its queue's newest, so it may be dropped.
 pub fn Scheduler.enqueue(edit self, queue: Int, message: [u8]) -> Arrival fails Refused {
   claim never allocates
   claim never frees
@@ -89,7 +94,7 @@ pub fn Scheduler.enqueue(edit self, queue: Int, message: [u8]) -> Arrival fails 
   if message.is_empty() { fail :empty }
   if message.size > @store.capacity() { fail :larger_than_store(message.size) }
 
-  if not @store.has_room_for(message.size) {
+  if not @make_room(queue, message.size) {
     @queues[queue].stats.count_dropped_on_arrival(message.size)
     return :dropped
   }
@@ -135,10 +140,37 @@ fn Scheduler.append(edit self, queue: u32, bytes: [u8]) {
     @turns.join(queue, u32(bytes.size))
   } else {
     @neighbors[owner.newest].newer = message
+    @neighbors[message].older = owner.newest
   }
 
   owner.newest = message
   owner.stats.count_queued(bytes.size)
+  @longest.note_growth(queue, owner.length())
 }
+
+// Drops other queues' messages until an arrival of this size fits. Returns false if it gets to
+// where the arrival's own queue would be the longest.
+fn Scheduler.make_room(edit self, queue: Int, size: Size) -> Bool {
+  while not @store.has_room_for(size) {
+    victim = @longest.find(other => @queues[other].length())
+    if @queues[queue].length() + size >= @queues[victim].length() { return false }
+    @drop_newest(victim)
+  }
+
+  true
+}
+
+// The oldest message goes last, so a queue keeps its turn and its credit while it has any left.
+fn Scheduler.drop_newest(edit self, queue: u32) {
+  edit victim = @queues[queue]
+  message = victim.newest
+  victim.stats.count_dropped(@store.size_of(message))
+  victim.newest = @neighbors[message].older
+  @store.discard(message)
+  if victim.is_idle() { @turns.leave(queue) }
+}
+
+// The bytes that are waiting. They fit in 32 bits, since the whole store does.
+fn Queue.length(self) -> u32 { u32(@stats.waiting.bytes) }
 
 fn Queue.is_idle(self) -> Bool { @stats.waiting.messages == 0 }

@@ -64,3 +64,43 @@ test "the rest of the buffer is left alone" {
   _ = link.dequeue(edit buffer)
   expect buffer[..].utf8_lossy() == "4C...."
 }
+
+test "a full store costs the queue with the most bytes its newest message" {
+  var link = Scheduler.new([1, 1, 1], 6)
+  for text in ["a", "b", "c"] { _ = link.enqueue(0, text) }
+  for text in ["ping1", "ping2", "ping3"] { _ = link.enqueue(1, text) }
+  expect link.enqueue(2, "4C") == :queued
+  expect link.stats(1).dropped == Tally { messages: 1, bytes: 5 }
+  expect link.drain() == ["0:a", "0:b", "0:c", "1:ping1", "1:ping2", "2:4C"]
+}
+
+test "a huge arrival can't push out shorter queues" {
+  var link = Scheduler.new([1, 1], 4)
+  _ = link.enqueue(0, "4C")
+  expect link.enqueue(1, sample(0, 256)) == :dropped
+  expect link.drain() == ["0:4C"]
+}
+
+test "an arrival that ties with the longest queue is the one that's dropped" {
+  var link = Scheduler.new([1, 1], 1)
+  _ = link.enqueue(1, "abc")
+  expect link.enqueue(0, "xyz") == :dropped
+  expect link.enqueue(0, "xy") == :queued
+  expect link.drain() == ["0:xy"]
+}
+
+test "one arrival can take room from several queues" {
+  var link = Scheduler.new([1, 1, 1], 8)
+  for serial in 0..8 { _ = link.enqueue(serial % 2, sample(serial, 64)) }
+  expect link.enqueue(2, sample(8, 129)) == :queued
+  expect link.stats(0).dropped.messages == 1 and link.stats(1).dropped.messages == 2
+}
+
+test "a queue that has been sending is judged by what it holds now" {
+  var link = Scheduler.new([1, 1, 1], 4), buffer = [u8(0); 64]
+  for text in ["a long first ping", "p"] { _ = link.enqueue(0, text) }
+  _ = link.dequeue(edit buffer)
+  for text in ["b1", "b2", "b3"] { _ = link.enqueue(1, text) }
+  expect link.enqueue(2, "c") == :queued
+  expect link.drain() == ["0:p", "1:b1", "1:b2", "2:c"]
+}
