@@ -1,4 +1,6 @@
-import ./helpers { sample }
+import random
+import ./helpers { owns_each_block_once, sample }
+import ./model { Model }
 
 // Sends everything that's waiting, and returns it as "queue:text" in the order that it went.
 fn Scheduler.drain(edit self) -> List<Text> {
@@ -103,4 +105,86 @@ test "a queue that has been sending is judged by what it holds now" {
   for text in ["b1", "b2", "b3"] { _ = link.enqueue(1, text) }
   expect link.enqueue(2, "c") == :queued
   expect link.drain() == ["0:p", "1:b1", "1:b2", "2:c"]
+}
+
+// The real scheduler and the model side by side, with a count of what each queue was given.
+type Pair { link: Scheduler, model: Model, offered: List<Tally>, serial: Int = 0 }
+
+fn Pair.new(weights: [Weight], block_count: BlockCount, quantum: Quantum) -> Pair {
+  Pair {
+    link: Scheduler.new(weights, block_count, quantum),
+    model: Model.new(weights.map(weight => Int(weight)), block_count, quantum),
+    offered: weights.map(_ => Tally {}),
+  }
+}
+
+fn Pair.enqueue(edit self, queue: Int, size: Int) {
+  @serial += 1
+  message = sample(@serial, size)
+  @offered[queue].messages += 1
+  @offered[queue].bytes += size
+  expect (@link.enqueue(queue, message) == :queued) == @model.enqueue(queue, message)
+}
+
+fn Pair.dequeue(edit self) {
+  var buffer = [u8(0); 512]
+  sent = @link.dequeue(edit buffer)
+  expect sent.map(it => (it.queue, copy buffer[..it.size])) == @model.dequeue()
+}
+
+fn tally_of(messages: [List<u8>]) -> Tally {
+  Tally { messages: messages.size, bytes: messages.sum(message => message.size) }
+}
+
+// Checks the counts against the model, and that each block is free or in one waiting message.
+fn Pair.audit(self) {
+  var messages = List<Block>()
+  for number, queue in @link.queues {
+    counts = @link.stats(number)
+    expect counts.accepted == @offered[number]
+    expect counts.waiting == tally_of(@model.waiting[number])
+    expect counts.dropped == tally_of(@model.dropped[number])
+
+    var message = queue.oldest
+    for _ in 0..counts.waiting.messages {
+      messages.push(message)
+      message = @link.neighbors[message].newer
+    }
+  }
+
+  expect @link.free_blocks() == @model.free_blocks()
+  expect owns_each_block_once(@link.store, messages)
+}
+
+type Small = Int where 1 <= it <= 8
+type Step = enqueue(u8, u8) | dequeue
+
+test "it agrees with the model" (weights: [Small; 3], quantum: u8, spare: Small, steps: [Step]) {
+  var pair = Pair.new([weights[0], weights[1], weights[2]], 3 + spare, Int(quantum) + 1)
+  for step in steps {
+    match step {
+      :enqueue(queue, size) => pair.enqueue(queue % 3, Int(size) + 1)
+      :dequeue => pair.dequeue()
+    }
+
+    pair.audit()
+  }
+}
+
+// Generated lists are short, so this one runs for longer, through spells of overload and of quiet.
+test "it agrees with the model over a long run" (seed: u32) {
+  var rng = random.new(seed)
+  weights = List<Weight>.filled_by(1 + rng.below(13), _ => 1 + rng.below(5))
+  var pair = Pair.new(weights, 8 + rng.below(40), 1 << rng.below(10))
+  for spell in 0..6 {
+    for _ in 0..100 {
+      if rng.chance(if spell % 2 == 0 { 0.8 } else { 0.3 }) {
+        pair.enqueue(rng.below(weights.size), 1 + rng.below(1 << rng.below(10)))
+      } else {
+        pair.dequeue()
+      }
+    }
+
+    pair.audit()
+  }
 }
