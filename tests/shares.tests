@@ -1,0 +1,67 @@
+// What an instrument can count on, whatever the others do. These see only what a user would.
+
+import random
+import tether { Scheduler, Weight }
+
+// The least and the most that one queue has led another by, since both became busy.
+data Leads { least: Int, most: Int }
+
+// Over every stretch in which two queues both stay busy, their bytes per unit of weight differ by
+// at most quantum + largest / weight + largest / other weight. Here both sides are multiplied by
+// the two weights. Meanwhile queues fill, empty, and lose messages.
+test "busy queues get bytes in proportion to their weights" (seed: u32) {
+  var rng = random.new(seed), buffer = [u8(0); 512], leads = Map<(Int, Int), Leads>()
+  weights = List<Weight>.filled_by(4, _ => 1 + rng.below(8))
+  size_limits = List.filled_by(4, _ => 1 << rng.below(10))
+  quantum = 1 << rng.below(9)
+  var link = Scheduler.new(weights, 64, quantum)
+
+  for _ in 0..400 {
+    if rng.chance(0.65) {
+      queue = rng.below(4)
+      _ = link.enqueue(queue, buffer[..1 + rng.below(size_limits[queue])])
+    } else {
+      _ = link.dequeue(edit buffer)
+    }
+
+    for a in 0..4 {
+      for b in 0..a {
+        if link.stats(a).waiting.messages == 0 or link.stats(b).waiting.messages == 0 {
+          _ = leads.swap_remove((a, b))
+          continue
+        }
+
+        lead = link.stats(a).sent.bytes * weights[b] - link.stats(b).sent.bytes * weights[a]
+        edit seen = leads.get_or_insert((a, b), Leads { least: lead, most: lead })
+        seen = Leads { least: min(seen.least, lead), most: max(seen.most, lead) }
+        one_turn = quantum * weights[a] * weights[b]
+        one_message_each = size_limits[a] * weights[b] + size_limits[b] * weights[a]
+        expect seen.most - seen.least <= one_turn + one_message_each
+      }
+    }
+  }
+}
+
+test "a flooding sonar gets its share and no more, and the thermometer loses nothing" {
+  var link = Scheduler.new([3, 1], 200, quantum: 16), buffer = [u8(0); 4000]
+  for _ in 0..3000 {
+    _ = link.enqueue(0, buffer)
+    while link.stats(1).waiting.messages < 10 { _ = link.enqueue(1, "4.02 C, 3810 m") }
+    _ = link.dequeue(edit buffer)
+  }
+
+  (sonar, thermometer) = (link.stats(0), link.stats(1))
+  expect sonar.dropped.messages > 2900 and thermometer.dropped.messages == 0
+  expect (sonar.sent.bytes - 3 * thermometer.sent.bytes).abs() <= 3 * 16 + 4000 + 3 * 14
+}
+
+test "a queue can't get ahead by going idle and coming back" {
+  var link = Scheduler.new([1, 1], 200, quantum: 100), buffer = [u8(0); 100]
+  for _ in 0..50 { _ = link.enqueue(0, buffer) }
+  for _ in 0..60 {
+    if link.stats(1).waiting.messages == 0 { _ = link.enqueue(1, buffer) }
+    _ = link.dequeue(edit buffer)
+  }
+
+  expect link.stats(0).sent.messages == 30 and link.stats(1).sent.messages == 30
+}
