@@ -51,8 +51,40 @@ pub fn Turns.leave(edit self, queue: u32) {
 // Passes the turn on until a queue can afford its oldest message, and returns that queue.
 pub fn Turns.choose(edit self) -> u32? {
   if @busy_count == 0 { return none }
-  while @seats[@current].credit < @seats[@current].cost { @begin_turn(@seats[@current].next) }
+  first = @current
+  while @seats[@current].credit < @seats[@current].cost {
+    next = @seats[@current].next
+    if next == first { @skip_silent_rounds() }
+    @begin_turn(next)
+  }
+
   @current
+}
+
+// When no queue can afford its message, this pays out at once for all the coming rounds in which
+// that would still be so. The order of sending is the same as if they'd been played, and a choice
+// takes at most four trips around the ring, however small the quantum is.
+fn Turns.skip_silent_rounds(edit self) {
+  var rounds = Int.max_value(), queue = @current
+  for _ in 0..@busy_count {
+    seat = @seats[queue]
+    rounds = min(rounds, silent_turns(seat.cost - seat.credit, seat.credit_per_turn))
+    queue = seat.next
+  }
+
+  for _ in 0..@busy_count {
+    edit seat = @seats[queue]
+    seat.credit += rounds * seat.credit_per_turn
+    queue = seat.next
+  }
+}
+
+// The number of turns that a queue can take and still be short of credit.
+fn silent_turns(shortfall: Int, credit_per_turn: Int) -> Int {
+  require shortfall > 0, credit_per_turn > 0
+  claim result * credit_per_turn < shortfall <= (result + 1) * credit_per_turn
+
+  (shortfall - 1) / credit_per_turn
 }
 
 // Charges the chosen queue for its oldest message. next_cost is the size of the one after that, or

@@ -22,6 +22,16 @@ test "a queue saves up for a message that's larger than a turn's credit" {
   expect sending_order([1, 1], 10, [[25, 15], [10, 10, 10, 10]]) == [1, 1, 0, 1, 0, 1]
 }
 
+test "billions of silent rounds take no time, and end with the right queue" {
+  huge = u32(4_000_000_000)
+  expect sending_order([1, 1, 2], 1, [[huge], [huge - 1], [huge, huge]]) == [2, 1, 0, 2]
+}
+
+test "the largest weight and quantum don't overflow" {
+  huge = u32.max_value()
+  expect sending_order([1, 1 << 30], 1 << 30, [[huge, 1], [huge, huge]]) == [1, 1, 0, 0]
+}
+
 test "a queue that goes idle loses its credit" {
   var turns = Turns.new([1, 1], 10)
   turns.join(0, 1)

@@ -19,6 +19,7 @@ const loads: List<Load> = [
   Load { name: "tiny messages", largest: 64 },
   Load { name: "mixed sizes" },
   Load { name: "overloaded", burst: 128 },
+  Load { name: "a quantum of 1 byte", quantum: 1 },
   Load { name: "a million idle queues", burst: 128, idle_queues: 1_000_000 },
 ]
 
