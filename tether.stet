@@ -89,6 +89,12 @@ pub fn Scheduler.new(
 pub fn Scheduler.enqueue(edit self, queue: Int, message: [u8]) -> Arrival fails Refused {
   claim never allocates
   claim never frees
+  claim succeeds == (0 <= queue < old @queues.size and 0 < message.size <= (old @store).capacity())
+  claim if fails { identical(self, old self) }
+  claim if succeeds {
+    (before, after) = ((old self).stats(queue).accepted, @stats(queue).accepted)
+    after.messages == before.messages + 1 and after.bytes == before.bytes + message.size
+  }
 
   if not 0 <= queue < @queues.size { fail :unknown_queue(queue) }
   if message.is_empty() { fail :empty }
@@ -108,6 +114,14 @@ pub fn Scheduler.enqueue(edit self, queue: Int, message: [u8]) -> Arrival fails 
 pub fn Scheduler.dequeue(edit self, edit buffer: [u8]) -> Sent? fails BufferTooSmall {
   claim never allocates
   claim never frees
+  claim if fails {
+    identical(@queues, old @queues) and identical(@store, old @store)
+  }
+
+  claim if succeeds and result is some(sent) {
+    (before, after) = ((old self).stats(sent.queue).sent, @stats(sent.queue).sent)
+    after.messages == before.messages + 1 and after.bytes == before.bytes + sent.size
+  }
 
   queue = try @turns.choose()
   edit sender = @queues[queue]
