@@ -188,3 +188,11 @@ test "it agrees with the model over a long run" (seed: u32) {
     pair.audit()
   }
 }
+
+test "each failure says what was wrong" {
+  expect "{Refused.unknown_queue(7)}" == "there's no queue 7"
+  expect "{Refused.empty}" == "a message can't be empty"
+  expect "{Refused.larger_than_store(99)}" == "a message of 99 bytes is larger than the whole store"
+  too_small = BufferTooSmall { needed: 5 }
+  expect "{too_small}" == "the next message needs a buffer of 5 bytes"
+}
