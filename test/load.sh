@@ -4,3 +4,8 @@
 set -e
 stet build bench/main.stet -o tmp/bench
 timeout 120 tmp/bench
+
+# The long dive has to give the answers that the first, untuned scheduler gave.
+stet build bench/dive.stet -o tmp/dive
+answers=$(timeout 120 tmp/dive)
+test "$answers" = "49428892 sent, 2661 waiting, 568447 dropped, digest 3827649629483276966"
