@@ -49,22 +49,26 @@ pub fn Model.enqueue(edit self, queue: Int, message: [u8]) -> Bool {
   true
 }
 
-pub fn Model.dequeue(edit self) -> (Int, List<u8>)? {
+// Passes the turn on until a queue can afford its oldest message.
+pub fn Model.choose(edit self) -> Int? {
   loop {
     queue = try @line.first()
     if not @is_paid { @credit[queue] += @weights[queue] * @quantum }
     @is_paid = true
-    if @waiting[queue][0].size <= @credit[queue] {
-      message = @waiting[queue].remove(0)
-      @credit[queue] -= message.size
-      @retire_if_idle(queue)
-      return (queue, message)
-    }
+    if @waiting[queue][0].size <= @credit[queue] { return queue }
 
     _ = @line.remove(0)
     @line.push(queue)
     @is_paid = false
   }
+}
+
+pub fn Model.dequeue(edit self) -> (Int, List<u8>)? {
+  queue = try @choose()
+  message = @waiting[queue].remove(0)
+  @credit[queue] -= message.size
+  @retire_if_idle(queue)
+  (queue, message)
 }
 
 fn Model.retire_if_idle(edit self, queue: Int) {

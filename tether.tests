@@ -126,10 +126,26 @@ fn Pair.enqueue(edit self, queue: Int, size: Int) {
   expect (@link.enqueue(queue, message) == :queued) == @model.enqueue(queue, message)
 }
 
-fn Pair.dequeue(edit self) {
-  var buffer = [u8(0); 512]
+// Offers a buffer of this size, and checks that nothing but the message is written to it.
+fn Pair.dequeue(edit self, room: Int) {
+  var buffer = List.filled(room, u8(255))
+  needed = @model.choose().map(queue => @model.waiting[queue][0].size) else 0
+  if needed > room {
+    reported = {
+      _ = @link.dequeue(edit buffer)
+      0
+    } catch e {
+      e.needed
+    }
+
+    expect reported == needed
+    expect buffer == List.filled(room, u8(255))
+    return
+  }
+
   sent = @link.dequeue(edit buffer)
   expect sent.map(it => (it.queue, copy buffer[..it.size])) == @model.dequeue()
+  expect buffer[needed..] == List.filled(room - needed, u8(255))
 }
 
 fn tally_of(messages: [List<u8>]) -> Tally {
@@ -157,14 +173,15 @@ fn Pair.audit(self) {
 }
 
 type Small = Int where 1 <= it <= 8
-type Step = enqueue(u8, u8) | dequeue
+type Step = enqueue(u8, u8) | dequeue | dequeue_into(u8)
 
 test "it agrees with the model" (weights: [Small; 3], quantum: u8, spare: Small, steps: [Step]) {
   var pair = Pair.new([weights[0], weights[1], weights[2]], 3 + spare, Int(quantum) + 1)
   for step in steps {
     match step {
       :enqueue(queue, size) => pair.enqueue(queue % 3, Int(size) + 1)
-      :dequeue => pair.dequeue()
+      :dequeue => pair.dequeue(512)
+      :dequeue_into(room) => pair.dequeue(room)
     }
 
     pair.audit()
@@ -181,7 +198,28 @@ test "it agrees with the model over a long run" (seed: u32) {
       if rng.chance(if spell % 2 == 0 { 0.8 } else { 0.3 }) {
         pair.enqueue(rng.below(weights.size), 1 + rng.below(1 << rng.below(10)))
       } else {
-        pair.dequeue()
+        pair.dequeue(if rng.chance(0.9) { 512 } else { rng.below(64) })
+      }
+    }
+
+    pair.audit()
+  }
+}
+
+// Mostly readings, with packets, pings and a few messages of over 64 KiB. Each spell has its own
+// pace, so the store is by turns empty, holding a message or two, and overflowing.
+test "it agrees with the model on a dive with large messages" (seed: u32) {
+  set_time_limit(120s)
+  var rng = random.new(seed)
+  weights = List<Weight>.filled_by(1 + rng.below(6), _ => 1 + rng.below(8))
+  var pair = Pair.new(weights, 1100 + rng.below(2000), 256)
+  for offer_chance in [0.3, 0.9, 0.5, 0.1, 0.45] {
+    for _ in 0..40 {
+      if rng.chance(offer_chance) {
+        largest = [64, 64, 64, 1500, 1500, 9000, 70_000][rng.below(7)]
+        pair.enqueue(rng.below(weights.size), rng.between(largest / 8, largest))
+      } else {
+        pair.dequeue(if rng.chance(0.9) { 70_000 } else { rng.below(1500) })
       }
     }
 
