@@ -1,8 +1,13 @@
-// Keeps messages of any size in a fixed number of equal blocks.
+// Keeps each queue's messages in a fixed number of equal blocks.
 //
-// A message is a chain of blocks, and the free blocks are one more chain. A chain has no end mark,
-// since its length is always known. A new message takes the front of the free chain, which is
-// already linked, so saving or freeing a message rewrites at most one link.
+// A queue's messages lie end to end in a list of pages, each starting on a block of its own. So a
+// large one is copied a page at a time, and the store never breaks up into scattered blocks.
+//
+// A queue's first and last pages may be partly empty. The store has enough extra blocks to make up
+// for that, so a message fits whenever the count of free blocks says that it does.
+
+import hint
+import ./pages { Block, PageShift, Pages }
 
 // Large enough to copy at full speed, and small enough that a tiny message wastes little.
 pub const block_size = 64
@@ -12,17 +17,27 @@ pub const max_blocks = (1 << 32) / block_size - 1
 
 pub type BlockCount = Int where 1 <= it <= max_blocks
 
-// A message goes by the number of its first block.
-pub type Block = u32
+// One queue's messages. While it has none, it has no pages, and its two ends mean nothing.
+pub type Chain {
+  // The first block of the oldest message, and one past the last block of the newest.
+  head: Block = 0,
+  tail: Block = 0,
+  pub readonly messages: u32 = 0,
+  pub readonly bytes: u32 = 0,
+}
+
+pub fn Chain.new() -> Chain { Chain {} }
+
+pub fn Chain.is_empty(self) -> Bool { @bytes == 0 }
 
 pub type Store {
-  blocks: List<[u8; block_size]>,
-  // For each block, the one that follows it in its chain.
-  pub readonly next: List<Block>,
-  // For the first block of each message, the message's size in bytes.
+  bytes: List<u8>,
+  // For the first and last blocks of each message, the message's size in bytes.
   sizes: List<u32>,
-  pub readonly first_free: Block,
-  pub readonly free_count: Size,
+  pages: Pages,
+  // The size of the largest message that the store could hold.
+  pub readonly capacity: u32,
+  pub readonly free_count: u32,
 }
 
 pub fn blocks_for(size: Size) -> Size {
@@ -32,68 +47,135 @@ pub fn blocks_for(size: Size) -> Size {
   (size + block_size - 1) / block_size
 }
 
-pub fn Store.new(block_count: BlockCount) -> Store {
+// Takes the largest pages for which the extra blocks are at most an eighth of the store.
+pub fn Store.new(block_count: BlockCount, chain_count: Size) -> Store {
+  var shift: PageShift = 6
+  while shift > 0 and extra_blocks(block_count, chain_count, shift) > block_count / 8 { shift -= 1 }
+  Store.with_pages(block_count, chain_count, shift)
+}
+
+pub fn Store.with_pages(block_count: BlockCount, chain_count: Size, shift: PageShift) -> Store {
+  page_count = (block_count + extra_blocks(block_count, chain_count, shift)) >> shift
   Store {
-    blocks: List.filled(block_count, [u8(0); block_size]),
-    next: List.filled_by(block_count, block => u32(block + 1)),
-    sizes: List.filled(block_count, u32(0)),
-    first_free: 0,
-    free_count: block_count,
+    bytes: List.filled((page_count << shift) * block_size, u8(0)),
+    sizes: List.filled(page_count << shift, u32(0)),
+    pages: Pages.new(page_count, shift),
+    capacity: u32(block_count * block_size),
+    free_count: u32(block_count),
   }
 }
 
-// The size of the largest message that the store could hold.
-pub fn Store.capacity(self) -> Int { @blocks.size * block_size }
+// At worst, each chain that isn't empty uses just one block of its first page, and one of its last.
+fn extra_blocks(block_count: BlockCount, chain_count: Size, shift: PageShift) -> Size {
+  min(max(chain_count, 1), block_count) * 2 * ((1 << shift) - 1)
+}
 
 pub fn Store.has_room_for(self, size: Size) -> Bool { blocks_for(size) <= @free_count }
 
-pub fn Store.size_of(self, message: Block) -> u32 { @sizes[message] }
+// This means nothing for an empty chain.
+pub fn Store.oldest_size(self, chain: Chain) -> u32 { @sizes[chain.head] }
 
-// Copies a message in, and returns its first block.
-pub fn Store.save(edit self, bytes: [u8]) -> Block {
-  require bytes.size > 0, @has_room_for(bytes.size)
+// Copies a message to the back of a chain.
+pub fn Store.save(edit self, edit chain: Chain, message: [u8]) {
+  require message.size > 0, @has_room_for(message.size)
 
-  message = @first_free
-  var block = message, at = 0
-  while bytes.size - at > block_size {
-    @blocks[block][..].copy_from(bytes[at..at + block_size])
-    block = @next[block]
-    at += block_size
+  var first = chain.tail
+  if chain.is_empty() {
+    first = @pages.borrow()
+    chain.head = first
+  } else if @pages.is_boundary(first) {
+    first = @pages.borrow_after(first - 1)
   }
 
-  @blocks[block][..bytes.size - at].copy_from(bytes[at..])
-  @sizes[message] = u32(bytes.size)
-  @first_free = @next[block]
-  @free_count -= blocks_for(bytes.size)
-  message
+  size = u32(message.size)
+  chain.tail = @write_pages(first, message)
+  chain.messages += 1
+  chain.bytes += size
+  @sizes[first] = size
+  @sizes[chain.tail - 1] = size
+  @free_count -= u32(blocks_for(size))
 }
 
-// Copies a message out, and frees its blocks.
-pub fn Store.move_out(edit self, message: Block, edit out: [u8]) {
-  require out.size == @size_of(message)
+// Copies a chain's oldest message out, and frees its blocks.
+pub fn Store.move_out(edit self, edit chain: Chain, edit out: [u8]) {
+  require not chain.is_empty(), out.size == @oldest_size(chain)
 
-  var block = message, at = 0
-  while out.size - at > block_size {
-    out[at..at + block_size].copy_from(@blocks[block])
-    block = @next[block]
-    at += block_size
+  end = @read_pages(chain.head, edit out)
+  chain.messages -= 1
+  chain.bytes -= u32(out.size)
+  @free_count += u32(blocks_for(out.size))
+  if chain.is_empty() {
+    @pages.give_back(end - 1)
+  } else {
+    chain.head = if @pages.is_boundary(end) { @finish_page(end - 1) } else { end }
+  }
+}
+
+// Frees the blocks of a chain's newest message without reading them, and returns its size.
+pub fn Store.discard_newest(edit self, edit chain: Chain) -> u32 {
+  require not chain.is_empty()
+
+  size = @sizes[chain.tail - 1]
+  chain.messages -= 1
+  chain.bytes -= size
+  @free_count += u32(blocks_for(size))
+
+  var left = blocks_for(size), last = chain.tail - 1
+  while left > @pages.blocks_through(last) {
+    left -= @pages.blocks_through(last)
+    @pages.give_back(last)
+    last = @pages.previous_end(last) - 1
   }
 
-  rest = out.size - at
-  out[at..].copy_from(@blocks[block][..rest])
-  @free_chain(message, block)
+  chain.tail = last + 1 - u32(left)
+  if chain.is_empty() or @pages.is_boundary(chain.tail) {
+    @pages.give_back(last)
+    chain.tail = @pages.previous_end(last)
+  }
+
+  size
 }
 
-// Frees a message's blocks without reading them.
-pub fn Store.discard(edit self, message: Block) {
-  var last = message
-  for _ in 1..blocks_for(@size_of(message)) { last = @next[last] }
-  @free_chain(message, last)
+// Borrows more pages as it needs them. Returns one past the message's last block.
+fn Store.write_pages(edit self, first: Block, message: [u8]) -> Block {
+  hint.no_inline()
+  var block = first, rest = message
+  loop {
+    at = Int(block) * block_size
+    room = @pages.blocks_from(block) * block_size
+    if rest.size <= room {
+      @bytes[at..at + rest.size].copy_from(rest)
+      return block + u32(blocks_for(rest.size))
+    }
+
+    @bytes[at..at + room].copy_from(rest[..room])
+    rest = rest[room..]
+    block = @pages.borrow_after(block)
+  }
 }
 
-// The chain goes to the front, so that the next message reuses blocks that are still in the cache.
-fn Store.free_chain(edit self, message: Block, last: Block) {
-  @next[last] = @first_free
-  @first_free = message
-  @free_count += blocks_for(@size_of(message))
+// Gives back each of the message's pages but the last. Returns one past its last block.
+fn Store.read_pages(edit self, first: Block, edit out: [u8]) -> Block {
+  hint.no_inline()
+  var block = first, done = 0
+  loop {
+    at = Int(block) * block_size
+    room = @pages.blocks_from(block) * block_size
+    left = out.size - done
+    if left <= room {
+      out[done..].copy_from(@bytes[at..at + left])
+      return block + u32(blocks_for(left))
+    }
+
+    out[done..done + room].copy_from(@bytes[at..at + room])
+    done += room
+    block = @finish_page(block)
+  }
+}
+
+// Gives back the page that has this block, and returns the first block of the next.
+fn Store.finish_page(edit self, block: Block) -> Block {
+  next = @pages.next_start(block)
+  @pages.give_back(block)
+  next
 }

@@ -1,54 +1,80 @@
-import ./helpers { owns_each_block_once, sample }
+import ./helpers { sample }
 
-fn Store.read_back(edit self, message: Block) -> List<u8> {
-  var out = List.filled(@size_of(message), u8(0))
-  @move_out(message, edit out)
+fn Store.read_back(edit self, edit chain: Chain) -> List<u8> {
+  var out = List.filled(@oldest_size(chain), u8(0))
+  @move_out(edit chain, edit out)
   out
 }
 
 test "a message of any size comes back intact" {
-  size = each(1..=192)
-  var blocks = Store.new(3)
-  message = blocks.save(sample(1, size))
+  (size, shift) = (each(1..=192), each(0..=2))
+  var blocks = Store.with_pages(3, 1, shift), chain = Chain.new()
+  blocks.save(edit chain, sample(1, size))
   expect blocks.free_count == if size <= 64 { 2 } else if size <= 128 { 1 } else { 0 }
-  expect blocks.read_back(message) == sample(1, size)
+  expect blocks.read_back(edit chain) == sample(1, size)
   expect blocks.free_count == 3
 }
 
 test "scattered free blocks can hold one large message" {
-  var blocks = Store.new(5)
-  messages = List.filled_by(5, serial => blocks.save(sample(serial, 1)))
+  var blocks = Store.with_pages(5, 5, each(0..=2)), chains = List.filled(5, Chain.new())
+  for serial in 0..5 { blocks.save(edit chains[serial], sample(serial, 1)) }
   expect not blocks.has_room_for(1)
-  for serial in [2, 0, 4] { blocks.discard(messages[serial]) }
+  for serial in [2, 0, 4] { expect blocks.discard_newest(edit chains[serial]) == 1 }
 
   expect blocks.has_room_for(192) and not blocks.has_room_for(193)
-  large = blocks.save(sample(9, 192))
-  expect blocks.read_back(large) == sample(9, 192)
+  blocks.save(edit chains[0], sample(9, 192))
+  expect blocks.read_back(edit chains[0]) == sample(9, 192)
   for serial in [1, 3] {
-    expect blocks.read_back(messages[serial]) == sample(serial, 1)
+    expect blocks.read_back(edit chains[serial]) == sample(serial, 1)
   }
 }
 
-// The number of a step that frees a message picks one of those that are held.
-type Step = save(u8) | move_out(u8) | discard(u8)
+test "the store can fill while every chain leaves the most of its pages empty" {
+  (shift, chain_count) = (each(1..=6), each(1..=3))
+  page_blocks = 1 << shift
+  block_count = chain_count * (page_blocks + 2)
+  var blocks = Store.with_pages(block_count, chain_count, shift)
+  var chains = List.filled(chain_count, Chain.new())
+  for edit chain in chains {
+    blocks.save(edit chain, sample(0, (page_blocks - 1) * 64))
+    blocks.save(edit chain, "x")
+    _ = blocks.read_back(edit chain)
+    blocks.save(edit chain, sample(1, (page_blocks + 1) * 64))
+  }
 
-test "no block is ever lost or shared" (steps: List<Step>) {
-  var blocks = Store.new(12), held = List<(Block, List<u8>)>()
+  expect blocks.free_count == 0 and owns_each_block_once(blocks, chains)
+}
+
+test "a store with no chains still has its blocks" { expect Store.new(1, 0).bytes.size == 64 }
+
+test "the extra blocks are at most an eighth of the store" (count: u16, chain_count: u8) {
+  block_count = Int(count) + 1
+  blocks = Store.new(block_count, chain_count)
+  expect block_count <= blocks.bytes.size / 64 <= block_count + block_count / 8
+}
+
+type Owner = Int where 0 <= it < 3
+type Step = save(Owner, u8) | move_out(Owner) | discard(Owner)
+
+test "no block is ever lost or shared" (shift: PageShift, steps: List<Step>) {
+  var blocks = Store.with_pages(12, 3, shift), chains = List.filled(3, Chain.new())
+  var held = List.filled(3, List<List<u8>>())
   for serial, step in steps {
     match step {
-      :save(size) => if blocks.has_room_for(Int(size) + 1) {
+      :save(owner, size) => if blocks.has_room_for(Int(size) + 1) {
         bytes = sample(serial, Int(size) + 1)
-        held.push((blocks.save(bytes), bytes))
+        blocks.save(edit chains[owner], bytes)
+        held[owner].push(bytes)
       }
-      :move_out(pick) => if not held.is_empty() {
-        (message, bytes) = held.remove(Int(pick) % held.size)
-        expect blocks.read_back(message) == bytes
+      :move_out(owner) => if not held[owner].is_empty() {
+        expect blocks.read_back(edit chains[owner]) == held[owner].remove(0)
       }
-      :discard(pick) => if not held.is_empty() {
-        blocks.discard(held.remove(Int(pick) % held.size).0)
+      :discard(owner) => if held[owner].pop() is some(bytes) {
+        expect blocks.discard_newest(edit chains[owner]) == bytes.size
       }
     }
 
-    expect owns_each_block_once(blocks, held.map(entry => entry.0))
+    expect owns_each_block_once(blocks, chains)
+    expect chains.map(chain => Int(chain.messages)) == held.map(messages => messages.size)
   }
 }

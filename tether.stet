@@ -7,7 +7,7 @@ pub module
 
 import ./longest { Longest }
 import ./stats
-import ./store { Block, Store }
+import ./store { Chain, Store }
 import ./turns { Turns }
 
 // A message takes up whole blocks of this many bytes.
@@ -50,21 +50,10 @@ BufferTooSmall is Shown {
   fn text(self) -> Text { "the next message needs a buffer of {@needed} bytes" }
 }
 
-// The two ends mean nothing while no messages are waiting.
-type Queue { stats: Stats, oldest: Block = 0, newest: Block = 0 }
-
-// A message's neighbors in its queue. A link that would lead past either end means nothing.
-type Neighbors { older: Block = 0, newer: Block = 0 }
+type Queue { stats: Stats, chain: Chain }
 
 // It's unique so that the whole store can't be copied by accident.
-pub unique type Scheduler {
-  store: Store,
-  queues: List<Queue>,
-  // Indexed by a message's first block.
-  neighbors: List<Neighbors>,
-  turns: Turns,
-  longest: Longest,
-}
+pub unique type Scheduler { store: Store, queues: List<Queue>, turns: Turns, longest: Longest }
 
 // Makes a queue for each weight, numbered from 0, and a store that they all share. A smaller
 // quantum mixes the queues more finely, and a larger one sends longer bursts from each.
@@ -76,9 +65,8 @@ pub fn Scheduler.new(
   require weights.size <= 1 << 32  // A queue's number is kept in 32 bits.
 
   Scheduler {
-    store: Store.new(block_count),
-    queues: weights.map(_ => Queue { stats: Stats.new() }),
-    neighbors: List.filled(block_count, Neighbors {}),
+    store: Store.new(block_count, weights.size),
+    queues: weights.map(_ => Queue { stats: Stats.new(), chain: Chain.new() }),
     turns: Turns.new(weights, quantum),
     longest: Longest.new(weights.size),
   }
@@ -89,16 +77,17 @@ pub fn Scheduler.new(
 pub fn Scheduler.enqueue(edit self, queue: Int, message: [u8]) -> Arrival fails Refused {
   claim never allocates
   claim never frees
-  claim succeeds == (0 <= queue < old @queues.size and 0 < message.size <= (old @store).capacity())
-  claim if fails { identical(self, old self) }
-  claim if succeeds {
+  tested claim succeeds
+    == (0 <= queue < old @queues.size and 0 < message.size <= old @store.capacity)
+  tested claim if fails { identical(self, old self) }
+  tested claim if succeeds {
     (before, after) = ((old self).stats(queue).accepted, @stats(queue).accepted)
     after.messages == before.messages + 1 and after.bytes == before.bytes + message.size
   }
 
   if not 0 <= queue < @queues.size { fail :unknown_queue(queue) }
   if message.is_empty() { fail :empty }
-  if message.size > @store.capacity() { fail :larger_than_store(message.size) }
+  if message.size > @store.capacity { fail :larger_than_store(message.size) }
 
   if not @make_room(queue, message.size) {
     @queues[queue].stats.count_dropped_on_arrival(message.size)
@@ -114,25 +103,23 @@ pub fn Scheduler.enqueue(edit self, queue: Int, message: [u8]) -> Arrival fails 
 pub fn Scheduler.dequeue(edit self, edit buffer: [u8]) -> Sent? fails BufferTooSmall {
   claim never allocates
   claim never frees
-  claim if fails {
+  tested claim if fails {
     identical(@queues, old @queues) and identical(@store, old @store)
   }
 
-  claim if succeeds and result is some(sent) {
+  tested claim if succeeds and result is some(sent) {
     (before, after) = ((old self).stats(sent.queue).sent, @stats(sent.queue).sent)
     after.messages == before.messages + 1 and after.bytes == before.bytes + sent.size
   }
 
   queue = try @turns.choose()
   edit sender = @queues[queue]
-  message = sender.oldest
-  size = @store.size_of(message)
+  size = @store.oldest_size(sender.chain)
   if size > buffer.size { fail BufferTooSmall { needed: size } }
 
-  @store.move_out(message, edit buffer[..size])
+  @store.move_out(edit sender.chain, edit buffer[..size])
   sender.stats.count_sent(size)
-  sender.oldest = @neighbors[message].newer
-  @turns.charge(if sender.is_idle() { none } else { @store.size_of(sender.oldest) })
+  @turns.charge(if sender.chain.is_empty() { none } else { @store.oldest_size(sender.chain) })
   Sent { queue, size }
 }
 
@@ -147,17 +134,9 @@ pub fn Scheduler.stats(self, queue: Int) -> Stats {
 }
 
 fn Scheduler.append(edit self, queue: u32, bytes: [u8]) {
-  message = @store.save(bytes)
   edit owner = @queues[queue]
-  if owner.is_idle() {
-    owner.oldest = message
-    @turns.join(queue, u32(bytes.size))
-  } else {
-    @neighbors[owner.newest].newer = message
-    @neighbors[message].older = owner.newest
-  }
-
-  owner.newest = message
+  if owner.chain.is_empty() { @turns.join(queue, u32(bytes.size)) }
+  @store.save(edit owner.chain, bytes)
   owner.stats.count_queued(bytes.size)
   @longest.note_growth(queue, owner.length())
 }
@@ -177,14 +156,9 @@ fn Scheduler.make_room(edit self, queue: Int, size: Size) -> Bool {
 // The oldest message goes last, so a queue keeps its turn and its credit while it has any left.
 fn Scheduler.drop_newest(edit self, queue: u32) {
   edit victim = @queues[queue]
-  message = victim.newest
-  victim.stats.count_dropped(@store.size_of(message))
-  victim.newest = @neighbors[message].older
-  @store.discard(message)
-  if victim.is_idle() { @turns.leave(queue) }
+  victim.stats.count_dropped(@store.discard_newest(edit victim.chain))
+  if victim.chain.is_empty() { @turns.leave(queue) }
 }
 
-// The bytes that are waiting. They fit in 32 bits, since the whole store does.
-fn Queue.length(self) -> u32 { u32(@stats.waiting.bytes) }
-
-fn Queue.is_idle(self) -> Bool { @stats.waiting.messages == 0 }
+// The bytes that are waiting.
+fn Queue.length(self) -> u32 { @chain.bytes }

@@ -1,6 +1,7 @@
 import random
-import ./helpers { owns_each_block_once, sample }
+import ./helpers { sample }
 import ./model { Model }
+import ./pages { PageShift }
 
 // Sends everything that's waiting, and returns it as "queue:text" in the order that it went.
 fn Scheduler.drain(edit self) -> List<Text> {
@@ -110,10 +111,13 @@ test "a queue that has been sending is judged by what it holds now" {
 // The real scheduler and the model side by side, with a count of what each queue was given.
 type Pair { link: Scheduler, model: Model, offered: List<Tally>, serial: Int = 0 }
 
-fn Pair.new(weights: [Weight], block_count: BlockCount, quantum: Quantum) -> Pair {
+// A store this small would have pages of one block, so the test chooses their size.
+fn Pair.new(weights: [Weight], blocks: BlockCount, quantum: Quantum, shift: PageShift) -> Pair {
+  var link = Scheduler.new(weights, blocks, quantum)
+  link.store = Store.with_pages(blocks, weights.size, shift)
   Pair {
-    link: Scheduler.new(weights, block_count, quantum),
-    model: Model.new(weights.map(weight => Int(weight)), block_count, quantum),
+    link,
+    model: Model.new(weights.map(weight => Int(weight)), blocks, quantum),
     offered: weights.map(_ => Tally {}),
   }
 }
@@ -154,29 +158,28 @@ fn tally_of(messages: [List<u8>]) -> Tally {
 
 // Checks the counts against the model, and that each block is free or in one waiting message.
 fn Pair.audit(self) {
-  var messages = List<Block>()
-  for number, queue in @link.queues {
+  for number in 0..@link.queue_count() {
     counts = @link.stats(number)
     expect counts.accepted == @offered[number]
     expect counts.waiting == tally_of(@model.waiting[number])
     expect counts.dropped == tally_of(@model.dropped[number])
-
-    var message = queue.oldest
-    for _ in 0..counts.waiting.messages {
-      messages.push(message)
-      message = @link.neighbors[message].newer
-    }
   }
 
   expect @link.free_blocks() == @model.free_blocks()
-  expect owns_each_block_once(@link.store, messages)
+  expect store.owns_each_block_once(@link.store, @link.queues.map(queue => queue.chain))
 }
 
 type Small = Int where 1 <= it <= 8
 type Step = enqueue(u8, u8) | dequeue | dequeue_into(u8)
 
-test "it agrees with the model" (weights: [Small; 3], quantum: u8, spare: Small, steps: [Step]) {
-  var pair = Pair.new([weights[0], weights[1], weights[2]], 3 + spare, Int(quantum) + 1)
+test "it agrees with the model" (
+  weights: [Small; 3],
+  quantum: u8,
+  spare: Small,
+  shift: PageShift,
+  steps: [Step],
+) {
+  var pair = Pair.new([weights[0], weights[1], weights[2]], 3 + spare, Int(quantum) + 1, shift)
   for step in steps {
     match step {
       :enqueue(queue, size) => pair.enqueue(queue % 3, Int(size) + 1)
@@ -189,10 +192,10 @@ test "it agrees with the model" (weights: [Small; 3], quantum: u8, spare: Small,
 }
 
 // Generated lists are short, so this one runs for longer, through spells of overload and of quiet.
-test "it agrees with the model over a long run" (seed: u32) {
+test "it agrees with the model over a long run" (seed: u32, shift: PageShift) {
   var rng = random.new(seed)
   weights = List<Weight>.filled_by(1 + rng.below(13), _ => 1 + rng.below(5))
-  var pair = Pair.new(weights, 8 + rng.below(40), 1 << rng.below(10))
+  var pair = Pair.new(weights, 8 + rng.below(40), 1 << rng.below(10), shift)
   for spell in 0..6 {
     for _ in 0..100 {
       if rng.chance(if spell % 2 == 0 { 0.8 } else { 0.3 }) {
@@ -208,11 +211,11 @@ test "it agrees with the model over a long run" (seed: u32) {
 
 // Mostly readings, with packets, pings and a few messages of over 64 KiB. Each spell has its own
 // pace, so the store is by turns empty, holding a message or two, and overflowing.
-test "it agrees with the model on a dive with large messages" (seed: u32) {
+test "it agrees with the model on a dive with large messages" (seed: u32, shift: PageShift) {
   set_time_limit(120s)
   var rng = random.new(seed)
   weights = List<Weight>.filled_by(1 + rng.below(6), _ => 1 + rng.below(8))
-  var pair = Pair.new(weights, 1100 + rng.below(2000), 256)
+  var pair = Pair.new(weights, 1100 + rng.below(2000), 256, shift)
   for offer_chance in [0.3, 0.9, 0.5, 0.1, 0.45] {
     for _ in 0..40 {
       if rng.chance(offer_chance) {

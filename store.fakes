@@ -1,0 +1,36 @@
+// Whether each block is either free or in exactly one message of these chains, each page is either
+// spare or in exactly one chain, and the counts of blocks, messages and bytes are right.
+pub fn owns_each_block_once(store: Store, chains: [Chain]) -> Bool {
+  page_blocks = store.pages.blocks_from(0)
+  var block_owners = List.filled(store.sizes.size, 0)
+  var page_owners = List.filled(store.sizes.size / page_blocks, 0)
+  for chain in chains {
+    var block = chain.head, bytes = 0
+    for _ in 0..chain.messages {
+      if bytes > 0 and store.pages.is_boundary(block) { block = store.pages.next_start(block - 1) }
+      size = Int(store.sizes[block])
+      for step in 0..size.ceil_div(64) {
+        if step > 0 and store.pages.is_boundary(block) { block = store.pages.next_start(block - 1) }
+        if bytes + step == 0 or store.pages.is_boundary(block) {
+          page_owners[block / page_blocks] += 1
+        }
+
+        block_owners[block] += 1
+        block += 1
+      }
+
+      bytes += size
+    }
+
+    if bytes != chain.bytes or (bytes > 0 and block != chain.tail) { return false }
+  }
+
+  var spares = copy store.pages
+  for _ in 0..page_owners.count(count => count == 0) {
+    page_owners[spares.borrow() / page_blocks] += 1
+  }
+
+  block_owners.all(count => count <= 1)
+    and page_owners.all(count => count == 1)
+    and block_owners.sum() + store.free_count == store.capacity / 64
+}
