@@ -8,6 +8,7 @@
 
 import hint
 import ./pages { Block, PageShift, Pages }
+import ./readings { is_reading }
 
 // Large enough to copy at full speed, and small enough that a tiny message wastes little.
 pub const block_size = 64
@@ -88,22 +89,37 @@ pub fn Store.save(edit self, edit chain: Chain, message: [u8]) {
   }
 
   size = u32(message.size)
-  chain.tail = @write_pages(first, message)
   chain.messages += 1
   chain.bytes += size
   @sizes[first] = size
-  @sizes[chain.tail - 1] = size
-  @free_count -= u32(blocks_for(size))
+  if is_reading(message.size) {
+    at = Int(first) * block_size
+    readings.pack(edit @bytes[at..at + block_size], message)
+    chain.tail = first + 1
+    @free_count -= 1
+  } else {
+    chain.tail = @write_pages(first, message)
+    @sizes[chain.tail - 1] = size
+    @free_count -= u32(blocks_for(size))
+  }
 }
 
 // Copies a chain's oldest message out, and frees its blocks.
 pub fn Store.move_out(edit self, edit chain: Chain, edit out: [u8]) {
   require not chain.is_empty(), out.size == @oldest_size(chain)
 
-  end = @read_pages(chain.head, edit out)
+  var end = chain.head + 1
+  if is_reading(out.size) {
+    at = Int(chain.head) * block_size
+    readings.unpack(@bytes[at..at + block_size], edit out)
+    @free_count += 1
+  } else {
+    end = @read_pages(chain.head, edit out)
+    @free_count += u32(blocks_for(out.size))
+  }
+
   chain.messages -= 1
   chain.bytes -= u32(out.size)
-  @free_count += u32(blocks_for(out.size))
   if chain.is_empty() {
     @pages.give_back(end - 1)
   } else {
