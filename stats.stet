@@ -3,43 +3,26 @@
 pub data Tally { messages: Int = 0, bytes: Int = 0 }
 
 pub type Stats {
-  pub readonly accepted: Tally = Tally {},
-  pub readonly sent: Tally = Tally {},
-  pub readonly waiting: Tally = Tally {},
-  pub readonly dropped: Tally = Tally {},
+  pub readonly accepted: Tally,
+  pub readonly sent: Tally,
+  pub readonly waiting: Tally,
+  pub readonly dropped: Tally,
 }
   // Every accepted message is counted as exactly one of the other three, and so is every byte.
   claim @accepted.messages == @sent.messages + @waiting.messages + @dropped.messages
   claim @accepted.bytes == @sent.bytes + @waiting.bytes + @dropped.bytes
 
-internal fn Stats.new() -> Stats { Stats {} }
+// What has been sent is worked out here, which spares each dequeue from counting it.
+internal fn Stats.new(accepted: Tally, waiting: Tally, dropped: Tally) -> Stats {
+  sent = Tally {
+    messages: accepted.messages - waiting.messages - dropped.messages,
+    bytes: accepted.bytes - waiting.bytes - dropped.bytes,
+  }
 
-internal fn Stats.count_queued(edit self, size: Size) {
-  @accepted.add(size)
-  @waiting.add(size)
+  Stats { accepted, sent, waiting, dropped }
 }
 
-internal fn Stats.count_sent(edit self, size: Size) {
-  @waiting.remove(size)
-  @sent.add(size)
-}
-
-internal fn Stats.count_dropped(edit self, size: Size) {
-  @waiting.remove(size)
-  @dropped.add(size)
-}
-
-internal fn Stats.count_dropped_on_arrival(edit self, size: Size) {
-  @accepted.add(size)
-  @dropped.add(size)
-}
-
-fn Tally.add(edit self, size: Size) {
+internal fn Tally.add(edit self, size: Size) {
   @messages += 1
   @bytes += size
-}
-
-fn Tally.remove(edit self, size: Size) {
-  @messages -= 1
-  @bytes -= size
 }

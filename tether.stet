@@ -5,6 +5,7 @@
 
 pub module
 
+import hint
 import ./longest { Longest }
 import ./stats
 import ./store { Chain, Store }
@@ -50,7 +51,7 @@ BufferTooSmall is Shown {
   fn text(self) -> Text { "the next message needs a buffer of {@needed} bytes" }
 }
 
-type Queue { stats: Stats, chain: Chain }
+type Queue { chain: Chain, accepted: Tally = Tally {}, dropped: Tally = Tally {} }
 
 // It's unique so that the whole store can't be copied by accident.
 pub unique type Scheduler { store: Store, queues: List<Queue>, turns: Turns, longest: Longest }
@@ -66,7 +67,7 @@ pub fn Scheduler.new(
 
   Scheduler {
     store: Store.new(block_count, weights.size),
-    queues: weights.map(_ => Queue { stats: Stats.new(), chain: Chain.new() }),
+    queues: weights.map(_ => Queue { chain: Chain.new() }),
     turns: Turns.new(weights, quantum),
     longest: Longest.new(weights.size),
   }
@@ -89,8 +90,9 @@ pub fn Scheduler.enqueue(edit self, queue: Int, message: [u8]) -> Arrival fails 
   if message.is_empty() { fail :empty }
   if message.size > @store.capacity { fail :larger_than_store(message.size) }
 
-  if not @make_room(queue, message.size) {
-    @queues[queue].stats.count_dropped_on_arrival(message.size)
+  @queues[queue].accepted.add(message.size)
+  if not @store.has_room_for(message.size) and not @make_room(queue, message.size) {
+    @queues[queue].dropped.add(message.size)
     return :dropped
   }
 
@@ -118,7 +120,6 @@ pub fn Scheduler.dequeue(edit self, edit buffer: [u8]) -> Sent? fails BufferTooS
   if size > buffer.size { fail BufferTooSmall { needed: size } }
 
   @store.move_out(edit sender.chain, edit buffer[..size])
-  sender.stats.count_sent(size)
   @turns.charge(if sender.chain.is_empty() { none } else { @store.oldest_size(sender.chain) })
   Sent { queue, size }
 }
@@ -130,20 +131,21 @@ pub fn Scheduler.free_blocks(self) -> Size { @store.free_count }
 pub fn Scheduler.stats(self, queue: Int) -> Stats {
   require 0 <= queue < @queue_count()
 
-  @queues[queue].stats
+  Queue { chain, accepted, dropped } = @queues[queue]
+  Stats.new(accepted, Tally { messages: chain.messages, bytes: chain.bytes }, dropped)
 }
 
 fn Scheduler.append(edit self, queue: u32, bytes: [u8]) {
   edit owner = @queues[queue]
   if owner.chain.is_empty() { @turns.join(queue, u32(bytes.size)) }
   @store.save(edit owner.chain, bytes)
-  owner.stats.count_queued(bytes.size)
   @longest.note_growth(queue, owner.length())
 }
 
 // Drops other queues' messages until an arrival of this size fits. Returns false if it gets to
 // where the arrival's own queue would be the longest.
 fn Scheduler.make_room(edit self, queue: Int, size: Size) -> Bool {
+  hint.no_inline()
   while not @store.has_room_for(size) {
     victim = @longest.find(other => @queues[other].length())
     if @queues[queue].length() + size >= @queues[victim].length() { return false }
@@ -156,7 +158,7 @@ fn Scheduler.make_room(edit self, queue: Int, size: Size) -> Bool {
 // The oldest message goes last, so a queue keeps its turn and its credit while it has any left.
 fn Scheduler.drop_newest(edit self, queue: u32) {
   edit victim = @queues[queue]
-  victim.stats.count_dropped(@store.discard_newest(edit victim.chain))
+  victim.dropped.add(@store.discard_newest(edit victim.chain))
   if victim.chain.is_empty() { @turns.leave(queue) }
 }
 
