@@ -9,17 +9,30 @@ pub type Block = u32
 pub type PageShift = Int where 0 <= it <= 6
 
 type Links {
-  // The first block of the next page, in a borrower's list or among the spare pages.
-  next: Block,
+  // The first block of the next page, in a borrower's list or among those that were given back.
+  next: Block = 0,
   // One past the last block of the previous page.
   previous_end: Block = 0,
 }
 
-pub type Pages { links: List<Links>, shift: PageShift, mask: u32, first_spare: Block = 0 }
+// The spare pages are a list of those that were given back, which leads on to the fresh ones. Those
+// run from first_fresh to the end of the store, and need no links.
+pub type Pages {
+  links: List<Links>,
+  shift: PageShift,
+  mask: u32,
+  first_spare: Block = 0,
+  first_fresh: Block = 0,
+}
 
 pub fn Pages.new(count: Size, shift: PageShift) -> Pages {
-  links = List.filled_by(count, page => Links { next: u32((page + 1) << shift) })
-  Pages { links, shift, mask: u32((1 << shift) - 1) }
+  Pages { links: List.filled(count, Links {}), shift, mask: u32((1 << shift) - 1) }
+}
+
+// Makes every page fresh again, so that they're lent in order from the start of the store.
+pub fn Pages.reset(edit self) {
+  @first_spare = 0
+  @first_fresh = 0
 }
 
 // Whether one page ends, and another starts, just before this block.
@@ -34,7 +47,13 @@ pub fn Pages.blocks_through(self, block: Block) -> Int { Int(block & @mask) + 1 
 // Returns the first block of a spare page.
 pub fn Pages.borrow(edit self) -> Block {
   first = @first_spare
-  @first_spare = @links[first >> @shift].next
+  if first == @first_fresh {
+    @first_fresh += @mask + 1
+    @first_spare = @first_fresh
+  } else {
+    @first_spare = @next_start(first)
+  }
+
   first
 }
 

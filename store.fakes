@@ -1,9 +1,11 @@
-// Whether each block is either free or in exactly one message of these chains, each page is either
-// spare or in exactly one chain, and the counts of blocks, messages and bytes are right.
+// Whether each block is either free or in exactly one message, lone or of these chains, each page
+// is either spare or in exactly one chain, and the counts of blocks, messages and bytes are right.
 pub fn owns_each_block_once(store: Store, chains: [Chain]) -> Bool {
   page_blocks = store.pages.blocks_from(0)
   var block_owners = List.filled(store.sizes.size, 0)
   var page_owners = List.filled(store.sizes.size / page_blocks, 0)
+  if store.lone_size > 0 and not chains.all(chain => chain.is_empty()) { return false }
+  block_owners[..Int(store.lone_size).ceil_div(64)].fill(1)
   for chain in chains {
     var block = chain.head, bytes = 0
     for _ in 0..chain.messages {
@@ -32,5 +34,5 @@ pub fn owns_each_block_once(store: Store, chains: [Chain]) -> Bool {
 
   block_owners.all(count => count <= 1)
     and page_owners.all(count => count == 1)
-    and block_owners.sum() + store.free_count == store.capacity / 64
+    and block_owners.sum() + store.free_count() == store.capacity / 64
 }

@@ -5,6 +5,9 @@
 //
 // A queue's first and last pages may be partly empty. The store has enough extra blocks to make up
 // for that, so a message fits whenever the count of free blocks says that it does.
+//
+// While the link keeps up, most messages come to an empty store and leave before the next arrives.
+// Such a lone message is just copied to the first blocks, and joins a chain only if it has to.
 
 import hint
 import ./pages { Block, PageShift, Pages }
@@ -38,7 +41,10 @@ pub type Store {
   pages: Pages,
   // The size of the largest message that the store could hold.
   pub readonly capacity: u32,
-  pub readonly free_count: u32,
+  // The blocks that aren't in a chain's message.
+  unchained_count: u32,
+  // The size of the lone message, or 0 if there's none. While there's one, every chain is empty.
+  pub readonly lone_size: u32 = 0,
 }
 
 pub fn blocks_for(size: Size) -> Size {
@@ -62,7 +68,7 @@ pub fn Store.with_pages(block_count: BlockCount, chain_count: Size, shift: PageS
     sizes: List.filled(page_count << shift, u32(0)),
     pages: Pages.new(page_count, shift),
     capacity: u32(block_count * block_size),
-    free_count: u32(block_count),
+    unchained_count: u32(block_count),
   }
 }
 
@@ -71,7 +77,50 @@ fn extra_blocks(block_count: BlockCount, chain_count: Size, shift: PageShift) ->
   min(max(chain_count, 1), block_count) * 2 * ((1 << shift) - 1)
 }
 
-pub fn Store.has_room_for(self, size: Size) -> Bool { blocks_for(size) <= @free_count }
+pub fn Store.free_count(self) -> Size { @unchained_count - blocks_for(@lone_size) }
+
+// This doesn't count a lone message, which has to join its chain first.
+pub fn Store.has_room_for(self, size: Size) -> Bool { blocks_for(size) <= @unchained_count }
+
+// Copies a message into an empty store.
+pub fn Store.save_lone(edit self, message: [u8]) {
+  require 0 < message.size <= @capacity, @lone_size == 0
+
+  @lone_size = u32(message.size)
+  if is_reading(message.size) {
+    readings.pack(edit @bytes[..block_size], message)
+  } else {
+    @bytes[..message.size].copy_from(message)
+  }
+}
+
+// Copies the lone message out, which leaves the store empty.
+pub fn Store.move_out_lone(edit self, edit out: [u8]) {
+  require out.size == @lone_size
+
+  @lone_size = 0
+  if is_reading(out.size) {
+    readings.unpack(@bytes[..block_size], edit out)
+  } else {
+    out.copy_from(@bytes[..out.size])
+  }
+}
+
+// Returns a chain of the lone message. It needn't be moved, since fresh pages are lent in order.
+pub fn Store.chain_lone(edit self) -> Chain {
+  require @lone_size > 0
+
+  size = replace(edit @lone_size, 0)
+  tail = u32(blocks_for(size))
+  @pages.reset()
+  var page = @pages.borrow()
+  while page + @pages.blocks_from(page) < tail { page = @pages.borrow_after(page) }
+
+  @sizes[0] = size
+  @sizes[tail - 1] = size
+  @unchained_count -= tail
+  Chain { head: 0, tail, messages: 1, bytes: size }
+}
 
 // This means nothing for an empty chain.
 pub fn Store.oldest_size(self, chain: Chain) -> u32 { @sizes[chain.head] }
@@ -96,11 +145,11 @@ pub fn Store.save(edit self, edit chain: Chain, message: [u8]) {
     at = Int(first) * block_size
     readings.pack(edit @bytes[at..at + block_size], message)
     chain.tail = first + 1
-    @free_count -= 1
+    @unchained_count -= 1
   } else {
     chain.tail = @write_pages(first, message)
     @sizes[chain.tail - 1] = size
-    @free_count -= u32(blocks_for(size))
+    @unchained_count -= u32(blocks_for(size))
   }
 }
 
@@ -112,10 +161,10 @@ pub fn Store.move_out(edit self, edit chain: Chain, edit out: [u8]) {
   if is_reading(out.size) {
     at = Int(chain.head) * block_size
     readings.unpack(@bytes[at..at + block_size], edit out)
-    @free_count += 1
+    @unchained_count += 1
   } else {
     end = @read_pages(chain.head, edit out)
-    @free_count += u32(blocks_for(out.size))
+    @unchained_count += u32(blocks_for(out.size))
   }
 
   chain.messages -= 1
@@ -134,7 +183,7 @@ pub fn Store.discard_newest(edit self, edit chain: Chain) -> u32 {
   size = @sizes[chain.tail - 1]
   chain.messages -= 1
   chain.bytes -= size
-  @free_count += u32(blocks_for(size))
+  @unchained_count += u32(blocks_for(size))
 
   var left = blocks_for(size), last = chain.tail - 1
   while left > @pages.blocks_through(last) {

@@ -10,9 +10,26 @@ test "a message of any size comes back intact" {
   (size, shift) = (each(1..=192), each(0..=2))
   var blocks = Store.with_pages(3, 1, shift), chain = Chain.new()
   blocks.save(edit chain, sample(1, size))
-  expect blocks.free_count == if size <= 64 { 2 } else if size <= 128 { 1 } else { 0 }
+  expect blocks.free_count() == if size <= 64 { 2 } else if size <= 128 { 1 } else { 0 }
   expect blocks.read_back(edit chain) == sample(1, size)
-  expect blocks.free_count == 3
+  expect blocks.free_count() == 3
+}
+
+test "a lone message of any size comes back intact, whether or not it has joined a chain" {
+  (size, shift, joins) = (each(1..=192), each(0..=2), each(false, true))
+  var blocks = Store.with_pages(3, 1, shift), chain = Chain.new()
+
+  // This leaves the spare pages out of order.
+  blocks.save(edit chain, sample(0, 192))
+  _ = blocks.read_back(edit chain)
+
+  blocks.save_lone(sample(1, size))
+  if joins { chain = blocks.chain_lone() }
+  expect blocks.free_count() == 3 - size.ceil_div(64) and owns_each_block_once(blocks, [chain])
+
+  var out = List.filled(size, u8(0))
+  if joins { blocks.move_out(edit chain, edit out) } else { blocks.move_out_lone(edit out) }
+  expect out == sample(1, size) and blocks.free_count() == 3
 }
 
 test "scattered free blocks can hold one large message" {
@@ -42,7 +59,7 @@ test "the store can fill while every chain leaves the most of its pages empty" {
     blocks.save(edit chain, sample(1, (page_blocks + 1) * 64))
   }
 
-  expect blocks.free_count == 0 and owns_each_block_once(blocks, chains)
+  expect blocks.free_count() == 0 and owns_each_block_once(blocks, chains)
 }
 
 test "a store with no chains still has its blocks" { expect Store.new(1, 0).bytes.size == 64 }

@@ -53,8 +53,20 @@ BufferTooSmall is Shown {
 
 type Queue { chain: Chain, accepted: Tally = Tally {}, dropped: Tally = Tally {} }
 
+// A message that's alone in the store goes next whatever its queue's credit, so that queue stays
+// out of the line until another message arrives. A dequeue that failed has given it the turn.
+type Lone { queue: u32 = 0, has_turn: Bool = false }
+
 // It's unique so that the whole store can't be copied by accident.
-pub unique type Scheduler { store: Store, queues: List<Queue>, turns: Turns, longest: Longest }
+pub unique type Scheduler {
+  store: Store,
+  queues: List<Queue>,
+  turns: Turns,
+  longest: Longest,
+  // This means nothing unless the store has a lone message.
+  lone: Lone = Lone {},
+}
+  claim @store.lone_size == 0 or @lone.queue < @queues.size
 
 // Makes a queue for each weight, numbered from 0, and a store that they all share. A smaller
 // quantum mixes the queues more finely, and a larger one sends longer bursts from each.
@@ -91,6 +103,16 @@ pub fn Scheduler.enqueue(edit self, queue: Int, message: [u8]) -> Arrival fails 
   if message.size > @store.capacity { fail :larger_than_store(message.size) }
 
   @queues[queue].accepted.add(message.size)
+  if @turns.is_empty() {
+    if @store.lone_size == 0 {
+      @store.save_lone(message)
+      @lone = Lone { queue: u32(queue) }
+      return :queued
+    }
+
+    @line_up_lone()
+  }
+
   if not @store.has_room_for(message.size) and not @make_room(queue, message.size) {
     @queues[queue].dropped.add(message.size)
     return :dropped
@@ -114,7 +136,7 @@ pub fn Scheduler.dequeue(edit self, edit buffer: [u8]) -> Sent? fails BufferTooS
     after.messages == before.messages + 1 and after.bytes == before.bytes + sent.size
   }
 
-  queue = try @turns.choose()
+  queue = @turns.choose() else return @send_lone(edit buffer)
   edit sender = @queues[queue]
   size = @store.oldest_size(sender.chain)
   if size > buffer.size { fail BufferTooSmall { needed: size } }
@@ -126,13 +148,37 @@ pub fn Scheduler.dequeue(edit self, edit buffer: [u8]) -> Sent? fails BufferTooS
 
 pub fn Scheduler.queue_count(self) -> Size { @queues.size }
 
-pub fn Scheduler.free_blocks(self) -> Size { @store.free_count }
+pub fn Scheduler.free_blocks(self) -> Size { @store.free_count() }
 
 pub fn Scheduler.stats(self, queue: Int) -> Stats {
   require 0 <= queue < @queue_count()
 
   Queue { chain, accepted, dropped } = @queues[queue]
-  Stats.new(accepted, Tally { messages: chain.messages, bytes: chain.bytes }, dropped)
+  var waiting = Tally { messages: chain.messages, bytes: chain.bytes }
+  if @store.lone_size > 0 and @lone.queue == queue { waiting.add(@store.lone_size) }
+  Stats.new(accepted, waiting, dropped)
+}
+
+fn Scheduler.send_lone(edit self, edit buffer: [u8]) -> Sent? {
+  size = @store.lone_size
+  if size == 0 { return none }
+  if size > buffer.size {
+    @lone.has_turn = true
+    fail BufferTooSmall { needed: size }
+  }
+
+  @store.move_out_lone(edit buffer[..size])
+  Sent { queue: @lone.queue, size }
+}
+
+// Leaves things as if the lone message had been appended like any other.
+fn Scheduler.line_up_lone(edit self) {
+  hint.no_inline()
+  (queue, size) = (@lone.queue, @store.lone_size)
+  @queues[queue].chain = @store.chain_lone()
+  @longest.note_growth(queue, size)
+  @turns.join(queue, size)
+  if @lone.has_turn { _ = @turns.choose() }
 }
 
 fn Scheduler.append(edit self, queue: u32, bytes: [u8]) {

@@ -59,6 +59,19 @@ test "a buffer that's too small loses neither the message nor its turn" {
   expect link.drain() == ["0:sonar", "1:4C"]
 }
 
+test "a message that's alone keeps the turn only once a dequeue has chosen it" {
+  is_chosen = each(false, true)
+  var link = Scheduler.new([1, 1], 4, quantum: 2), small = [u8(0); 4]
+  _ = link.enqueue(0, "sonar")
+  if is_chosen {
+    expect link.dequeue(edit small) fails BufferTooSmall { needed: 5 }
+  }
+
+  expect link.stats(0).waiting == Tally { messages: 1, bytes: 5 } and link.free_blocks() == 3
+  _ = link.enqueue(1, "4C")
+  expect link.drain() == if is_chosen { ["0:sonar", "1:4C"] } else { ["1:4C", "0:sonar"] }
+}
+
 test "the rest of the buffer is left alone" {
   var link = Scheduler.new([1], 1), buffer = [u8('.'); 6]
   _ = link.enqueue(0, "secret")

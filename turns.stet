@@ -25,6 +25,8 @@ pub fn Turns.new(weights: [Weight], quantum: Quantum) -> Turns {
   Turns { seats: weights.map(weight => Seat { credit_per_turn: weight * quantum }) }
 }
 
+pub fn Turns.is_empty(self) -> Bool { @busy_count == 0 }
+
 // Puts an idle queue at the back of the line, with the size of its first message.
 pub fn Turns.join(edit self, queue: u32, cost: u32) {
   @seats[queue].cost = cost
