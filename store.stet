@@ -83,7 +83,7 @@ pub fn Store.free_count(self) -> Size { @unchained_count - blocks_for(@lone_size
 pub fn Store.has_room_for(self, size: Size) -> Bool { blocks_for(size) <= @unchained_count }
 
 // Copies a message into an empty store.
-pub fn Store.save_lone(edit self, message: [u8]) {
+pub inline fn Store.save_lone(edit self, message: [u8]) {
   require 0 < message.size <= @capacity, @lone_size == 0
 
   @lone_size = u32(message.size)
@@ -95,7 +95,7 @@ pub fn Store.save_lone(edit self, message: [u8]) {
 }
 
 // Copies the lone message out, which leaves the store empty.
-pub fn Store.move_out_lone(edit self, edit out: [u8]) {
+pub inline fn Store.move_out_lone(edit self, edit out: [u8]) {
   require out.size == @lone_size
 
   @lone_size = 0
@@ -126,7 +126,7 @@ pub fn Store.chain_lone(edit self) -> Chain {
 pub fn Store.oldest_size(self, chain: Chain) -> u32 { @sizes[chain.head] }
 
 // Copies a message to the back of a chain.
-pub fn Store.save(edit self, edit chain: Chain, message: [u8]) {
+pub inline fn Store.save(edit self, edit chain: Chain, message: [u8]) {
   require message.size > 0, @has_room_for(message.size)
 
   var first = chain.tail
@@ -154,7 +154,7 @@ pub fn Store.save(edit self, edit chain: Chain, message: [u8]) {
 }
 
 // Copies a chain's oldest message out, and frees its blocks.
-pub fn Store.move_out(edit self, edit chain: Chain, edit out: [u8]) {
+pub inline fn Store.move_out(edit self, edit chain: Chain, edit out: [u8]) {
   require not chain.is_empty(), out.size == @oldest_size(chain)
 
   var end = chain.head + 1

@@ -87,7 +87,7 @@ pub fn Scheduler.new(
 
 // Copies a message to the back of a queue. Until the store has room for it, the queue holding the
 // most bytes drops its newest message. This one counts as its queue's newest, so it may be dropped.
-pub fn Scheduler.enqueue(edit self, queue: Int, message: [u8]) -> Arrival fails Refused {
+pub inline fn Scheduler.enqueue(edit self, queue: Int, message: [u8]) -> Arrival fails Refused {
   claim never allocates
   claim never frees
   tested claim succeeds
@@ -124,7 +124,7 @@ pub fn Scheduler.enqueue(edit self, queue: Int, message: [u8]) -> Arrival fails 
 
 // Moves the message that should go next into the buffer, and counts it as sent. Returns none if
 // nothing is waiting. If the buffer is too small, the message stays where it is, with the turn.
-pub fn Scheduler.dequeue(edit self, edit buffer: [u8]) -> Sent? fails BufferTooSmall {
+pub inline fn Scheduler.dequeue(edit self, edit buffer: [u8]) -> Sent? fails BufferTooSmall {
   claim never allocates
   claim never frees
   tested claim if fails {
@@ -159,7 +159,7 @@ pub fn Scheduler.stats(self, queue: Int) -> Stats {
   Stats.new(accepted, waiting, dropped)
 }
 
-fn Scheduler.send_lone(edit self, edit buffer: [u8]) -> Sent? {
+inline fn Scheduler.send_lone(edit self, edit buffer: [u8]) -> Sent? {
   size = @store.lone_size
   if size == 0 { return none }
   if size > buffer.size {
@@ -181,7 +181,7 @@ fn Scheduler.line_up_lone(edit self) {
   if @lone.has_turn { _ = @turns.choose() }
 }
 
-fn Scheduler.append(edit self, queue: u32, bytes: [u8]) {
+inline fn Scheduler.append(edit self, queue: u32, bytes: [u8]) {
   edit owner = @queues[queue]
   if owner.chain.is_empty() { @turns.join(queue, u32(bytes.size)) }
   @store.save(edit owner.chain, bytes)

@@ -1,14 +1,17 @@
 // Decides which queue sends next, by deficit round-robin. All that it knows of a queue is the size
 // of its oldest message.
 //
-// The busy queues form a ring, and the idle ones aren't linked to it. A queue earns its credit as
+// The busy queues form a line, and the idle ones aren't linked to it. A queue earns its credit as
 // its turn begins, and the turn lasts for as long as the credit covers its next message.
+
+import hint
 
 // The limits on these two keep their product, which is a turn's credit, from overflowing.
 pub type Weight = Int where 1 <= it <= 1 << 30
 pub type Quantum = Int where 1 <= it <= 1 << 30
 
-// A queue's place in the ring. An idle queue has no credit, and its links mean nothing.
+// A queue's place in the line. A link that would lead past either end means nothing, and nor do an
+// idle queue's links and credit.
 type Seat {
   credit_per_turn: Int,
   credit: Int = 0,
@@ -18,8 +21,8 @@ type Seat {
   next: u32 = 0,
 }
 
-// Current is the queue whose turn it is, if any are busy.
-pub type Turns { seats: List<Seat>, current: u32 = 0, busy_count: Size = 0 }
+// The two ends of the line mean nothing while no queue is busy. It's the first queue's turn.
+pub type Turns { seats: List<Seat>, first: u32 = 0, last: u32 = 0, busy_count: Int = 0 }
 
 pub fn Turns.new(weights: [Weight], quantum: Quantum) -> Turns {
   Turns { seats: weights.map(weight => Seat { credit_per_turn: weight * quantum }) }
@@ -28,46 +31,47 @@ pub fn Turns.new(weights: [Weight], quantum: Quantum) -> Turns {
 pub fn Turns.is_empty(self) -> Bool { @busy_count == 0 }
 
 // Puts an idle queue at the back of the line, with the size of its first message.
-pub fn Turns.join(edit self, queue: u32, cost: u32) {
+pub inline fn Turns.join(edit self, queue: u32, cost: u32) {
   @seats[queue].cost = cost
-  if @busy_count == 0 {
-    @link(queue, queue)
-    @begin_turn(queue)
-  } else {
-    @link(@seats[@current].previous, queue)
-    @link(queue, @current)
-  }
-
+  @seats[queue].credit = 0
+  if @busy_count == 0 { @begin_turn(queue) } else { @link(@last, queue) }
+  @last = queue
   @busy_count += 1
 }
 
 // Takes a busy queue out of the line. It can't save its credit for later.
 pub fn Turns.leave(edit self, queue: u32) {
+  if queue == @first { return @retire_first() }
   seat = @seats[queue]
-  @link(seat.previous, seat.next)
-  @seats[queue].credit = 0
+  if queue == @last { @last = seat.previous } else { @link(seat.previous, seat.next) }
   @busy_count -= 1
-  if queue == @current and @busy_count > 0 { @begin_turn(seat.next) }
 }
 
 // Passes the turn on until a queue can afford its oldest message, and returns that queue.
-pub fn Turns.choose(edit self) -> u32? {
+pub inline fn Turns.choose(edit self) -> u32? {
   if @busy_count == 0 { return none }
-  first = @current
-  while @seats[@current].credit < @seats[@current].cost {
-    next = @seats[@current].next
-    if next == first { @skip_silent_rounds() }
-    @begin_turn(next)
-  }
+  start = @first
+  if @seats[start].can_send() { return start }
 
-  @current
+  // Closed into a ring, the line can turn without any more of its links changing.
+  @link(@last, start)
+  loop {
+    @last = @first
+    next = @seats[@first].next
+    if next == start { @skip_silent_rounds() }
+    @begin_turn(next)
+    if @seats[next].can_send() { return next }
+  }
 }
+
+fn Seat.can_send(self) -> Bool { @credit >= @cost }
 
 // When no queue can afford its message, this pays out at once for all the coming rounds in which
 // that would still be so. The order of sending is the same as if they'd been played, and a choice
 // takes at most four trips around the ring, however small the quantum is.
 fn Turns.skip_silent_rounds(edit self) {
-  var rounds = Int.max_value(), queue = @current
+  hint.no_inline()
+  var rounds = Int.max_value(), queue = @first
   for _ in 0..@busy_count {
     seat = @seats[queue]
     rounds = min(rounds, silent_turns(seat.cost - seat.credit, seat.credit_per_turn))
@@ -91,20 +95,25 @@ fn silent_turns(shortfall: Int, credit_per_turn: Int) -> Int {
 
 // Charges the chosen queue for its oldest message. next_cost is the size of the one after that, or
 // none if the queue is now idle.
-pub fn Turns.charge(edit self, next_cost: u32?) {
-  cost = next_cost else return @leave(@current)
-  edit seat = @seats[@current]
+pub inline fn Turns.charge(edit self, next_cost: u32?) {
+  cost = next_cost else return @retire_first()
+  edit seat = @seats[@first]
   seat.credit -= seat.cost
   seat.cost = cost
 }
 
+fn Turns.retire_first(edit self) {
+  @busy_count -= 1
+  if @busy_count > 0 { @begin_turn(@seats[@first].next) }
+}
+
 fn Turns.begin_turn(edit self, queue: u32) {
-  @current = queue
+  @first = queue
   edit seat = @seats[queue]
   seat.credit += seat.credit_per_turn
 }
 
-fn Turns.link(edit self, first: u32, second: u32) {
-  @seats[first].next = second
-  @seats[second].previous = first
+fn Turns.link(edit self, ahead: u32, behind: u32) {
+  @seats[ahead].next = behind
+  @seats[behind].previous = ahead
 }
