@@ -153,9 +153,9 @@ pub inline fn Store.save(edit self, edit chain: Chain, message: [u8]) {
   }
 }
 
-// Copies a chain's oldest message out, and frees its blocks.
+// Copies a chain's oldest message out, and frees its blocks. `out` has to be that message's size.
 pub inline fn Store.move_out(edit self, edit chain: Chain, edit out: [u8]) {
-  require not chain.is_empty(), out.size == @oldest_size(chain)
+  require not chain.is_empty()
 
   var end = chain.head + 1
   if is_reading(out.size) {

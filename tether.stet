@@ -7,8 +7,9 @@ pub module
 
 import hint
 import ./longest { Longest }
+import ./queues { Queue }
 import ./stats
-import ./store { Chain, Store }
+import ./store { Store }
 import ./turns { Turns }
 
 // A message takes up whole blocks of this many bytes.
@@ -51,8 +52,6 @@ BufferTooSmall is Shown {
   fn text(self) -> Text { "the next message needs a buffer of {@needed} bytes" }
 }
 
-type Queue { chain: Chain, accepted: Tally = Tally {}, dropped: Tally = Tally {} }
-
 // A message that's alone in the store goes next whatever its queue's credit, so that queue stays
 // out of the line until another message arrives. A dequeue that failed has given it the turn.
 type Lone { queue: u32 = 0, has_turn: Bool = false }
@@ -61,6 +60,8 @@ type Lone { queue: u32 = 0, has_turn: Bool = false }
 pub unique type Scheduler {
   store: Store,
   queues: List<Queue>,
+  // For each queue. Few messages need this, so it stays out of the queue's record.
+  dropped: List<Tally>,
   turns: Turns,
   longest: Longest,
   // This means nothing unless the store has a lone message.
@@ -79,8 +80,9 @@ pub fn Scheduler.new(
 
   Scheduler {
     store: Store.new(block_count, weights.size),
-    queues: weights.map(_ => Queue { chain: Chain.new() }),
-    turns: Turns.new(weights, quantum),
+    queues: weights.map(weight => Queue.new(weight, quantum)),
+    dropped: List.filled(weights.size, Tally {}),
+    turns: Turns.new(),
     longest: Longest.new(weights.size),
   }
 }
@@ -114,7 +116,7 @@ pub inline fn Scheduler.enqueue(edit self, queue: Int, message: [u8]) -> Arrival
   }
 
   if not @store.has_room_for(message.size) and not @make_room(queue, message.size) {
-    @queues[queue].dropped.add(message.size)
+    @dropped[queue].add(message.size)
     return :dropped
   }
 
@@ -128,7 +130,14 @@ pub inline fn Scheduler.dequeue(edit self, edit buffer: [u8]) -> Sent? fails Buf
   claim never allocates
   claim never frees
   tested claim if fails {
-    identical(@queues, old @queues) and identical(@store, old @store)
+    identical(@store, old @store)
+      and identical(@dropped, old @dropped)
+      and @lone.queue == old @lone.queue
+      and @queues.size == old @queues.size
+      and every queue in 0..@queues.size {
+        (before, after) = ((old @queues)[queue], @queues[queue])
+        identical(after.chain, before.chain) and after.accepted == before.accepted
+      }
   }
 
   tested claim if succeeds and result is some(sent) {
@@ -136,13 +145,18 @@ pub inline fn Scheduler.dequeue(edit self, edit buffer: [u8]) -> Sent? fails Buf
     after.messages == before.messages + 1 and after.bytes == before.bytes + sent.size
   }
 
-  queue = @turns.choose() else return @send_lone(edit buffer)
+  queue = @turns.choose(edit @queues) else return @send_lone(edit buffer)
   edit sender = @queues[queue]
-  size = @store.oldest_size(sender.chain)
+  size = sender.seat.cost
   if size > buffer.size { fail BufferTooSmall { needed: size } }
 
   @store.move_out(edit sender.chain, edit buffer[..size])
-  @turns.charge(if sender.chain.is_empty() { none } else { @store.oldest_size(sender.chain) })
+  if sender.chain.is_empty() {
+    @turns.retire_first(edit @queues)
+  } else {
+    sender.seat.charge(@store.oldest_size(sender.chain))
+  }
+
   Sent { queue, size }
 }
 
@@ -153,10 +167,10 @@ pub fn Scheduler.free_blocks(self) -> Size { @store.free_count() }
 pub fn Scheduler.stats(self, queue: Int) -> Stats {
   require 0 <= queue < @queue_count()
 
-  Queue { chain, accepted, dropped } = @queues[queue]
+  chain = @queues[queue].chain
   var waiting = Tally { messages: chain.messages, bytes: chain.bytes }
   if @store.lone_size > 0 and @lone.queue == queue { waiting.add(@store.lone_size) }
-  Stats.new(accepted, waiting, dropped)
+  Stats.new(@queues[queue].accepted, waiting, @dropped[queue])
 }
 
 inline fn Scheduler.send_lone(edit self, edit buffer: [u8]) -> Sent? {
@@ -177,13 +191,13 @@ fn Scheduler.line_up_lone(edit self) {
   (queue, size) = (@lone.queue, @store.lone_size)
   @queues[queue].chain = @store.chain_lone()
   @longest.note_growth(queue, size)
-  @turns.join(queue, size)
-  if @lone.has_turn { _ = @turns.choose() }
+  @turns.join(edit @queues, queue, size)
+  if @lone.has_turn { _ = @turns.choose(edit @queues) }
 }
 
 inline fn Scheduler.append(edit self, queue: u32, bytes: [u8]) {
+  if @queues[queue].chain.is_empty() { @turns.join(edit @queues, queue, u32(bytes.size)) }
   edit owner = @queues[queue]
-  if owner.chain.is_empty() { @turns.join(queue, u32(bytes.size)) }
   @store.save(edit owner.chain, bytes)
   @longest.note_growth(queue, owner.length())
 }
@@ -204,9 +218,6 @@ fn Scheduler.make_room(edit self, queue: Int, size: Size) -> Bool {
 // The oldest message goes last, so a queue keeps its turn and its credit while it has any left.
 fn Scheduler.drop_newest(edit self, queue: u32) {
   edit victim = @queues[queue]
-  victim.dropped.add(@store.discard_newest(edit victim.chain))
-  if victim.chain.is_empty() { @turns.leave(queue) }
+  @dropped[queue].add(@store.discard_newest(edit victim.chain))
+  if victim.chain.is_empty() { @turns.leave(edit @queues, queue) }
 }
-
-// The bytes that are waiting.
-fn Queue.length(self) -> u32 { @chain.bytes }

@@ -1,6 +1,24 @@
+// The line and its queues, with only the sizes of their messages.
+type Line { turns: Turns, queues: List<Queue> }
+
+fn Line.new(weights: [Weight], quantum: Quantum) -> Line {
+  Line { turns: Turns.new(), queues: weights.map(weight => Queue.new(weight, quantum)) }
+}
+
+fn Line.join(edit self, queue: u32, cost: u32) { @turns.join(edit @queues, queue, cost) }
+
+fn Line.leave(edit self, queue: u32) { @turns.leave(edit @queues, queue) }
+
+fn Line.choose(edit self) -> u32? { @turns.choose(edit @queues) }
+
+fn Line.charge(edit self, next_cost: u32?) {
+  cost = next_cost else return @turns.retire_first(edit @queues)
+  @queues[@turns.first].seat.charge(cost)
+}
+
 // Gives each queue messages of these sizes, and returns the queues in the order that they send.
 fn sending_order(weights: [Weight], quantum: Quantum, sizes: [List<u32>]) -> List<u32> {
-  var turns = Turns.new(weights, quantum), sent = List.filled(sizes.size, 0), order = List<u32>()
+  var turns = Line.new(weights, quantum), sent = List.filled(sizes.size, 0), order = List<u32>()
   for queue, messages in sizes {
     if messages.first() is some(size) { turns.join(u32(queue), size) }
   }
@@ -33,7 +51,7 @@ test "the largest weight and quantum don't overflow" {
 }
 
 test "a queue that goes idle loses its credit" {
-  var turns = Turns.new([1, 1], 10)
+  var turns = Line.new([1, 1], 10)
   turns.join(0, 1)
   expect turns.choose() == 0
   turns.charge(none)
@@ -46,7 +64,7 @@ test "a queue that goes idle loses its credit" {
 
 test "a queue can leave from anywhere in the line" {
   leaver = each(u32(0), u32(1), u32(2))
-  var turns = Turns.new([1, 1, 1], 10)
+  var turns = Line.new([1, 1, 1], 10)
   for queue in 0..3 { turns.join(u32(queue), 10) }
   turns.leave(leaver)
 
@@ -68,18 +86,19 @@ test "choosing never reads or changes an idle queue" (steps: List<(Sender, u8, B
     next: u32.max_value(),
   }
 
-  var turns = Turns { seats: List.filled(6, trap) }
+  var turns = Line.new([1, 1, 1, 1, 1, 1], 10)
+  for edit queue in turns.queues { queue.seat = trap }
   for (queue, size, has_more) in steps {
-    if turns.seats[queue] == trap {
-      turns.seats[queue] = Seat { credit_per_turn: 10 }
+    if turns.queues[queue].seat == trap {
+      turns.queues[queue].seat = Seat { credit_per_turn: 10 }
       turns.join(queue, u32(size) + 1)
       continue
     }
 
-    idle = turns.seats.map(seat => seat == trap)
+    idle = turns.queues.map(other => other.seat == trap)
     chosen = turns.choose() else panic("a queue is busy")
-    expect not idle[chosen] and turns.seats.map(seat => seat == trap) == idle
+    expect not idle[chosen] and turns.queues.map(other => other.seat == trap) == idle
     turns.charge(if has_more { u32(size) + 1 } else { none })
-    if not has_more { turns.seats[chosen] = trap }
+    if not has_more { turns.queues[chosen].seat = trap }
   }
 }

@@ -1,0 +1,14 @@
+// Keeps all that a message needs of its queue in one record, which is one cache line long.
+
+import ./stats { Tally }
+import ./store { Chain }
+import ./turns { Quantum, Seat, Weight }
+
+pub data Queue { chain: Chain, seat: Seat, accepted: Tally = Tally {} }
+
+pub fn Queue.new(weight: Weight, quantum: Quantum) -> Queue {
+  Queue { chain: Chain.new(), seat: Seat.new(weight, quantum) }
+}
+
+// The bytes that are waiting, apart from a lone message.
+pub fn Queue.length(self) -> u32 { @chain.bytes }
