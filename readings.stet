@@ -4,28 +4,41 @@
 // These always move eight words, which overlap if the reading is short. The block holds those words
 // side by side, so only `unpack` can read what `pack` wrote.
 
-pub type ReadingSize = Int where 8 <= it <= 64
-
 pub fn is_reading(size: Size) -> Bool { 8 <= size <= 64 }
 
+// The two halves are the reading's first and last 32 bytes, or both all of it if it's shorter.
 pub inline fn pack(edit block: [u8], reading: [u8]) {
   require block.size == 64, is_reading(reading.size)
 
-  for word, at in word_offsets(reading.size) { block.store_le64(8 * word, reading.load_le64(at)) }
+  half_size = min(32, reading.size)
+  pack_half(edit block[..32], reading[..half_size])
+  pack_half(edit block[32..], reading[reading.size - half_size..])
 }
 
 // The first word is written last, so that a caller who reads a header at once needn't wait.
 pub inline fn unpack(block: [u8], edit reading: [u8]) {
   require block.size == 64, is_reading(reading.size)
 
-  for word, at in reverse word_offsets(reading.size) {
-    reading.store_le64(at, block.load_le64(8 * word))
-  }
+  half_size = min(32, reading.size)
+  back = reading.size - half_size
+  unpack_half(block[32..], edit reading[back..])
+  unpack_half(block[..32], edit reading[..half_size])
 }
 
-// Four words from the front and four from the back.
-inline fn word_offsets(size: ReadingSize) -> [Int; 8] {
-  last = size - 8
-  (a, b, c) = (min(8, last), min(16, last), min(24, last))
-  [0, a, b, c, last - c, last - b, last - a, last]
+inline fn pack_half(edit words: [u8], half: [u8]) {
+  require words.size == 32, 8 <= half.size <= 32
+
+  for word, at in word_offsets(half.size) { words.store_le64(8 * word, half.load_le64(at)) }
+}
+
+inline fn unpack_half(words: [u8], edit half: [u8]) {
+  require words.size == 32, 8 <= half.size <= 32
+
+  for word, at in reverse word_offsets(half.size) { half.store_le64(at, words.load_le64(8 * word)) }
+}
+
+// Two words from the front of a half, and two from its back.
+inline fn word_offsets(size: Size) -> [Int; 4] {
+  reach = min(16, size)
+  [0, reach - 8, size - reach, size - 8]
 }
