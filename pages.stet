@@ -76,3 +76,12 @@ pub fn Pages.next_start(self, block: Block) -> Block { @links[block >> @shift].n
 
 // One past the last block of the page before the one that has this block.
 pub fn Pages.previous_end(self, block: Block) -> Block { @links[block >> @shift].previous_end }
+
+// These two step through a borrower's blocks, from one page to another where they have to.
+pub fn Pages.block_after(self, block: Block) -> Block {
+  if @is_boundary(block + 1) { @next_start(block) } else { block + 1 }
+}
+
+pub fn Pages.block_before(self, block: Block) -> Block {
+  if @is_boundary(block) { @previous_end(block) - 1 } else { block - 1 }
+}

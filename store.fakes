@@ -1,16 +1,17 @@
 // Whether each block is either free or in exactly one message, lone or of these chains, each page
 // is either spare or in exactly one chain, and the counts of blocks, messages and bytes are right.
 pub fn owns_each_block_once(store: Store, chains: [Chain]) -> Bool {
+  block_count = store.bytes.size / 64
   page_blocks = store.pages.blocks_from(0)
-  var block_owners = List.filled(store.sizes.size, 0)
-  var page_owners = List.filled(store.sizes.size / page_blocks, 0)
+  var block_owners = List.filled(block_count, 0)
+  var page_owners = List.filled(block_count / page_blocks, 0)
   if store.lone_size > 0 and not chains.all(chain => chain.is_empty()) { return false }
   block_owners[..Int(store.lone_size).ceil_div(64)].fill(1)
   for chain in chains {
     var block = chain.head, bytes = 0
     for _ in 0..chain.messages {
       if bytes > 0 and store.pages.is_boundary(block) { block = store.pages.next_start(block - 1) }
-      size = Int(store.sizes[block])
+      size = Int(store.sizes.starting_at(store.pages, block))
       for step in 0..size.ceil_div(64) {
         if step > 0 and store.pages.is_boundary(block) { block = store.pages.next_start(block - 1) }
         if bytes + step == 0 or store.pages.is_boundary(block) {

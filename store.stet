@@ -12,6 +12,7 @@
 import hint
 import ./pages { Block, PageShift, Pages }
 import ./readings { is_reading }
+import ./sizes { Sizes }
 
 // Large enough to copy at full speed, and small enough that a tiny message wastes little.
 pub const block_size = 64
@@ -36,8 +37,7 @@ pub fn Chain.is_empty(self) -> Bool { @bytes == 0 }
 
 pub type Store {
   bytes: List<u8>,
-  // For the first and last blocks of each message, the message's size in bytes.
-  sizes: List<u32>,
+  sizes: Sizes,
   pages: Pages,
   // The size of the largest message that the store could hold.
   pub readonly capacity: u32,
@@ -65,7 +65,7 @@ pub fn Store.with_pages(block_count: BlockCount, chain_count: Size, shift: PageS
   page_count = (block_count + extra_blocks(block_count, chain_count, shift)) >> shift
   Store {
     bytes: List.filled((page_count << shift) * block_size, u8(0)),
-    sizes: List.filled(page_count << shift, u32(0)),
+    sizes: Sizes.new(page_count << shift),
     pages: Pages.new(page_count, shift),
     capacity: u32(block_count * block_size),
     unchained_count: u32(block_count),
@@ -116,14 +116,15 @@ pub fn Store.chain_lone(edit self) -> Chain {
   var page = @pages.borrow()
   while page + @pages.blocks_from(page) < tail { page = @pages.borrow_after(page) }
 
-  @sizes[0] = size
-  @sizes[tail - 1] = size
+  @sizes.set(@pages, 0, tail - 1, size)
   @unchained_count -= tail
   Chain { head: 0, tail, messages: 1, bytes: size }
 }
 
 // This means nothing for an empty chain.
-pub fn Store.oldest_size(self, chain: Chain) -> u32 { @sizes[chain.head] }
+pub inline fn Store.oldest_size(self, chain: Chain) -> u32 {
+  @sizes.starting_at(@pages, chain.head)
+}
 
 // Copies a message to the back of a chain.
 pub inline fn Store.save(edit self, edit chain: Chain, message: [u8]) {
@@ -140,15 +141,15 @@ pub inline fn Store.save(edit self, edit chain: Chain, message: [u8]) {
   size = u32(message.size)
   chain.messages += 1
   chain.bytes += size
-  @sizes[first] = size
   if is_reading(message.size) {
     at = Int(first) * block_size
     readings.pack(edit @bytes[at..at + block_size], message)
     chain.tail = first + 1
+    @sizes.set(@pages, first, first, size)
     @unchained_count -= 1
   } else {
     chain.tail = @write_pages(first, message)
-    @sizes[chain.tail - 1] = size
+    @sizes.set(@pages, first, chain.tail - 1, size)
     @unchained_count -= u32(blocks_for(size))
   }
 }
@@ -180,7 +181,7 @@ pub inline fn Store.move_out(edit self, edit chain: Chain, edit out: [u8]) {
 pub fn Store.discard_newest(edit self, edit chain: Chain) -> u32 {
   require not chain.is_empty()
 
-  size = @sizes[chain.tail - 1]
+  size = @sizes.ending_at(@pages, chain.tail - 1)
   chain.messages -= 1
   chain.bytes -= size
   @unchained_count += u32(blocks_for(size))

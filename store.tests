@@ -32,6 +32,25 @@ test "a lone message of any size comes back intact, whether or not it has joined
   expect out == sample(1, size) and blocks.free_count() == 3
 }
 
+test "a size on either side of 64 KiB is found from both ends, wherever the pages break" {
+  (size, shift) = (each(65_535, 65_536, 65_537, 65_600, 131_072 + 5), each(0, 1, 6))
+  lead_size = each(1, 62 * 64, 63 * 64, 64 * 64)
+  huge = List.filled(size, u8(7))
+  var blocks = Store.with_pages(4200, 1, shift)
+  blocks.save_lone(huge[..lead_size])
+  var chain = blocks.chain_lone()
+  blocks.save(edit chain, huge)
+  blocks.save(edit chain, huge)
+  expect blocks.discard_newest(edit chain) == size
+  expect blocks.read_back(edit chain).size == lead_size
+  expect blocks.read_back(edit chain) == huge
+
+  blocks.save_lone(huge)
+  chain = blocks.chain_lone()
+  expect blocks.oldest_size(chain) == size and blocks.discard_newest(edit chain) == size
+  expect owns_each_block_once(blocks, [chain])
+}
+
 test "scattered free blocks can hold one large message" {
   var blocks = Store.with_pages(5, 5, each(0..=2)), chains = List.filled(5, Chain.new())
   for serial in 0..5 { blocks.save(edit chains[serial], sample(serial, 1)) }
