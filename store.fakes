@@ -2,7 +2,7 @@
 // is either spare or in exactly one chain, and the counts of blocks, messages and bytes are right.
 pub fn owns_each_block_once(store: Store, chains: [Chain]) -> Bool {
   block_count = store.bytes.size / 64
-  page_blocks = store.pages.blocks_from(0)
+  page_blocks = store.pages.blocks_each()
   var block_owners = List.filled(block_count, 0)
   var page_owners = List.filled(block_count / page_blocks, 0)
   if store.lone_size > 0 and not chains.all(chain => chain.is_empty()) { return false }

@@ -205,37 +205,48 @@ pub fn Store.discard_newest(edit self, edit chain: Chain) -> u32 {
 // Borrows more pages as it needs them. Returns one past the message's last block.
 fn Store.write_pages(edit self, first: Block, message: [u8]) -> Block {
   hint.no_inline()
-  var block = first, rest = message
-  loop {
+  var block = first, rest = message, room = @pages.blocks_from(first) * block_size
+  while rest.size > room {
     at = Int(block) * block_size
-    room = @pages.blocks_from(block) * block_size
-    if rest.size <= room {
-      @bytes[at..at + rest.size].copy_from(rest)
-      return block + u32(blocks_for(rest.size))
-    }
-
-    @bytes[at..at + room].copy_from(rest[..room])
+    copy_blocks(edit @bytes[at..at + room], rest[..room])
     rest = rest[room..]
     block = @pages.borrow_after(block)
+    room = @pages.blocks_each() * block_size
   }
+
+  at = Int(block) * block_size
+  @bytes[at..at + rest.size].copy_from(rest)
+  block + u32(blocks_for(rest.size))
 }
 
 // Gives back each of the message's pages but the last. Returns one past its last block.
 fn Store.read_pages(edit self, first: Block, edit out: [u8]) -> Block {
   hint.no_inline()
-  var block = first, done = 0
-  loop {
+  var block = first, finished = first, done = 0, room = @pages.blocks_from(first) * block_size
+  while out.size - done > room {
     at = Int(block) * block_size
-    room = @pages.blocks_from(block) * block_size
-    left = out.size - done
-    if left <= room {
-      out[done..].copy_from(@bytes[at..at + left])
-      return block + u32(blocks_for(left))
-    }
-
-    out[done..done + room].copy_from(@bytes[at..at + room])
+    copy_blocks(edit out[done..done + room], @bytes[at..at + room])
     done += room
-    block = @finish_page(block)
+    finished = block
+    block = @pages.next_start(block)
+    room = @pages.blocks_each() * block_size
+  }
+
+  if done > 0 { @pages.give_back_all(first, finished) }
+  (at, left) = (Int(block) * block_size, out.size - done)
+  out[done..].copy_from(@bytes[at..at + left])
+  block + u32(blocks_for(left))
+}
+
+// A store that's shared by very many queues has pages of one block. A copy whose size is a constant
+// needs no call, which matters there.
+inline fn copy_blocks(edit to: [u8], from: [u8]) {
+  require to.size == from.size
+
+  if from.size == block_size {
+    to[..block_size].copy_from(from[..block_size])
+  } else {
+    to.copy_from(from)
   }
 }
 

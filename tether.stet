@@ -89,7 +89,7 @@ pub fn Scheduler.new(
 
 // Copies a message to the back of a queue. Until the store has room for it, the queue holding the
 // most bytes drops its newest message. This one counts as its queue's newest, so it may be dropped.
-pub inline fn Scheduler.enqueue(edit self, queue: Int, message: [u8]) -> Arrival fails Refused {
+pub fn Scheduler.enqueue(edit self, queue: Int, message: [u8]) -> Arrival fails Refused {
   claim never allocates
   claim never frees
   tested claim succeeds
@@ -126,7 +126,7 @@ pub inline fn Scheduler.enqueue(edit self, queue: Int, message: [u8]) -> Arrival
 
 // Moves the message that should go next into the buffer, and counts it as sent. Returns none if
 // nothing is waiting. If the buffer is too small, the message stays where it is, with the turn.
-pub inline fn Scheduler.dequeue(edit self, edit buffer: [u8]) -> Sent? fails BufferTooSmall {
+pub fn Scheduler.dequeue(edit self, edit buffer: [u8]) -> Sent? fails BufferTooSmall {
   claim never allocates
   claim never frees
   tested claim if fails {
