@@ -67,6 +67,7 @@ pub unique type Scheduler {
   // This means nothing unless the store has a lone message.
   lone: Lone = Lone {},
 }
+  claim @dropped.size == @queues.size
   claim @store.lone_size == 0 or @lone.queue < @queues.size
 
 // Makes a queue for each weight, numbered from 0, and a store that they all share. A smaller
@@ -92,10 +93,9 @@ pub fn Scheduler.new(
 pub fn Scheduler.enqueue(edit self, queue: Int, message: [u8]) -> Arrival fails Refused {
   claim never allocates
   claim never frees
-  tested claim succeeds
-    == (0 <= queue < old @queues.size and 0 < message.size <= old @store.capacity)
-  tested claim if fails { identical(self, old self) }
-  tested claim if succeeds {
+  claim succeeds == (0 <= queue < old @queues.size and 0 < message.size <= old @store.capacity)
+  claim if fails { identical(self, old self) }
+  claim if succeeds {
     (before, after) = ((old self).stats(queue).accepted, @stats(queue).accepted)
     after.messages == before.messages + 1 and after.bytes == before.bytes + message.size
   }
@@ -129,7 +129,7 @@ pub fn Scheduler.enqueue(edit self, queue: Int, message: [u8]) -> Arrival fails 
 pub fn Scheduler.dequeue(edit self, edit buffer: [u8]) -> Sent? fails BufferTooSmall {
   claim never allocates
   claim never frees
-  tested claim if fails {
+  claim if fails {
     identical(@store, old @store)
       and identical(@dropped, old @dropped)
       and @lone.queue == old @lone.queue
@@ -140,7 +140,7 @@ pub fn Scheduler.dequeue(edit self, edit buffer: [u8]) -> Sent? fails BufferTooS
       }
   }
 
-  tested claim if succeeds and result is some(sent) {
+  claim if succeeds and result is some(sent) {
     (before, after) = ((old self).stats(sent.queue).sent, @stats(sent.queue).sent)
     after.messages == before.messages + 1 and after.bytes == before.bytes + sent.size
   }
