@@ -3,7 +3,6 @@
 // A size that doesn't fit in those is marked as 0, and its halves go to the next two blocks inward.
 // Such a message has over a thousand blocks, so its two ends can't meet.
 
-import hint
 import ./pages { Block, Pages }
 
 pub type Sizes { marks: List<u16> }
@@ -30,7 +29,6 @@ pub fn Sizes.ending_at(self, pages: Pages, last: Block) -> u32 {
 }
 
 fn Sizes.set_huge(edit self, pages: Pages, first: Block, last: Block, size: u32) {
-  hint.no_inline()
   @write_huge(first, size, block => pages.block_after(block))
   @write_huge(last, size, block => pages.block_before(block))
 }
@@ -43,7 +41,6 @@ fn Sizes.write_huge(edit self, end: Block, size: u32, inward: fn(Block) -> Block
 }
 
 fn Sizes.read_huge(self, end: Block, inward: fn(Block) -> Block) -> u32 {
-  hint.no_inline()
   second = inward(end)
   (u32(@marks[second]) << 16) | u32(@marks[inward(second)])
 }

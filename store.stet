@@ -9,7 +9,6 @@
 // While the link keeps up, most messages come to an empty store and leave before the next arrives.
 // Such a lone message is just copied to the first blocks, and joins a chain only if it has to.
 
-import hint
 import ./pages { Block, PageShift, Pages }
 import ./readings { is_reading }
 import ./sizes { Sizes }
@@ -203,8 +202,9 @@ pub fn Store.discard_newest(edit self, edit chain: Chain) -> u32 {
 }
 
 // Borrows more pages as it needs them. Returns one past the message's last block.
-fn Store.write_pages(edit self, first: Block, message: [u8]) -> Block {
-  hint.no_inline()
+//
+// `simd` gives this and read_pages wider copies, and keeps them from crowding a reading's path.
+simd fn Store.write_pages(edit self, first: Block, message: [u8]) -> Block {
   var block = first, rest = message, room = @pages.blocks_from(first) * block_size
   while rest.size > room {
     at = Int(block) * block_size
@@ -220,8 +220,7 @@ fn Store.write_pages(edit self, first: Block, message: [u8]) -> Block {
 }
 
 // Gives back each of the message's pages but the last. Returns one past its last block.
-fn Store.read_pages(edit self, first: Block, edit out: [u8]) -> Block {
-  hint.no_inline()
+simd fn Store.read_pages(edit self, first: Block, edit out: [u8]) -> Block {
   var block = first, finished = first, done = 0, room = @pages.blocks_from(first) * block_size
   while out.size - done > room {
     at = Int(block) * block_size

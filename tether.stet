@@ -5,7 +5,6 @@
 
 pub module
 
-import hint
 import ./longest { Longest }
 import ./queues { Queue }
 import ./stats
@@ -186,8 +185,9 @@ inline fn Scheduler.send_lone(edit self, edit buffer: [u8]) -> Sent? {
 }
 
 // Leaves things as if the lone message had been appended like any other.
-fn Scheduler.line_up_lone(edit self) {
-  hint.no_inline()
+//
+// This and make_room are `simd` only so that they aren't inlined, which slows the common path.
+simd fn Scheduler.line_up_lone(edit self) {
   (queue, size) = (@lone.queue, @store.lone_size)
   @queues[queue].chain = @store.chain_lone()
   @longest.note_growth(queue, size)
@@ -204,8 +204,7 @@ inline fn Scheduler.append(edit self, queue: u32, bytes: [u8]) {
 
 // Drops other queues' messages until an arrival of this size fits. Returns false if it gets to
 // where the arrival's own queue would be the longest.
-fn Scheduler.make_room(edit self, queue: Int, size: Size) -> Bool {
-  hint.no_inline()
+simd fn Scheduler.make_room(edit self, queue: Int, size: Size) -> Bool {
   while not @store.has_room_for(size) {
     victim = @longest.find(other => @queues[other].length())
     if @queues[queue].length() + size >= @queues[victim].length() { return false }

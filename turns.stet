@@ -4,7 +4,6 @@
 // The busy queues form a line, and the idle ones aren't linked to it. A queue earns its credit as
 // its turn begins, and the turn lasts for as long as the credit covers its next message.
 
-import hint
 import ./queues { Queue }
 
 // The limits on these two keep their product, which is a turn's credit, from overflowing.
@@ -79,7 +78,6 @@ pub inline fn Turns.choose(edit self, edit queues: [Queue]) -> u32? {
 // that would still be so. The order of sending is the same as if they'd been played, and a choice
 // takes at most four trips around the ring, however small the quantum is.
 fn Turns.skip_silent_rounds(self, edit queues: [Queue]) {
-  hint.no_inline()
   var rounds = Int.max_value(), queue = @first
   for _ in 0..@busy_count {
     seat = queues[queue].seat
