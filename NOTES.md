@@ -4,6 +4,7 @@
 - **Does "the most bytes" mean the messages' bytes, or the blocks that they take up?** It's taken as the messages' bytes, as it is for credit. So a queue that's flooded with tiny messages can fill more blocks than a "longer" queue that loses messages to it.
 - **Does an arriving message count toward its queue's length?** It does. Otherwise one huge sonar ping, arriving at an empty queue, could push out everything that the small instruments have waiting.
 - **May a message be empty?** It's refused. It would take a block while costing no credit and adding nothing to its queue's length, so a stream of them could hold both the link and the store.
+- **May the store have more blocks than were asked for?** It has up to an eighth more, fixed at creation, so that a queue's messages can lie side by side. No more than `block_count` ever hold messages, and the store counts as full by that number.
 
 ## Rules that must always hold
 1. No message goes missing: each one that's accepted is sent, still waiting, or counted as dropped.

@@ -39,7 +39,8 @@ queue 0 sends 40000 bytes
 | `stats(queue)` | The messages and bytes that are `accepted`, `sent`, `waiting` and `dropped`. |
 | `free_blocks()`, `queue_count()` | The room that's left, and the number of queues. |
 
-- **Limits.** A weight or a quantum is from 1 to 2^30, and a store is under 4 GiB. Each block takes 16 more bytes of bookkeeping. A scheduler has no lock of its own.
+- **Limits.** A weight or a quantum is from 1 to 2^30, and a store is under 4 GiB. A scheduler has no lock of its own.
+- **Memory.** The store lends its blocks to queues in pages of up to 64. It sets aside up to an eighth more blocks than you ask for, so that partly used pages never cost a message its room. Bookkeeping takes 2 bytes a block, 8 a page and 96 a queue.
 - **Size the store for your largest message.** Under overload the longest queues are cut to about the same length, and a message that's longer than that is dropped as it arrives. So give each instrument that may flood room for a few of the largest. Weights divide the link, and not the store.
 - **Messages go whole,** so a small one can wait behind a ping that's already on the link. If that's too long, split your pings.
 
@@ -57,26 +58,32 @@ thermometer          1       600       600         0         0     0.04%     1.1
 ```
 
 ## Speed
-`stet build bench/main.stet -o tmp/bench && tmp/bench` offers 5 million messages to 48 queues, under each of these loads. The times are from one core of a 2.7 GHz Xeon, and include copying in and out.
+bench/dive.stet offers 50 million readings, packets and pings to 48 queues that share 4 MiB, over a link that by turns keeps up and carries half. That takes 1.4 s, or 28 ns a message, and the whole program peaks at 4.8 MB. The times here are from one core of a Xeon at 3 GHz, and include copying in and out.
+
+`stet build bench/main.stet -o tmp/bench && tmp/bench` offers 5 million messages to 48 queues, under each of these loads.
 
 | Load | Time for each message |
 |-|-|
-| 8 to 64 bytes | 55 ns |
-| One queue in eight sends up to 8 KiB | 105 ns |
-| The same, at twice what the link can carry | 110 ns |
-| That overload, beside a million idle queues | 110 ns |
-| Mixed sizes, with a quantum of 1 byte | 185 ns |
+| 8 to 64 bytes | 28 ns |
+| One queue in eight sends up to 8 KiB | 50 ns |
+| The same, at twice what the link can carry | 36 ns |
+| That overload, beside a million idle queues | 50 ns |
+| Mixed sizes, with a quantum of 1 byte | 120 ns |
+
+Large messages are fastest when the store has about 1,000 blocks or more for each queue, busy or idle. With fewer, the pages are smaller. Under 16 blocks a queue, a page is one block, and a large message takes up to about twice as long.
 
 ## What's proved, and what's tested
 Proved, for every call that returns:
 - `enqueue` and `dequeue` never allocate or free memory.
-- A queue's accepted count always equals its sent, waiting and dropped counts together, in messages and in bytes. `enqueue` counts each message that it accepts, and `dequeue` counts as sent each one that it returns. That the waiting and dropped counts match what's in the store is only tested.
+- A queue's accepted count always equals its sent, waiting and dropped counts together, in messages and in bytes, since the sent count is worked out from the other three. `enqueue` counts each message that it accepts, and `dequeue` counts as sent each one that it returns. That the waiting and dropped counts match what's in the store is only tested.
 - `enqueue` refuses exactly the three cases above, and then changes nothing. A `dequeue` that fails leaves every message and count as it was.
 
 Only tested, on generated runs:
 - Messages come out intact and in their queue's order, and the choices of what to send and what to drop match a plain model's.
-- Each block is either free or belongs to exactly one message.
+- Each block is either free or belongs to exactly one message, and the extra blocks are always enough.
 - Over any stretch in which two queues stay busy, their bytes per unit of weight differ by at most the quantum, plus each one's largest message divided by its weight.
 - Choosing what to send never visits an idle queue.
+
+test/load.sh also checks that the long dive gives the same answers as it did before the scheduler was tuned.
 
 Checked at run time: indexes, overflow and the limits above. Passing `Scheduler.new` a number outside its limits, or `stats` an unknown queue, is a panic. slow/largest.stet tries the largest store, by hand.
