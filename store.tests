@@ -36,9 +36,14 @@ test "a size on either side of 64 KiB is found from both ends, wherever the page
   (size, shift) = (each(65_535, 65_536, 65_537, 65_600, 131_072 + 5), each(0, 1, 6))
   lead_size = each(1, 62 * 64, 63 * 64, 64 * 64)
   huge = List.filled(size, u8(7))
-  var blocks = Store.with_pages(4200, 1, shift)
-  blocks.save_lone(huge[..lead_size])
-  var chain = blocks.chain_lone()
+  var blocks = Store.with_pages(4200, 1, shift), chain = Chain.new()
+
+  // This reverses the spare pages, so that a page's neighbors in memory aren't those in its chain.
+  page_size = 64 << shift
+  while blocks.has_room_for(page_size) { blocks.save(edit chain, huge[..page_size]) }
+  while not chain.is_empty() { _ = blocks.read_back(edit chain) }
+
+  blocks.save(edit chain, huge[..lead_size])
   blocks.save(edit chain, huge)
   blocks.save(edit chain, huge)
   expect blocks.discard_newest(edit chain) == size
