@@ -70,7 +70,7 @@ bench/dive.stet offers 50 million readings, packets and pings to 48 queues that 
 | That overload, beside a million idle queues | 50 ns |
 | Mixed sizes, with a quantum of 1 byte | 120 ns |
 
-Large messages are fastest when the store has about 1,000 blocks or more for each queue, busy or idle. With fewer, the pages are smaller. Under 16 blocks a queue, a page is one block, and a large message takes up to about twice as long.
+Large messages are fastest when the store has about 1,000 blocks or more for each queue, busy or idle. With fewer, the pages are smaller. Under 16 blocks a queue, a page is one block, and a large message takes two or three times as long.
 
 ## What's proved, and what's tested
 Proved, for every call that returns:
