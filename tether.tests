@@ -121,18 +121,29 @@ test "a queue that has been sending is judged by what it holds now" {
   expect link.drain() == ["0:p", "1:b1", "1:b2", "2:c"]
 }
 
-// The real scheduler and the model side by side, with a count of what each queue was given.
-type Pair { link: Scheduler, model: Model, offered: List<Tally>, serial: Int = 0 }
+// The real scheduler and the model side by side, with counts of what went in and came out.
+type Pair {
+  link: Scheduler,
+  model: Model,
+  offered: List<Tally>,
+  received: List<Tally>,
+  serial: Int = 0,
+}
 
-// A store this small would have pages of one block, so the test chooses their size.
-fn Pair.new(weights: [Weight], blocks: BlockCount, quantum: Quantum, shift: PageShift) -> Pair {
-  var link = Scheduler.new(weights, blocks, quantum)
-  link.store = Store.with_pages(blocks, weights.size, shift)
+fn Pair.new(weights: [Weight], blocks: BlockCount, quantum: Quantum) -> Pair {
   Pair {
-    link,
+    link: Scheduler.new(weights, blocks, quantum),
     model: Model.new(weights.map(weight => Int(weight)), blocks, quantum),
     offered: weights.map(_ => Tally {}),
+    received: weights.map(_ => Tally {}),
   }
+}
+
+// A small store would have pages of one block, so this lets a test choose their size.
+fn Pair.paged(weights: [Weight], blocks: BlockCount, quantum: Quantum, shift: PageShift) -> Pair {
+  var pair = Pair.new(weights, blocks, quantum)
+  pair.link.store = Store.with_pages(blocks, weights.size, shift)
+  pair
 }
 
 fn Pair.enqueue(edit self, queue: Int, size: Int) {
@@ -163,6 +174,10 @@ fn Pair.dequeue(edit self, room: Int) {
   sent = @link.dequeue(edit buffer)
   expect sent.map(it => (it.queue, copy buffer[..it.size])) == @model.dequeue()
   expect buffer[needed..] == List.filled(room - needed, u8(255))
+  if sent is some(it) {
+    @received[it.queue].messages += 1
+    @received[it.queue].bytes += it.size
+  }
 }
 
 fn tally_of(messages: [List<u8>]) -> Tally {
@@ -174,6 +189,7 @@ fn Pair.audit(self) {
   for number in 0..@link.queue_count() {
     counts = @link.stats(number)
     expect counts.accepted == @offered[number]
+    expect counts.sent == @received[number]
     expect counts.waiting == tally_of(@model.waiting[number])
     expect counts.dropped == tally_of(@model.dropped[number])
   }
@@ -192,7 +208,7 @@ test "it agrees with the model" (
   shift: PageShift,
   steps: [Step],
 ) {
-  var pair = Pair.new([weights[0], weights[1], weights[2]], 3 + spare, Int(quantum) + 1, shift)
+  var pair = Pair.paged([weights[0], weights[1], weights[2]], 3 + spare, Int(quantum) + 1, shift)
   for step in steps {
     match step {
       :enqueue(queue, size) => pair.enqueue(queue % 3, Int(size) + 1)
@@ -208,7 +224,7 @@ test "it agrees with the model" (
 test "it agrees with the model over a long run" (seed: u32, shift: PageShift) {
   var rng = random.new(seed)
   weights = List<Weight>.filled_by(1 + rng.below(13), _ => 1 + rng.below(5))
-  var pair = Pair.new(weights, 8 + rng.below(40), 1 << rng.below(10), shift)
+  var pair = Pair.paged(weights, 8 + rng.below(40), 1 << rng.below(10), shift)
   for spell in 0..6 {
     for _ in 0..100 {
       if rng.chance(if spell % 2 == 0 { 0.8 } else { 0.3 }) {
@@ -228,7 +244,7 @@ test "it agrees with the model on a dive with large messages" (seed: u32, shift:
   set_time_limit(120s)
   var rng = random.new(seed)
   weights = List<Weight>.filled_by(1 + rng.below(6), _ => 1 + rng.below(8))
-  var pair = Pair.new(weights, 1100 + rng.below(2000), 256, shift)
+  var pair = Pair.paged(weights, 1100 + rng.below(2000), 256, shift)
   for offer_chance in [0.3, 0.9, 0.5, 0.1, 0.45] {
     for _ in 0..40 {
       if rng.chance(offer_chance) {
@@ -241,6 +257,49 @@ test "it agrees with the model on a dive with large messages" (seed: u32, shift:
 
     pair.audit()
   }
+}
+
+// Overfills the store twice, with messages of up to a queue's share of it, and drains it after
+// each.
+fn Pair.flood_and_drain(edit self, edit rng: random.Rng) {
+  queue_count = @link.queue_count()
+  largest = 64 * @model.block_count / queue_count
+  for _ in 0..2 {
+    for _ in 0..8 * queue_count + 40 {
+      if rng.chance(0.85) {
+        @enqueue(rng.below(queue_count), 1 + rng.below(if rng.chance(0.3) { 64 } else { largest }))
+      } else {
+        @dequeue(if rng.chance(0.9) { largest } else { rng.below(64) })
+      }
+    }
+
+    @audit()
+    while @model.choose() is not none { @dequeue(largest) }
+    @audit()
+  }
+
+  expect @model.dropped.any(lost => not lost.is_empty())
+}
+
+test "with the store that it makes for itself, it agrees with the model on every size of page" {
+  set_time_limit(120s)
+  (queue_count, shift) = (each(1, 3, 14), each(0..=6))
+
+  // This is the smallest store that gets such pages, so it has the fewest blocks to spare.
+  block_count = queue_count * max(16 * ((1 << shift) - 1), 2)
+  var rng = random.new(u32(block_count))
+  var pair = Pair.new(List<Weight>.filled_by(queue_count, _ => 1 + rng.below(8)), block_count, 256)
+  expect pair.link.store.pages.blocks_each() == 1 << shift
+  pair.flood_and_drain(edit rng)
+}
+
+test "it agrees with the model on dozens or hundreds of queues" (seed: u32) {
+  set_time_limit(120s)
+  var rng = random.new(seed)
+  queue_count = if rng.chance(0.8) { rng.between(14, 70) } else { rng.between(250, 300) }
+  weights = List<Weight>.filled_by(queue_count, _ => 1 + rng.below(8))
+  var pair = Pair.new(weights, queue_count * rng.between(1, 50), 1 << rng.below(10))
+  pair.flood_and_drain(edit rng)
 }
 
 test "each failure says what was wrong" {
