@@ -30,7 +30,7 @@ pub fn owns_each_block_once(store: Store, chains: [Chain]) -> Bool {
 
   var spares = copy store.pages
   for _ in 0..page_owners.count(count => count == 0) {
-    page_owners[spares.borrow() / page_blocks] += 1
+    page_owners[spares.borrow(proof_only(0)) / page_blocks] += 1
   }
 
   block_owners.all(count => count <= 1)

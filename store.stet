@@ -8,8 +8,10 @@
 //
 // While the link keeps up, most messages come to an empty store and leave before the next arrives.
 // Such a lone message is just copied to the first blocks, and joins a chain only if it has to.
+//
+// A call's `owner` is the number of its chain. Only the proofs read it, so tests can leave it out.
 
-import ./pages { Block, PageShift, Pages }
+import ./pages { Block, Borrower, Loan, PageShift, Pages }
 import ./readings { is_reading }
 import ./sizes { Sizes }
 
@@ -46,6 +48,8 @@ pub type Store {
   pub readonly lone_size: u32 = 0,
 }
 
+fn first_owner() -> Borrower { proof_only(0) }
+
 pub fn blocks_for(size: Size) -> Size {
   // They hold the message, and one fewer wouldn't.
   claim (result - 1) * block_size < size <= result * block_size
@@ -65,7 +69,7 @@ pub fn Store.with_pages(block_count: BlockCount, chain_count: Size, shift: PageS
   Store {
     bytes: List.filled((page_count << shift) * block_size, u8(0)),
     sizes: Sizes.new(page_count << shift),
-    pages: Pages.new(page_count, shift),
+    pages: Pages.new(page_count, shift, proof_only(chain_count)),
     capacity: u32(block_count * block_size),
     unchained_count: u32(block_count),
   }
@@ -106,14 +110,14 @@ pub inline fn Store.move_out_lone(edit self, edit out: [u8]) {
 }
 
 // Returns a chain of the lone message. It needn't be moved, since fresh pages are lent in order.
-pub fn Store.chain_lone(edit self) -> Chain {
+pub fn Store.chain_lone(edit self, owner: Borrower = first_owner()) -> Chain {
   require @lone_size > 0
 
   size = replace(edit @lone_size, 0)
   tail = u32(blocks_for(size))
   @pages.reset()
-  var page = @pages.borrow()
-  while page + @pages.blocks_from(page) < tail { page = @pages.borrow_after(page) }
+  var page = @pages.borrow(owner)
+  while page + @pages.blocks_from(page) < tail { page = @pages.borrow_after(page, owner) }
 
   @sizes.set(@pages, 0, tail - 1, size)
   @unchained_count -= tail
@@ -126,15 +130,20 @@ pub inline fn Store.oldest_size(self, chain: Chain) -> u32 {
 }
 
 // Copies a message to the back of a chain.
-pub inline fn Store.save(edit self, edit chain: Chain, message: [u8]) {
+pub inline fn Store.save(
+  edit self,
+  edit chain: Chain,
+  message: [u8],
+  owner: Borrower = first_owner(),
+) {
   require message.size > 0, @has_room_for(message.size)
 
   var first = chain.tail
   if chain.is_empty() {
-    first = @pages.borrow()
+    first = @pages.borrow(owner)
     chain.head = first
   } else if @pages.is_boundary(first) {
-    first = @pages.borrow_after(first - 1)
+    first = @pages.borrow_after(first - 1, owner)
   }
 
   size = u32(message.size)
@@ -147,14 +156,19 @@ pub inline fn Store.save(edit self, edit chain: Chain, message: [u8]) {
     @sizes.set(@pages, first, first, size)
     @unchained_count -= 1
   } else {
-    chain.tail = @write_pages(first, message)
+    chain.tail = @write_pages(first, message, owner)
     @sizes.set(@pages, first, chain.tail - 1, size)
     @unchained_count -= u32(blocks_for(size))
   }
 }
 
 // Copies a chain's oldest message out, and frees its blocks. `out` has to be that message's size.
-pub inline fn Store.move_out(edit self, edit chain: Chain, edit out: [u8]) {
+pub inline fn Store.move_out(
+  edit self,
+  edit chain: Chain,
+  edit out: [u8],
+  owner: Borrower = first_owner(),
+) {
   require not chain.is_empty()
 
   var end = chain.head + 1
@@ -163,21 +177,21 @@ pub inline fn Store.move_out(edit self, edit chain: Chain, edit out: [u8]) {
     readings.unpack(@bytes[at..at + block_size], edit out)
     @unchained_count += 1
   } else {
-    end = @read_pages(chain.head, edit out)
+    end = @read_pages(chain.head, edit out, owner)
     @unchained_count += u32(blocks_for(out.size))
   }
 
   chain.messages -= 1
   chain.bytes -= u32(out.size)
   if chain.is_empty() {
-    @pages.give_back(end - 1)
+    @pages.give_back_first(end - 1, owner)
   } else {
-    chain.head = if @pages.is_boundary(end) { @finish_page(end - 1) } else { end }
+    chain.head = if @pages.is_boundary(end) { @finish_page(end - 1, owner) } else { end }
   }
 }
 
 // Frees the blocks of a chain's newest message without reading them, and returns its size.
-pub fn Store.discard_newest(edit self, edit chain: Chain) -> u32 {
+pub fn Store.discard_newest(edit self, edit chain: Chain, owner: Borrower = first_owner()) -> u32 {
   require not chain.is_empty()
 
   size = @sizes.ending_at(@pages, chain.tail - 1)
@@ -188,13 +202,13 @@ pub fn Store.discard_newest(edit self, edit chain: Chain) -> u32 {
   var left = blocks_for(size), last = chain.tail - 1
   while left > @pages.blocks_through(last) {
     left -= @pages.blocks_through(last)
-    @pages.give_back(last)
+    @pages.give_back_last(last, owner)
     last = @pages.previous_end(last) - 1
   }
 
   chain.tail = last + 1 - u32(left)
   if chain.is_empty() or @pages.is_boundary(chain.tail) {
-    @pages.give_back(last)
+    @pages.give_back_last(last, owner)
     chain.tail = @pages.previous_end(last)
   }
 
@@ -204,13 +218,13 @@ pub fn Store.discard_newest(edit self, edit chain: Chain) -> u32 {
 // Borrows more pages as it needs them. Returns one past the message's last block.
 //
 // `simd` gives this and read_pages wider copies, and keeps them from crowding a reading's path.
-simd fn Store.write_pages(edit self, first: Block, message: [u8]) -> Block {
+simd fn Store.write_pages(edit self, first: Block, message: [u8], owner: Borrower) -> Block {
   var block = first, rest = message, room = @pages.blocks_from(first) * block_size
   while rest.size > room {
     at = Int(block) * block_size
     copy_blocks(edit @bytes[at..at + room], rest[..room])
     rest = rest[room..]
-    block = @pages.borrow_after(block)
+    block = @pages.borrow_after(block, owner)
     room = @pages.blocks_each() * block_size
   }
 
@@ -220,7 +234,7 @@ simd fn Store.write_pages(edit self, first: Block, message: [u8]) -> Block {
 }
 
 // Gives back each of the message's pages but the last. Returns one past its last block.
-simd fn Store.read_pages(edit self, first: Block, edit out: [u8]) -> Block {
+simd fn Store.read_pages(edit self, first: Block, edit out: [u8], owner: Borrower) -> Block {
   var block = first, finished = first, done = 0, room = @pages.blocks_from(first) * block_size
   while out.size - done > room {
     at = Int(block) * block_size
@@ -231,7 +245,12 @@ simd fn Store.read_pages(edit self, first: Block, edit out: [u8]) -> Block {
     room = @pages.blocks_each() * block_size
   }
 
-  if done > 0 { @pages.give_back_all(first, finished) }
+  spec loan = @pages.loans[owner]
+  spec kept = Loan { ..loan, start: loan.start + @pages.offset(first) + done / block_size }
+  if done > 0 {
+    @pages.give_back_all(first, finished, owner, proof_only(kept))
+  }
+
   (at, left) = (Int(block) * block_size, out.size - done)
   out[done..].copy_from(@bytes[at..at + left])
   block + u32(blocks_for(left))
@@ -250,8 +269,8 @@ inline fn copy_blocks(edit to: [u8], from: [u8]) {
 }
 
 // Gives back the page that has this block, and returns the first block of the next.
-fn Store.finish_page(edit self, block: Block) -> Block {
+fn Store.finish_page(edit self, block: Block, owner: Borrower) -> Block {
   next = @pages.next_start(block)
-  @pages.give_back(block)
+  @pages.give_back_first(block, owner)
   next
 }

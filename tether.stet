@@ -149,7 +149,7 @@ pub fn Scheduler.dequeue(edit self, edit buffer: [u8]) -> Sent? fails BufferTooS
   size = sender.seat.cost
   if size > buffer.size { fail BufferTooSmall { needed: size } }
 
-  @store.move_out(edit sender.chain, edit buffer[..size])
+  @store.move_out(edit sender.chain, edit buffer[..size], proof_only(queue))
   if sender.chain.is_empty() {
     @turns.retire_first(edit @queues)
   } else {
@@ -189,7 +189,7 @@ inline fn Scheduler.send_lone(edit self, edit buffer: [u8]) -> Sent? {
 // This and make_room are `simd` only so that they aren't inlined, which slows the common path.
 simd fn Scheduler.line_up_lone(edit self) {
   (queue, size) = (@lone.queue, @store.lone_size)
-  @queues[queue].chain = @store.chain_lone()
+  @queues[queue].chain = @store.chain_lone(proof_only(queue))
   @longest.note_growth(queue, size)
   @turns.join(edit @queues, queue, size)
   if @lone.has_turn { _ = @turns.choose(edit @queues) }
@@ -198,7 +198,7 @@ simd fn Scheduler.line_up_lone(edit self) {
 inline fn Scheduler.append(edit self, queue: u32, bytes: [u8]) {
   if @queues[queue].chain.is_empty() { @turns.join(edit @queues, queue, u32(bytes.size)) }
   edit owner = @queues[queue]
-  @store.save(edit owner.chain, bytes)
+  @store.save(edit owner.chain, bytes, proof_only(queue))
   @longest.note_growth(queue, owner.length())
 }
 
@@ -217,6 +217,6 @@ simd fn Scheduler.make_room(edit self, queue: Int, size: Size) -> Bool {
 // The oldest message goes last, so a queue keeps its turn and its credit while it has any left.
 fn Scheduler.drop_newest(edit self, queue: u32) {
   edit victim = @queues[queue]
-  @dropped[queue].add(@store.discard_newest(edit victim.chain))
+  @dropped[queue].add(@store.discard_newest(edit victim.chain, proof_only(queue)))
   if victim.chain.is_empty() { @turns.leave(edit @queues, queue) }
 }
