@@ -5,30 +5,118 @@
 
 import ./pages { Block, Pages }
 
-pub type Sizes { marks: List<u16> }
+pub type Sizes { pub readonly marks: List<u16> }
 
-pub fn Sizes.new(block_count: Size) -> Sizes { Sizes { marks: List.filled(block_count, u16(0)) } }
+// One message's blocks, in order. Only the proofs need them.
+type Blocks = ProofOnly<List<Int>>
+
+pub fn Sizes.new(block_count: Size) -> Sizes {
+  claim result.marks.size == block_count
+
+  Sizes { marks: List.filled(block_count, u16(0)) }
+}
+
+// Whether both ends of a message that has these blocks give this size.
+pub spec fn Sizes.records(self, blocks: [Int], size: Int) -> Bool {
+  last = blocks.size - 1
+  if blocks.is_empty() or size <= 0 { return false }
+  if size < 1 << 16 {
+    return @mark(blocks[0]) == size and @mark(blocks[last]) == size
+  }
+
+  blocks.size >= 6
+    and @records_huge(blocks[0], blocks[1], blocks[2], size)
+    and @records_huge(blocks[last], blocks[last - 1], blocks[last - 2], size)
+}
+
+spec fn Sizes.records_huge(self, end: Int, second: Int, third: Int, size: Int) -> Bool {
+  @mark(end) == 0 and @mark(second) * (1 << 16) + @mark(third) == size
+}
+
+pub spec fn Sizes.mark(self, block: Int) -> Int { @marks.get(block) else 0 }
+
+// Whether the pages lead through these blocks in both directions, and each has a mark of its own.
+pub spec fn Sizes.can_follow(self, pages: Pages, blocks: [Int]) -> Bool {
+  pages.has_geometry()
+    and @marks.size == pages.block_count()
+    and not blocks.is_empty()
+    and (every block in blocks { 0 <= block < @marks.size })
+    and blocks.all_distinct(block => block)
+    and every at in 1..blocks.size {
+      pages.successor(blocks[at - 1]) == blocks[at]
+        and pages.predecessor(blocks[at]) == blocks[at - 1]
+    }
+}
 
 // The message's pages have to be linked already.
-pub inline fn Sizes.set(edit self, pages: Pages, first: Block, last: Block, size: u32) {
-  mark = u16.of(size) else return @set_huge(pages, first, last, size)
+pub inline fn Sizes.set(
+  edit self,
+  pages: Pages,
+  first: Block,
+  last: Block,
+  size: u32,
+  blocks: Blocks,
+) {
+  proved require @can_follow(pages, blocks)
+    and first == blocks[0]
+    and last == blocks[blocks.size - 1]
+  proved require 0 < size <= 64 * blocks.size
+  claim never panics
+  claim @records(blocks, size) and @marks.size == old @marks.size
+  claim every block in 0..@marks.size {
+    blocks.has(block) or @mark(block) == (old self).mark(block)
+  }
+
+  mark = u16.of(size) else return @set_huge(pages, first, last, size, blocks)
   @marks[first] = mark
   @marks[last] = mark
 }
 
 // The size of the message that starts with this block.
-pub inline fn Sizes.starting_at(self, pages: Pages, first: Block) -> u32 {
+pub inline fn Sizes.starting_at(
+  self,
+  pages: Pages,
+  first: Block,
+  blocks: Blocks,
+  size: ProofOnly<Int>,
+) -> u32 {
+  proved require @can_follow(pages, blocks) and first == blocks[0] and @records(blocks, size)
+  claim never panics
+  claim result == size
+
   if @marks[first] != 0 { return @marks[first] }
   @read_huge(first, block => pages.block_after(block))
 }
 
 // The size of the message that ends with this block.
-pub fn Sizes.ending_at(self, pages: Pages, last: Block) -> u32 {
+pub fn Sizes.ending_at(
+  self,
+  pages: Pages,
+  last: Block,
+  blocks: Blocks,
+  size: ProofOnly<Int>,
+) -> u32 {
+  proved require @can_follow(pages, blocks)
+    and last == blocks[blocks.size - 1]
+    and @records(blocks, size)
+  claim never panics
+  claim result == size
+
   if @marks[last] != 0 { return @marks[last] }
   @read_huge(last, block => pages.block_before(block))
 }
 
-fn Sizes.set_huge(edit self, pages: Pages, first: Block, last: Block, size: u32) {
+fn Sizes.set_huge(edit self, pages: Pages, first: Block, last: Block, size: u32, blocks: Blocks) {
+  proved require @can_follow(pages, blocks)
+    and first == blocks[0]
+    and last == blocks[blocks.size - 1]
+  proved require 1 << 16 <= size <= 64 * blocks.size
+  claim never panics
+  claim @records(blocks, size) and @marks.size == old @marks.size
+  claim every block in 0..@marks.size {
+    blocks.has(block) or @mark(block) == (old self).mark(block)
+  }
+
   @write_huge(first, size, block => pages.block_after(block))
   @write_huge(last, size, block => pages.block_before(block))
 }

@@ -11,7 +11,7 @@ pub fn owns_each_block_once(store: Store, chains: [Chain]) -> Bool {
     var block = chain.head, bytes = 0
     for _ in 0..chain.messages {
       if bytes > 0 and store.pages.is_boundary(block) { block = store.pages.next_start(block - 1) }
-      size = Int(store.sizes.starting_at(store.pages, block))
+      size = Int(store.sizes.starting_at(store.pages, block, proof_only([]), proof_only(0)))
       for step in 0..size.ceil_div(64) {
         if step > 0 and store.pages.is_boundary(block) { block = store.pages.next_start(block - 1) }
         if bytes + step == 0 or store.pages.is_boundary(block) {

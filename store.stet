@@ -119,14 +119,14 @@ pub fn Store.chain_lone(edit self, owner: Borrower = first_owner()) -> Chain {
   var page = @pages.borrow(owner)
   while page + @pages.blocks_from(page) < tail { page = @pages.borrow_after(page, owner) }
 
-  @sizes.set(@pages, 0, tail - 1, size)
+  @sizes.set(@pages, 0, tail - 1, size, proof_only([]))
   @unchained_count -= tail
   Chain { head: 0, tail, messages: 1, bytes: size }
 }
 
 // This means nothing for an empty chain.
 pub inline fn Store.oldest_size(self, chain: Chain) -> u32 {
-  @sizes.starting_at(@pages, chain.head)
+  @sizes.starting_at(@pages, chain.head, proof_only([]), proof_only(0))
 }
 
 // Copies a message to the back of a chain.
@@ -153,11 +153,11 @@ pub inline fn Store.save(
     at = Int(first) * block_size
     readings.pack(edit @bytes[at..at + block_size], message)
     chain.tail = first + 1
-    @sizes.set(@pages, first, first, size)
+    @sizes.set(@pages, first, first, size, proof_only([]))
     @unchained_count -= 1
   } else {
     chain.tail = @write_pages(first, message, owner)
-    @sizes.set(@pages, first, chain.tail - 1, size)
+    @sizes.set(@pages, first, chain.tail - 1, size, proof_only([]))
     @unchained_count -= u32(blocks_for(size))
   }
 }
@@ -194,7 +194,7 @@ pub inline fn Store.move_out(
 pub fn Store.discard_newest(edit self, edit chain: Chain, owner: Borrower = first_owner()) -> u32 {
   require not chain.is_empty()
 
-  size = @sizes.ending_at(@pages, chain.tail - 1)
+  size = @sizes.ending_at(@pages, chain.tail - 1, proof_only([]), proof_only(0))
   chain.messages -= 1
   chain.bytes -= size
   @unchained_count += u32(blocks_for(size))
