@@ -49,11 +49,10 @@ pub inline fn pack(edit block: [u8], reading: [u8]) {
 }
 
 // The first word is written last, so that a caller who reads a header at once needn't wait.
-pub inline fn unpack(block: [u8], edit reading: [u8]) {
+pub inline fn unpack(block: [u8], edit reading: [u8], packed: ProofOnly<List<u8>>) {
   require block.size == 64, is_reading(reading.size)
-  claim every packed: List<u8> {
-    if packed.size == reading.size and is_packed(block, 0, packed) { reading == packed }
-  }
+  proved require packed.size == reading.size and is_packed(block, 0, packed)
+  claim reading == packed
 
   half_size = min(32, reading.size)
   back = reading.size - half_size

@@ -11,6 +11,8 @@
 //
 // A call's `owner` is the number of its chain. Only the proofs read it, so tests can leave it out.
 
+part proofs/store
+
 import ./pages { Block, Borrower, Loan, PageShift, Pages }
 import ./readings { is_reading }
 import ./sizes { Sizes }
@@ -36,6 +38,10 @@ pub fn Chain.new() -> Chain { Chain {} }
 
 pub fn Chain.is_empty(self) -> Bool { @bytes == 0 }
 
+// What the proofs know of a chain: its messages, oldest first, and the place in its loan at which
+// each starts. One more place follows those, which is where the next message will go.
+pub spec data Held { messages: List<List<u8>> = [], starts: List<Int> = [0] }
+
 pub type Store {
   bytes: List<u8>,
   sizes: Sizes,
@@ -46,6 +52,8 @@ pub type Store {
   unchained_count: u32,
   // The size of the lone message, or 0 if there's none. While there's one, every chain is empty.
   pub readonly lone_size: u32 = 0,
+  pub readonly lone_message: ProofOnly<List<u8>> = proof_only([]),
+  pub readonly held: ProofOnly<List<Held>>,
 }
 
 fn first_owner() -> Borrower { proof_only(0) }
@@ -59,54 +67,98 @@ pub fn blocks_for(size: Size) -> Size {
 
 // Takes the largest pages for which the extra blocks are at most an eighth of the store.
 pub fn Store.new(block_count: BlockCount, chain_count: Size) -> Store {
+  claim never panics
+  claim result.is_new(block_count, chain_count)
+
   var shift: PageShift = 6
   while shift > 0 and extra_blocks(block_count, chain_count, shift) > block_count / 8 { shift -= 1 }
   Store.with_pages(block_count, chain_count, shift)
 }
 
 pub fn Store.with_pages(block_count: BlockCount, chain_count: Size, shift: PageShift) -> Store {
+  proved require extra_blocks(block_count, chain_count, shift) <= block_count / 8
+  claim never panics
+  claim result.is_new(block_count, chain_count)
+
   page_count = (block_count + extra_blocks(block_count, chain_count, shift)) >> shift
-  Store {
+  proof pages.rounding_to_pages(block_count + extra_blocks(block_count, chain_count, shift), shift)
+  store = Store {
     bytes: List.filled((page_count << shift) * block_size, u8(0)),
     sizes: Sizes.new(page_count << shift),
     pages: Pages.new(page_count, shift, proof_only(chain_count)),
     capacity: u32(block_count * block_size),
     unchained_count: u32(block_count),
+    held: proof_only(range_list(0, chain_count).map(_ => Held {})),
   }
+
+  proof { unfold store.is_sound() }
+  store
 }
 
 // At worst, each chain that isn't empty uses just one block of its first page, and one of its last.
 fn extra_blocks(block_count: BlockCount, chain_count: Size, shift: PageShift) -> Size {
+  claim never panics
+  claim result == slack_for(min(max(chain_count, 1), block_count), shift)
+
   min(max(chain_count, 1), block_count) * 2 * ((1 << shift) - 1)
 }
 
-pub fn Store.free_count(self) -> Size { @unchained_count - blocks_for(@lone_size) }
+pub fn Store.free_count(self) -> Size {
+  proved require @is_sound()
+  claim never panics
+  claim result == @room() - blocks_in(@lone_size)
+
+  proof totals(self)
+  @unchained_count - blocks_for(@lone_size)
+}
 
 // This doesn't count a lone message, which has to join its chain first.
-pub fn Store.has_room_for(self, size: Size) -> Bool { blocks_for(size) <= @unchained_count }
+pub fn Store.has_room_for(self, size: Size) -> Bool {
+  claim result == (blocks_in(size) <= @room())
+
+  blocks_for(size) <= @unchained_count
+}
 
 // Copies a message into an empty store.
 pub inline fn Store.save_lone(edit self, message: [u8]) {
   require 0 < message.size <= @capacity, @lone_size == 0
+  proved require @is_sound() and @has_no_chained()
+  claim never panics
+  claim @is_sound() and @has_chains_of(old self) and @lone_message == message
 
+  spec before = self
+  proof totals(self)
   @lone_size = u32(message.size)
+  @lone_message = proof_only(message)
   if is_reading(message.size) {
     readings.pack(edit @bytes[..block_size], message)
   } else {
     @bytes[..message.size].copy_from(message)
   }
+
+  proof lone_change_is_sound(before, self)
 }
 
 // Copies the lone message out, which leaves the store empty.
 pub inline fn Store.move_out_lone(edit self, edit out: [u8]) {
   require out.size == @lone_size
+  proved require @is_sound() and @lone_size > 0
+  claim never panics
+  claim @is_sound() and @has_chains_of(old self) and @lone_size == 0
+  claim out == old @lone_message
 
+  spec before = self
+  proof totals(self)
+  proof lone_is_stored(self)
   @lone_size = 0
   if is_reading(out.size) {
-    readings.unpack(@bytes[..block_size], edit out)
+    readings.unpack(@bytes[..block_size], edit out, @lone_message)
   } else {
     out.copy_from(@bytes[..out.size])
   }
+
+  @lone_message = proof_only([])
+  proof lone_change_is_sound(before, self)
 }
 
 // Returns a chain of the lone message. It needn't be moved, since fresh pages are lent in order.
@@ -174,7 +226,7 @@ pub inline fn Store.move_out(
   var end = chain.head + 1
   if is_reading(out.size) {
     at = Int(chain.head) * block_size
-    readings.unpack(@bytes[at..at + block_size], edit out)
+    readings.unpack(@bytes[at..at + block_size], edit out, proof_only(@held[owner].messages[0]))
     @unchained_count += 1
   } else {
     end = @read_pages(chain.head, edit out, owner)

@@ -462,3 +462,9 @@ proof fn taking_back_is_sound(before: Pages, after: Pages, borrower: Int, from: 
   prove after.lent_count() == before.lent_count() - (to - from)
   unfold after.is_sound()
 }
+
+// A count of blocks loses less than a page when it's rounded down to whole pages.
+pub proof fn rounding_to_pages(count: Int, shift: PageShift) {
+  require count >= 0
+  claim count - size_for(shift) < (count >> shift) << shift <= count by { cases shift }
+}
