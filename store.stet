@@ -149,7 +149,7 @@ pub inline fn Store.move_out_lone(edit self, edit out: [u8]) {
 
   spec before = self
   proof totals(self)
-  proof lone_is_stored(self)
+  proof about_lone(self)
   @lone_size = 0
   if is_reading(out.size) {
     readings.unpack(@bytes[..block_size], edit out, @lone_message)
@@ -164,16 +164,38 @@ pub inline fn Store.move_out_lone(edit self, edit out: [u8]) {
 // Returns a chain of the lone message. It needn't be moved, since fresh pages are lent in order.
 pub fn Store.chain_lone(edit self, owner: Borrower = first_owner()) -> Chain {
   require @lone_size > 0
+  proved require @is_sound() and 0 <= owner < @chain_count()
+  claim never panics
+  claim terminates
+  claim @has_changed(old self, owner, [old @lone_message]) and @has_chain(owner, result)
 
+  spec before = self
+  spec from = @loan(owner).end()
+  proof about_chain(self, owner)
+  proof about_lone(self)
   size = replace(edit @lone_size, 0)
   tail = u32(blocks_for(size))
   @pages.reset()
   var page = @pages.borrow(owner)
-  while page + @pages.blocks_from(page) < tail { page = @pages.borrow_after(page, owner) }
+  while page + @pages.blocks_from(page) < tail {
+    invariant @pages.has_grown(before.pages, owner) and page < tail
+    invariant @pages.has_lent_in_order(owner, page)
+    decreases tail - page
 
-  @sizes.set(@pages, 0, tail - 1, size, proof_only([]))
+    page = @pages.borrow_after(page, owner)
+  }
+
+  spec blocks = @loan(owner).blocks[from..from + tail]
+  proof can_follow_loan(@sizes, @pages, owner, from, from + tail)
+  @sizes.set(@pages, 0, tail - 1, size, proof_only(blocks))
   @unchained_count -= tail
-  Chain { head: 0, tail, messages: 1, bytes: size }
+  @held = proof_only(
+    @held.with_item_at(owner, Held { messages: [@lone_message], starts: [from, from + tail] })
+  )
+  @lone_message = proof_only([])
+  chain = Chain { head: 0, tail, messages: 1, bytes: size }
+  proof chaining_is_sound(before, self, owner, chain)
+  chain
 }
 
 // This means nothing for an empty chain.
@@ -189,7 +211,18 @@ pub inline fn Store.save(
   owner: Borrower = first_owner(),
 ) {
   require message.size > 0, @has_room_for(message.size)
+  proved require @is_sound() and @has_chain(owner, chain) and @lone_size == 0
+  claim never panics
+  claim terminates
+  claim @has_changed(old self, owner, (old self).messages(owner) + [message])
+    and @has_chain(owner, chain)
 
+  spec before = self
+  spec from = @next_place(owner)
+  spec to = from + blocks_in(message.size)
+  proof about_chain(self, owner)
+  proof about_ends(self, owner, chain)
+  proof extra_blocks_are_enough(self, owner, blocks_in(message.size))
   var first = chain.tail
   if chain.is_empty() {
     first = @pages.borrow(owner)
@@ -198,6 +231,8 @@ pub inline fn Store.save(
     first = @pages.borrow_after(first - 1, owner)
   }
 
+  prove @pages.has_grown(before.pages, owner) and @pages.is_in_last_page(owner, from, first)
+  proof pages.page_around(@pages, owner, from)
   size = u32(message.size)
   chain.messages += 1
   chain.bytes += size
@@ -205,13 +240,19 @@ pub inline fn Store.save(
     at = Int(first) * block_size
     readings.pack(edit @bytes[at..at + block_size], message)
     chain.tail = first + 1
-    @sizes.set(@pages, first, first, size, proof_only([]))
+    proof reading_is_written(before.bytes, @bytes, @pages, owner, from, message)
+    proof can_follow_loan(@sizes, @pages, owner, from, to)
+    @sizes.set(@pages, first, first, size, proof_only(@loan(owner).blocks[from..to]))
     @unchained_count -= 1
   } else {
     chain.tail = @write_pages(first, message, owner)
-    @sizes.set(@pages, first, chain.tail - 1, size, proof_only([]))
+    proof can_follow_loan(@sizes, @pages, owner, from, to)
+    @sizes.set(@pages, first, chain.tail - 1, size, proof_only(@loan(owner).blocks[from..to]))
     @unchained_count -= u32(blocks_for(size))
   }
+
+  @held = proof_only(@held.with_item_at(owner, @held[owner].with_newest(message, from)))
+  proof saving_is_sound(before, self, owner, message, chain)
 }
 
 // Copies a chain's oldest message out, and frees its blocks. `out` has to be that message's size.
@@ -271,17 +312,50 @@ pub fn Store.discard_newest(edit self, edit chain: Chain, owner: Borrower = firs
 //
 // `simd` gives this and read_pages wider copies, and keeps them from crowding a reading's path.
 simd fn Store.write_pages(edit self, first: Block, message: [u8], owner: Borrower) -> Block {
+  proved require @has_geometry() and @pages.is_sound() and 0 <= owner < @held.size
+  spec from = (old self).loan(owner).end() - (old @pages).page_size() + (old @pages).offset(first)
+  spec to = from + blocks_in(message.size)
+  proved require @pages.is_in_last_page(owner, from, first)
+    and message.size > 0
+    and not 8 <= message.size <= 64
+  proved require @pages.lent_count() + to - @loan(owner).end() <= @pages.block_count()
+  claim never panics
+  claim terminates
+  claim @pages.has_grown(old @pages, owner) and @pages.is_in_last_page(owner, to - 1, result - 1)
+  claim has_written(old @bytes, @bytes, @loan(owner).blocks, from, to, message)
+
+  spec before = self
+  spec var place = from
   var block = first, rest = message, room = @pages.blocks_from(first) * block_size
   while rest.size > room {
+    invariant @pages.has_grown(before.pages, owner) and @pages.is_in_last_page(owner, place, block)
+    invariant @pages.lent_count() - @loan(owner).end()
+      == before.pages.lent_count() - before.loan(owner).end()
+    invariant from <= place
+      and 64 * (place - from) < message.size
+      and rest == message[64 * (place - from)..]
+    invariant room == 64 * (@loan(owner).end() - place)
+    invariant has_written(before.bytes, @bytes, @loan(owner).blocks, from, place, message)
+    decreases rest.size
+
+    spec unwritten = @bytes
+    proof pages.page_around(@pages, owner, place)
     at = Int(block) * block_size
     copy_blocks(edit @bytes[at..at + room], rest[..room])
+    proof run_is_written(before.bytes, unwritten, @bytes, @pages, owner, from, place, room, message)
+    spec place = @loan(owner).end()
     rest = rest[room..]
     block = @pages.borrow_after(block, owner)
     room = @pages.blocks_each() * block_size
   }
 
+  spec unwritten = @bytes
+  proof pages.page_around(@pages, owner, place)
   at = Int(block) * block_size
   @bytes[at..at + rest.size].copy_from(rest)
+  proof run_is_written(
+    before.bytes, unwritten, @bytes, @pages, owner, from, place, rest.size, message,
+  )
   block + u32(blocks_for(rest.size))
 }
 
@@ -312,6 +386,7 @@ simd fn Store.read_pages(edit self, first: Block, edit out: [u8], owner: Borrowe
 // needs no call, which matters there.
 inline fn copy_blocks(edit to: [u8], from: [u8]) {
   require to.size == from.size
+  claim to == from
 
   if from.size == block_size {
     to[..block_size].copy_from(from[..block_size])

@@ -468,3 +468,65 @@ pub proof fn rounding_to_pages(count: Int, shift: PageShift) {
   require count >= 0
   claim count - size_for(shift) < (count >> shift) << shift <= count by { cases shift }
 }
+
+pub spec fn Pages.loan(self, borrower: Int) -> Loan { @loans.get(borrower) else Loan {} }
+
+pub spec fn Pages.differs_only_at(self, before: Pages, borrower: Int) -> Bool {
+  0 <= borrower < @loans.size
+    and @loans.size == before.loans.size
+    and @has_shape_of(before)
+    and @loans == before.loans.with_item_at(borrower, @loans[borrower])
+}
+
+// The borrower may have been lent more pages, and nothing else has changed.
+pub spec fn Pages.has_grown(self, before: Pages, borrower: Int) -> Bool {
+  @is_sound()
+    and @differs_only_at(before, borrower)
+    and @loan(borrower).start == before.loan(borrower).start
+    and before.loan(borrower).blocks.is_prefix_of(@loan(borrower).blocks)
+}
+
+// Whether this block has this place in the loan, which is in the borrower's last page.
+pub spec fn Pages.is_in_last_page(self, borrower: Int, at: Int, block: Int) -> Bool {
+  loan = @loan(borrower)
+  0 <= loan.start <= at < loan.end()
+    and loan.blocks[at] == block
+    and at == loan.end() - @page_size() + @offset(block)
+}
+
+// The only blocks that have been lent since a reset are this borrower's, up to this page.
+pub spec fn Pages.has_lent_in_order(self, borrower: Int, page: Int) -> Bool {
+  loan = @loan(borrower)
+  @returned.is_empty()
+    and @offset(page) == 0
+    and @first_fresh == page + @page_size()
+    and @lent_count() == @first_fresh
+    and loan.size() == @first_fresh
+    and loan.start >= 0
+    and every at in loan.start..loan.end() { loan.blocks[at] == at - loan.start }
+}
+
+// A loan's blocks can be followed by their links, in either direction.
+pub proof fn steps_through(pages: Pages, borrower: Int, at: Int) {
+  require pages.is_sound(), 0 <= borrower < pages.loans.size
+
+  spec loan = pages.loans[borrower]
+
+  require loan.start < at < loan.end()
+
+  claim pages.successor(loan.blocks[at - 1]) == loan.blocks[at]
+  claim pages.predecessor(loan.blocks[at]) == loan.blocks[at - 1]
+
+  page_around(pages, borrower, at - 1)
+  page_around(pages, borrower, at)
+}
+
+pub proof fn loans_are_apart(pages: Pages) {
+  require pages.is_sound()
+  claim share_nothing(pages.loans)
+  claim every loan in pages.loans {
+    every at in loan.start..loan.end() { 0 <= loan.blocks[at] < pages.block_count() }
+  }
+
+  unfold pages.is_sound()
+}

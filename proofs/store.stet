@@ -13,6 +13,31 @@ pub spec fn Store.chain_count(self) -> Int { @held.size }
 // The blocks that aren't in a chain's message.
 pub spec fn Store.room(self) -> Int { @unchained_count }
 
+// A chain's messages, oldest first.
+pub spec fn Store.messages(self, owner: Int) -> [List<u8>] {
+  if 0 <= owner < @held.size { @held[owner].messages } else { [] }
+}
+
+spec fn Store.loan(self, owner: Int) -> Loan { @pages.loan(owner) }
+
+// The store is sound, one chain now has these messages, and the other chains are as they were.
+pub spec fn Store.has_changed(self, before: Store, owner: Int, messages: [List<u8>]) -> Bool {
+  @is_sound()
+    and @capacity == before.capacity
+    and @lone_size == 0
+    and @held.size == before.held.size
+    and @messages(owner) == messages
+    and @room() + blocks_of(messages) == before.room() + blocks_of(before.messages(owner))
+    and @differs_only_at(before, owner)
+}
+
+spec fn Store.differs_only_at(self, before: Store, owner: Int) -> Bool {
+  0 <= owner < @held.size
+    and @held.size == before.held.size
+    and @held == before.held.with_item_at(owner, @held[owner])
+    and @pages.differs_only_at(before.pages, owner)
+}
+
 pub spec fn Store.has_no_chained(self) -> Bool {
   every held in @held { held.messages.is_empty() }
 }
@@ -169,9 +194,10 @@ pub proof fn totals(store: Store) {
   unfold store.is_sound()
 }
 
-proof fn lone_is_stored(store: Store) {
+proof fn about_lone(store: Store) {
   require store.is_sound(), store.lone_size > 0
-  claim store.holds_lone()
+  claim store.holds_lone() and store.room() == store.capacity / 64
+  claim every loan in store.pages.loans { loan.size() == 0 }
 
   unfold store.is_sound()
 }
@@ -186,4 +212,407 @@ proof fn lone_change_is_sound(before: Store, after: Store) {
 
   unfold before.is_sound()
   unfold after.is_sound()
+}
+
+proof fn about_chain(store: Store, owner: Int) {
+  require store.is_sound(), 0 <= owner < store.held.size
+
+  spec held = store.held[owner]
+  claim store.has_geometry() and store.pages.is_sound() and store.holds(held, store.loan(owner))
+  claim held.messages.size <= held.used() <= bytes_of(held.messages) <= 64 * held.used()
+  claim held.used() + store.room() <= store.capacity / 64
+
+  unfold store.is_sound()
+  prove every other in store.held { other.used() >= 0 } by { bounds_of(other.messages) }
+  bounds_of(held.messages)
+}
+
+// Where a chain's next message will start in its loan.
+spec fn Store.next_place(self, owner: Int) -> Int {
+  require 0 <= owner < @held.size
+
+  if @held[owner].messages.is_empty() { @loan(owner).end() } else { @held[owner].tail() }
+}
+
+spec fn Held.with_newest(self, message: [u8], from: Int) -> Held {
+  to = from + blocks_in(message.size)
+  Held {
+    messages: @messages + [message],
+    starts: if @messages.is_empty() { [from, to] } else { @starts + [to] },
+  }
+}
+
+// Where a chain's two ends are in its loan.
+proof fn about_ends(store: Store, owner: Int, chain: Chain) {
+  require store.is_sound(), store.has_chain(owner, chain)
+
+  spec (held, loan) = (store.held[owner], store.loan(owner))
+  spec is_busy = not held.messages.is_empty()
+  claim if is_busy {
+    store.pages.is_in_last_page(owner, held.tail() - 1, chain.tail - 1)
+      and 0 < chain.tail <= store.pages.block_count()
+  }
+
+  claim if is_busy {
+    store.pages.page(chain.tail - 1) == store.pages.page(loan.blocks[loan.end() - 1])
+  }
+
+  claim if is_busy {
+    (store.pages.offset(chain.tail) == 0) == (held.tail() == loan.end())
+  }
+
+  claim if is_busy and held.tail() < loan.end() {
+    store.pages.is_in_last_page(owner, held.tail(), chain.tail)
+  }
+
+  claim if is_busy {
+    loan.blocks[held.head()] == chain.head
+      and held.head() == loan.start + store.pages.offset(chain.head)
+  }
+
+  about_chain(store, owner)
+  unfold chain.describes(held, loan.blocks)
+  if is_busy {
+    pages.page_around(store.pages, owner, loan.start)
+    pages.page_around(store.pages, owner, loan.end() - 1)
+    pages.same_page(chain.tail - 1, 1, store.pages.shift)
+  }
+}
+
+proof fn slack_adds_up(loans: [Loan], held: [Held], slack: Int) {
+  require loans.size == held.size, slack >= 0
+  require every at in 0..held.size {
+    held[at].used() >= 0
+      and loans[at].size() <= held[at].used() + if held[at].used() > 0 { slack } else { 0 }
+  }
+
+  spec used = held.sum(each => each.used())
+
+  decreases held.size
+
+  claim loans.sum(loan => loan.size()) <= used + slack * held.size
+  claim loans.sum(loan => loan.size()) <= used + slack * used
+
+  if held.size > 0 {
+    last = held.size - 1
+    slack_adds_up(loans[..last], held[..last], slack)
+    prove used == held[..last].sum(each => each.used()) + held[last].used()
+    prove if held[last].used() > 0 { slack <= slack * held[last].used() }
+  }
+}
+
+// If the count of free blocks says that a message fits, there are pages for it. That's so even if
+// it leaves its chain's first and last pages as empty as can be, and every other chain's are too.
+proof fn extra_blocks_are_enough(store: Store, owner: Int, needed: Int) {
+  require store.is_sound(), 0 <= owner < store.held.size, 1 <= needed <= store.room()
+
+  spec lent_to_others = store.pages.lent_count() - store.loan(owner).size()
+  claim lent_to_others + store.held[owner].used() + needed + store.pages.page_size() - 1
+    <= store.pages.block_count()
+
+  unfold store.is_sound()
+  (loans, held, asked) = (store.pages.loans, store.held, store.capacity / 64)
+  slack = 2 * (store.pages.page_size() - 1)
+  prove every other in held { other.used() >= 0 } by { bounds_of(other.messages) }
+  prove every at in 0..held.size {
+    loans[at].size() <= held[at].used() + if held[at].used() > 0 { slack } else { 0 }
+  }
+
+  slack_adds_up(loans.without(owner), held.without(owner), slack)
+  used_by_others = held.without(owner).sum(each => each.used())
+  prove used_by_others + held[owner].used() + needed <= asked
+  prove slack * used_by_others <= slack * (asked - 1)
+  prove lent_to_others
+    <= used_by_others + slack_for(min(held.size, asked), store.pages.shift) - slack
+}
+
+proof fn can_follow_loan(sizes: Sizes, lender: Pages, owner: Int, from: Int, to: Int) {
+  require lender.is_sound(),
+    0 <= owner < lender.loans.size,
+    sizes.marks.size == lender.block_count()
+
+  spec loan = lender.loan(owner)
+
+  require loan.start <= from < to <= loan.end()
+
+  claim sizes.can_follow(lender, loan.blocks[from..to])
+
+  pages.loans_are_apart(lender)
+  prove every at in from + 1..to {
+    lender.successor(loan.blocks[at - 1]) == loan.blocks[at]
+      and lender.predecessor(loan.blocks[at]) == loan.blocks[at - 1]
+  } by {
+    pages.steps_through(lender, owner, at)
+  }
+}
+
+spec fn is_same_block(before: [u8], after: [u8], block: Int) -> Bool {
+  before.size == after.size
+    and 0 <= block
+    and 64 * block + 64 <= after.size
+    and every at in 64 * block..64 * block + 64 { after[at] == before[at] }
+}
+
+// The listed blocks from `from` to `to` have the start of a message, and no others have changed.
+spec fn has_written(
+  before: [u8],
+  after: [u8],
+  blocks: [Int],
+  from: Int,
+  to: Int,
+  message: [u8],
+) -> Bool {
+  before.size == after.size
+    and 0 <= from <= to <= blocks.size
+    and (every at in from..to { has_part(after, blocks[at], message, at - from) })
+    and every block in 0..after.size / 64 {
+      is_same_block(before, after, block) or any at in from..to { blocks[at] == block }
+    }
+}
+
+proof fn part_is_kept(before: [u8], after: [u8], block: Int, message: [u8], part: Int) {
+  require has_part(before, block, message, part), is_same_block(before, after, block)
+  claim has_part(after, block, message, part)
+
+  unfold has_part(before, block, message, part)
+  unfold has_part(after, block, message, part)
+}
+
+proof fn reading_is_written(
+  before: [u8],
+  after: [u8],
+  lender: Pages,
+  owner: Int,
+  from: Int,
+  message: [u8],
+) {
+  spec blocks = lender.loan(owner).blocks
+
+  require before.size == after.size, 0 <= from < blocks.size
+
+  spec start = 64 * blocks[from]
+
+  require readings.is_packed(after, start, message)
+  require every at in 0..after.size { start <= at < start + 64 or after[at] == before[at] }
+
+  claim has_written(before, after, blocks, from, from + 1, message)
+
+  unfold has_part(after, blocks[from], message, 0)
+}
+
+// One copy within a page carries a write on from `place`.
+proof fn run_is_written(
+  original: [u8],
+  before: [u8],
+  after: [u8],
+  lender: Pages,
+  owner: Int,
+  from: Int,
+  place: Int,
+  size: Int,
+  message: [u8],
+) {
+  require lender.is_sound(),
+    0 <= owner < lender.loans.size,
+    before.size == 64 * lender.block_count(),
+    after.size == before.size
+
+  spec loan = lender.loan(owner)
+
+  require loan.start <= from <= place < loan.end(), not 8 <= message.size <= 64
+  require has_written(original, before, loan.blocks, from, place, message)
+
+  spec (start, done) = (64 * loan.blocks[place], 64 * (place - from))
+
+  require 0 < size <= 64 * (lender.page_size() - lender.offset(loan.blocks[place]))
+  require done + size == message.size or (done + size < message.size and size % 64 == 0)
+  require 0 <= start,
+    start + size <= after.size,
+    after[start..start + size] == message[done..done + size]
+  require every at in 0..after.size { start <= at < start + size or after[at] == before[at] }
+
+  claim has_written(original, after, loan.blocks, from, place + blocks_in(size), message)
+
+  (first, to) = (loan.blocks[place], place + blocks_in(size))
+  pages.page_around(lender, owner, place)
+  pages.loans_are_apart(lender)
+  prove every at in place..to { loan.blocks[at] == first + at - place }
+  prove every block in first..first + to - place { loan.blocks[place + block - first] == block }
+  prove every block in 0..after.size / 64 {
+    first <= block < first + to - place or is_same_block(before, after, block)
+  }
+
+  prove every at in from..place { has_part(after, loan.blocks[at], message, at - from) } by {
+    prove if first <= loan.blocks[at] < first + to - place {
+      loan.blocks[place + loan.blocks[at] - first] == loan.blocks[at]
+    }
+
+    part_is_kept(before, after, loan.blocks[at], message, at - from)
+  }
+
+  prove every at in place..to { has_part(after, loan.blocks[at], message, at - from) } by {
+    unfold has_part(after, loan.blocks[at], message, at - from)
+  }
+}
+
+spec fn Store.has_same_block(self, before: Store, block: Int) -> Bool {
+  is_same_block(before.bytes, @bytes, block) and @sizes.mark(block) == before.sizes.mark(block)
+}
+
+proof fn message_is_kept(
+  before: Store,
+  after: Store,
+  message: [u8],
+  listed: [Int],
+  blocks: [Int],
+  from: Int,
+) {
+  spec to = from + blocks_in(message.size)
+
+  require before.has_message(message, listed, from), 0 <= from, to <= listed.size, to <= blocks.size
+  require every at in from..to {
+    blocks[at] == listed[at] and after.has_same_block(before, listed[at])
+  }
+
+  claim after.has_message(message, blocks, from)
+
+  unfold is_stored(before.bytes, before.sizes, message, listed, from)
+  unfold is_stored(after.bytes, after.sizes, message, blocks, from)
+  prove every at in from..to { has_part(after.bytes, blocks[at], message, at - from) } by {
+    part_is_kept(before.bytes, after.bytes, blocks[at], message, at - from)
+  }
+}
+
+// A chain keeps its first `count` messages if their blocks are left alone.
+proof fn messages_are_kept(
+  before: Store,
+  after: Store,
+  held: Held,
+  loan: Loan,
+  blocks: [Int],
+  count: Int,
+) {
+  require before.holds(held, loan), 0 <= count <= held.messages.size
+  require count == 0
+    or (held.starts[count] <= blocks.size and every at in held.head()..held.starts[count] {
+      blocks[at] == loan.blocks[at] and after.has_same_block(before, loan.blocks[at])
+    })
+
+  claim every at in 0..count {
+    after.has_message(held.messages[at], blocks, held.starts[at])
+  } by {
+    prove held.head() <= held.starts[at]
+      and held.starts[at + 1] <= held.starts[count] <= held.tail()
+    message_is_kept(before, after, held.messages[at], loan.blocks, blocks, held.starts[at])
+  }
+}
+
+// A change to one chain needn't look at the others, as long as it leaves their blocks alone.
+proof fn change_is_sound(before: Store, after: Store, owner: Int) {
+  require before.is_sound(), after.pages.is_sound(), after.differs_only_at(before, owner)
+  require after.has_frame_of(before), after.holds(after.held[owner], after.loan(owner))
+  require after.room() + after.held[owner].used() == before.room() + before.held[owner].used()
+  require every other, loan in before.pages.loans {
+    other == owner or every at in max(loan.start, 0)..loan.end() {
+      after.has_same_block(before, loan.blocks[at])
+    }
+  }
+
+  claim after.has_changed(before, owner, after.messages(owner))
+
+  unfold before.is_sound()
+  prove every other in 0..after.held.size {
+    after.holds(after.held[other], after.pages.loans[other])
+  } by {
+    if other != owner {
+      (held, loan) = (before.held[other], before.pages.loans[other])
+      messages_are_kept(before, after, held, loan, loan.blocks, held.messages.size)
+    }
+  }
+
+  unfold after.is_sound()
+}
+
+spec fn Store.has_frame_of(self, before: Store) -> Bool {
+  @capacity == before.capacity
+    and @bytes.size == before.bytes.size
+    and @sizes.marks.size == before.sizes.marks.size
+    and @lone_size == 0
+    and @lone_message.is_empty()
+}
+
+proof fn chaining_is_sound(before: Store, after: Store, owner: Int, chain: Chain) {
+  require before.is_sound(), before.lone_size > 0, 0 <= owner < before.held.size
+
+  spec (message, from, count) =
+    (before.lone_message, before.loan(owner).end(), blocks_in(before.lone_size))
+  spec loan = after.loan(owner)
+
+  require after.pages.has_grown(before.pages, owner),
+    after.has_frame_of(before),
+    after.bytes == before.bytes
+  require loan.start == from, loan.end() - after.pages.page_size() < from + count <= loan.end()
+  require every at in from..from + count { loan.blocks[at] == at - from }
+  require after.sizes.records(loan.blocks[from..from + count], message.size),
+    after.room() == before.room() - count
+  require after.held
+    == before.held.with_item_at(owner, Held { messages: [message], starts: [from, from + count] })
+  require chain.head == 0, chain.tail == count, chain.messages == 1, chain.bytes == message.size
+
+  claim after.has_changed(before, owner, [message]) and after.has_chain(owner, chain)
+
+  about_chain(before, owner)
+  about_lone(before)
+  prove every at in from..from + count {
+    has_part(after.bytes, loan.blocks[at], message, at - from)
+  } by {
+    unfold has_part(after.bytes, loan.blocks[at], message, at - from)
+  }
+
+  unfold is_stored(after.bytes, after.sizes, message, loan.blocks, from)
+  change_is_sound(before, after, owner)
+  unfold chain.describes(after.held[owner], loan.blocks)
+}
+
+proof fn saving_is_sound(before: Store, after: Store, owner: Int, message: [u8], chain: Chain) {
+  require before.is_sound(), 0 <= owner < before.held.size, message.size > 0
+
+  spec (held, loan, from) = (before.held[owner], after.loan(owner), before.next_place(owner))
+  spec to = from + blocks_in(message.size)
+
+  require after.pages.has_grown(before.pages, owner), after.has_frame_of(before)
+  require after.pages.is_in_last_page(owner, to - 1, chain.tail - 1)
+  require has_written(before.bytes, after.bytes, loan.blocks, from, to, message)
+  require after.sizes.records(loan.blocks[from..to], message.size),
+    after.room() == before.room() - (to - from)
+  require every block in 0..after.sizes.marks.size {
+    loan.blocks[from..to].has(block) or after.sizes.mark(block) == before.sizes.mark(block)
+  }
+
+  require after.held == before.held.with_item_at(owner, held.with_newest(message, from))
+  require loan.blocks.get(after.held[owner].head()) == Int(chain.head)
+  require chain.messages == held.messages.size + 1,
+    chain.bytes == bytes_of(held.messages) + message.size
+
+  claim after.has_changed(before, owner, held.messages + [message])
+    and after.has_chain(owner, chain)
+
+  about_chain(before, owner)
+  pages.loans_are_apart(after.pages)
+  prove loan.start <= from
+  prove every other, lent in after.pages.loans {
+    every at in lent.start..lent.end() {
+      (other == owner and at >= from) or after.has_same_block(before, lent.blocks[at])
+    }
+  } by {
+    prove (other == owner and at >= from)
+      or every place in from..to { loan.blocks[place] != lent.blocks[at] }
+  }
+
+  messages_are_kept(before, after, held, before.loan(owner), loan.blocks, held.messages.size)
+  unfold is_stored(after.bytes, after.sizes, message, loan.blocks, from)
+  prove after.held[owner].lies_in(loan, after.pages.page_size())
+  prove after.holds(after.held[owner], loan)
+  change_is_sound(before, after, owner)
+  unfold chain.describes(after.held[owner], loan.blocks)
 }
