@@ -198,9 +198,19 @@ pub fn Store.chain_lone(edit self, owner: Borrower = first_owner()) -> Chain {
   chain
 }
 
-// This means nothing for an empty chain.
-pub inline fn Store.oldest_size(self, chain: Chain) -> u32 {
-  @sizes.starting_at(@pages, chain.head, proof_only([]), proof_only(0))
+pub inline fn Store.oldest_size(self, chain: Chain, owner: Borrower = first_owner()) -> u32 {
+  proved require @is_sound() and @has_chain(owner, chain) and not @messages(owner).is_empty()
+  claim never panics
+  claim result == @messages(owner)[0].size
+
+  proof about_ends(self, owner, chain)
+  proof about_message(self, owner, 0)
+  @sizes.starting_at(
+    @pages,
+    chain.head,
+    proof_only(@blocks_of_message(owner, 0)),
+    proof_only(@messages(owner)[0].size),
+  )
 }
 
 // Copies a message to the back of a chain.
@@ -263,17 +273,32 @@ pub inline fn Store.move_out(
   owner: Borrower = first_owner(),
 ) {
   require not chain.is_empty()
+  proved require @is_sound() and @has_chain(owner, chain) and out.size == @messages(owner)[0].size
+  spec messages = (old self).messages(owner)
+  claim never panics
+  claim terminates
+  claim out == messages[0]
+    and @has_changed(old self, owner, messages[1..])
+    and @has_chain(owner, chain)
 
+  spec before = self
+  spec to = @held[owner].starts[1]
+  proof about_chain(self, owner)
+  proof about_ends(self, owner, chain)
+  proof about_message(self, owner, 0)
   var end = chain.head + 1
   if is_reading(out.size) {
     at = Int(chain.head) * block_size
-    readings.unpack(@bytes[at..at + block_size], edit out, proof_only(@held[owner].messages[0]))
+    readings.unpack(@bytes[at..at + block_size], edit out, proof_only(messages[0]))
     @unchained_count += 1
   } else {
     end = @read_pages(chain.head, edit out, owner)
     @unchained_count += u32(blocks_for(out.size))
   }
 
+  prove @pages.has_shrunk(before.pages, owner) and @pages.is_in_first_page(owner, to - 1, end - 1)
+  proof pages.page_around(@pages, owner, to - 1)
+  proof pages.same_page(end - 1, 1, @pages.shift)
   chain.messages -= 1
   chain.bytes -= u32(out.size)
   if chain.is_empty() {
@@ -281,30 +306,60 @@ pub inline fn Store.move_out(
   } else {
     chain.head = if @pages.is_boundary(end) { @finish_page(end - 1, owner) } else { end }
   }
+
+  @held = proof_only(@held.with_item_at(owner, @held[owner].without_oldest()))
+  proof removal_is_sound(before, self, owner, chain, 1)
 }
 
 // Frees the blocks of a chain's newest message without reading them, and returns its size.
 pub fn Store.discard_newest(edit self, edit chain: Chain, owner: Borrower = first_owner()) -> u32 {
   require not chain.is_empty()
+  proved require @is_sound() and @has_chain(owner, chain)
+  spec messages = (old self).messages(owner)
+  spec newest = messages.size - 1
+  claim never panics
+  claim terminates
+  claim result == messages[newest].size
+  claim @has_changed(old self, owner, messages[..newest]) and @has_chain(owner, chain)
 
-  size = @sizes.ending_at(@pages, chain.tail - 1, proof_only([]), proof_only(0))
+  spec before = self
+  spec from = @held[owner].starts[newest]
+  proof about_chain(self, owner)
+  proof about_ends(self, owner, chain)
+  proof about_message(self, owner, newest)
+  size = @sizes.ending_at(
+    @pages,
+    chain.tail - 1,
+    proof_only(@blocks_of_message(owner, newest)),
+    proof_only(messages[newest].size),
+  )
   chain.messages -= 1
   chain.bytes -= size
   @unchained_count += u32(blocks_for(size))
 
   var left = blocks_for(size), last = chain.tail - 1
   while left > @pages.blocks_through(last) {
+    invariant @pages.has_shrunk(before.pages, owner)
+      and @loan(owner).start == before.loan(owner).start
+    invariant left > 0 and @pages.is_in_last_page(owner, from + left - 1, last)
+    decreases left
+
+    proof pages.page_around(@pages, owner, from + left - 1)
     left -= @pages.blocks_through(last)
     @pages.give_back_last(last, owner)
     last = @pages.previous_end(last) - 1
   }
 
+  proof pages.page_around(@pages, owner, from + left - 1)
+  proof pages.same_page(last, 1 - left, @pages.shift)
   chain.tail = last + 1 - u32(left)
   if chain.is_empty() or @pages.is_boundary(chain.tail) {
     @pages.give_back_last(last, owner)
     chain.tail = @pages.previous_end(last)
   }
 
+  @held = proof_only(@held.with_item_at(owner, @held[owner].without_newest()))
+  proof removal_is_sound(before, self, owner, chain, 0)
   size
 }
 
@@ -361,8 +416,40 @@ simd fn Store.write_pages(edit self, first: Block, message: [u8], owner: Borrowe
 
 // Gives back each of the message's pages but the last. Returns one past its last block.
 simd fn Store.read_pages(edit self, first: Block, edit out: [u8], owner: Borrower) -> Block {
+  proved require @is_sound() and not @messages(owner).is_empty()
+  spec loan = (old self).loan(owner)
+  spec from = (old @held)[owner].head()
+  spec message = (old self).messages(owner)[0]
+  proved require @pages.is_in_first_page(owner, from, first)
+    and out.size == message.size
+    and not 8 <= out.size <= 64
+  claim never panics
+  claim terminates
+  claim out == message
+    and @pages.has_shrunk(old @pages, owner)
+    and @loan(owner).blocks == loan.blocks
+  claim @pages.is_in_first_page(owner, from + blocks_in(out.size) - 1, result - 1)
+
+  proof about_chain(self, owner)
+  proof about_message(self, owner, 0)
+  spec var place = from
   var block = first, finished = first, done = 0, room = @pages.blocks_from(first) * block_size
   while out.size - done > room {
+    invariant from <= place < loan.end()
+      and block == loan.blocks[place]
+      and done == 64 * (place - from)
+      and done < out.size
+    invariant room == 64 * (@pages.page_size() - @pages.offset(block))
+    invariant place == from
+      or (@pages.offset(block) == 0
+        and @pages.offset(loan.blocks[place - 1]) == @pages.page_size() - 1
+        and @pages.page(finished) == @pages.page(loan.blocks[place - 1]))
+    invariant every at in 0..done { out[at] == message[at] }
+    decreases out.size - done
+
+    proof pages.page_around(@pages, owner, place)
+    proof run_is_read(self, owner, place, room)
+    spec place += @pages.page_size() - @pages.offset(block)
     at = Int(block) * block_size
     copy_blocks(edit out[done..done + room], @bytes[at..at + room])
     done += room
@@ -371,8 +458,10 @@ simd fn Store.read_pages(edit self, first: Block, edit out: [u8], owner: Borrowe
     room = @pages.blocks_each() * block_size
   }
 
-  spec loan = @pages.loans[owner]
-  spec kept = Loan { ..loan, start: loan.start + @pages.offset(first) + done / block_size }
+  spec kept = Loan { ..loan, start: place }
+  proof pages.page_around(@pages, owner, from)
+  proof pages.page_around(@pages, owner, place)
+  proof run_is_read(self, owner, place, out.size - done)
   if done > 0 {
     @pages.give_back_all(first, finished, owner, proof_only(kept))
   }
@@ -397,6 +486,18 @@ inline fn copy_blocks(edit to: [u8], from: [u8]) {
 
 // Gives back the page that has this block, and returns the first block of the next.
 fn Store.finish_page(edit self, block: Block, owner: Borrower) -> Block {
+  proved require @pages.is_sound()
+    and 0 <= owner < @pages.loans.size
+    and block < @pages.block_count()
+  spec loan = (old self).loan(owner)
+  proved require loan.size() > 0 and @pages.page(block) == @pages.page(loan.blocks[loan.start])
+  claim never panics
+  claim result == (old @pages).link_after(block)
+  claim @pages.has_taken_back(old @pages, owner, Loan {
+    ..loan,
+    start: loan.start + @pages.page_size(),
+  })
+
   next = @pages.next_start(block)
   @pages.give_back_first(block, owner)
   next

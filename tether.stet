@@ -153,7 +153,7 @@ pub fn Scheduler.dequeue(edit self, edit buffer: [u8]) -> Sent? fails BufferTooS
   if sender.chain.is_empty() {
     @turns.retire_first(edit @queues)
   } else {
-    sender.seat.charge(@store.oldest_size(sender.chain))
+    sender.seat.charge(@store.oldest_size(sender.chain, proof_only(queue)))
   }
 
   Sent { queue, size }

@@ -530,3 +530,17 @@ pub proof fn loans_are_apart(pages: Pages) {
 
   unfold pages.is_sound()
 }
+
+// The borrower may have given back some pages, and nothing else has changed.
+pub spec fn Pages.has_shrunk(self, before: Pages, borrower: Int) -> Bool {
+  @is_sound()
+    and @differs_only_at(before, borrower)
+    and @loan(borrower).blocks.is_prefix_of(before.loan(borrower).blocks)
+}
+
+pub spec fn Pages.is_in_first_page(self, borrower: Int, at: Int, block: Int) -> Bool {
+  loan = @loan(borrower)
+  0 <= loan.start <= at < loan.end()
+    and loan.blocks[at] == block
+    and at == loan.start + @offset(block)
+}
