@@ -78,11 +78,13 @@ pub fn Scheduler.new(
 ) -> Scheduler {
   require weights.size <= 1 << 32  // A queue's number is kept in 32 bits.
 
+  queues = weights.map(weight => Queue.new(weight, quantum))
+  turns = Turns.new(proof_only(queues))
   Scheduler {
     store: Store.new(block_count, weights.size),
-    queues: weights.map(weight => Queue.new(weight, quantum)),
+    queues,
     dropped: List.filled(weights.size, Tally {}),
-    turns: Turns.new(),
+    turns,
     longest: Longest.new(weights.size),
   }
 }

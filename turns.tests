@@ -2,7 +2,8 @@
 type Line { turns: Turns, queues: List<Queue> }
 
 fn Line.new(weights: [Weight], quantum: Quantum) -> Line {
-  Line { turns: Turns.new(), queues: weights.map(weight => Queue.new(weight, quantum)) }
+  queues = weights.map(weight => Queue.new(weight, quantum))
+  Line { turns: Turns.new(proof_only(queues)), queues }
 }
 
 fn Line.join(edit self, queue: u32, cost: u32) { @turns.join(edit @queues, queue, cost) }
