@@ -5,10 +5,12 @@
 
 pub module
 
+part terms, proofs/tether
+
 import ./longest { Longest }
 import ./queues { Queue }
 import ./stats
-import ./store { Store }
+import ./store { Store, blocks_in, blocks_of, bytes_of }
 import ./turns { Turns }
 
 // A message takes up whole blocks of this many bytes.
@@ -68,6 +70,21 @@ pub unique type Scheduler {
 }
   claim @dropped.size == @queues.size
   claim @store.lone_size == 0 or @lone.queue < @queues.size
+  // Every waiting message is intact in blocks of its own, and each queue's record agrees.
+  claim @store.is_sound() and @store.chain_count() == @queues.size
+  claim every number, queue in @queues { @store.has_chain(number, queue.chain) }
+  // The line has just the queues with a chained message, and knows the size of each one's oldest.
+  claim @turns.is_sound(@queues)
+  claim every number, queue in @queues {
+    @turns.is_busy(number) == not @store.messages(number).is_empty()
+      and (not @turns.is_busy(number) or queue.seat.cost == @store.messages(number)[0].size)
+  }
+  // The tournament has been told of every queue's growth.
+  claim @longest.queue_count() == @queues.size
+  claim every number, queue in @queues { queue.chain.bytes <= @longest.limit(number) }
+  // No more is waiting or dropped than was accepted.
+  claim every queue in 0..@queues.size { @sent(queue).is_possible() and @lost(queue).is_possible() }
+  claim every pub method { @has_shape_of(old self) }
 
 // Makes a queue for each weight, numbered from 0, and a store that they all share. A smaller
 // quantum mixes the queues more finely, and a larger one sends longer bursts from each.
@@ -77,14 +94,21 @@ pub fn Scheduler.new(
   quantum: Quantum = 256,
 ) -> Scheduler {
   require weights.size <= 1 << 32  // A queue's number is kept in 32 bits.
+  claim never panics
+  claim result.queue_count() == weights.size and result.block_count() == block_count
+  claim every queue in 0..weights.size {
+    result.waiting(queue).is_empty()
+      and result.accepted(queue) == Count {}
+      and result.lost(queue) == Count {}
+  }
 
   queues = weights.map(weight => Queue.new(weight, quantum))
-  turns = Turns.new(proof_only(queues))
+  line = Turns.new(proof_only(queues))
   Scheduler {
     store: Store.new(block_count, weights.size),
     queues,
     dropped: List.filled(weights.size, Tally {}),
-    turns,
+    turns: line,
     longest: Longest.new(weights.size),
   }
 }
@@ -94,6 +118,8 @@ pub fn Scheduler.new(
 pub fn Scheduler.enqueue(edit self, queue: Int, message: [u8]) -> Arrival fails Refused {
   claim never allocates
   claim never frees
+  claim never panics except [stats.Tally.add]
+  claim terminates
   claim succeeds == (0 <= queue < old @queues.size and 0 < message.size <= old @store.capacity)
   claim if fails { identical(self, old self) }
   claim if succeeds {
@@ -101,11 +127,30 @@ pub fn Scheduler.enqueue(edit self, queue: Int, message: [u8]) -> Arrival fails 
     after.messages == before.messages + 1 and after.bytes == before.bytes + message.size
   }
 
+  // The message goes to the back of its queue, or is counted as dropped.
+  claim if succeeds {
+    (waiting, lost) = ((old self).waiting(queue), (old self).lost(queue))
+    if result == :queued {
+      @waiting(queue) == waiting + [message] and @lost(queue) == lost
+    } else {
+      @waiting(queue) == waiting and @lost(queue) == lost.plus(count_of([message]))
+    }
+  }
+
+  // Another queue can only lose whole messages from its back, and those are counted as dropped.
+  claim every other in 0..@queue_count() { other == queue or @has_only_dropped(old self, other) }
+
+  // Nothing is counted as sent.
+  claim every each in 0..@queue_count() { @sent(each) == (old self).sent(each) }
+
+  proof about_scheduler(self)
   if not 0 <= queue < @queues.size { fail :unknown_queue(queue) }
   if message.is_empty() { fail :empty }
   if message.size > @store.capacity { fail :larger_than_store(message.size) }
 
+  spec uncounted = @queues
   @queues[queue].accepted.add(message.size)
+  proof turns.only_seats_matter(@turns, uncounted, @queues)
   if @turns.is_empty() {
     if @store.lone_size == 0 {
       @store.save_lone(message)
@@ -130,6 +175,39 @@ pub fn Scheduler.enqueue(edit self, queue: Int, message: [u8]) -> Arrival fails 
 pub fn Scheduler.dequeue(edit self, edit buffer: [u8]) -> Sent? fails BufferTooSmall {
   claim never allocates
   claim never frees
+  claim never panics
+  claim terminates
+
+  // It returns none only if nothing is waiting.
+  claim (succeeds and result is none)
+    == every queue in 0..@queue_count() { (old self).waiting(queue).is_empty() }
+
+  // What it copies out is the whole of a queue's oldest message, which is then no longer waiting.
+  claim if succeeds and result is some(sent) {
+    0 <= sent.queue < @queue_count()
+      and sent.size <= buffer.size
+      and (old self).waiting(sent.queue) == [buffer[..sent.size]] + @waiting(sent.queue)
+      and buffer[sent.size..] == (old buffer)[sent.size..]
+  }
+
+  claim if fails or result is none { buffer == old buffer }
+
+  // No other queue's messages or counts change, and nothing is counted as accepted or dropped.
+  claim every queue in 0..@queue_count() {
+    @accepted(queue) == (old self).accepted(queue)
+      and @lost(queue) == (old self).lost(queue)
+      and ((succeeds and result is some(sent) and sent.queue == queue)
+        or (@waiting(queue) == (old self).waiting(queue)
+          and @sent(queue) == (old self).sent(queue)))
+  }
+
+  // It fails only for a queue's oldest message that doesn't fit.
+  claim if fails problem {
+    problem.needed > buffer.size and any queue in 0..@queue_count() {
+      @waiting(queue).first() is some(oldest) and oldest.size == problem.needed
+    }
+  }
+
   claim if fails {
     identical(@store, old @store)
       and identical(@dropped, old @dropped)
@@ -137,7 +215,9 @@ pub fn Scheduler.dequeue(edit self, edit buffer: [u8]) -> Sent? fails BufferTooS
       and @queues.size == old @queues.size
       and every queue in 0..@queues.size {
         (before, after) = ((old @queues)[queue], @queues[queue])
-        identical(after.chain, before.chain) and after.accepted == before.accepted
+        identical(after.chain, before.chain)
+          and after.accepted == before.accepted
+          and after.seat.cost == before.seat.cost
       }
   }
 
@@ -146,16 +226,23 @@ pub fn Scheduler.dequeue(edit self, edit buffer: [u8]) -> Sent? fails BufferTooS
     after.messages == before.messages + 1 and after.bytes == before.bytes + sent.size
   }
 
+  proof about_scheduler(self)
+  prove @store.lone_size == 0 or not @waiting(@lone.queue).is_empty()
   queue = @turns.choose(edit @queues) else return @send_lone(edit buffer)
+  spec chosen = @queues
+  prove @waiting(queue).first() is some(oldest) and oldest.size == @queues[queue].seat.cost
   edit sender = @queues[queue]
   size = sender.seat.cost
   if size > buffer.size { fail BufferTooSmall { needed: size } }
 
   @store.move_out(edit sender.chain, edit buffer[..size], proof_only(queue))
+  proof turns.only_seats_matter(@turns, chosen, @queues)
+  spec uncharged = @queues
   if sender.chain.is_empty() {
     @turns.retire_first(edit @queues)
   } else {
     sender.seat.charge(@store.oldest_size(sender.chain, proof_only(queue)))
+    proof turns.charging_is_sound(@turns, uncharged, @queues)
   }
 
   Sent { queue, size }
@@ -163,10 +250,19 @@ pub fn Scheduler.dequeue(edit self, edit buffer: [u8]) -> Sent? fails BufferTooS
 
 pub fn Scheduler.queue_count(self) -> Size { @queues.size }
 
-pub fn Scheduler.free_blocks(self) -> Size { @store.free_count() }
+pub fn Scheduler.free_blocks(self) -> Size {
+  claim never panics
+  claim result == @room()
+
+  @store.free_count()
+}
 
 pub fn Scheduler.stats(self, queue: Int) -> Stats {
   require 0 <= queue < @queue_count()
+  claim never panics
+  claim Count.of(result.waiting) == count_of(@waiting(queue))
+  claim Count.of(result.accepted) == @accepted(queue) and Count.of(result.dropped) == @lost(queue)
+  claim Count.of(result.sent) == @sent(queue)
 
   chain = @queues[queue].chain
   var waiting = Tally { messages: chain.messages, bytes: chain.bytes }
@@ -175,6 +271,8 @@ pub fn Scheduler.stats(self, queue: Int) -> Stats {
 }
 
 inline fn Scheduler.send_lone(edit self, edit buffer: [u8]) -> Sent? {
+  proved require @turns.is_empty()
+
   size = @store.lone_size
   if size == 0 { return none }
   if size > buffer.size {
@@ -190,24 +288,59 @@ inline fn Scheduler.send_lone(edit self, edit buffer: [u8]) -> Sent? {
 //
 // This and make_room are `simd` only so that they aren't inlined, which slows the common path.
 simd fn Scheduler.line_up_lone(edit self) {
+  proved require @store.lone_size > 0
+  claim never panics
+  claim terminates
+  claim @store.lone_size == 0 and @has_shape_of(old self) and @room() == (old self).room()
+  claim every queue in 0..@queue_count() { @is_unchanged(old self, queue) }
+
+  proof about_scheduler(self)
+  spec unchained = @queues
   (queue, size) = (@lone.queue, @store.lone_size)
   @queues[queue].chain = @store.chain_lone(proof_only(queue))
+  proof turns.only_seats_matter(@turns, unchained, @queues)
   @longest.note_growth(queue, size)
   @turns.join(edit @queues, queue, size)
   if @lone.has_turn { _ = @turns.choose(edit @queues) }
 }
 
 inline fn Scheduler.append(edit self, queue: u32, bytes: [u8]) {
+  proved require queue < @queue_count()
+    and @store.lone_size == 0
+    and 0 < bytes.size
+    and blocks_in(bytes.size) <= @room()
+  proved require @sent(queue).messages >= 1 and @sent(queue).bytes >= bytes.size
+  claim never panics
+  claim terminates
+  claim @has_shape_of(old self) and @waiting(queue) == (old self).waiting(queue) + [bytes]
+  claim @accepted(queue) == (old self).accepted(queue) and @lost(queue) == (old self).lost(queue)
+  claim every other in 0..@queue_count() { other == queue or @is_unchanged(old self, other) }
+
+  proof about_scheduler(self)
   if @queues[queue].chain.is_empty() { @turns.join(edit @queues, queue, u32(bytes.size)) }
+  spec joined = @queues
   edit owner = @queues[queue]
   @store.save(edit owner.chain, bytes, proof_only(queue))
+  proof turns.only_seats_matter(@turns, joined, @queues)
   @longest.note_growth(queue, owner.length())
 }
 
 // Drops other queues' messages until an arrival of this size fits. Returns false if it gets to
 // where the arrival's own queue would be the longest.
 simd fn Scheduler.make_room(edit self, queue: Int, size: Size) -> Bool {
+  proved require 0 <= queue < @queue_count() and @store.lone_size == 0 and size <= @store.capacity
+  claim never panics except [stats.Tally.add]
+  claim terminates
+  claim @has_shape_of(old self) and @store.lone_size == 0 and result == (blocks_in(size) <= @room())
+  claim @is_unchanged(old self, queue)
+  claim every other in 0..@queue_count() { @has_only_dropped(old self, other) }
+
+  spec before = self
   while not @store.has_room_for(size) {
+    invariant @has_shape_of(before) and @store.lone_size == 0 and @is_unchanged(before, queue)
+    invariant every other in 0..@queue_count() { @has_only_dropped(before, other) }
+    decreases blocks_in(size) - @room()
+
     victim = @longest.find(other => @queues[other].length())
     if @queues[queue].length() + size >= @queues[victim].length() { return false }
     @drop_newest(victim)
@@ -218,7 +351,18 @@ simd fn Scheduler.make_room(edit self, queue: Int, size: Size) -> Bool {
 
 // The oldest message goes last, so a queue keeps its turn and its credit while it has any left.
 fn Scheduler.drop_newest(edit self, queue: u32) {
+  proved require queue < @queue_count() and not @store.messages(queue).is_empty()
+  spec waiting = (old self).waiting(queue)
+  claim never panics except [stats.Tally.add]
+  claim terminates
+  claim @has_shape_of(old self) and @store.lone_size == 0 and @room() > (old self).room()
+  claim @waiting(queue) == waiting[..waiting.size - 1] and @has_only_dropped(old self, queue)
+  claim every other in 0..@queue_count() { other == queue or @is_unchanged(old self, other) }
+
+  proof about_scheduler(self)
+  spec undropped = @queues
   edit victim = @queues[queue]
   @dropped[queue].add(@store.discard_newest(edit victim.chain, proof_only(queue)))
+  proof turns.only_seats_matter(@turns, undropped, @queues)
   if victim.chain.is_empty() { @turns.leave(edit @queues, queue) }
 }

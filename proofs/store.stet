@@ -190,6 +190,9 @@ pub proof fn totals(store: Store) {
     and store.lone_size <= store.capacity
   claim store.room() == store.capacity / 64 - store.held.sum(held => blocks_of(held.messages))
   claim if store.has_no_chained() { store.room() == store.capacity / 64 }
+  claim store.room() <= store.capacity / 64
+
+  prove every held in store.held { held.used() >= 0 } by { bounds_of(held.messages) }
 
   unfold store.is_sound()
 }

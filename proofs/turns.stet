@@ -158,6 +158,7 @@ pub spec fn Turns.follows(self, before: Turns, was: [Queue], queues: [Queue], mo
 
 pub proof fn about_line(turns: Turns, queues: [Queue]) {
   require turns.is_sound(queues)
+  claim queues.size <= 1 << 32
   claim turns.busy_count == 0 or turns.is_busy(turns.first)
   claim every queue in 0..queues.size {
     if turns.is_busy(queue) { 1 <= turns.wait_of(queue) <= turns.busy_count }
@@ -168,5 +169,32 @@ pub proof fn about_line(turns: Turns, queues: [Queue]) {
       and turns.wait_of(queues[turns.first].seat.next) == 1
   }
 
+  unfold turns.is_sound(queues)
+}
+
+pub proof fn only_seats_matter(turns: Turns, was: [Queue], queues: [Queue]) {
+  require turns.is_sound(was), queues.size == was.size
+  require every queue in 0..queues.size { queues[queue].seat == was[queue].seat }
+  claim turns.is_sound(queues)
+
+  unfold turns.is_sound(was)
+  unfold turns.is_sound(queues)
+}
+
+// The first queue has paid for a message that it could afford, and has another.
+pub proof fn charging_is_sound(turns: Turns, was: [Queue], queues: [Queue]) {
+  require turns.is_sound(was), queues.size == was.size, turns.is_busy(turns.first)
+  require every queue in 0..queues.size {
+    queue == turns.first or queues[queue].seat == was[queue].seat
+  }
+
+  spec (earlier, seat) = (was[turns.first].seat, queues[turns.first].seat)
+
+  require earlier.can_send(), seat.cost > 0, seat.credit == earlier.credit - earlier.cost
+  require seat == Seat { ..earlier, credit: seat.credit, cost: seat.cost }
+
+  claim turns.is_sound(queues)
+
+  unfold turns.is_sound(was)
   unfold turns.is_sound(queues)
 }

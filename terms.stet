@@ -1,0 +1,69 @@
+// The terms in which the scheduler's claims are stated. None of this is ever built.
+
+part of tether
+
+// A queue's waiting messages, oldest first.
+pub spec fn Scheduler.waiting(self, queue: Int) -> [List<u8>] {
+  if @store.lone_size > 0 and @lone.queue == queue {
+    [@store.lone_message]
+  } else {
+    @store.messages(queue)
+  }
+}
+
+pub spec fn Scheduler.block_count(self) -> Int { @store.capacity / 64 }
+
+// The blocks that no waiting message needs.
+pub spec fn Scheduler.room(self) -> Int { @store.room() - blocks_in(@store.lone_size) }
+
+// A Tally that can't overflow.
+pub spec data Count { messages: Int = 0, bytes: Int = 0 }
+
+pub spec fn Count.of(tally: Tally) -> Count {
+  Count { messages: tally.messages, bytes: tally.bytes }
+}
+
+pub spec fn count_of(messages: [List<u8>]) -> Count {
+  Count { messages: messages.size, bytes: bytes_of(messages) }
+}
+
+pub spec fn Count.plus(self, other: Count) -> Count {
+  Count { messages: @messages + other.messages, bytes: @bytes + other.bytes }
+}
+
+spec fn Count.minus(self, other: Count) -> Count {
+  Count { messages: @messages - other.messages, bytes: @bytes - other.bytes }
+}
+
+spec fn Count.is_possible(self) -> Bool { @messages >= 0 and @bytes >= 0 }
+
+// These three are the counts that `stats` gives as accepted, dropped and sent.
+pub spec fn Scheduler.accepted(self, queue: Int) -> Count {
+  if 0 <= queue < @queues.size { Count.of(@queues[queue].accepted) } else { Count {} }
+}
+
+pub spec fn Scheduler.lost(self, queue: Int) -> Count {
+  Count.of(@dropped.get(queue) else Tally {})
+}
+
+pub spec fn Scheduler.sent(self, queue: Int) -> Count {
+  @accepted(queue).minus(count_of(@waiting(queue))).minus(@lost(queue))
+}
+
+pub spec fn Scheduler.has_shape_of(self, before: Scheduler) -> Bool {
+  @queues.size == before.queues.size and @store.capacity == before.store.capacity
+}
+
+spec fn Scheduler.is_unchanged(self, before: Scheduler, queue: Int) -> Bool {
+  @waiting(queue) == before.waiting(queue)
+    and @accepted(queue) == before.accepted(queue)
+    and @lost(queue) == before.lost(queue)
+}
+
+// This queue has at most lost its newest messages, and exactly those were counted as dropped.
+pub spec fn Scheduler.has_only_dropped(self, before: Scheduler, queue: Int) -> Bool {
+  @waiting(queue).is_prefix_of(before.waiting(queue))
+    and @accepted(queue) == before.accepted(queue)
+    and @lost(queue).plus(count_of(@waiting(queue)))
+      == before.lost(queue).plus(count_of(before.waiting(queue)))
+}
