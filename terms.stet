@@ -67,3 +67,47 @@ pub spec fn Scheduler.has_only_dropped(self, before: Scheduler, queue: Int) -> B
     and @lost(queue).plus(count_of(@waiting(queue)))
       == before.lost(queue).plus(count_of(before.waiting(queue)))
 }
+
+// The bytes that a queue has waiting.
+pub spec fn Scheduler.length(self, queue: Int) -> Int { bytes_of(@waiting(queue)) }
+
+pub spec fn Scheduler.has_lost(self, before: Scheduler, queue: Int) -> Bool {
+  @waiting(queue).size < before.waiting(queue).size
+}
+
+// A queue loses its newest message first, so the last that it lost is the oldest of those.
+spec fn Scheduler.size_of_last_lost(self, before: Scheduler, queue: Int) -> Int {
+  if @has_lost(before, queue) { before.waiting(queue)[@waiting(queue).size].size } else { 0 }
+}
+
+spec fn Scheduler.length_at_loss(self, before: Scheduler, queue: Int) -> Int {
+  @length(queue) + @size_of_last_lost(before, queue)
+}
+
+// With its last loss put back, this queue would be the longest, and longer than the arrival's.
+pub spec fn Scheduler.was_longest(
+  self,
+  before: Scheduler,
+  queue: Int,
+  arriving_length: Int,
+) -> Bool {
+  length = @length_at_loss(before, queue)
+  length > arriving_length and every other in 0..@queue_count() { @length(other) <= length }
+}
+
+// If anything was lost, then putting back the very last loss would leave fewer blocks than needed.
+pub spec fn Scheduler.has_dropped_no_more_than(self, before: Scheduler, needed: Int) -> Bool {
+  (every queue in 0..@queue_count() { not @has_lost(before, queue) })
+    or any queue in 0..@queue_count() { @was_last_to_lose(before, queue, needed) }
+}
+
+// Losses go from the longest queue down, so the last was from the one that was then the shortest.
+spec fn Scheduler.was_last_to_lose(self, before: Scheduler, queue: Int, needed: Int) -> Bool {
+  @has_lost(before, queue)
+    and @room() - blocks_in(@size_of_last_lost(before, queue)) < needed
+    and every other in 0..@queue_count() {
+      if @has_lost(before, other) {
+        @length_at_loss(before, queue) <= @length_at_loss(before, other)
+      }
+    }
+}

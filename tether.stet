@@ -143,6 +143,28 @@ pub fn Scheduler.enqueue(edit self, queue: Int, message: [u8]) -> Arrival fails 
   // Nothing is counted as sent.
   claim every each in 0..@queue_count() { @sent(each) == (old self).sent(each) }
 
+  // If there's room, nothing is dropped.
+  claim if succeeds and blocks_in(message.size) <= (old self).room() {
+    result == :queued and every other in 0..@queue_count() { not @has_lost(old self, other) }
+  }
+
+  // The arrival is dropped only if there's still no room, and its queue would be the longest.
+  spec arriving_length = (old self).length(queue) + message.size
+  claim if succeeds and result == :dropped {
+    blocks_in(message.size) > @room()
+      and every other in 0..@queue_count() { @length(other) <= arriving_length }
+  }
+
+  // A queue lost its last message only while it was the longest, and longer than the arrival's.
+  claim every other in 0..@queue_count() {
+    if @has_lost(old self, other) { @was_longest(old self, other, arriving_length) }
+  }
+
+  // No more is dropped than it takes to make room.
+  claim if succeeds {
+    @has_dropped_no_more_than(old self, if result == :queued { 0 } else { blocks_in(message.size) })
+  }
+
   proof about_scheduler(self)
   if not 0 <= queue < @queues.size { fail :unknown_queue(queue) }
   if message.is_empty() { fail :empty }
@@ -161,13 +183,12 @@ pub fn Scheduler.enqueue(edit self, queue: Int, message: [u8]) -> Arrival fails 
     @line_up_lone()
   }
 
-  if not @store.has_room_for(message.size) and not @make_room(queue, message.size) {
-    @dropped[queue].add(message.size)
-    return :dropped
-  }
-
-  @append(u32(queue), message)
-  :queued
+  spec lined_up = self
+  fits = @store.has_room_for(message.size) or @make_room(queue, message.size)
+  spec cleared = self
+  if fits { @append(u32(queue), message) } else { @dropped[queue].add(message.size) }
+  proof drops_carry_over(old self, lined_up, cleared, self, queue, message, fits)
+  if fits { :queued } else { :dropped }
 }
 
 // Moves the message that should go next into the buffer, and counts it as sent. Returns none if
@@ -313,6 +334,7 @@ inline fn Scheduler.append(edit self, queue: u32, bytes: [u8]) {
   claim never panics
   claim terminates
   claim @has_shape_of(old self) and @waiting(queue) == (old self).waiting(queue) + [bytes]
+  claim @room() == (old self).room() - blocks_in(bytes.size)
   claim @accepted(queue) == (old self).accepted(queue) and @lost(queue) == (old self).lost(queue)
   claim every other in 0..@queue_count() { other == queue or @is_unchanged(old self, other) }
 
@@ -334,16 +356,37 @@ simd fn Scheduler.make_room(edit self, queue: Int, size: Size) -> Bool {
   claim @has_shape_of(old self) and @store.lone_size == 0 and result == (blocks_in(size) <= @room())
   claim @is_unchanged(old self, queue)
   claim every other in 0..@queue_count() { @has_only_dropped(old self, other) }
+  spec arriving_length = (old self).length(queue) + size
+  claim result or every other in 0..@queue_count() { @length(other) <= arriving_length }
+  claim every other in 0..@queue_count() {
+    if @has_lost(old self, other) { @was_longest(old self, other, arriving_length) }
+  }
+
+  claim @has_dropped_no_more_than(old self, blocks_in(size))
 
   spec before = self
   while not @store.has_room_for(size) {
     invariant @has_shape_of(before) and @store.lone_size == 0 and @is_unchanged(before, queue)
     invariant every other in 0..@queue_count() { @has_only_dropped(before, other) }
+    invariant every other in 0..@queue_count() {
+      if @has_lost(before, other) { @was_longest(before, other, arriving_length) }
+    }
+
+    invariant @has_dropped_no_more_than(before, blocks_in(size))
     decreases blocks_in(size) - @room()
 
     victim = @longest.find(other => @queues[other].length())
     if @queues[queue].length() + size >= @queues[victim].length() { return false }
+    spec undropped = self
+    prove every other in 0..@queue_count() { @length(other) <= @length(victim) }
     @drop_newest(victim)
+    prove @has_lost(before, victim) and @length_at_loss(before, victim) == undropped.length(victim)
+    prove every other in 0..@queue_count() { @length(other) <= undropped.length(other) }
+    prove every other in 0..@queue_count() {
+      if @has_lost(before, other) { @length_at_loss(before, other) >= undropped.length(victim) }
+    }
+
+    prove @was_last_to_lose(before, victim, blocks_in(size))
   }
 
   true
@@ -356,6 +399,7 @@ fn Scheduler.drop_newest(edit self, queue: u32) {
   claim never panics except [stats.Tally.add]
   claim terminates
   claim @has_shape_of(old self) and @store.lone_size == 0 and @room() > (old self).room()
+  claim @room() == (old self).room() + blocks_in(waiting[waiting.size - 1].size)
   claim @waiting(queue) == waiting[..waiting.size - 1] and @has_only_dropped(old self, queue)
   claim every other in 0..@queue_count() { other == queue or @is_unchanged(old self, other) }
 
