@@ -51,7 +51,9 @@ pub spec fn Scheduler.sent(self, queue: Int) -> Count {
 }
 
 pub spec fn Scheduler.has_shape_of(self, before: Scheduler) -> Bool {
-  @queues.size == before.queues.size and @store.capacity == before.store.capacity
+  @queues.size == before.queues.size
+    and @store.capacity == before.store.capacity
+    and every queue in 0..@queues.size { @credit_per_turn(queue) == before.credit_per_turn(queue) }
 }
 
 spec fn Scheduler.is_unchanged(self, before: Scheduler, queue: Int) -> Bool {
@@ -110,4 +112,25 @@ spec fn Scheduler.was_last_to_lose(self, before: Scheduler, queue: Int, needed: 
         @length_at_loss(before, queue) <= @length_at_loss(before, other)
       }
     }
+}
+
+// A queue's weight times the quantum.
+pub spec fn Scheduler.credit_per_turn(self, queue: Int) -> Int {
+  if 0 <= queue < @queues.size { @queues[queue].seat.credit_per_turn } else { 0 }
+}
+
+// The size of the largest message that a queue has accepted.
+pub spec fn Scheduler.largest(self, queue: Int) -> Int { @largest_sizes.get(queue) else 0 }
+
+pub spec fn Scheduler.are_busy(self, a: Int, b: Int) -> Bool {
+  not @waiting(a).is_empty() and not @waiting(b).is_empty()
+}
+
+// The bytes that each has sent for each turn's credit differ by at most one turn, and the turns
+// that each would need for its largest message. Both sides are multiplied by the two credits.
+pub spec fn Scheduler.has_shared_fairly(self, before: Scheduler, a: Int, b: Int) -> Bool {
+  (sent_a, sent_b) = (@sent(a).bytes - before.sent(a).bytes, @sent(b).bytes - before.sent(b).bytes)
+  (turn_a, turn_b) = (@credit_per_turn(a), @credit_per_turn(b))
+  (sent_a * turn_b - sent_b * turn_a).abs()
+    <= turn_a * turn_b + @largest(a) * turn_b + @largest(b) * turn_a
 }

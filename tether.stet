@@ -67,6 +67,8 @@ pub unique type Scheduler {
   longest: Longest,
   // This means nothing unless the store has a lone message.
   lone: Lone = Lone {},
+  // For each queue, the size of the largest message that it has accepted.
+  largest_sizes: ProofOnly<List<Int>>,
 }
   claim @dropped.size == @queues.size
   claim @store.lone_size == 0 or @lone.queue < @queues.size
@@ -84,7 +86,12 @@ pub unique type Scheduler {
   claim every number, queue in @queues { queue.chain.bytes <= @longest.limit(number) }
   // No more is waiting or dropped than was accepted.
   claim every queue in 0..@queues.size { @sent(queue).is_possible() and @lost(queue).is_possible() }
+  // No queue carries as much credit from one turn to the next as its largest message costs.
+  claim @largest_sizes.size == @queues.size
+  claim every queue in 0..@queues.size { @is_within_largest(queue) }
   claim every pub method { @has_shape_of(old self) }
+  // Any two queues that stay busy keep in step, which bounds how far one can get ahead.
+  claim every pub method { @keeps_step_with(old self) }
 
 // Makes a queue for each weight, numbered from 0, and a store that they all share. A smaller
 // quantum mixes the queues more finely, and a larger one sends longer bursts from each.
@@ -100,6 +107,8 @@ pub fn Scheduler.new(
     result.waiting(queue).is_empty()
       and result.accepted(queue) == Count {}
       and result.lost(queue) == Count {}
+      and result.credit_per_turn(queue) == weights[queue] * quantum
+      and result.largest(queue) == 0
   }
 
   queues = weights.map(weight => Queue.new(weight, quantum))
@@ -110,6 +119,7 @@ pub fn Scheduler.new(
     dropped: List.filled(weights.size, Tally {}),
     turns: line,
     longest: Longest.new(weights.size),
+    largest_sizes: proof_only(weights.map(_ => 0)),
   }
 }
 
@@ -139,6 +149,11 @@ pub fn Scheduler.enqueue(edit self, queue: Int, message: [u8]) -> Arrival fails 
 
   // Another queue can only lose whole messages from its back, and those are counted as dropped.
   claim every other in 0..@queue_count() { other == queue or @has_only_dropped(old self, other) }
+
+  claim if succeeds {
+    @largest_sizes
+      == (old @largest_sizes).with_item_at(queue, max((old self).largest(queue), message.size))
+  }
 
   // Nothing is counted as sent.
   claim every each in 0..@queue_count() { @sent(each) == (old self).sent(each) }
@@ -172,6 +187,8 @@ pub fn Scheduler.enqueue(edit self, queue: Int, message: [u8]) -> Arrival fails 
 
   spec uncounted = @queues
   @queues[queue].accepted.add(message.size)
+  @largest_sizes =
+    proof_only(@largest_sizes.with_item_at(queue, max(@largest_sizes[queue], message.size)))
   proof turns.only_seats_matter(@turns, uncounted, @queues)
   if @turns.is_empty() {
     if @store.lone_size == 0 {
@@ -188,6 +205,7 @@ pub fn Scheduler.enqueue(edit self, queue: Int, message: [u8]) -> Arrival fails 
   spec cleared = self
   if fits { @append(u32(queue), message) } else { @dropped[queue].add(message.size) }
   proof drops_carry_over(old self, lined_up, cleared, self, queue, message, fits)
+  proof arrival_keeps_step(old self, lined_up, cleared, self, queue)
   if fits { :queued } else { :dropped }
 }
 
@@ -212,6 +230,7 @@ pub fn Scheduler.dequeue(edit self, edit buffer: [u8]) -> Sent? fails BufferTooS
   }
 
   claim if fails or result is none { buffer == old buffer }
+  claim @largest_sizes == old @largest_sizes
 
   // No other queue's messages or counts change, and nothing is counted as accepted or dropped.
   claim every queue in 0..@queue_count() {
@@ -331,6 +350,8 @@ inline fn Scheduler.append(edit self, queue: u32, bytes: [u8]) {
     and 0 < bytes.size
     and blocks_in(bytes.size) <= @room()
   proved require @sent(queue).messages >= 1 and @sent(queue).bytes >= bytes.size
+  proved require bytes.size <= @largest(queue)
+  claim @keeps_turns_of(old self)
   claim never panics
   claim terminates
   claim @has_shape_of(old self) and @waiting(queue) == (old self).waiting(queue) + [bytes]
@@ -354,7 +375,7 @@ simd fn Scheduler.make_room(edit self, queue: Int, size: Size) -> Bool {
   claim never panics except [stats.Tally.add]
   claim terminates
   claim @has_shape_of(old self) and @store.lone_size == 0 and result == (blocks_in(size) <= @room())
-  claim @is_unchanged(old self, queue)
+  claim @is_unchanged(old self, queue) and @keeps_turns_of(old self)
   claim every other in 0..@queue_count() { @has_only_dropped(old self, other) }
   spec arriving_length = (old self).length(queue) + size
   claim result or every other in 0..@queue_count() { @length(other) <= arriving_length }
@@ -367,6 +388,7 @@ simd fn Scheduler.make_room(edit self, queue: Int, size: Size) -> Bool {
   spec before = self
   while not @store.has_room_for(size) {
     invariant @has_shape_of(before) and @store.lone_size == 0 and @is_unchanged(before, queue)
+    invariant @keeps_turns_of(before)
     invariant every other in 0..@queue_count() { @has_only_dropped(before, other) }
     invariant every other in 0..@queue_count() {
       if @has_lost(before, other) { @was_longest(before, other, arriving_length) }
@@ -400,6 +422,7 @@ fn Scheduler.drop_newest(edit self, queue: u32) {
   claim terminates
   claim @has_shape_of(old self) and @store.lone_size == 0 and @room() > (old self).room()
   claim @room() == (old self).room() + blocks_in(waiting[waiting.size - 1].size)
+  claim @keeps_turns_of(old self)
   claim @waiting(queue) == waiting[..waiting.size - 1] and @has_only_dropped(old self, queue)
   claim every other in 0..@queue_count() { other == queue or @is_unchanged(old self, other) }
 

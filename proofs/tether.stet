@@ -68,3 +68,122 @@ proof fn drops_carry_over(
     }
   }
 }
+
+spec fn Scheduler.is_within_largest(self, queue: Int) -> Bool {
+  require 0 <= queue < @queues.size
+
+  (every message in @waiting(queue) { message.size <= @largest(queue) })
+    and (not @turns.is_busy(queue) or @turns.carried(queue, @queues[queue].seat) < @largest(queue))
+}
+
+// The bytes that a queue in the line has been charged for, counted from some fixed point.
+spec fn Scheduler.charged(self, queue: Int) -> Int {
+  if 0 <= queue < @queues.size { @turns.spent(queue, @queues[queue].seat) } else { 0 }
+}
+
+// No queue that has stayed in the line has been charged, or has gained or lost a turn on another.
+spec fn Scheduler.keeps_turns_of(self, before: Scheduler) -> Bool {
+  every a in 0..@queues.size {
+    if @turns.is_busy(a) and before.turns.is_busy(a) {
+      @charged(a) == before.charged(a) and every b in 0..@queues.size {
+        if a != b and @turns.is_busy(b) and before.turns.is_busy(b) {
+          @turns.stagger(a, b) == before.turns.stagger(a, b)
+        }
+      }
+    }
+  }
+}
+
+// Each has been charged for exactly what it has sent, and they've taken their turns alternately.
+pub spec fn Scheduler.is_in_step_with(self, before: Scheduler, a: Int, b: Int) -> Bool {
+  @sent(a).bytes - @charged(a) == before.sent(a).bytes - before.charged(a)
+    and @sent(b).bytes - @charged(b) == before.sent(b).bytes - before.charged(b)
+    and @turns.stagger(a, b) == before.turns.stagger(a, b)
+    and @largest(a) >= before.largest(a)
+    and @largest(b) >= before.largest(b)
+}
+
+// How far one busy queue's charges lead another's, apart from their stagger, is within a range.
+proof fn lead_is_bounded(link: Scheduler, a: Int, b: Int) {
+  require 0 <= a < link.queues.size, 0 <= b < link.queues.size, a != b, link.are_busy(a, b)
+
+  spec (turn_a, turn_b) = (link.credit_per_turn(a), link.credit_per_turn(b))
+  spec lead =
+    link.charged(a) * turn_b - link.charged(b) * turn_a - link.turns.stagger(a, b) * turn_a * turn_b
+  claim turn_a > 0 and turn_b > 0
+  claim -turn_a * turn_b - link.largest(a) * turn_b <= lead <= link.largest(b) * turn_a
+
+  turns.about_pair(link.turns, link.queues, a, b)
+  (carried_a, carried_b) =
+    (link.turns.carried(a, link.queues[a].seat), link.turns.carried(b, link.queues[b].seat))
+  prove link.is_within_largest(a) and link.is_within_largest(b)
+  prove carried_a * turn_b <= link.largest(a) * turn_b
+    and carried_b * turn_a <= link.largest(b) * turn_a
+  if link.turns.is_ahead(a, b) {
+    prove lead == carried_b * turn_a - carried_a * turn_b - turn_a * turn_b
+    prove carried_a * turn_b >= -turn_a * turn_b and carried_b * turn_a >= 0
+  } else {
+    prove lead == carried_b * turn_a - carried_a * turn_b
+    prove carried_a * turn_b >= 0 and carried_b * turn_a >= -turn_a * turn_b
+  }
+}
+
+pub proof fn keeping_in_step_is_fair(before: Scheduler, after: Scheduler, a: Int, b: Int) {
+  require 0 <= a < after.queue_count(),
+    0 <= b < after.queue_count(),
+    a != b,
+    after.has_shape_of(before)
+  require before.are_busy(a, b), after.are_busy(a, b), after.is_in_step_with(before, a, b)
+  claim after.has_shared_fairly(before, a, b)
+
+  lead_is_bounded(before, a, b)
+  lead_is_bounded(after, a, b)
+  (turn_a, turn_b) = (after.credit_per_turn(a), after.credit_per_turn(b))
+  prove before.largest(a) * turn_b <= after.largest(a) * turn_b
+    and before.largest(b) * turn_a <= after.largest(b) * turn_a
+}
+
+pub spec fn Scheduler.keeps_step_with(self, before: Scheduler) -> Bool {
+  every a in 0..@queues.size {
+    every b in 0..@queues.size {
+      if a != b and before.are_busy(a, b) and @are_busy(a, b) { @is_in_step_with(before, a, b) }
+    }
+  }
+}
+
+// A queue that's busy before and after an arrival was busy throughout it.
+proof fn arrival_keeps_step(
+  before: Scheduler,
+  lined_up: Scheduler,
+  cleared: Scheduler,
+  after: Scheduler,
+  queue: Int,
+) {
+  spec count = before.queues.size
+
+  require lined_up.queues.size == count,
+    cleared.queues.size == count,
+    after.queues.size == count,
+    0 <= queue < count
+  require lined_up.store.lone_size == 0, cleared.store.lone_size == 0, after.store.lone_size == 0
+  require every other in 0..count { lined_up.waiting(other) == before.waiting(other) }
+  require every other in 0..count {
+    cleared.waiting(other)
+      == if other == queue { before.waiting(other) } else { after.waiting(other) }
+  }
+
+  require every other in 0..count {
+    after.sent(other) == before.sent(other) and after.largest(other) >= before.largest(other)
+  }
+
+  require before.store.lone_size > 0 or lined_up.keeps_turns_of(before)
+  require cleared.keeps_turns_of(lined_up), after.keeps_turns_of(cleared)
+
+  claim after.keeps_step_with(before)
+
+  prove every other in 0..count {
+    if not before.waiting(other).is_empty() and not after.waiting(other).is_empty() {
+      lined_up.turns.is_busy(other) and cleared.turns.is_busy(other) and after.turns.is_busy(other)
+    }
+  }
+}

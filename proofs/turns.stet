@@ -198,3 +198,16 @@ pub proof fn charging_is_sound(turns: Turns, was: [Queue], queues: [Queue]) {
   unfold turns.is_sound(was)
   unfold turns.is_sound(queues)
 }
+
+// Only the queue that's ahead can be taking its turn, and so have spent what it was just paid.
+pub proof fn about_pair(turns: Turns, queues: [Queue], a: Int, b: Int) {
+  require turns.is_sound(queues), turns.is_busy(a), turns.is_busy(b), a != b
+
+  spec ahead = if turns.is_ahead(a, b) { a } else { b }
+  spec behind = a + b - ahead
+  claim queues[a].seat.credit_per_turn > 0 and queues[b].seat.credit_per_turn > 0
+  claim turns.carried(ahead, queues[ahead].seat) >= -queues[ahead].seat.credit_per_turn
+  claim turns.carried(behind, queues[behind].seat) >= 0
+
+  unfold turns.is_sound(queues)
+}
