@@ -134,3 +134,46 @@ pub spec fn Scheduler.has_shared_fairly(self, before: Scheduler, a: Int, b: Int)
   (sent_a * turn_b - sent_b * turn_a).abs()
     <= turn_a * turn_b + @largest(a) * turn_b + @largest(b) * turn_a
 }
+
+// The blocks that hold one of a queue's waiting messages.
+pub spec fn Scheduler.blocks(self, queue: Int, at: Int) -> [Int] {
+  if @store.lone_size > 0 {
+    range_list(0, blocks_in(@store.lone_size))
+  } else {
+    @store.blocks_of_message(queue, at)
+  }
+}
+
+// Take any two waiting messages, or the same one twice. It has just the blocks that it needs, and
+// none of them is listed twice or is in the other.
+pub proof fn no_block_is_shared(
+  link: Scheduler,
+  queue: Int,
+  at: Int,
+  other_queue: Int,
+  other_at: Int,
+) {
+  require 0 <= at < link.waiting(queue).size, 0 <= other_at < link.waiting(other_queue).size
+
+  spec (blocks, others) = (link.blocks(queue, at), link.blocks(other_queue, other_at))
+  claim blocks.size == blocks_in(link.waiting(queue)[at].size)
+  claim every i, block in blocks {
+    every j, other in others {
+      if block == other { queue == other_queue and at == other_at and i == j }
+    }
+  }
+
+  if link.store.lone_size == 0 {
+    store.messages_are_apart(link.store, queue, at, other_queue, other_at)
+  }
+}
+
+// Every block that isn't in a waiting message is free.
+pub proof fn no_block_is_lost(link: Scheduler) {
+  claim link.free_blocks()
+      + range_list(0, link.queue_count()).sum(queue => blocks_of(link.waiting(queue)))
+    == link.block_count()
+
+  store.totals(link.store)
+  waiting_adds_up(link, link.queue_count())
+}

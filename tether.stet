@@ -241,6 +241,11 @@ pub fn Scheduler.dequeue(edit self, edit buffer: [u8]) -> Sent? fails BufferTooS
           and @sent(queue) == (old self).sent(queue)))
   }
 
+  // An idle queue's record isn't touched.
+  claim every queue in 0..@queue_count() {
+    if (old self).waiting(queue).is_empty() { identical(@queues[queue], (old @queues)[queue]) }
+  }
+
   // It fails only for a queue's oldest message that doesn't fit.
   claim if fails problem {
     problem.needed > buffer.size and any queue in 0..@queue_count() {

@@ -110,6 +110,13 @@ pub inline fn Turns.choose(edit self, edit queues: [Queue]) -> u32? {
   claim terminates
   claim @follows(old self, old queues, queues, no_queue) and @busy_count == old @busy_count
   claim (result is none) == (@busy_count == 0)
+
+  // The turn only passes to a busy queue, and idle ones add nothing to the number of passes.
+  claim before Turns.pass_turn(_, _, next) { (old self).is_busy(next) }
+  claim if succeeds {
+    Turns.pass_turn.calls.size <= 2 * @busy_count and Turns.skip_silent_rounds.calls.size <= 1
+  }
+
   claim if result is some(queue) {
     queue == @first and @is_busy(queue) and queues[queue].seat.can_send()
   }
@@ -130,6 +137,9 @@ pub inline fn Turns.choose(edit self, edit queues: [Queue]) -> u32? {
       @is_busy(queue) and queues[queue].seat.is_nearly_ready() and @wait_of(queue) < @wait_of(start)
     }
 
+    invariant Turns.pass_turn.calls.size + @wait_of(start)
+      == if has_skipped { 2 * @busy_count } else { @busy_count }
+    invariant Turns.skip_silent_rounds.calls.size == if has_skipped { 1 } else { 0 }
     decreases @wait_of(start) + if has_skipped { 0 } else { @busy_count }
 
     proof about_line(self, queues)

@@ -45,6 +45,7 @@ pub spec fn Store.has_no_chained(self) -> Bool {
 pub spec fn Store.is_new(self, block_count: Int, chain_count: Int) -> Bool {
   @is_sound()
     and @capacity == 64 * block_count
+    and @bytes.size <= 64 * (block_count + block_count / 8)
     and @chain_count() == chain_count
     and @has_no_chained()
     and @lone_size == 0
@@ -745,4 +746,30 @@ proof fn removal_is_sound(before: Store, after: Store, owner: Int, chain: Chain,
   change_is_sound(before, after, owner)
   bounds_of(kept.messages)
   unfold chain.describes(kept, loan.blocks)
+}
+
+pub proof fn messages_are_apart(
+  store: Store,
+  owner: Int,
+  at: Int,
+  other_owner: Int,
+  other_at: Int,
+) {
+  require store.is_sound(),
+    0 <= at < store.messages(owner).size,
+    0 <= other_at < store.messages(other_owner).size
+
+  spec (blocks, others) =
+    (store.blocks_of_message(owner, at), store.blocks_of_message(other_owner, other_at))
+  claim blocks.size == blocks_in(store.messages(owner)[at].size)
+  claim every i, block in blocks {
+    every j, other in others {
+      if block == other { owner == other_owner and at == other_at and i == j }
+    }
+  }
+
+  about_chain(store, owner)
+  about_message(store, owner, at)
+  about_message(store, other_owner, other_at)
+  pages.loans_are_apart(store.pages)
 }

@@ -187,3 +187,14 @@ proof fn arrival_keeps_step(
     }
   }
 }
+
+proof fn waiting_adds_up(link: Scheduler, count: Int) {
+  require 0 <= count <= link.queues.size
+  decreases count
+
+  spec lone_blocks = if link.lone.queue < count { blocks_in(link.store.lone_size) } else { 0 }
+  claim range_list(0, count).sum(queue => blocks_of(link.waiting(queue)))
+    == link.store.held[..count].sum(held => blocks_of(held.messages)) + lone_blocks
+
+  if count > 0 { waiting_adds_up(link, count - 1) }
+}
