@@ -5,6 +5,8 @@
 
 part proofs/longest
 
+import ./queues { Queue }
+
 // A length above a queue's number, so that one comparison orders by both.
 type Entry = u64
 
@@ -54,26 +56,27 @@ pub fn Longest.note_growth(edit self, queue: u32, length: u32) {
 }
 
 // Returns the longest queue, or the last of those that tie. At least one has to hold something.
-pub fn Longest.find(edit self, length_of: fn(u32) -> u32) -> u32 {
-  proved require @queue_count() > 0
-  proved require every queue in 0..@queue_count() { length_of(u32(queue)) <= @limit(queue) }
+pub fn Longest.find(edit self, queues: [Queue]) -> u32 {
+  proved require 0 < @queue_count() and queues.size == @queue_count()
+  proved require every queue in 0..@queue_count() { queues[queue].length() <= @limit(queue) }
+  claim never panics
   claim terminates
   claim @queue_count() == (old self).queue_count() and result < @queue_count()
-  claim every queue in 0..@queue_count() { length_of(u32(queue)) <= @limit(queue) }
-  claim every queue in 0..@queue_count() { length_of(u32(queue)) <= length_of(result) }
+  claim every queue in 0..@queue_count() { queues[queue].length() <= @limit(queue) }
+  claim every queue in 0..@queue_count() { queues[queue].length() <= queues[result].length() }
   claim every queue in result + 1..@queue_count() {
-    length_of(u32(queue)) < length_of(result) or length_of(result) == 0
+    queues[queue].length() < queues[result].length() or queues[result].length() == 0
   }
 
   loop {
     invariant @nodes.size == old @nodes.size and is_tournament(@nodes)
-    invariant every queue in 0..@queue_count() { length_of(u32(queue)) <= @limit(queue) }
+    invariant every queue in 0..@queue_count() { queues[queue].length() <= @limit(queue) }
     decreases @nodes[@nodes.size / 2..].sum()
 
     proof root_is_largest(@nodes)
     proof root_is_a_leaf(@nodes, 1)
     queue = u32.wrap(@nodes[1])
-    entry = entry_for(queue, length_of(queue))
+    entry = entry_for(queue, queues[queue].length())
     if entry == @nodes[1] { return queue }
     @correct(queue, entry)
   }

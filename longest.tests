@@ -1,3 +1,5 @@
+import ./store
+
 type QueueCount = Int where 1 <= it <= 11
 
 // Each change gives a queue a new length, and may be followed by a search.
@@ -9,7 +11,9 @@ test "it finds what a search of every queue would" (count: QueueCount, changes: 
     lengths[queue] = length
 
     if should_find and lengths.max() is some(most) and most > 0 {
-      expect Int(longest.find(other => lengths[other])) == lengths.find_last_where(n => n == most)
+      queues =
+        lengths.map(bytes => Queue { ..Queue.new(1, 1), chain: store.chain_of_length(bytes) })
+      expect Int(longest.find(queues)) == lengths.find_last_where(n => n == most)
     }
   }
 }

@@ -37,3 +37,6 @@ pub fn owns_each_block_once(store: Store, chains: [Chain]) -> Bool {
     and page_owners.all(count => count == 1)
     and block_owners.sum() + store.free_count() == store.capacity / 64
 }
+
+// A chain that has nothing but a count of bytes.
+pub fn chain_of_length(bytes: u32) -> Chain { Chain { bytes } }

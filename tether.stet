@@ -402,7 +402,7 @@ simd fn Scheduler.make_room(edit self, queue: Int, size: Size) -> Bool {
     invariant @has_dropped_no_more_than(before, blocks_in(size))
     decreases blocks_in(size) - @room()
 
-    victim = @longest.find(other => @queues[other].length())
+    victim = @longest.find(@queues)
     if @queues[queue].length() + size >= @queues[victim].length() { return false }
     spec undropped = self
     prove every other in 0..@queue_count() { @length(other) <= @length(victim) }
