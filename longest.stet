@@ -69,7 +69,6 @@ pub fn Longest.find(edit self, queues: [Queue]) -> u32 {
   }
 
   loop {
-    invariant @nodes.size == old @nodes.size and is_tournament(@nodes)
     invariant every queue in 0..@queue_count() { queues[queue].length() <= @limit(queue) }
     decreases @nodes[@nodes.size / 2..].sum()
 
@@ -93,7 +92,6 @@ fn Longest.correct(edit self, queue: u32, entry: Entry) {
   while node > 1 {
     spec count = @nodes.size / 2
 
-    invariant @nodes.size == old @nodes.size and 1 <= node < @nodes.size
     invariant if node >= count {
       node == count + queue and winner == entry
     } else {

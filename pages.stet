@@ -65,7 +65,6 @@ pub fn Pages.is_boundary(self, block: Block) -> Bool {
   proved require @has_geometry()
   claim result == (@offset(block) == 0)
 
-  proof masks(block, @shift, @mask)
   (block & @mask) == 0
 }
 
@@ -81,7 +80,6 @@ pub fn Pages.blocks_from(self, block: Block) -> Int {
   proved require @has_geometry()
   claim result == @page_size() - @offset(block)
 
-  proof masks(block, @shift, @mask)
   Int(~block & @mask) + 1
 }
 
@@ -90,7 +88,6 @@ pub fn Pages.blocks_through(self, block: Block) -> Int {
   proved require @has_geometry()
   claim result == @offset(block) + 1
 
-  proof masks(block, @shift, @mask)
   Int(block & @mask) + 1
 }
 
@@ -202,7 +199,6 @@ pub fn Pages.next_start(self, block: Block) -> Block {
   claim never panics
   claim result == @link_after(block)
 
-  proof masks(block, @shift, @mask)
   @links[block >> @shift]
 }
 
@@ -212,7 +208,6 @@ pub fn Pages.previous_end(self, block: Block) -> Block {
   claim never panics
   claim result == @link_before(block)
 
-  proof masks(block, @shift, @mask)
   @links[@back_link(block)]
 }
 
@@ -222,7 +217,6 @@ pub fn Pages.block_after(self, block: Block) -> Block {
   claim never panics
   claim result == @successor(block)
 
-  proof same_page(block, 1, @shift)
   if @is_boundary(block + 1) { @next_start(block) } else { block + 1 }
 }
 

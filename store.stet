@@ -108,7 +108,6 @@ pub fn Store.free_count(self) -> Size {
   claim never panics
   claim result == @room() - blocks_in(@lone_size)
 
-  proof totals(self)
   @unchained_count - blocks_for(@lone_size)
 }
 
@@ -126,8 +125,6 @@ pub inline fn Store.save_lone(edit self, message: [u8]) {
   claim never panics
   claim @is_sound() and @has_chains_of(old self) and @lone_message == message
 
-  spec before = self
-  proof totals(self)
   @lone_size = u32(message.size)
   @lone_message = proof_only(message)
   if is_reading(message.size) {
@@ -135,8 +132,6 @@ pub inline fn Store.save_lone(edit self, message: [u8]) {
   } else {
     @bytes[..message.size].copy_from(message)
   }
-
-  proof lone_change_is_sound(before, self)
 }
 
 // Copies the lone message out, which leaves the store empty.
@@ -147,9 +142,6 @@ pub inline fn Store.move_out_lone(edit self, edit out: [u8]) {
   claim @is_sound() and @has_chains_of(old self) and @lone_size == 0
   claim out == old @lone_message
 
-  spec before = self
-  proof totals(self)
-  proof about_lone(self)
   @lone_size = 0
   if is_reading(out.size) {
     readings.unpack(@bytes[..block_size], edit out, @lone_message)
@@ -158,7 +150,6 @@ pub inline fn Store.move_out_lone(edit self, edit out: [u8]) {
   }
 
   @lone_message = proof_only([])
-  proof lone_change_is_sound(before, self)
 }
 
 // Returns a chain of the lone message. It needn't be moved, since fresh pages are lent in order.
@@ -203,7 +194,6 @@ pub inline fn Store.oldest_size(self, chain: Chain, owner: Borrower = first_owne
   claim never panics
   claim result == @messages(owner)[0].size
 
-  proof about_ends(self, owner, chain)
   proof about_message(self, owner, 0)
   @sizes.starting_at(
     @pages,

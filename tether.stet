@@ -271,17 +271,13 @@ pub fn Scheduler.dequeue(edit self, edit buffer: [u8]) -> Sent? fails BufferTooS
     after.messages == before.messages + 1 and after.bytes == before.bytes + sent.size
   }
 
-  proof about_scheduler(self)
   prove @store.lone_size == 0 or not @waiting(@lone.queue).is_empty()
   queue = @turns.choose(edit @queues) else return @send_lone(edit buffer)
-  spec chosen = @queues
-  prove @waiting(queue).first() is some(oldest) and oldest.size == @queues[queue].seat.cost
   edit sender = @queues[queue]
   size = sender.seat.cost
   if size > buffer.size { fail BufferTooSmall { needed: size } }
 
   @store.move_out(edit sender.chain, edit buffer[..size], proof_only(queue))
-  proof turns.only_seats_matter(@turns, chosen, @queues)
   spec uncharged = @queues
   if sender.chain.is_empty() {
     @turns.retire_first(edit @queues)

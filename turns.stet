@@ -64,7 +64,6 @@ pub fn Turns.new(queues: ProofOnly<List<Queue>>) -> Turns {
     ),
   }
 
-  proof { unfold turns.is_sound(queues) }
   turns
 }
 
@@ -78,14 +77,12 @@ pub inline fn Turns.join(edit self, edit queues: [Queue], queue: u32, cost: u32)
     and @is_busy(queue)
     and queues[queue].seat.cost == cost
 
-  proof { unfold @is_sound(queues) }
   @roster = proof_only(@roster.with_joined(queue, @busy_count))
   queues[queue].seat.cost = cost
   queues[queue].seat.credit = 0
   if @busy_count == 0 { @begin_turn(edit queues, queue) } else { link(edit queues, @last, queue) }
   @last = queue
   @busy_count += 1
-  proof { unfold @is_sound(queues) }
 }
 
 // Takes a busy queue out of the line. It can't save its credit for later.
@@ -160,9 +157,7 @@ inline fn Turns.close_ring(self, edit queues: [Queue]) {
   claim @follows(self, old queues, queues, no_queue) and @is_ring(queues)
   claim queues[@first].seat.credit == (old queues)[@first].seat.credit
 
-  proof { unfold @is_sound(queues) }
   link(edit queues, @last, @first)
-  proof { unfold @is_sound(queues) }
 }
 
 // Turns the ring by one place, so that the first queue becomes the last.
@@ -184,11 +179,9 @@ inline fn Turns.pass_turn(edit self, edit queues: [Queue], next: u32) {
     }
   }
 
-  proof { unfold @is_sound(queues) }
   @roster = proof_only(@roster.turned(@first, @busy_count))
   @last = @first
   @begin_turn(edit queues, next)
-  proof { unfold @is_sound(queues) }
 }
 
 // When no queue can afford its message, this pays out at once for all the coming rounds in which
@@ -204,7 +197,6 @@ fn Turns.skip_silent_rounds(edit self, edit queues: [Queue]) {
   claim not queues[@first].seat.can_send()
   claim any queue in 0..queues.size { @is_busy(queue) and queues[queue].seat.is_nearly_ready() }
 
-  proof { unfold @is_sound(queues) }
   spec unpaid = queues
   spec var soonest = Int(@first)
   var rounds = Int.max_value(), queue = @first
@@ -248,7 +240,6 @@ fn Turns.skip_silent_rounds(edit self, edit queues: [Queue]) {
 
   @roster = proof_only(Roster { ..@roster, laps: @roster.laps.map(laps => laps + rounds) })
   prove queues[soonest].seat.is_nearly_ready()
-  proof { unfold @is_sound(queues) }
 }
 
 // The number of turns that a queue can take and still be short of credit.

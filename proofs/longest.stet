@@ -26,15 +26,7 @@ spec fn is_tournament(nodes: [Entry]) -> Bool {
 
 proof fn root_is_largest(nodes: [Entry]) {
   require is_tournament(nodes)
-  claim every node in 1..nodes.size { nodes[node] <= nodes[1] } by { is_below_root(nodes, node) }
-}
-
-proof fn is_below_root(nodes: [Entry], node: Int) {
-  require is_tournament(nodes), 1 <= node < nodes.size
-  decreases node
-  claim nodes[node] <= nodes[1]
-
-  if node > 1 { is_below_root(nodes, node / 2) }
+  claim every node in 1..nodes.size { nodes[node] <= nodes[1] }
 }
 
 proof fn root_is_a_leaf(nodes: [Entry], node: Int) {

@@ -30,11 +30,11 @@ pub spec fn offset_of(block: Int, shift: PageShift) -> Int {
 
 proof fn masks(block: u32, shift: PageShift, mask: u32) {
   require mask == size_for(shift) - 1
-  claim block >> shift == page_of(block, shift) by { cases shift }
-  claim block & mask == offset_of(block, shift) by { cases shift }
-  claim ~block & mask == mask - offset_of(block, shift) by { cases shift }
-  claim block & ~mask == block - offset_of(block, shift) by { cases shift }
-  claim block | mask == block - offset_of(block, shift) + mask by { cases shift }
+  claim block >> shift == page_of(block, shift)
+  claim block & mask == offset_of(block, shift)
+  claim ~block & mask == mask - offset_of(block, shift)
+  claim block & ~mask == block - offset_of(block, shift)
+  claim block | mask == block - offset_of(block, shift) + mask
 }
 
 pub proof fn same_page(block: Int, step: Int, shift: PageShift) {
@@ -42,23 +42,17 @@ pub proof fn same_page(block: Int, step: Int, shift: PageShift) {
   claim if 0 <= offset < size_for(shift) {
     offset_of(block + step, shift) == offset
       and page_of(block + step, shift) == page_of(block, shift)
-  } by {
-    cases shift
   }
 
-  claim if offset == size_for(shift) { offset_of(block + step, shift) == 0 } by { cases shift }
+  claim if offset == size_for(shift) { offset_of(block + step, shift) == 0 }
 }
 
 proof fn page_is_in_range(block: Int, count: Int, shift: PageShift) {
   about page_of(block, shift), start_of(count, shift)
-  claim (0 <= block < start_of(count, shift)) == (0 <= page_of(block, shift) < count) by {
-    cases shift
-  }
+  claim (0 <= block < start_of(count, shift)) == (0 <= page_of(block, shift) < count)
 
   claim if block < start_of(count, shift) {
     block - offset_of(block, shift) + size_for(shift) <= start_of(count, shift)
-  } by {
-    cases shift
   }
 }
 
@@ -253,13 +247,11 @@ proof fn runs_on(pages: Pages, blocks: [Int], start: Int, at: Int, step: Int) {
   if step > 0 {
     runs_on(pages, blocks, start, at, step - 1)
     same_page(blocks[at], step - 1, pages.shift)
-    prove pages.leads_to(blocks[at + step - 1], blocks[at + step])
   }
 
   if step < 0 {
     runs_on(pages, blocks, start, at, step + 1)
     same_page(blocks[at], step + 1, pages.shift)
-    prove pages.leads_to(blocks[at + step], blocks[at + step + 1])
   }
 }
 
@@ -275,7 +267,6 @@ proof fn list_has_page(pages: Pages, blocks: [Int], start: Int, at: Int) {
       and pages.offset(blocks[other]) == other - from
       and pages.page(blocks[other]) == pages.page(blocks[at])
   } by {
-    runs_on(pages, blocks, start, at, other - at)
     same_page(blocks[at], other - at, pages.shift)
   }
 }
@@ -307,7 +298,6 @@ pub proof fn page_around(pages: Pages, borrower: Int, at: Int) {
 
   unfold pages.is_sound()
   list_has_page(pages, loan.blocks, loan.start, at)
-  prove if to < loan.end() { pages.leads_to(loan.blocks[to - 1], loan.blocks[to]) }
   prove if from > loan.start { pages.leads_to(loan.blocks[from - 1], loan.blocks[from]) }
   if from > loan.start { same_page(loan.blocks[from - 1], 1, pages.shift) }
 }
@@ -327,7 +317,6 @@ proof fn first_spare_page(pages: Pages) {
       and pages.offset(pages.link_after(first)) == 0
   }
 
-  unfold pages.is_sound()
   if not pages.returned.is_empty() {
     list_has_page(pages, pages.returned, 0, 0)
     prove if size < pages.returned.size {
@@ -364,9 +353,6 @@ proof fn lending_is_sound(before: Pages, after: Pages, borrower: Int, first: Int
   unfold before.is_sound()
   first_spare_page(before)
   same_page(first, size, before.shift)
-  prove every block in first..first + size { before.offset(block) == block - first } by {
-    same_page(first, block - first, before.shift)
-  }
 
   prove every other in before.loans {
     every at in other.start..other.end() { not first <= other.blocks[at] < first + size }
@@ -376,11 +362,7 @@ proof fn lending_is_sound(before: Pages, after: Pages, borrower: Int, first: Int
     }
   }
 
-  prove every at in 0..after.returned.size { not first <= after.returned[at] < first + size } by {
-    prove if first <= after.returned[at] < first + size {
-      before.returned[after.returned[at] - first] == after.returned[at]
-    }
-  }
+  prove every at in 0..after.returned.size { not first <= after.returned[at] < first + size }
 
   prove first + size <= after.first_fresh
   prove every block in 0..before.block_count() {
@@ -407,8 +389,6 @@ proof fn lending_is_sound(before: Pages, after: Pages, borrower: Int, first: Int
   }
 
   prove every other in 0..after.loans.size { after.is_linked_back(after.loans[other]) }
-  prove after.lent_count() == before.lent_count() + size
-  unfold after.is_sound()
 }
 
 proof fn taking_back_is_sound(before: Pages, after: Pages, borrower: Int, from: Int, to: Int) {
@@ -466,7 +446,7 @@ proof fn taking_back_is_sound(before: Pages, after: Pages, borrower: Int, from: 
 // A count of blocks loses less than a page when it's rounded down to whole pages.
 pub proof fn rounding_to_pages(count: Int, shift: PageShift) {
   require count >= 0
-  claim count - size_for(shift) < (count >> shift) << shift <= count by { cases shift }
+  claim count - size_for(shift) < (count >> shift) << shift <= count
 }
 
 pub spec fn Pages.loan(self, borrower: Int) -> Loan { @loans.get(borrower) else Loan {} }
@@ -518,7 +498,6 @@ pub proof fn steps_through(pages: Pages, borrower: Int, at: Int) {
   claim pages.predecessor(loan.blocks[at]) == loan.blocks[at - 1]
 
   page_around(pages, borrower, at - 1)
-  page_around(pages, borrower, at)
 }
 
 pub proof fn loans_are_apart(pages: Pages) {
@@ -527,8 +506,6 @@ pub proof fn loans_are_apart(pages: Pages) {
   claim every loan in pages.loans {
     every at in loan.start..loan.end() { 0 <= loan.blocks[at] < pages.block_count() }
   }
-
-  unfold pages.is_sound()
 }
 
 // The borrower may have given back some pages, and nothing else has changed.

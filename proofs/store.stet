@@ -192,10 +192,6 @@ pub proof fn totals(store: Store) {
   claim store.room() == store.capacity / 64 - store.held.sum(held => blocks_of(held.messages))
   claim if store.has_no_chained() { store.room() == store.capacity / 64 }
   claim store.room() <= store.capacity / 64
-
-  prove every held in store.held { held.used() >= 0 } by { bounds_of(held.messages) }
-
-  unfold store.is_sound()
 }
 
 proof fn about_lone(store: Store) {
@@ -204,18 +200,6 @@ proof fn about_lone(store: Store) {
   claim every loan in store.pages.loans { loan.size() == 0 }
 
   unfold store.is_sound()
-}
-
-proof fn lone_change_is_sound(before: Store, after: Store) {
-  require before.is_sound(), before.has_no_chained(), after.has_chains_of(before)
-  require identical(after.pages, before.pages),
-    identical(after.sizes, before.sizes),
-    after.bytes.size == before.bytes.size
-  require after.lone_message.size == after.lone_size, after.lone_size == 0 or after.holds_lone()
-  claim after.is_sound()
-
-  unfold before.is_sound()
-  unfold after.is_sound()
 }
 
 proof fn about_chain(store: Store, owner: Int) {
@@ -227,8 +211,6 @@ proof fn about_chain(store: Store, owner: Int) {
   claim held.used() + store.room() <= store.capacity / 64
 
   unfold store.is_sound()
-  prove every other in store.held { other.used() >= 0 } by { bounds_of(other.messages) }
-  bounds_of(held.messages)
 }
 
 // Where a chain's next message will start in its loan.
@@ -275,11 +257,9 @@ proof fn about_ends(store: Store, owner: Int, chain: Chain) {
   }
 
   about_chain(store, owner)
-  unfold chain.describes(held, loan.blocks)
   if is_busy {
     pages.page_around(store.pages, owner, loan.start)
     pages.page_around(store.pages, owner, loan.end() - 1)
-    pages.same_page(chain.tail - 1, 1, store.pages.shift)
   }
 }
 
@@ -300,8 +280,6 @@ proof fn slack_adds_up(loans: [Loan], held: [Held], slack: Int) {
   if held.size > 0 {
     last = held.size - 1
     slack_adds_up(loans[..last], held[..last], slack)
-    prove used == held[..last].sum(each => each.used()) + held[last].used()
-    prove if held[last].used() > 0 { slack <= slack * held[last].used() }
   }
 }
 
@@ -314,17 +292,12 @@ proof fn extra_blocks_are_enough(store: Store, owner: Int, needed: Int) {
   claim lent_to_others + store.held[owner].used() + needed + store.pages.page_size() - 1
     <= store.pages.block_count()
 
-  unfold store.is_sound()
   (loans, held, asked) = (store.pages.loans, store.held, store.capacity / 64)
   slack = 2 * (store.pages.page_size() - 1)
-  prove every other in held { other.used() >= 0 } by { bounds_of(other.messages) }
-  prove every at in 0..held.size {
-    loans[at].size() <= held[at].used() + if held[at].used() > 0 { slack } else { 0 }
-  }
+  prove every other in held { other.used() >= 0 }
 
   slack_adds_up(loans.without(owner), held.without(owner), slack)
   used_by_others = held.without(owner).sum(each => each.used())
-  prove used_by_others + held[owner].used() + needed <= asked
   prove slack * used_by_others <= slack * (asked - 1)
   prove lent_to_others
     <= used_by_others + slack_for(min(held.size, asked), store.pages.shift) - slack
@@ -340,14 +313,6 @@ proof fn can_follow_loan(sizes: Sizes, lender: Pages, owner: Int, from: Int, to:
   require loan.start <= from < to <= loan.end()
 
   claim sizes.can_follow(lender, loan.blocks[from..to])
-
-  pages.loans_are_apart(lender)
-  prove every at in from + 1..to {
-    lender.successor(loan.blocks[at - 1]) == loan.blocks[at]
-      and lender.predecessor(loan.blocks[at]) == loan.blocks[at - 1]
-  } by {
-    pages.steps_through(lender, owner, at)
-  }
 }
 
 spec fn is_same_block(before: [u8], after: [u8], block: Int) -> Bool {
@@ -374,14 +339,6 @@ spec fn has_written(
     }
 }
 
-proof fn part_is_kept(before: [u8], after: [u8], block: Int, message: [u8], part: Int) {
-  require has_part(before, block, message, part), is_same_block(before, after, block)
-  claim has_part(after, block, message, part)
-
-  unfold has_part(before, block, message, part)
-  unfold has_part(after, block, message, part)
-}
-
 proof fn reading_is_written(
   before: [u8],
   after: [u8],
@@ -400,8 +357,6 @@ proof fn reading_is_written(
   require every at in 0..after.size { start <= at < start + 64 or after[at] == before[at] }
 
   claim has_written(before, after, blocks, from, from + 1, message)
-
-  unfold has_part(after, blocks[from], message, 0)
 }
 
 // One copy within a page carries a write on from `place`.
@@ -440,23 +395,15 @@ proof fn run_is_written(
   (first, to) = (loan.blocks[place], place + blocks_in(size))
   pages.page_around(lender, owner, place)
   pages.loans_are_apart(lender)
-  prove every at in place..to { loan.blocks[at] == first + at - place }
   prove every block in first..first + to - place { loan.blocks[place + block - first] == block }
-  prove every block in 0..after.size / 64 {
-    first <= block < first + to - place or is_same_block(before, after, block)
-  }
 
   prove every at in from..place { has_part(after, loan.blocks[at], message, at - from) } by {
     prove if first <= loan.blocks[at] < first + to - place {
       loan.blocks[place + loan.blocks[at] - first] == loan.blocks[at]
     }
-
-    part_is_kept(before, after, loan.blocks[at], message, at - from)
   }
 
-  prove every at in place..to { has_part(after, loan.blocks[at], message, at - from) } by {
-    unfold has_part(after, loan.blocks[at], message, at - from)
-  }
+  prove every at in place..to { has_part(after, loan.blocks[at], message, at - from) }
 }
 
 spec fn Store.has_same_block(self, before: Store, block: Int) -> Bool {
@@ -479,12 +426,6 @@ proof fn message_is_kept(
   }
 
   claim after.has_message(message, blocks, from)
-
-  unfold is_stored(before.bytes, before.sizes, message, listed, from)
-  unfold is_stored(after.bytes, after.sizes, message, blocks, from)
-  prove every at in from..to { has_part(after.bytes, blocks[at], message, at - from) } by {
-    part_is_kept(before.bytes, after.bytes, blocks[at], message, at - from)
-  }
 }
 
 // A chain keeps its first `count` messages if their blocks are left alone.
@@ -505,8 +446,6 @@ proof fn messages_are_kept(
   claim every at in 0..count {
     after.has_message(held.messages[at], blocks, held.starts[at])
   } by {
-    prove held.head() <= held.starts[at]
-      and held.starts[at + 1] <= held.starts[count] <= held.tail()
     message_is_kept(before, after, held.messages[at], loan.blocks, blocks, held.starts[at])
   }
 }
@@ -524,7 +463,6 @@ proof fn change_is_sound(before: Store, after: Store, owner: Int) {
 
   claim after.has_changed(before, owner, after.messages(owner))
 
-  unfold before.is_sound()
   prove every other in 0..after.held.size {
     after.holds(after.held[other], after.pages.loans[other])
   } by {
@@ -533,8 +471,6 @@ proof fn change_is_sound(before: Store, after: Store, owner: Int) {
       messages_are_kept(before, after, held, loan, loan.blocks, held.messages.size)
     }
   }
-
-  unfold after.is_sound()
 }
 
 spec fn Store.has_frame_of(self, before: Store) -> Bool {
@@ -565,17 +501,12 @@ proof fn chaining_is_sound(before: Store, after: Store, owner: Int, chain: Chain
 
   claim after.has_changed(before, owner, [message]) and after.has_chain(owner, chain)
 
-  about_chain(before, owner)
   about_lone(before)
   prove every at in from..from + count {
     has_part(after.bytes, loan.blocks[at], message, at - from)
-  } by {
-    unfold has_part(after.bytes, loan.blocks[at], message, at - from)
   }
 
-  unfold is_stored(after.bytes, after.sizes, message, loan.blocks, from)
   change_is_sound(before, after, owner)
-  unfold chain.describes(after.held[owner], loan.blocks)
 }
 
 proof fn saving_is_sound(before: Store, after: Store, owner: Int, message: [u8], chain: Chain) {
@@ -652,11 +583,7 @@ proof fn about_message(store: Store, owner: Int, at: Int) {
   claim (message.size == bytes_of(held.messages)) == (held.messages.size == 1)
 
   about_chain(store, owner)
-  prove store.has_message(message, loan.blocks, from)
-  unfold is_stored(store.bytes, store.sizes, message, loan.blocks, from)
   can_follow_loan(store.sizes, store.pages, owner, from, to)
-  unfold has_part(store.bytes, loan.blocks[from], message, 0)
-  bounds_of(held.messages.without(at))
 }
 
 // The part of a chain's oldest message that's in one page can be read by one copy.
@@ -677,13 +604,10 @@ proof fn run_is_read(store: Store, owner: Int, place: Int, size: Int) {
   claim every at in done..done + size { store.bytes[start + at - done] == message[at] }
 
   about_chain(store, owner)
-  about_message(store, owner, 0)
   pages.page_around(store.pages, owner, place)
   prove every at in done..done + size { store.bytes[start + at - done] == message[at] } by {
     part = at / 64
     prove has_part(store.bytes, loan.blocks[held.head() + part], message, part)
-    prove loan.blocks[held.head() + part] == loan.blocks[place] + part - done / 64
-    unfold has_part(store.bytes, loan.blocks[held.head() + part], message, part)
   }
 }
 

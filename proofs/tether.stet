@@ -6,7 +6,6 @@ proof fn about_scheduler(link: Scheduler) {
   claim if link.store.has_no_chained() { link.store.room() == link.block_count() }
   claim link.store.room() <= link.block_count()
 
-  turns.about_line(link.turns, link.queues)
   store.totals(link.store)
 }
 
@@ -116,16 +115,9 @@ proof fn lead_is_bounded(link: Scheduler, a: Int, b: Int) {
   turns.about_pair(link.turns, link.queues, a, b)
   (carried_a, carried_b) =
     (link.turns.carried(a, link.queues[a].seat), link.turns.carried(b, link.queues[b].seat))
-  prove link.is_within_largest(a) and link.is_within_largest(b)
   prove carried_a * turn_b <= link.largest(a) * turn_b
     and carried_b * turn_a <= link.largest(b) * turn_a
-  if link.turns.is_ahead(a, b) {
-    prove lead == carried_b * turn_a - carried_a * turn_b - turn_a * turn_b
-    prove carried_a * turn_b >= -turn_a * turn_b and carried_b * turn_a >= 0
-  } else {
-    prove lead == carried_b * turn_a - carried_a * turn_b
-    prove carried_a * turn_b >= 0 and carried_b * turn_a >= -turn_a * turn_b
-  }
+  if link.turns.is_ahead(a, b) {} else { prove lead == carried_b * turn_a - carried_a * turn_b }
 }
 
 pub proof fn keeping_in_step_is_fair(before: Scheduler, after: Scheduler, a: Int, b: Int) {

@@ -168,17 +168,12 @@ pub proof fn about_line(turns: Turns, queues: [Queue]) {
     turns.is_busy(queues[turns.first].seat.next)
       and turns.wait_of(queues[turns.first].seat.next) == 1
   }
-
-  unfold turns.is_sound(queues)
 }
 
 pub proof fn only_seats_matter(turns: Turns, was: [Queue], queues: [Queue]) {
   require turns.is_sound(was), queues.size == was.size
   require every queue in 0..queues.size { queues[queue].seat == was[queue].seat }
   claim turns.is_sound(queues)
-
-  unfold turns.is_sound(was)
-  unfold turns.is_sound(queues)
 }
 
 // The first queue has paid for a message that it could afford, and has another.
@@ -194,9 +189,6 @@ pub proof fn charging_is_sound(turns: Turns, was: [Queue], queues: [Queue]) {
   require seat == Seat { ..earlier, credit: seat.credit, cost: seat.cost }
 
   claim turns.is_sound(queues)
-
-  unfold turns.is_sound(was)
-  unfold turns.is_sound(queues)
 }
 
 // Only the queue that's ahead can be taking its turn, and so have spent what it was just paid.
@@ -208,6 +200,4 @@ pub proof fn about_pair(turns: Turns, queues: [Queue], a: Int, b: Int) {
   claim queues[a].seat.credit_per_turn > 0 and queues[b].seat.credit_per_turn > 0
   claim turns.carried(ahead, queues[ahead].seat) >= -queues[ahead].seat.credit_per_turn
   claim turns.carried(behind, queues[behind].seat) >= 0
-
-  unfold turns.is_sound(queues)
 }
