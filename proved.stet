@@ -10,6 +10,7 @@ pub fn stay_busy(edit link: Scheduler, calls: [Call], a: Int, b: Int) -> Bool {
   require 0 <= a < link.queue_count(), 0 <= b < link.queue_count(), a != b
 
   // Queues that stay busy get bytes in proportion to their weights.
+  claim result == link.are_busy(a, b)
   claim if result { link.has_shared_fairly(old link, a, b) }
 
   spec before = link

@@ -9,6 +9,7 @@ pub type Stats {
   pub readonly dropped: Tally,
 }
   // Every accepted message is counted as exactly one of the other three, and so is every byte.
+  // These hold by construction. It's the scheduler's claims that tie each count to real messages.
   claim @accepted.messages == @sent.messages + @waiting.messages + @dropped.messages
   claim @accepted.bytes == @sent.bytes + @waiting.bytes + @dropped.bytes
 

@@ -11,7 +11,7 @@
 //
 // A call's `owner` is the number of its chain. Only the proofs read it, so tests can leave it out.
 
-part proofs/store
+part proofs/store, proofs/saving, proofs/removing
 
 import ./pages { Block, Borrower, Loan, PageShift, Pages }
 import ./readings { is_reading }
@@ -52,10 +52,12 @@ pub type Store {
   unchained_count: u32,
   // The size of the lone message, or 0 if there's none. While there's one, every chain is empty.
   pub readonly lone_size: u32 = 0,
+  // What the blocks stand for: the lone message, and each chain's messages.
   pub readonly lone_message: ProofOnly<List<u8>> = proof_only([]),
   pub readonly held: ProofOnly<List<Held>>,
 }
 
+// A parameter's default can't make a proof-only value itself.
 fn first_owner() -> Borrower { proof_only(0) }
 
 pub fn blocks_for(size: Size) -> Size {
@@ -75,6 +77,7 @@ pub fn Store.new(block_count: BlockCount, chain_count: Size) -> Store {
   Store.with_pages(block_count, chain_count, shift)
 }
 
+// Tests pass larger pages than the proofs allow, so that a small store can have them.
 pub fn Store.with_pages(block_count: BlockCount, chain_count: Size, shift: PageShift) -> Store {
   proved require extra_blocks(block_count, chain_count, shift) <= block_count / 8
   claim never panics

@@ -2,6 +2,8 @@
 //
 // Queues with something waiting take turns, by deficit round-robin. When the store is full, the
 // queue holding the most bytes loses its newest messages. Only Scheduler.new allocates.
+//
+// The claims' terms are defined in terms.stet. `stet doc FILE --code` shows a file without proofs.
 
 pub module
 
@@ -89,6 +91,7 @@ pub unique type Scheduler {
   // No queue carries as much credit from one turn to the next as its largest message costs.
   claim @largest_sizes.size == @queues.size
   claim every queue in 0..@queues.size { @is_within_largest(queue) }
+  // The queues, their weights and the store's size are fixed.
   claim every pub method { @has_shape_of(old self) }
   // Any two queues that stay busy keep in step, which bounds how far one can get ahead.
   claim every pub method { @keeps_step_with(old self) }
@@ -150,13 +153,14 @@ pub fn Scheduler.enqueue(edit self, queue: Int, message: [u8]) -> Arrival fails 
   // Another queue can only lose whole messages from its back, and those are counted as dropped.
   claim every other in 0..@queue_count() { other == queue or @has_only_dropped(old self, other) }
 
+  // The bound on shares goes by the messages that were really accepted.
   claim if succeeds {
     @largest_sizes
       == (old @largest_sizes).with_item_at(queue, max((old self).largest(queue), message.size))
   }
 
   // Nothing is counted as sent.
-  claim every each in 0..@queue_count() { @sent(each) == (old self).sent(each) }
+  claim every number in 0..@queue_count() { @sent(number) == (old self).sent(number) }
 
   // If there's room, nothing is dropped.
   claim if succeeds and blocks_in(message.size) <= (old self).room() {
@@ -253,6 +257,7 @@ pub fn Scheduler.dequeue(edit self, edit buffer: [u8]) -> Sent? fails BufferTooS
     }
   }
 
+  // A failure leaves the store as it was, and each queue's record of what it holds.
   claim if fails {
     identical(@store, old @store)
       and identical(@dropped, old @dropped)
@@ -352,9 +357,9 @@ inline fn Scheduler.append(edit self, queue: u32, bytes: [u8]) {
     and blocks_in(bytes.size) <= @room()
   proved require @sent(queue).messages >= 1 and @sent(queue).bytes >= bytes.size
   proved require bytes.size <= @largest(queue)
-  claim @keeps_turns_of(old self)
   claim never panics
   claim terminates
+  claim @keeps_turns_of(old self)
   claim @has_shape_of(old self) and @waiting(queue) == (old self).waiting(queue) + [bytes]
   claim @room() == (old self).room() - blocks_in(bytes.size)
   claim @accepted(queue) == (old self).accepted(queue) and @lost(queue) == (old self).lost(queue)

@@ -54,17 +54,10 @@ pub fn Turns.new(queues: ProofOnly<List<Queue>>) -> Turns {
   proved require queues.size <= 1 << 32
   claim result.is_sound(queues) and result.busy_count == 0
 
-  turns = Turns {
-    roster: proof_only(
-      Roster {
-        is_busy: queues.map(_ => false),
-        places: queues.map(_ => 0),
-        laps: queues.map(_ => 0),
-      }
-    ),
+  spec zeros = queues.map(_ => 0)
+  Turns {
+    roster: proof_only(Roster { is_busy: queues.map(_ => false), places: zeros, laps: zeros }),
   }
-
-  turns
 }
 
 pub fn Turns.is_empty(self) -> Bool { @busy_count == 0 }
@@ -124,7 +117,6 @@ pub inline fn Turns.choose(edit self, edit queues: [Queue]) -> u32? {
   start = @first
   if queues[start].seat.can_send() { return start }
 
-  // Closed into a ring, the line can turn without any more of its links changing.
   @close_ring(edit queues)
   spec var has_skipped = false
   loop {
@@ -151,6 +143,7 @@ pub inline fn Turns.choose(edit self, edit queues: [Queue]) -> u32? {
   }
 }
 
+// Closed into a ring, the line can turn without any more of its links changing.
 inline fn Turns.close_ring(self, edit queues: [Queue]) {
   proved require @is_sound(queues) and @busy_count > 0
   claim never panics
@@ -213,13 +206,9 @@ fn Turns.skip_silent_rounds(edit self, edit queues: [Queue]) {
     }
 
     seat = queues[queue].seat
-    spec soonest = if silent_turns(seat.cost - seat.credit, seat.credit_per_turn) < rounds {
-      Int(queue)
-    } else {
-      soonest
-    }
-
-    rounds = min(rounds, silent_turns(seat.cost - seat.credit, seat.credit_per_turn))
+    silent = silent_turns(seat.cost - seat.credit, seat.credit_per_turn)
+    spec soonest = if silent < rounds { Int(queue) } else { soonest }
+    rounds = min(rounds, silent)
     queue = seat.next
   }
 

@@ -1,3 +1,5 @@
+// What it means for the nodes to be a tournament, and why its root is then the largest leaf.
+
 part of longest
 
 spec fn length_in(entry: Entry) -> Int { Int(entry) / (1 << 32) }

@@ -1,6 +1,10 @@
+// What it means for the pages to be sound, and why lending them and taking them back keeps that.
+//
+// This is all stated in blocks, so that the store's proofs never multiply by a page's size.
+
 part of pages
 
-// These three are opaque so that the other proofs need no arithmetic on a page's size.
+// These four are opaque so that the other proofs need no arithmetic on a page's size.
 pub spec fn size_for(shift: PageShift) -> Int {
   opaque
 
@@ -26,34 +30,6 @@ pub spec fn offset_of(block: Int, shift: PageShift) -> Int {
   claim block == start_of(page_of(block, shift), shift) + result by { cases shift }
 
   block.floor_mod(1 << shift)
-}
-
-proof fn masks(block: u32, shift: PageShift, mask: u32) {
-  require mask == size_for(shift) - 1
-  claim block >> shift == page_of(block, shift)
-  claim block & mask == offset_of(block, shift)
-  claim ~block & mask == mask - offset_of(block, shift)
-  claim block & ~mask == block - offset_of(block, shift)
-  claim block | mask == block - offset_of(block, shift) + mask
-}
-
-pub proof fn same_page(block: Int, step: Int, shift: PageShift) {
-  spec offset = offset_of(block, shift) + step
-  claim if 0 <= offset < size_for(shift) {
-    offset_of(block + step, shift) == offset
-      and page_of(block + step, shift) == page_of(block, shift)
-  }
-
-  claim if offset == size_for(shift) { offset_of(block + step, shift) == 0 }
-}
-
-proof fn page_is_in_range(block: Int, count: Int, shift: PageShift) {
-  about page_of(block, shift), start_of(count, shift)
-  claim (0 <= block < start_of(count, shift)) == (0 <= page_of(block, shift) < count)
-
-  claim if block < start_of(count, shift) {
-    block - offset_of(block, shift) + size_for(shift) <= start_of(count, shift)
-  }
 }
 
 pub spec fn Pages.page_size(self) -> Int { size_for(@shift) }
@@ -236,6 +212,85 @@ pub spec fn Pages.has_page_around(self, blocks: [Int], start: Int, at: Int) -> B
         and @offset(blocks[other]) == other - from
         and @page(blocks[other]) == @page(block)
     }
+}
+
+pub spec fn Pages.loan(self, borrower: Int) -> Loan { @loans.get(borrower) else Loan {} }
+
+pub spec fn Pages.differs_only_at(self, before: Pages, borrower: Int) -> Bool {
+  0 <= borrower < @loans.size
+    and @loans.size == before.loans.size
+    and @has_shape_of(before)
+    and @loans == before.loans.with_item_at(borrower, @loans[borrower])
+}
+
+// The borrower may have been lent more pages, and nothing else has changed.
+pub spec fn Pages.has_grown(self, before: Pages, borrower: Int) -> Bool {
+  @is_sound()
+    and @differs_only_at(before, borrower)
+    and @loan(borrower).start == before.loan(borrower).start
+    and before.loan(borrower).blocks.is_prefix_of(@loan(borrower).blocks)
+}
+
+// Whether this block has this place in the loan, which is in the borrower's last page.
+pub spec fn Pages.is_in_last_page(self, borrower: Int, at: Int, block: Int) -> Bool {
+  loan = @loan(borrower)
+  0 <= loan.start <= at < loan.end()
+    and loan.blocks[at] == block
+    and at == loan.end() - @page_size() + @offset(block)
+}
+
+// The only blocks that have been lent since a reset are this borrower's, up to this page.
+pub spec fn Pages.has_lent_in_order(self, borrower: Int, page: Int) -> Bool {
+  loan = @loan(borrower)
+  @returned.is_empty()
+    and @offset(page) == 0
+    and @first_fresh == page + @page_size()
+    and @lent_count() == @first_fresh
+    and loan.size() == @first_fresh
+    and loan.start >= 0
+    and every at in loan.start..loan.end() { loan.blocks[at] == at - loan.start }
+}
+
+// The borrower may have given back some pages, and nothing else has changed.
+pub spec fn Pages.has_shrunk(self, before: Pages, borrower: Int) -> Bool {
+  @is_sound()
+    and @differs_only_at(before, borrower)
+    and @loan(borrower).blocks.is_prefix_of(before.loan(borrower).blocks)
+}
+
+pub spec fn Pages.is_in_first_page(self, borrower: Int, at: Int, block: Int) -> Bool {
+  loan = @loan(borrower)
+  0 <= loan.start <= at < loan.end()
+    and loan.blocks[at] == block
+    and at == loan.start + @offset(block)
+}
+
+proof fn masks(block: u32, shift: PageShift, mask: u32) {
+  require mask == size_for(shift) - 1
+  claim block >> shift == page_of(block, shift)
+  claim block & mask == offset_of(block, shift)
+  claim ~block & mask == mask - offset_of(block, shift)
+  claim block & ~mask == block - offset_of(block, shift)
+  claim block | mask == block - offset_of(block, shift) + mask
+}
+
+pub proof fn same_page(block: Int, step: Int, shift: PageShift) {
+  spec offset = offset_of(block, shift) + step
+  claim if 0 <= offset < size_for(shift) {
+    offset_of(block + step, shift) == offset
+      and page_of(block + step, shift) == page_of(block, shift)
+  }
+
+  claim if offset == size_for(shift) { offset_of(block + step, shift) == 0 }
+}
+
+proof fn page_is_in_range(block: Int, count: Int, shift: PageShift) {
+  about page_of(block, shift), start_of(count, shift)
+  claim (0 <= block < start_of(count, shift)) == (0 <= page_of(block, shift) < count)
+
+  claim if block < start_of(count, shift) {
+    block - offset_of(block, shift) + size_for(shift) <= start_of(count, shift)
+  }
 }
 
 proof fn runs_on(pages: Pages, blocks: [Int], start: Int, at: Int, step: Int) {
@@ -449,43 +504,6 @@ pub proof fn rounding_to_pages(count: Int, shift: PageShift) {
   claim count - size_for(shift) < (count >> shift) << shift <= count
 }
 
-pub spec fn Pages.loan(self, borrower: Int) -> Loan { @loans.get(borrower) else Loan {} }
-
-pub spec fn Pages.differs_only_at(self, before: Pages, borrower: Int) -> Bool {
-  0 <= borrower < @loans.size
-    and @loans.size == before.loans.size
-    and @has_shape_of(before)
-    and @loans == before.loans.with_item_at(borrower, @loans[borrower])
-}
-
-// The borrower may have been lent more pages, and nothing else has changed.
-pub spec fn Pages.has_grown(self, before: Pages, borrower: Int) -> Bool {
-  @is_sound()
-    and @differs_only_at(before, borrower)
-    and @loan(borrower).start == before.loan(borrower).start
-    and before.loan(borrower).blocks.is_prefix_of(@loan(borrower).blocks)
-}
-
-// Whether this block has this place in the loan, which is in the borrower's last page.
-pub spec fn Pages.is_in_last_page(self, borrower: Int, at: Int, block: Int) -> Bool {
-  loan = @loan(borrower)
-  0 <= loan.start <= at < loan.end()
-    and loan.blocks[at] == block
-    and at == loan.end() - @page_size() + @offset(block)
-}
-
-// The only blocks that have been lent since a reset are this borrower's, up to this page.
-pub spec fn Pages.has_lent_in_order(self, borrower: Int, page: Int) -> Bool {
-  loan = @loan(borrower)
-  @returned.is_empty()
-    and @offset(page) == 0
-    and @first_fresh == page + @page_size()
-    and @lent_count() == @first_fresh
-    and loan.size() == @first_fresh
-    and loan.start >= 0
-    and every at in loan.start..loan.end() { loan.blocks[at] == at - loan.start }
-}
-
 // A loan's blocks can be followed by their links, in either direction.
 pub proof fn steps_through(pages: Pages, borrower: Int, at: Int) {
   require pages.is_sound(), 0 <= borrower < pages.loans.size
@@ -506,18 +524,4 @@ pub proof fn loans_are_apart(pages: Pages) {
   claim every loan in pages.loans {
     every at in loan.start..loan.end() { 0 <= loan.blocks[at] < pages.block_count() }
   }
-}
-
-// The borrower may have given back some pages, and nothing else has changed.
-pub spec fn Pages.has_shrunk(self, before: Pages, borrower: Int) -> Bool {
-  @is_sound()
-    and @differs_only_at(before, borrower)
-    and @loan(borrower).blocks.is_prefix_of(before.loan(borrower).blocks)
-}
-
-pub spec fn Pages.is_in_first_page(self, borrower: Int, at: Int, block: Int) -> Bool {
-  loan = @loan(borrower)
-  0 <= loan.start <= at < loan.end()
-    and loan.blocks[at] == block
-    and at == loan.start + @offset(block)
 }

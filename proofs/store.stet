@@ -1,3 +1,8 @@
+// What it means for a store to be sound, and what follows from that.
+//
+// The pages give each chain a list of blocks that no other has, which is its loan. A chain's
+// messages lie end to end in that list, so two messages at different places share no block.
+
 part of store
 
 pub spec fn blocks_in(size: Int) -> Int { (size + 63) / 64 }
@@ -176,6 +181,32 @@ spec fn has_part(bytes: [u8], block: Int, message: [u8], part: Int) -> Bool {
   }
 }
 
+spec fn is_same_block(before: [u8], after: [u8], block: Int) -> Bool {
+  before.size == after.size
+    and 0 <= block
+    and 64 * block + 64 <= after.size
+    and every at in 64 * block..64 * block + 64 { after[at] == before[at] }
+}
+
+spec fn Store.has_same_block(self, before: Store, block: Int) -> Bool {
+  is_same_block(before.bytes, @bytes, block) and @sizes.mark(block) == before.sizes.mark(block)
+}
+
+spec fn Store.has_frame_of(self, before: Store) -> Bool {
+  @capacity == before.capacity
+    and @bytes.size == before.bytes.size
+    and @sizes.marks.size == before.sizes.marks.size
+    and @lone_size == 0
+    and @lone_message.is_empty()
+}
+
+// The blocks of one of a chain's messages.
+pub spec fn Store.blocks_of_message(self, owner: Int, at: Int) -> [Int] {
+  (starts, blocks) = ((@held.get(owner) else Held {}).starts, @loan(owner).blocks)
+  (from, to) = (starts.get(at) else 0, starts.get(at + 1) else 0)
+  if 0 <= from <= to <= blocks.size { blocks[from..to] } else { [] }
+}
+
 proof fn bounds_of(messages: [List<u8>]) {
   claim 0 <= bytes_of(messages) <= 64 * blocks_of(messages)
   claim if every message in messages { message.size > 0 } {
@@ -213,21 +244,6 @@ proof fn about_chain(store: Store, owner: Int) {
   unfold store.is_sound()
 }
 
-// Where a chain's next message will start in its loan.
-spec fn Store.next_place(self, owner: Int) -> Int {
-  require 0 <= owner < @held.size
-
-  if @held[owner].messages.is_empty() { @loan(owner).end() } else { @held[owner].tail() }
-}
-
-spec fn Held.with_newest(self, message: [u8], from: Int) -> Held {
-  to = from + blocks_in(message.size)
-  Held {
-    messages: @messages + [message],
-    starts: if @messages.is_empty() { [from, to] } else { @starts + [to] },
-  }
-}
-
 // Where a chain's two ends are in its loan.
 proof fn about_ends(store: Store, owner: Int, chain: Chain) {
   require store.is_sound(), store.has_chain(owner, chain)
@@ -263,46 +279,6 @@ proof fn about_ends(store: Store, owner: Int, chain: Chain) {
   }
 }
 
-proof fn slack_adds_up(loans: [Loan], held: [Held], slack: Int) {
-  require loans.size == held.size, slack >= 0
-  require every at in 0..held.size {
-    held[at].used() >= 0
-      and loans[at].size() <= held[at].used() + if held[at].used() > 0 { slack } else { 0 }
-  }
-
-  spec used = held.sum(each => each.used())
-
-  decreases held.size
-
-  claim loans.sum(loan => loan.size()) <= used + slack * held.size
-  claim loans.sum(loan => loan.size()) <= used + slack * used
-
-  if held.size > 0 {
-    last = held.size - 1
-    slack_adds_up(loans[..last], held[..last], slack)
-  }
-}
-
-// If the count of free blocks says that a message fits, there are pages for it. That's so even if
-// it leaves its chain's first and last pages as empty as can be, and every other chain's are too.
-proof fn extra_blocks_are_enough(store: Store, owner: Int, needed: Int) {
-  require store.is_sound(), 0 <= owner < store.held.size, 1 <= needed <= store.room()
-
-  spec lent_to_others = store.pages.lent_count() - store.loan(owner).size()
-  claim lent_to_others + store.held[owner].used() + needed + store.pages.page_size() - 1
-    <= store.pages.block_count()
-
-  (loans, held, asked) = (store.pages.loans, store.held, store.capacity / 64)
-  slack = 2 * (store.pages.page_size() - 1)
-  prove every other in held { other.used() >= 0 }
-
-  slack_adds_up(loans.without(owner), held.without(owner), slack)
-  used_by_others = held.without(owner).sum(each => each.used())
-  prove slack * used_by_others <= slack * (asked - 1)
-  prove lent_to_others
-    <= used_by_others + slack_for(min(held.size, asked), store.pages.shift) - slack
-}
-
 proof fn can_follow_loan(sizes: Sizes, lender: Pages, owner: Int, from: Int, to: Int) {
   require lender.is_sound(),
     0 <= owner < lender.loans.size,
@@ -313,101 +289,6 @@ proof fn can_follow_loan(sizes: Sizes, lender: Pages, owner: Int, from: Int, to:
   require loan.start <= from < to <= loan.end()
 
   claim sizes.can_follow(lender, loan.blocks[from..to])
-}
-
-spec fn is_same_block(before: [u8], after: [u8], block: Int) -> Bool {
-  before.size == after.size
-    and 0 <= block
-    and 64 * block + 64 <= after.size
-    and every at in 64 * block..64 * block + 64 { after[at] == before[at] }
-}
-
-// The listed blocks from `from` to `to` have the start of a message, and no others have changed.
-spec fn has_written(
-  before: [u8],
-  after: [u8],
-  blocks: [Int],
-  from: Int,
-  to: Int,
-  message: [u8],
-) -> Bool {
-  before.size == after.size
-    and 0 <= from <= to <= blocks.size
-    and (every at in from..to { has_part(after, blocks[at], message, at - from) })
-    and every block in 0..after.size / 64 {
-      is_same_block(before, after, block) or any at in from..to { blocks[at] == block }
-    }
-}
-
-proof fn reading_is_written(
-  before: [u8],
-  after: [u8],
-  lender: Pages,
-  owner: Int,
-  from: Int,
-  message: [u8],
-) {
-  spec blocks = lender.loan(owner).blocks
-
-  require before.size == after.size, 0 <= from < blocks.size
-
-  spec start = 64 * blocks[from]
-
-  require readings.is_packed(after, start, message)
-  require every at in 0..after.size { start <= at < start + 64 or after[at] == before[at] }
-
-  claim has_written(before, after, blocks, from, from + 1, message)
-}
-
-// One copy within a page carries a write on from `place`.
-proof fn run_is_written(
-  original: [u8],
-  before: [u8],
-  after: [u8],
-  lender: Pages,
-  owner: Int,
-  from: Int,
-  place: Int,
-  size: Int,
-  message: [u8],
-) {
-  require lender.is_sound(),
-    0 <= owner < lender.loans.size,
-    before.size == 64 * lender.block_count(),
-    after.size == before.size
-
-  spec loan = lender.loan(owner)
-
-  require loan.start <= from <= place < loan.end(), not 8 <= message.size <= 64
-  require has_written(original, before, loan.blocks, from, place, message)
-
-  spec (start, done) = (64 * loan.blocks[place], 64 * (place - from))
-
-  require 0 < size <= 64 * (lender.page_size() - lender.offset(loan.blocks[place]))
-  require done + size == message.size or (done + size < message.size and size % 64 == 0)
-  require 0 <= start,
-    start + size <= after.size,
-    after[start..start + size] == message[done..done + size]
-  require every at in 0..after.size { start <= at < start + size or after[at] == before[at] }
-
-  claim has_written(original, after, loan.blocks, from, place + blocks_in(size), message)
-
-  (first, to) = (loan.blocks[place], place + blocks_in(size))
-  pages.page_around(lender, owner, place)
-  pages.loans_are_apart(lender)
-  prove every block in first..first + to - place { loan.blocks[place + block - first] == block }
-
-  prove every at in from..place { has_part(after, loan.blocks[at], message, at - from) } by {
-    prove if first <= loan.blocks[at] < first + to - place {
-      loan.blocks[place + loan.blocks[at] - first] == loan.blocks[at]
-    }
-  }
-
-  prove every at in place..to { has_part(after, loan.blocks[at], message, at - from) }
-}
-
-spec fn Store.has_same_block(self, before: Store, block: Int) -> Bool {
-  is_same_block(before.bytes, @bytes, block) and @sizes.mark(block) == before.sizes.mark(block)
 }
 
 proof fn message_is_kept(
@@ -473,92 +354,6 @@ proof fn change_is_sound(before: Store, after: Store, owner: Int) {
   }
 }
 
-spec fn Store.has_frame_of(self, before: Store) -> Bool {
-  @capacity == before.capacity
-    and @bytes.size == before.bytes.size
-    and @sizes.marks.size == before.sizes.marks.size
-    and @lone_size == 0
-    and @lone_message.is_empty()
-}
-
-proof fn chaining_is_sound(before: Store, after: Store, owner: Int, chain: Chain) {
-  require before.is_sound(), before.lone_size > 0, 0 <= owner < before.held.size
-
-  spec (message, from, count) =
-    (before.lone_message, before.loan(owner).end(), blocks_in(before.lone_size))
-  spec loan = after.loan(owner)
-
-  require after.pages.has_grown(before.pages, owner),
-    after.has_frame_of(before),
-    after.bytes == before.bytes
-  require loan.start == from, loan.end() - after.pages.page_size() < from + count <= loan.end()
-  require every at in from..from + count { loan.blocks[at] == at - from }
-  require after.sizes.records(loan.blocks[from..from + count], message.size),
-    after.room() == before.room() - count
-  require after.held
-    == before.held.with_item_at(owner, Held { messages: [message], starts: [from, from + count] })
-  require chain.head == 0, chain.tail == count, chain.messages == 1, chain.bytes == message.size
-
-  claim after.has_changed(before, owner, [message]) and after.has_chain(owner, chain)
-
-  about_lone(before)
-  prove every at in from..from + count {
-    has_part(after.bytes, loan.blocks[at], message, at - from)
-  }
-
-  change_is_sound(before, after, owner)
-}
-
-proof fn saving_is_sound(before: Store, after: Store, owner: Int, message: [u8], chain: Chain) {
-  require before.is_sound(), 0 <= owner < before.held.size, message.size > 0
-
-  spec (held, loan, from) = (before.held[owner], after.loan(owner), before.next_place(owner))
-  spec to = from + blocks_in(message.size)
-
-  require after.pages.has_grown(before.pages, owner), after.has_frame_of(before)
-  require after.pages.is_in_last_page(owner, to - 1, chain.tail - 1)
-  require has_written(before.bytes, after.bytes, loan.blocks, from, to, message)
-  require after.sizes.records(loan.blocks[from..to], message.size),
-    after.room() == before.room() - (to - from)
-  require every block in 0..after.sizes.marks.size {
-    loan.blocks[from..to].has(block) or after.sizes.mark(block) == before.sizes.mark(block)
-  }
-
-  require after.held == before.held.with_item_at(owner, held.with_newest(message, from))
-  require loan.blocks.get(after.held[owner].head()) == Int(chain.head)
-  require chain.messages == held.messages.size + 1,
-    chain.bytes == bytes_of(held.messages) + message.size
-
-  claim after.has_changed(before, owner, held.messages + [message])
-    and after.has_chain(owner, chain)
-
-  about_chain(before, owner)
-  pages.loans_are_apart(after.pages)
-  prove loan.start <= from
-  prove every other, lent in after.pages.loans {
-    every at in lent.start..lent.end() {
-      (other == owner and at >= from) or after.has_same_block(before, lent.blocks[at])
-    }
-  } by {
-    prove (other == owner and at >= from)
-      or every place in from..to { loan.blocks[place] != lent.blocks[at] }
-  }
-
-  messages_are_kept(before, after, held, before.loan(owner), loan.blocks, held.messages.size)
-  unfold is_stored(after.bytes, after.sizes, message, loan.blocks, from)
-  prove after.held[owner].lies_in(loan, after.pages.page_size())
-  prove after.holds(after.held[owner], loan)
-  change_is_sound(before, after, owner)
-  unfold chain.describes(after.held[owner], loan.blocks)
-}
-
-// The blocks of one of a chain's messages.
-pub spec fn Store.blocks_of_message(self, owner: Int, at: Int) -> [Int] {
-  (starts, blocks) = ((@held.get(owner) else Held {}).starts, @loan(owner).blocks)
-  (from, to) = (starts.get(at) else 0, starts.get(at + 1) else 0)
-  if 0 <= from <= to <= blocks.size { blocks[from..to] } else { [] }
-}
-
 proof fn about_message(store: Store, owner: Int, at: Int) {
   require store.is_sound(), 0 <= at < store.messages(owner).size
 
@@ -584,92 +379,6 @@ proof fn about_message(store: Store, owner: Int, at: Int) {
 
   about_chain(store, owner)
   can_follow_loan(store.sizes, store.pages, owner, from, to)
-}
-
-// The part of a chain's oldest message that's in one page can be read by one copy.
-proof fn run_is_read(store: Store, owner: Int, place: Int, size: Int) {
-  require store.is_sound(), not store.messages(owner).is_empty()
-
-  spec (held, loan) = (store.held[owner], store.loan(owner))
-  spec (message, done) = (held.messages[0], 64 * (place - held.head()))
-
-  require not 8 <= message.size <= 64,
-    0 <= done,
-    0 < size <= message.size - done,
-    0 <= place < loan.end()
-  require size <= 64 * (store.pages.page_size() - store.pages.offset(loan.blocks[place]))
-
-  spec start = 64 * loan.blocks[place]
-  claim 0 <= start and start + size <= store.bytes.size
-  claim every at in done..done + size { store.bytes[start + at - done] == message[at] }
-
-  about_chain(store, owner)
-  pages.page_around(store.pages, owner, place)
-  prove every at in done..done + size { store.bytes[start + at - done] == message[at] } by {
-    part = at / 64
-    prove has_part(store.bytes, loan.blocks[held.head() + part], message, part)
-  }
-}
-
-spec fn Held.without_oldest(self) -> Held {
-  require @messages.size > 0, @starts.size > 0
-
-  Held { messages: @messages[1..], starts: @starts[1..] }
-}
-
-spec fn Held.without_newest(self) -> Held {
-  require @messages.size > 0, @starts.size > 0
-
-  Held { messages: @messages[..@messages.size - 1], starts: @starts[..@starts.size - 1] }
-}
-
-// A chain has lost one message. It's the oldest if `skipped` is 1, and the newest if that's 0.
-proof fn removal_is_sound(before: Store, after: Store, owner: Int, chain: Chain, skipped: Int) {
-  require before.is_sound(), not before.messages(owner).is_empty(), 0 <= skipped <= 1
-  require after.pages.has_shrunk(before.pages, owner), after.has_frame_of(before)
-  require after.bytes == before.bytes, identical(after.sizes, before.sizes)
-
-  spec (held, loan, page_size) = (before.held[owner], after.loan(owner), after.pages.page_size())
-
-  require held.starts.size > 0
-
-  spec kept = if skipped == 1 { held.without_oldest() } else { held.without_newest() }
-  spec size = held.messages[if skipped == 1 { 0 } else { held.messages.size - 1 }].size
-
-  require after.held == before.held.with_item_at(owner, kept),
-    after.room() == before.room() + blocks_in(size)
-  require chain.messages == kept.messages.size, chain.bytes == bytes_of(held.messages) - size
-  require if kept.messages.is_empty() {
-    loan.size() == 0
-  } else {
-    0 <= loan.start <= kept.head() < loan.start + page_size
-      and loan.end() - page_size < kept.tail() <= loan.end()
-      and loan.blocks.get(kept.head()) == Int(chain.head)
-      and loan.blocks.get(kept.tail() - 1) == chain.tail - 1
-  }
-
-  claim after.has_changed(before, owner, kept.messages) and after.has_chain(owner, chain)
-
-  about_chain(before, owner)
-  pages.loans_are_apart(before.pages)
-  prove kept.used() == held.used() - blocks_in(size)
-    and bytes_of(kept.messages) == bytes_of(held.messages) - size
-  prove kept.lies_in(loan, page_size)
-  if not kept.messages.is_empty() {
-    messages_are_kept(
-      before,
-      after,
-      held,
-      before.loan(owner),
-      loan.blocks,
-      kept.messages.size + skipped,
-    )
-  }
-
-  prove after.holds(kept, loan)
-  change_is_sound(before, after, owner)
-  bounds_of(kept.messages)
-  unfold chain.describes(kept, loan.blocks)
 }
 
 pub proof fn messages_are_apart(

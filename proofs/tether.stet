@@ -1,4 +1,48 @@
+// Joins the store's, the line's and the tournament's proofs into the scheduler's claims.
+
 part of tether
+
+spec fn Scheduler.is_within_largest(self, queue: Int) -> Bool {
+  require 0 <= queue < @queues.size
+
+  (every message in @waiting(queue) { message.size <= @largest(queue) })
+    and (not @turns.is_busy(queue) or @turns.carried(queue, @queues[queue].seat) < @largest(queue))
+}
+
+// The bytes that a queue in the line has been charged for, counted from some fixed point.
+spec fn Scheduler.charged(self, queue: Int) -> Int {
+  if 0 <= queue < @queues.size { @turns.spent(queue, @queues[queue].seat) } else { 0 }
+}
+
+// No queue that has stayed in the line has been charged, or has gained or lost a turn on another.
+spec fn Scheduler.keeps_turns_of(self, before: Scheduler) -> Bool {
+  every a in 0..@queues.size {
+    if @turns.is_busy(a) and before.turns.is_busy(a) {
+      @charged(a) == before.charged(a) and every b in 0..@queues.size {
+        if a != b and @turns.is_busy(b) and before.turns.is_busy(b) {
+          @turns.stagger(a, b) == before.turns.stagger(a, b)
+        }
+      }
+    }
+  }
+}
+
+// Each has been charged for exactly what it has sent, and they've taken their turns alternately.
+pub spec fn Scheduler.is_in_step_with(self, before: Scheduler, a: Int, b: Int) -> Bool {
+  @sent(a).bytes - @charged(a) == before.sent(a).bytes - before.charged(a)
+    and @sent(b).bytes - @charged(b) == before.sent(b).bytes - before.charged(b)
+    and @turns.stagger(a, b) == before.turns.stagger(a, b)
+    and @largest(a) >= before.largest(a)
+    and @largest(b) >= before.largest(b)
+}
+
+pub spec fn Scheduler.keeps_step_with(self, before: Scheduler) -> Bool {
+  every a in 0..@queues.size {
+    every b in 0..@queues.size {
+      if a != b and before.are_busy(a, b) and @are_busy(a, b) { @is_in_step_with(before, a, b) }
+    }
+  }
+}
 
 proof fn about_scheduler(link: Scheduler) {
   claim link.turns.is_empty() == link.store.has_no_chained()
@@ -68,40 +112,6 @@ proof fn drops_carry_over(
   }
 }
 
-spec fn Scheduler.is_within_largest(self, queue: Int) -> Bool {
-  require 0 <= queue < @queues.size
-
-  (every message in @waiting(queue) { message.size <= @largest(queue) })
-    and (not @turns.is_busy(queue) or @turns.carried(queue, @queues[queue].seat) < @largest(queue))
-}
-
-// The bytes that a queue in the line has been charged for, counted from some fixed point.
-spec fn Scheduler.charged(self, queue: Int) -> Int {
-  if 0 <= queue < @queues.size { @turns.spent(queue, @queues[queue].seat) } else { 0 }
-}
-
-// No queue that has stayed in the line has been charged, or has gained or lost a turn on another.
-spec fn Scheduler.keeps_turns_of(self, before: Scheduler) -> Bool {
-  every a in 0..@queues.size {
-    if @turns.is_busy(a) and before.turns.is_busy(a) {
-      @charged(a) == before.charged(a) and every b in 0..@queues.size {
-        if a != b and @turns.is_busy(b) and before.turns.is_busy(b) {
-          @turns.stagger(a, b) == before.turns.stagger(a, b)
-        }
-      }
-    }
-  }
-}
-
-// Each has been charged for exactly what it has sent, and they've taken their turns alternately.
-pub spec fn Scheduler.is_in_step_with(self, before: Scheduler, a: Int, b: Int) -> Bool {
-  @sent(a).bytes - @charged(a) == before.sent(a).bytes - before.charged(a)
-    and @sent(b).bytes - @charged(b) == before.sent(b).bytes - before.charged(b)
-    and @turns.stagger(a, b) == before.turns.stagger(a, b)
-    and @largest(a) >= before.largest(a)
-    and @largest(b) >= before.largest(b)
-}
-
 // How far one busy queue's charges lead another's, apart from their stagger, is within a range.
 proof fn lead_is_bounded(link: Scheduler, a: Int, b: Int) {
   require 0 <= a < link.queues.size, 0 <= b < link.queues.size, a != b, link.are_busy(a, b)
@@ -133,14 +143,6 @@ pub proof fn keeping_in_step_is_fair(before: Scheduler, after: Scheduler, a: Int
   (turn_a, turn_b) = (after.credit_per_turn(a), after.credit_per_turn(b))
   prove before.largest(a) * turn_b <= after.largest(a) * turn_b
     and before.largest(b) * turn_a <= after.largest(b) * turn_a
-}
-
-pub spec fn Scheduler.keeps_step_with(self, before: Scheduler) -> Bool {
-  every a in 0..@queues.size {
-    every b in 0..@queues.size {
-      if a != b and before.are_busy(a, b) and @are_busy(a, b) { @is_in_step_with(before, a, b) }
-    }
-  }
 }
 
 // A queue that's busy before and after an arrival was busy throughout it.

@@ -1,5 +1,8 @@
+// What it means for the line to be sound, and what each change to it keeps.
+
 part of turns
 
+// The `mover` of a change in which no queue joins the line or leaves it.
 pub const no_queue = -1
 
 pub spec fn Turns.is_busy(self, queue: Int) -> Bool { @roster.is_busy.get(queue) else false }
