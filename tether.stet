@@ -294,9 +294,14 @@ pub fn Scheduler.dequeue(edit self, edit buffer: [u8]) -> Sent? fails BufferTooS
   Sent { queue, size }
 }
 
-pub fn Scheduler.queue_count(self) -> Size { @queues.size }
+pub fn Scheduler.queue_count(self) -> Size {
+  claim never allocates
+
+  @queues.size
+}
 
 pub fn Scheduler.free_blocks(self) -> Size {
+  claim never allocates
   claim never panics
   claim result == @room()
 
@@ -305,6 +310,7 @@ pub fn Scheduler.free_blocks(self) -> Size {
 
 pub fn Scheduler.stats(self, queue: Int) -> Stats {
   require 0 <= queue < @queue_count()
+  claim never allocates
   claim never panics
   claim Count.of(result.waiting) == count_of(@waiting(queue))
   claim Count.of(result.accepted) == @accepted(queue) and Count.of(result.dropped) == @lost(queue)
