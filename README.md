@@ -73,17 +73,28 @@ bench/dive.stet offers 50 million readings, packets and pings to 48 queues that 
 Large messages are fastest when the store has about 1,000 blocks or more for each queue, busy or idle. With fewer, the pages are smaller. Under 16 blocks a queue, a page is one block, and a large message takes two or three times as long.
 
 ## What's proved, and what's tested
-Proved, for every call that returns:
-- `enqueue` and `dequeue` never allocate or free memory.
-- A queue's accepted count always equals its sent, waiting and dropped counts together, in messages and in bytes, since the sent count is worked out from the other three. `enqueue` counts each message that it accepts, and `dequeue` counts as sent each one that it returns. That the waiting and dropped counts match what's in the store is only tested.
-- `enqueue` refuses exactly the three cases above, and then changes nothing. A `dequeue` that fails leaves every message and count as it was.
+These are proved of the tuned code, for any weights, any size of store and any sequence of calls. The claims are in tether.stet, terms.stet and proved.stet, and none is left to tests.
 
-Only tested, on generated runs:
-- Messages come out intact and in their queue's order, and the choices of what to send and what to drop match a plain model's.
-- Each block is either free or belongs to exactly one message, and the extra blocks are always enough.
-- Over any stretch in which two queues stay busy, their bytes per unit of weight differ by at most the quantum, plus each one's largest message divided by its weight.
-- Choosing what to send never visits an idle queue.
+- **Messages arrive intact, once and in order.** A queued message goes to the back of its queue. `dequeue` copies out exactly the bytes of a queue's oldest message, removes that message alone, and leaves the rest of the buffer as it was. It returns none only if nothing is waiting.
+- **No message goes missing.** `accepted` counts what `enqueue` took, and `sent` only what `dequeue` returned. `waiting` is what's in the store. Any other message that leaves a queue is counted as `dropped`, and nothing else is. That's so in messages and in bytes.
+- **Only a full store drops, and only from the longest queue.** If the arrival fits, nothing is dropped. Otherwise a queue can lose only its newest messages, whole, and with its last loss put back it would be the longest. The arrival is dropped only if there's still no room and its own queue would be the longest. No more is dropped than it takes to make room.
+- **Each block is either free or in exactly one message.** No two waiting messages share a block, and `free_blocks()` is `block_count` less the blocks that they need. The extra blocks are always enough, and are at most an eighth more.
+- **Shares go by weight.** Over any stretch in which two queues stay busy, their bytes per unit of weight differ by at most the quantum, plus each one's largest message so far divided by its weight.
+- **Idle queues get no turns.** `dequeue` changes no idle queue. To choose what to send, it passes the turn only among the busy ones, and at most twice around them. That it doesn't even read an idle queue is only tested.
+- **A call that fails loses nothing.** `enqueue` refuses exactly the three cases above, and then changes nothing. `dequeue` fails only if a queue's oldest message is larger than the buffer, and then reports that size, and leaves the buffer and every message and count as they were.
+- **It can't stop in mid-dive.** `enqueue` and `dequeue` always end, and no index is out of range and no number overflows in any call. The one exception is below.
+- **Nothing is allocated after setup,** and `enqueue` and `dequeue` free nothing.
 
-test/load.sh also checks that the long dive gives the same answers as it did before the scheduler was tuned.
+Checked at run time, by a panic:
+- A number that's outside the limits of `Scheduler.new`, or an unknown queue that's passed to `stats`.
+- A queue's count reaching 2^63 bytes, which would take 290 years at 1 GB/s.
 
-Checked at run time: indexes, overflow and the limits above. Passing `Scheduler.new` a number outside its limits, or `stats` an unknown queue, is a panic. slow/largest.stet tries the largest store, by hand.
+No proof covers `Scheduler.new` running out of memory, or how long a call takes.
+
+Only tested:
+- The exact order in which queues send, which of two equally long queues loses a message, and that a message keeps its turn after a `dequeue` fails. Generated runs compare these with a plain model, with up to 300 queues, and on the stores that `Scheduler.new` makes with every size of page.
+- Which reason a refusal gives.
+- That a million idle queues don't stall it, and that the long dive gives the same answers as it did before the scheduler was tuned. Those are in test/load.sh.
+- The largest store on a real machine, by slow/largest.stet, which is run by hand.
+
+The proofs keep their own record of the messages, the pages and the line, in `ProofOnly` fields and arguments that are never worked out. Their lemmas are in proofs/. `stet doc store.stet --code` prints a file without its proofs.
