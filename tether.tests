@@ -31,6 +31,29 @@ test "a refused message isn't counted, and costs nobody anything" {
   expect link.drain() == ["0:kept"]
 }
 
+// Stands in for the billions of dropped arrivals that slow/counts.stet really offers.
+fn Scheduler.count_as_dropped(edit self, queue: Int, bytes: Size, times: Int) {
+  for _ in 0..times {
+    @queues[queue].accepted.add(bytes)
+    @dropped[queue].add(bytes)
+  }
+}
+
+test "a queue that can't count any more bytes refuses them, and the link carries on" {
+  var link = Scheduler.new([1, 1], 4)
+  link.count_as_dropped(0, (1 << 56) - 1, 128)
+  expect link.stats(0).accepted.bytes == Int.max_value() - 127
+
+  expect link.enqueue(1, "4C") == :queued
+  expect link.enqueue(0, sample(0, 128)) fails _
+  expect link.enqueue(0, "a".repeat(127)) == :queued
+  expect link.enqueue(0, "x") fails _
+  expect link.stats(0).accepted == Tally { messages: 129, bytes: Int.max_value() }
+
+  expect link.enqueue(1, "5C") == :queued
+  expect link.drain() == ["1:4C", "1:5C", "0:" + "a".repeat(127)]
+}
+
 test "a scheduler with no queues has nothing to send" {
   var link = Scheduler.new([], 1)
   expect link.enqueue(0, "x") fails :unknown_queue(0)
