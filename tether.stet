@@ -131,7 +131,7 @@ pub fn Scheduler.new(
 pub fn Scheduler.enqueue(edit self, queue: Int, message: [u8]) -> Arrival fails Refused {
   claim never allocates
   claim never frees
-  claim never panics except [stats.Tally.add]
+  claim never panics
   claim terminates
   claim succeeds == (0 <= queue < old @queues.size and 0 < message.size <= old @store.capacity)
   claim if fails { identical(self, old self) }
@@ -384,7 +384,7 @@ inline fn Scheduler.append(edit self, queue: u32, bytes: [u8]) {
 // where the arrival's own queue would be the longest.
 simd fn Scheduler.make_room(edit self, queue: Int, size: Size) -> Bool {
   proved require 0 <= queue < @queue_count() and @store.lone_size == 0 and size <= @store.capacity
-  claim never panics except [stats.Tally.add]
+  claim never panics
   claim terminates
   claim @has_shape_of(old self) and @store.lone_size == 0 and result == (blocks_in(size) <= @room())
   claim @is_unchanged(old self, queue) and @keeps_turns_of(old self)
@@ -430,7 +430,7 @@ simd fn Scheduler.make_room(edit self, queue: Int, size: Size) -> Bool {
 fn Scheduler.drop_newest(edit self, queue: u32) {
   proved require queue < @queue_count() and not @store.messages(queue).is_empty()
   spec waiting = (old self).waiting(queue)
-  claim never panics except [stats.Tally.add]
+  claim never panics
   claim terminates
   claim @has_shape_of(old self) and @store.lone_size == 0 and @room() > (old self).room()
   claim @room() == (old self).room() + blocks_in(waiting[waiting.size - 1].size)
