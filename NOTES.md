@@ -5,6 +5,7 @@
 - **Does an arriving message count toward its queue's length?** It does. Otherwise one huge sonar ping, arriving at an empty queue, could push out everything that the small instruments have waiting.
 - **May a message be empty?** It's refused. It would take a block while costing no credit and adding nothing to its queue's length, so a stream of them could hold both the link and the store.
 - **May the store have more blocks than were asked for?** It has up to an eighth more, fixed at creation, so that a queue's messages can lie side by side. No more than `block_count` ever hold messages, and the store counts as full by that number.
+- **What should happen when a queue has accepted 2^63 bytes?** It refuses any message that it can't count, for good, and the other queues carry on. Dropped arrivals count, so only a caller that offers large messages in a tight loop can get there. The alternative is 128-bit counts, which would change the type of every `bytes` in `stats`.
 
 ## Rules that must always hold
 1. No message goes missing: each one that's accepted is sent, still waiting, or counted as dropped.

@@ -34,12 +34,12 @@ queue 0 sends 40000 bytes
 | Call | What it does |
 |-|-|
 | `Scheduler.new(weights, block_count, quantum = 256)` | Makes a queue for each weight, numbered from 0. A busy queue earns `weight * quantum` bytes of credit a turn. |
-| `enqueue(queue, bytes)` | Copies a message in, and returns `:queued` or `:dropped`. A queued one may still be dropped later. It fails with `Refused` for an unknown queue, an empty message or one that's larger than the whole store. |
+| `enqueue(queue, bytes)` | Copies a message in, and returns `:queued` or `:dropped`. A queued one may still be dropped later. It fails with `Refused` for an unknown queue, an empty message, one that's larger than the whole store, or one that its queue can no longer count. |
 | `dequeue(edit buffer)` | Moves the next message into the buffer and returns its queue and size, or none if nothing is waiting. If it doesn't fit, the call fails with `BufferTooSmall { needed }`, and the message keeps its turn. |
 | `stats(queue)` | The messages and bytes that are `accepted`, `sent`, `waiting` and `dropped`. |
 | `free_blocks()`, `queue_count()` | The room that's left, and the number of queues. |
 
-- **Limits.** A weight or a quantum is from 1 to 2^30, and a store is under 4 GiB. A scheduler has no lock of its own.
+- **Limits.** A weight or a quantum is from 1 to 2^30, and a store is under 4 GiB. A queue accepts under 2^63 bytes in all, including those that it drops. That's 290 years at 1 GB/s, but a loop that keeps offering a dropped 1 MiB message could get there in a day or two. A scheduler has no lock of its own.
 - **Memory.** The store lends its blocks to queues in pages of up to 64. It sets aside up to an eighth more blocks than you ask for, so that partly used pages never cost a message its room. Bookkeeping takes 2 bytes a block, 8 a page and 96 a queue.
 - **Size the store for your largest message.** Under overload the longest queues are cut to about the same length, and a message that's longer than that is dropped as it arrives. So give each instrument that may flood room for a few of the largest. Weights divide the link, and not the store.
 - **Messages go whole,** so a small one can wait behind a ping that's already on the link. If that's too long, split your pings.
@@ -81,13 +81,11 @@ These are proved of the tuned code, for any weights, any size of store and any s
 - **Each block is either free or in exactly one message.** No two waiting messages share a block, and `free_blocks()` is `block_count` less the blocks that they need. The extra blocks are always enough, and are at most an eighth more.
 - **Shares go by weight.** Over any stretch in which two queues stay busy, their bytes per unit of weight differ by at most the quantum, plus each one's largest message so far divided by its weight.
 - **Idle queues get no turns.** `dequeue` changes no idle queue. To choose what to send, it passes the turn only among the busy ones, and at most twice around them. That it doesn't even read an idle queue is only tested.
-- **A call that fails loses nothing.** `enqueue` refuses exactly the three cases above, and then changes nothing. `dequeue` fails only if a queue's oldest message is larger than the buffer, and then reports that size, and leaves the buffer and every message and count as they were.
-- **It can't stop in mid-dive.** `enqueue` and `dequeue` always end, and no index is out of range and no number overflows in any call. The one exception is below.
+- **A call that fails loses nothing.** `enqueue` refuses exactly the four cases above, and then changes nothing. `dequeue` fails only if a queue's oldest message is larger than the buffer, and then reports that size, and leaves the buffer and every message and count as they were.
+- **It can't stop in mid-dive.** `enqueue` and `dequeue` always end, and no index is out of range and no number overflows in any call.
 - **Nothing is allocated after setup,** and `enqueue` and `dequeue` free nothing.
 
-Checked at run time, by a panic:
-- A number that's outside the limits of `Scheduler.new`, or an unknown queue that's passed to `stats`.
-- A queue's count reaching 2^63 bytes, which would take 290 years at 1 GB/s.
+Two mistakes by a caller are checked at run time, by a panic: a number that's outside the limits of `Scheduler.new`, and an unknown queue that's passed to `stats`.
 
 No proof covers `Scheduler.new` running out of memory, or how long a call takes.
 
@@ -95,6 +93,6 @@ Only tested:
 - The exact order in which queues send, which of two equally long queues loses a message, and that a message keeps its turn after a `dequeue` fails. Generated runs compare these with a plain model, with up to 300 queues, and on the stores that `Scheduler.new` makes with every size of page.
 - Which reason a refusal gives.
 - That a million idle queues don't stall it, and that the long dive gives the same answers as it did before the scheduler was tuned. Those are in test/load.sh.
-- The largest store on a real machine, by slow/largest.stet, which is run by hand.
+- The largest store on a real machine, and a queue that really accepts all the bytes that it can count. Those are in slow/, and are run by hand.
 
 The proofs keep their own record of the messages, the pages and the line, in `ProofOnly` fields and arguments that are never worked out. Their lemmas are in proofs/. `stet doc store.stet --code` prints a file without its proofs.

@@ -33,8 +33,9 @@ pub type Tally = stats.Tally
 pub type Arrival = queued | dropped
 
 // Why a message wasn't accepted. An empty one would hold a block and the link without paying for
-// either, and one that's larger than the whole store could never be sent.
-pub type Refused = unknown_queue(Int) | empty | larger_than_store(Size)
+// either, and one that's larger than the whole store could never be sent. One that would take
+// its queue's accepted bytes past the largest Int couldn't be accounted for.
+pub type Refused = unknown_queue(Int) | empty | larger_than_store(Size) | count_is_full
 
 Refused is Shown {
   fn text(self) -> Text {
@@ -42,6 +43,7 @@ Refused is Shown {
       :unknown_queue(queue) => "there's no queue {queue}"
       :empty => "a message can't be empty"
       :larger_than_store(size) => "a message of {size} bytes is larger than the whole store"
+      :count_is_full => "the queue has accepted too many bytes to count this message"
     }
   }
 }
@@ -88,6 +90,8 @@ pub unique type Scheduler {
   claim every number, queue in @queues { queue.chain.bytes <= @longest.limit(number) }
   // No more is waiting or dropped than was accepted.
   claim every queue in 0..@queues.size { @sent(queue).is_possible() and @lost(queue).is_possible() }
+  // No message is empty, so a queue's count of bytes runs out before its count of messages.
+  claim every queue in @queues { queue.accepted.messages <= queue.accepted.bytes }
   // No queue carries as much credit from one turn to the next as its largest message costs.
   claim @largest_sizes.size == @queues.size
   claim every queue in 0..@queues.size { @is_within_largest(queue) }
@@ -133,7 +137,10 @@ pub fn Scheduler.enqueue(edit self, queue: Int, message: [u8]) -> Arrival fails 
   claim never frees
   claim never panics
   claim terminates
-  claim succeeds == (0 <= queue < old @queues.size and 0 < message.size <= old @store.capacity)
+  claim succeeds
+    == (0 <= queue < old @queues.size
+      and 0 < message.size <= old @store.capacity
+      and (old self).accepted(queue).bytes + message.size <= Int.max_value())
   claim if fails { identical(self, old self) }
   claim if succeeds {
     (before, after) = ((old self).stats(queue).accepted, @stats(queue).accepted)
@@ -188,6 +195,7 @@ pub fn Scheduler.enqueue(edit self, queue: Int, message: [u8]) -> Arrival fails 
   if not 0 <= queue < @queues.size { fail :unknown_queue(queue) }
   if message.is_empty() { fail :empty }
   if message.size > @store.capacity { fail :larger_than_store(message.size) }
+  if @queues[queue].accepted.bytes > Int.max_value() - message.size { fail :count_is_full }
 
   spec uncounted = @queues
   @queues[queue].accepted.add(message.size)

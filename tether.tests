@@ -45,9 +45,9 @@ test "a queue that can't count any more bytes refuses them, and the link carries
   expect link.stats(0).accepted.bytes == Int.max_value() - 127
 
   expect link.enqueue(1, "4C") == :queued
-  expect link.enqueue(0, sample(0, 128)) fails _
+  expect link.enqueue(0, sample(0, 128)) fails :count_is_full
   expect link.enqueue(0, "a".repeat(127)) == :queued
-  expect link.enqueue(0, "x") fails _
+  expect link.enqueue(0, "x") fails :count_is_full
   expect link.stats(0).accepted == Tally { messages: 129, bytes: Int.max_value() }
 
   expect link.enqueue(1, "5C") == :queued
@@ -329,6 +329,7 @@ test "each failure says what was wrong" {
   expect "{Refused.unknown_queue(7)}" == "there's no queue 7"
   expect "{Refused.empty}" == "a message can't be empty"
   expect "{Refused.larger_than_store(99)}" == "a message of 99 bytes is larger than the whole store"
+  expect "{Refused.count_is_full}" == "the queue has accepted too many bytes to count this message"
   too_small = BufferTooSmall { needed: 5 }
   expect "{too_small}" == "the next message needs a buffer of 5 bytes"
 }

@@ -17,7 +17,7 @@ fn main() {
   _ = link.enqueue(1, "4.02 C")
 
   loop {
-    _ = link.enqueue(0, buffer) catch _ { break }
+    _ = link.enqueue(0, buffer) catch :count_is_full { break }
   }
 
   dropped = link.stats(0).dropped
