@@ -142,6 +142,17 @@ pub fn Scheduler.enqueue(edit self, queue: Int, message: [u8]) -> Arrival fails 
       and 0 < message.size <= old @store.capacity
       and (old self).accepted(queue).bytes + message.size <= Int.max_value())
   claim if fails { identical(self, old self) }
+
+  // The reason that it gives for a refusal is true.
+  claim if fails reason {
+    match reason {
+      :unknown_queue(number) => number == queue and not 0 <= queue < @queue_count()
+      :empty => message.is_empty()
+      :larger_than_store(size) => size == message.size and blocks_in(size) > @block_count()
+      :count_is_full => @accepted(queue).bytes + message.size > Int.max_value()
+    }
+  }
+
   claim if succeeds {
     (before, after) = ((old self).stats(queue).accepted, @stats(queue).accepted)
     after.messages == before.messages + 1 and after.bytes == before.bytes + message.size
