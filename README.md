@@ -79,7 +79,7 @@ These are proved of the tuned code, for any weights, any size of store and any s
 - **No message goes missing.** `accepted` counts what `enqueue` took, and `sent` only what `dequeue` returned. `waiting` is what's in the store. Any other message that leaves a queue is counted as `dropped`, and nothing else is. That's so in messages and in bytes.
 - **Only a full store drops, and only from the longest queue.** If the arrival fits, nothing is dropped. Otherwise a queue can lose only its newest messages, whole, and with its last loss put back it would be the longest. The arrival is dropped only if there's still no room and its own queue would be the longest. No more is dropped than it takes to make room.
 - **Each block is either free or in exactly one message.** No two waiting messages share a block, and `free_blocks()` is `block_count` less the blocks that they need. The extra blocks are always enough, and are at most an eighth more.
-- **Shares go by weight.** Over any stretch in which two queues stay busy, their bytes per unit of weight differ by at most the quantum, plus each one's largest message so far divided by its weight.
+- **Shares go by weight.** Over any stretch in which two queues stay busy, their bytes per unit of weight differ by at most the quantum, plus each one's largest message so far, even a dropped one, divided by its weight. A queue that has been idle joins the back of the line, with no credit.
 - **Idle queues get no turns.** `dequeue` changes no idle queue. To choose what to send, it passes the turn only among the busy ones, and at most twice around them. That it doesn't even read an idle queue is only tested.
 - **A call that fails loses nothing.** `enqueue` refuses exactly the four cases above, gives a reason that's true, and then changes nothing. `dequeue` fails only if a queue's oldest message is larger than the buffer, and then reports that size, and leaves the buffer and every message and count as they were.
 - **It can't stop in mid-dive.** `enqueue` and `dequeue` always end, and no index is out of range and no number overflows in any call.
@@ -90,6 +90,7 @@ Two mistakes by a caller are checked at run time, by a panic: a number that's ou
 No proof covers `Scheduler.new` running out of memory, or how long a call takes.
 
 Only tested:
+- That queues which keep going idle can't gain more than that bound on one that stays busy, and so can't starve it.
 - The exact order in which queues send, which of two equally long queues loses a message, and that a message keeps its turn after a `dequeue` fails. Generated runs compare these with a plain model, with up to 300 queues, and on the stores that `Scheduler.new` makes with every size of page.
 - That a million idle queues don't stall it, and that the long dive gives the same answers as it did before the scheduler was tuned. Those are in test/load.sh.
 - The largest store on a real machine, and a queue that really accepts all the bytes that it can count. Those are in slow/, and are run by hand.

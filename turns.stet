@@ -70,6 +70,12 @@ pub inline fn Turns.join(edit self, edit queues: [Queue], queue: u32, cost: u32)
     and @is_busy(queue)
     and queues[queue].seat.cost == cost
 
+  // Going idle and coming back gains a queue nothing: no credit, and no place ahead of another.
+  claim @carried(queue, queues[queue].seat) == 0
+  claim every other in 0..queues.size {
+    if (old self).is_busy(other) { @is_ahead(other, queue) }
+  }
+
   @roster = proof_only(@roster.with_joined(queue, @busy_count))
   queues[queue].seat.cost = cost
   queues[queue].seat.credit = 0

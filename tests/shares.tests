@@ -65,3 +65,38 @@ test "a queue can't get ahead by going idle and coming back" {
 
   expect link.stats(0).sent.messages == 30 and link.stats(1).sent.messages == 30
 }
+
+// The proved bound is only about queues that both stay busy. Here one does, and the rest keep going
+// idle, by sending or by drops. None of those may gain more on it than that same bound.
+test "queues that come and go can't take a busy queue's share" (seed: u32) {
+  var rng = random.new(seed), buffer = [u8(0); 512], least_leads = Map<Int, Int>()
+  weights = List<Weight>.filled_by(4, _ => 1 + rng.below(8))
+  size_limits = List.filled_by(4, _ => 1 << rng.below(10))
+  quantum = 1 << rng.below(9)
+  var link = Scheduler.new(weights, rng.between(16, 40), quantum)
+
+  for _ in 0..600 {
+    for queue in 0..4 {
+      if link.stats(queue).waiting.messages < (if queue == 0 { 2 } else { 1 }) and rng.chance(0.9) {
+        _ = link.enqueue(queue, buffer[..1 + rng.below(size_limits[queue])])
+      }
+
+      if link.stats(0).waiting.messages == 0 { least_leads.clear() }
+    }
+
+    _ = link.dequeue(edit buffer)
+    if link.stats(0).waiting.messages == 0 {
+      least_leads.clear()
+      continue
+    }
+
+    for other in 1..4 {
+      lead = link.stats(other).sent.bytes * weights[0] - link.stats(0).sent.bytes * weights[other]
+      edit least = least_leads.get_or_insert(other, lead)
+      least = min(least, lead)
+      one_turn = quantum * weights[0] * weights[other]
+      one_message_each = size_limits[0] * weights[other] + size_limits[other] * weights[0]
+      expect lead - least <= one_turn + one_message_each
+    }
+  }
+}
