@@ -1,7 +1,9 @@
 # Notes
 
 ## Open questions about the spec
-- **Does "the most bytes" mean the messages' bytes, or the blocks that they take up?** It's taken as the messages' bytes, as it is for credit. So a queue that's flooded with tiny messages can fill more blocks than a "longer" queue that loses messages to it.
+- **Does "the most bytes" mean the messages' bytes, or the blocks that they take up?** It's taken as the messages' bytes, as it is for credit. So a queue that's flooded with tiny messages can fill more blocks than a "longer" queue that loses messages to it. That can shut an instrument out: in the README's example, a thermometer that floods with 2-byte readings leaves the sonar 0 pings of 200, despite its weight of 3. Counting blocks would prevent that, but would cost the tiny messages more drops.
+- **May other queues lose messages to an arrival that's then dropped too?** They may, since messages go one at a time from whichever queue is the longest, and the arrival's own can become the longest before there's room. With two queues that each hold half of a 1 MiB store in 64-byte messages, one 360,000-byte ping costs them 5,134 messages and is still dropped. The alternative is to work out first whether the arrival would get in, and otherwise drop it alone. That loses less, but each such arrival would pay for a search.
+- **Should a message that's too large for the caller's buffer hold up the link?** It does: it keeps the turn, so no queue sends until the caller brings a larger buffer or the message is dropped. The alternatives are a largest size that's given at creation, above which `enqueue` refuses, or a call that drops the message.
 - **Does an arriving message count toward its queue's length?** It does. Otherwise one huge sonar ping, arriving at an empty queue, could push out everything that the small instruments have waiting.
 - **May a message be empty?** It's refused. It would take a block while costing no credit and adding nothing to its queue's length, so a stream of them could hold both the link and the store.
 - **May the store have more blocks than were asked for?** It has up to an eighth more, fixed at creation, so that a queue's messages can lie side by side. No more than `block_count` ever hold messages, and the store counts as full by that number.
@@ -15,9 +17,9 @@
 5. Messages are dropped only when the store is full, only whole, and only from the queue holding the most bytes.
 6. Nothing is allocated after setup.
 7. Idle queues are never visited to choose what to send.
+8. `enqueue` and `dequeue` never panic, whatever they're given.
 
 ## Other rules
 - If an arrival would make its queue exactly as long as the longest, the arrival is dropped. If other queues tie for longest, the one with the highest number loses a message.
-- Longer queues may lose messages to an arrival that's then dropped too, because its own queue has become the longest before there's room.
-- A queue that has been idle joins the back of the line, with no credit left from before. That goes for one that drops have emptied too.
+- A queue that drops have emptied is idle, so it loses its place in the line and its credit.
 - A turn ends when a `dequeue` finds that the queue can't afford its next message. So a queue that joins while that turn's last message is on the link goes ahead of the sender's next turn.

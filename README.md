@@ -42,6 +42,8 @@ queue 0 sends 40000 bytes
 - **Limits.** A weight or a quantum is from 1 to 2^30, and a store is under 4 GiB. A queue accepts under 2^63 bytes in all, including those that it drops. That's 290 years at 1 GB/s, but a loop that keeps offering a dropped 1 MiB message could get there in a day or two. A scheduler has no lock of its own.
 - **Memory.** The store lends its blocks to queues in pages of up to 64. It sets aside up to an eighth more blocks than you ask for, so that partly used pages never cost a message its room. Bookkeeping takes 2 bytes a block, 8 a page and 96 a queue.
 - **Size the store for your largest message.** Under overload the longest queues are cut to about the same length, and a message that's longer than that is dropped as it arrives. So give each instrument that may flood room for a few of the largest. Weights divide the link, and not the store.
+- **Batch tiny readings that may flood.** A queue's length is its messages' bytes, but each takes a whole block. In the example above, 2-byte readings would fill the store at a length of 32,768, and every 40,000-byte ping would then be dropped.
+- **Never enqueue a message that's larger than your buffer.** Once it has the turn, every `dequeue` fails and no queue sends, until you pass a larger buffer or that message is dropped.
 - **Messages go whole,** so a small one can wait behind a ping that's already on the link. If that's too long, split your pings.
 
 ## The demo
@@ -72,18 +74,20 @@ bench/dive.stet offers 50 million readings, packets and pings to 48 queues that 
 
 Large messages are fastest when the store has about 1,000 blocks or more for each queue, busy or idle. With fewer, the pages are smaller. Under 16 blocks a queue, a page is one block, and a large message takes two or three times as long.
 
+If messages are much larger than a turn's credit, a `dequeue` may walk past every busy queue. That matters only with very many: beside 10,000 busy queues of 4 to 32 KiB messages, a quantum of 1 byte is 20 times as slow as the default.
+
 ## What's proved, and what's tested
-These are proved of the tuned code, for any weights, any size of store and any sequence of calls. The claims are in tether.stet, terms.stet and proved.stet, and none is left to tests.
+These are proved of the tuned code, for any weights, any size of store and any sequence of calls. The main claims are in tether.stet, terms.stet and proved.stet, those about the line are in turns.stet, and none is left to tests.
 
 - **Messages arrive intact, once and in order.** A queued message goes to the back of its queue. `dequeue` copies out exactly the bytes of a queue's oldest message, removes that message alone, and leaves the rest of the buffer as it was. It returns none only if nothing is waiting.
 - **No message goes missing.** `accepted` counts what `enqueue` took, and `sent` only what `dequeue` returned. `waiting` is what's in the store. Any other message that leaves a queue is counted as `dropped`, and nothing else is. That's so in messages and in bytes.
-- **Only a full store drops, and only from the longest queue.** If the arrival fits, nothing is dropped. Otherwise a queue can lose only its newest messages, whole, and with its last loss put back it would be the longest. The arrival is dropped only if there's still no room and its own queue would be the longest. No more is dropped than it takes to make room.
+- **Only a full store drops, and only from the longest queue.** If the arrival fits, nothing is dropped. Otherwise a queue can lose only its newest messages, whole, and with its last loss put back it would be the longest. The arrival is dropped only if there's still no room and its own queue would be the longest. Dropping stops as soon as there's room. A drop is never undone, so other queues can lose messages to an arrival that's then dropped too.
 - **Each block is either free or in exactly one message.** No two waiting messages share a block, and `free_blocks()` is `block_count` less the blocks that they need. The extra blocks are always enough, and are at most an eighth more.
 - **Shares go by weight.** Over any stretch in which two queues stay busy, their bytes per unit of weight differ by at most the quantum, plus each one's largest message so far, even a dropped one, divided by its weight. A queue that has been idle joins the back of the line, with no credit.
 - **Idle queues get no turns.** `dequeue` changes no idle queue. To choose what to send, it passes the turn only among the busy ones, and at most twice around them. That it doesn't even read an idle queue is only tested.
 - **A call that fails loses nothing.** `enqueue` refuses exactly the four cases above, gives a reason that's true, and then changes nothing. `dequeue` fails only if a queue's oldest message is larger than the buffer, and then reports that size, and leaves the buffer and every message and count as they were.
 - **It can't stop in mid-dive.** `enqueue` and `dequeue` always end, and no index is out of range and no number overflows in any call.
-- **Nothing is allocated after setup,** and `enqueue` and `dequeue` free nothing.
+- **Nothing is allocated after setup,** and `enqueue` and `dequeue` free nothing. The compiler checks that in this package's own builds, and not again in yours.
 
 Two mistakes by a caller are checked at run time, by a panic: a number that's outside the limits of `Scheduler.new`, and an unknown queue that's passed to `stats`.
 
@@ -91,7 +95,7 @@ No proof covers `Scheduler.new` running out of memory, or how long a call takes.
 
 Only tested:
 - That queues which keep going idle can't gain more than that bound on one that stays busy, and so can't starve it.
-- The exact order in which queues send, which of two equally long queues loses a message, and that a message keeps its turn after a `dequeue` fails. Generated runs compare these with a plain model, with up to 300 queues, and on the stores that `Scheduler.new` makes with every size of page.
+- The exact order in which queues send, which of two equally long queues loses a message, that a `dequeue` fails only for the message whose turn it is, and that the message then keeps its turn. Generated runs compare these with a plain model, with up to 300 queues, and on the stores that `Scheduler.new` makes with every size of page.
 - That a million idle queues don't stall it, and that the long dive gives the same answers as it did before the scheduler was tuned. Those are in test/load.sh.
 - The largest store on a real machine, and a queue that really accepts all the bytes that it can count. Those are in slow/, and are run by hand.
 

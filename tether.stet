@@ -197,7 +197,7 @@ pub fn Scheduler.enqueue(edit self, queue: Int, message: [u8]) -> Arrival fails 
     if @has_lost(old self, other) { @was_longest(old self, other, arriving_length) }
   }
 
-  // No more is dropped than it takes to make room.
+  // Dropping stops as soon as there's room. Earlier drops stand even if the arrival is dropped too.
   claim if succeeds {
     @has_dropped_no_more_than(old self, if result == :queued { 0 } else { blocks_in(message.size) })
   }
