@@ -113,6 +113,23 @@ test "a full store costs the queue with the most bytes its newest message" {
   expect link.drain() == ["0:a", "0:b", "0:c", "1:ping1", "1:ping2", "2:4C"]
 }
 
+test "a flood of tiny readings gives way to a ping" {
+  var link = Scheduler.new([3, 1], 16_384), buffer = [u8(0); 40_000]
+  for serial in 0..16_384 { _ = link.enqueue(1, u16(serial).le_bytes()) }
+  expect link.enqueue(0, sample(0, 40_000)) == :queued
+  expect link.stats(1).dropped == Tally { messages: 625, bytes: 1250 }
+  expect link.stats(1).waiting == Tally { messages: 15_759, bytes: 31_518 }
+  expect link.free_blocks() == 0
+
+  // It's the newest readings that went.
+  var readings = List<u16>()
+  while link.dequeue(edit buffer) is some(sent) {
+    if sent.queue == 1 { readings.push(buffer.load_le16(0)) }
+  }
+
+  expect readings == List.filled_by(15_759, serial => u16(serial))
+}
+
 test "a huge arrival can't push out shorter queues" {
   var link = Scheduler.new([1, 1], 4)
   _ = link.enqueue(0, "4C")
