@@ -97,6 +97,11 @@ pub spec fn Scheduler.was_longest(
   length > arriving_length and every other in 0..@queue_count() { @length(other) <= length }
 }
 
+// These messages need more than the store's blocks divided by the number of queues.
+pub spec fn Scheduler.is_over_share(self, messages: [List<u8>]) -> Bool {
+  blocks_of(messages) * @queue_count() > @block_count()
+}
+
 // If anything was lost, then putting back the very last loss would leave fewer blocks than needed.
 pub spec fn Scheduler.has_dropped_no_more_than(self, before: Scheduler, needed: Int) -> Bool {
   (every queue in 0..@queue_count() { not @has_lost(before, queue) })

@@ -197,6 +197,14 @@ pub fn Scheduler.enqueue(edit self, queue: Int, message: [u8]) -> Arrival fails 
     if @has_lost(old self, other) { @was_longest(old self, other, arriving_length) }
   }
 
+  // No queue loses a message while it's within an equal share of the store, its arrival included.
+  claim if succeeds and result == :dropped { @is_over_share((old self).waiting(queue) + [message]) }
+  claim every other in 0..@queue_count() {
+    if @has_lost(old self, other) {
+      @is_over_share((old self).waiting(other)[..@waiting(other).size + 1])
+    }
+  }
+
   // Dropping stops as soon as there's room. Earlier drops stand even if the arrival is dropped too.
   claim if succeeds {
     @has_dropped_no_more_than(old self, if result == :queued { 0 } else { blocks_in(message.size) })

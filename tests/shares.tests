@@ -100,3 +100,31 @@ test "queues that come and go can't take a busy queue's share" (seed: u32) {
     }
   }
 }
+
+// Each instrument has its own sizes, from a byte to several blocks. Whichever message is lost, its
+// queue was over its share with that message and those ahead of it.
+test "a queue that's within an equal share of the store loses nothing" (seed: u32) {
+  var rng = random.new(seed), buffer = [u8(0); 512]
+  (queue_count, block_count) = (rng.between(1, 6), rng.between(8, 60))
+  size_limits = List.filled_by(queue_count, _ => 1 << rng.below(10))
+  var link = Scheduler.new(List<Weight>.filled_by(queue_count, _ => 1 + rng.below(8)), block_count)
+  var blocks_held = List.filled(queue_count, List<Int>())
+
+  for _ in 0..300 {
+    if rng.chance(0.2) {
+      if link.dequeue(edit buffer) is some(sent) { _ = blocks_held[sent.queue].remove(0) }
+      continue
+    }
+
+    sender = rng.below(queue_count)
+    size = 1 + rng.below(size_limits[sender])
+    _ = link.enqueue(sender, buffer[..size])
+    blocks_held[sender].push(size.ceil_div(64))
+    for queue in 0..queue_count {
+      while blocks_held[queue].size > link.stats(queue).waiting.messages {
+        expect blocks_held[queue].sum() > block_count / queue_count
+        _ = blocks_held[queue].pop()
+      }
+    }
+  }
+}
