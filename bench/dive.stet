@@ -5,16 +5,16 @@
 import random
 import tether { Scheduler, Weight }
 
-const message_count = 50_000_000
+pub const message_count = 50_000_000
 const spell_length = 1_000_000
-const queue_count = 48
-const block_count = 4 * 1024 * 1024 / tether.block_size
+pub const queue_count = 48
+pub const block_count = 4 * 1024 * 1024 / tether.block_size
 const largest = 32 * 1024
 
 // These are drawn beforehand and used in rotation, so that drawing them isn't timed.
-const offer_count = 1 << 16
+pub const offer_count = 1 << 16
 
-data Offer { queue: u16, size: u16 }
+pub data Offer { queue: u16, size: u16 }
 
 data Broken { problem: Text }
 
@@ -28,6 +28,18 @@ fn draw_offer(edit rng: random.Rng) -> Offer {
   Offer { queue: u16(queue), size: u16(size) }
 }
 
+pub fn draw_offers() -> List<Offer> {
+  var rng = random.new(1)
+  List.filled_by(offer_count, _ => draw_offer(edit rng))
+}
+
+pub fn weight_of(queue: Size) -> Weight { 1 + queue % 8 }
+
+// The half bytes that the link carries for each byte of this message.
+pub fn pace_at(number: Int) -> Int {
+  if (number / spell_length) % 2 == 0 { 4 } else { 1 }
+}
+
 // Returns a digest of what the ship received, in order. Each message begins with its own number.
 fn dive(edit link: Scheduler, offers: [Offer]) -> u64 {
   var message = List.filled_by(largest, at => u8(at % 251)), buffer = List.filled(largest, u8(0))
@@ -36,7 +48,7 @@ fn dive(edit link: Scheduler, offers: [Offer]) -> u64 {
   // What the link can carry before the next offer, in half bytes. It can't save up while it's idle.
   var allowance = 0
   for first in 0..message_count by spell_length {
-    pace = if (first / spell_length) % 2 == 0 { 4 } else { 1 }
+    pace = pace_at(first)
     for number in first..first + spell_length {
       offer = offers[number % offer_count]
       message.store_le64(0, u64(number))
@@ -59,9 +71,9 @@ fn dive(edit link: Scheduler, offers: [Offer]) -> u64 {
 }
 
 fn main() {
-  var rng = random.new(1)
-  offers = List.filled_by(offer_count, _ => draw_offer(edit rng))
-  var link = Scheduler.new(List<Weight>.filled_by(queue_count, queue => 1 + queue % 8), block_count)
+  offers = draw_offers()
+  var link =
+    Scheduler.new(List<Weight>.filled_by(queue_count, queue => weight_of(queue)), block_count)
 
   start = Clock.monotonic()
   digest = dive(edit link, offers)
