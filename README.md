@@ -1,5 +1,5 @@
 # tether
-Shares one thin link among a submersible's instruments, by deficit round-robin. Each instrument gets a weighted queue, and all messages live in one store of 64-byte blocks that's fixed at creation. When the store is full, the queue holding the most bytes loses its newest messages.
+Shares one thin link among a submersible's instruments, by deficit round-robin. Each instrument gets a weighted queue, and all messages live in one store of 64-byte blocks that's fixed at creation. When the store is full, the queue that takes up the most blocks loses its newest messages.
 
 Add it to a Stet project with `stet add PATH/TO/THIS/FOLDER sub/tether`.
 
@@ -40,9 +40,9 @@ queue 0 sends 40000 bytes
 | `free_blocks()`, `queue_count()` | The room that's left, and the number of queues. |
 
 - **Limits.** A weight or a quantum is from 1 to 2^30, and a store is under 4 GiB. A queue accepts under 2^63 bytes in all, including those that it drops. That's 290 years at 1 GB/s, but a loop that keeps offering a dropped 1 MiB message could get there in a day or two. A scheduler has no lock of its own.
-- **Memory.** The store lends its blocks to queues in pages of up to 64. It sets aside up to an eighth more blocks than you ask for, so that partly used pages never cost a message its room. Bookkeeping takes 2 bytes a block, 8 a page and 96 a queue.
-- **Size the store for your largest message.** Under overload the longest queues are cut to about the same length, and a message that's longer than that is dropped as it arrives. So give each instrument that may flood room for a few of the largest. Weights divide the link, and not the store.
-- **Batch tiny readings that may flood.** A queue's length is its messages' bytes, but each takes a whole block. In the example above, 2-byte readings would fill the store at a length of 32,768, and every 40,000-byte ping would then be dropped.
+- **Memory.** The store lends its blocks to queues in pages of up to 64. It sets aside up to an eighth more blocks than you ask for, so that partly used pages never cost a message its room. Bookkeeping takes 2 bytes a block, 8 a page and 104 a queue.
+- **Size the store for your largest message.** Under overload the longest queues are cut to about the same length, and a message that's longer than that is dropped as it arrives. What a queue can count on is an equal share of the store, `block_count` divided by the number of queues, so make that enough for a few of the largest. Weights divide the link, and not the store.
+- **Batch tiny readings that may flood.** A queue's length is the blocks that its messages need, and each message is rounded up to whole blocks. So a 2-byte reading uses as much of its queue's share of the store as a 64-byte one. Credit and `stats` count the messages' own bytes.
 - **Never enqueue a message that's larger than your buffer.** Once it has the turn, every `dequeue` fails and no queue sends, until you pass a larger buffer or that message is dropped.
 - **Messages go whole,** so a small one can wait behind a ping that's already on the link. If that's too long, split your pings.
 
@@ -52,11 +52,11 @@ demo/main.stet simulates a ten-minute dive, with nearly 100 KB/s of readings and
 ```text
 $ stet build demo/main.stet -o tmp/demo && tmp/demo
                 weight  accepted      sent   waiting   dropped   of link max delay
-sonar                4     1,200       492         7       701    56.70%    12.0 s
-camera               2     2,400       779        27     1,594    28.35%    23.2 s
-hydrophone           1    12,000     3,401       224     8,375    14.17%    40.8 s
-compass              1     6,000     6,000         0         0     0.75%     1.3 s
-thermometer          1       600       600         0         0     0.04%     1.1 s
+sonar                4     1,200       486         8       706    56.71%    12.0 s
+camera               2     2,400       781        24     1,595    28.34%    23.2 s
+hydrophone           1    12,000     3,401       216     8,383    14.16%    39.8 s
+compass              1     6,000     5,995         5         0     0.75%     1.3 s
+thermometer          1       600       600         0         0     0.04%     1.3 s
 ```
 
 ## Speed
@@ -81,7 +81,8 @@ These are proved of the tuned code, for any weights, any size of store and any s
 
 - **Messages arrive intact, once and in order.** A queued message goes to the back of its queue. `dequeue` copies out exactly the bytes of a queue's oldest message, removes that message alone, and leaves the rest of the buffer as it was. It returns none only if nothing is waiting.
 - **No message goes missing.** `accepted` counts what `enqueue` took, and `sent` only what `dequeue` returned. `waiting` is what's in the store. Any other message that leaves a queue is counted as `dropped`, and nothing else is. That's so in messages and in bytes.
-- **Only a full store drops, and only from the longest queue.** If the arrival fits, nothing is dropped. Otherwise a queue can lose only its newest messages, whole, and with its last loss put back it would be the longest. The arrival is dropped only if there's still no room and its own queue would be the longest. Dropping stops as soon as there's room. A drop is never undone, so other queues can lose messages to an arrival that's then dropped too.
+- **Only a full store drops, and only from the longest queue,** which is the one that takes up the most blocks. If the arrival fits, nothing is dropped. Otherwise a queue can lose only its newest messages, whole, and with its last loss put back it would be the longest. The arrival is dropped only if there's still no room and its own queue would be the longest. Dropping stops as soon as there's room. A drop is never undone, so other queues can lose messages to an arrival that's then dropped too.
+- **No instrument can shut another out of the store.** A queue loses a message only if, counting that message and those ahead of it, it needs more blocks than `block_count` divided by the number of queues. That goes for an arrival too, whatever the other queues hold.
 - **Each block is either free or in exactly one message.** No two waiting messages share a block, and `free_blocks()` is `block_count` less the blocks that they need. The extra blocks are always enough, and are at most an eighth more.
 - **Shares go by weight.** Over any stretch in which two queues stay busy, their bytes per unit of weight differ by at most the quantum, plus each one's largest message so far, even a dropped one, divided by its weight. A queue that has been idle joins the back of the line, with no credit.
 - **Idle queues get no turns.** `dequeue` changes no idle queue. To choose what to send, it passes the turn only among the busy ones, and at most twice around them. That it doesn't even read an idle queue is only tested.
@@ -96,7 +97,7 @@ No proof covers `Scheduler.new` running out of memory, or how long a call takes.
 Only tested:
 - That queues which keep going idle can't gain more than that bound on one that stays busy, and so can't starve it.
 - The exact order in which queues send, which of two equally long queues loses a message, that a `dequeue` fails only for the message whose turn it is, and that the message then keeps its turn. Generated runs compare these with a plain model, with up to 300 queues, and on the stores that `Scheduler.new` makes with every size of page.
-- That a million idle queues don't stall it, and that the long dive gives the same answers as it did before the scheduler was tuned. Those are in test/load.sh.
+- That a million idle queues don't stall it, and that the long dive gives the same answers as a plain model, bench/plain_dive.stet. Those are in test/load.sh.
 - The largest store on a real machine, and a queue that really accepts all the bytes that it can count. Those are in slow/, and are run by hand.
 
 The proofs keep their own record of the messages, the pages and the line, in `ProofOnly` fields and arguments that are never worked out. Their lemmas are in proofs/. `stet doc store.stet --code` prints a file without its proofs.

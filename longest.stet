@@ -1,4 +1,4 @@
-// Finds the queue that holds the most bytes, without searching them all.
+// Finds the queue that takes up the most blocks, without searching them all.
 //
 // It's a tournament tree that's told when a queue grows, but not when one shrinks, so sending pays
 // nothing for it. An entry is thus only an upper limit, which is corrected if it ever wins.
@@ -16,7 +16,7 @@ pub type Longest { nodes: List<Entry> }
 
 pub spec fn Longest.queue_count(self) -> Int { @nodes.size / 2 }
 
-// The most bytes that this queue may hold.
+// The most blocks that this queue may hold.
 pub spec fn Longest.limit(self, queue: Int) -> Int {
   require 0 <= queue < @queue_count()
 

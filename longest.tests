@@ -12,7 +12,7 @@ test "it finds what a search of every queue would" (count: QueueCount, changes: 
 
     if should_find and lengths.max() is some(most) and most > 0 {
       queues =
-        lengths.map(bytes => Queue { ..Queue.new(1, 1), chain: store.chain_of_length(bytes) })
+        lengths.map(blocks => Queue { ..Queue.new(1, 1), chain: store.chain_of_length(blocks) })
       expect Int(longest.find(queues)) == lengths.find_last_where(n => n == most)
     }
   }

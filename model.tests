@@ -31,7 +31,7 @@ pub fn Model.free_blocks(self) -> Int {
 pub fn Model.enqueue(edit self, queue: Int, message: [u8]) -> Bool {
   @waiting[queue].push(copy message)
   while @free_blocks() < 0 {
-    lengths = @waiting.map(messages => messages.sum(held => held.size))
+    lengths = @waiting.map(messages => messages.sum(held => held.size.ceil_div(64)))
     most = lengths.max() else panic("there's a queue")
     victim = if lengths[queue] == most {
       queue

@@ -1,4 +1,4 @@
-// Keeps all that a message needs of its queue in one record, which is one cache line long.
+// Keeps all that a message needs of its queue in one small record.
 
 import ./stats { Tally }
 import ./store { Chain }
@@ -10,5 +10,5 @@ pub fn Queue.new(weight: Weight, quantum: Quantum) -> Queue {
   Queue { chain: Chain.new(), seat: Seat.new(weight, quantum) }
 }
 
-// The bytes that are waiting, apart from a lone message.
-pub fn Queue.length(self) -> u32 { @chain.bytes }
+// The blocks that the waiting messages need, apart from a lone message.
+pub fn Queue.length(self) -> u32 { @chain.blocks }

@@ -8,7 +8,7 @@ pub fn owns_each_block_once(store: Store, chains: [Chain]) -> Bool {
   if store.lone_size > 0 and not chains.all(chain => chain.is_empty()) { return false }
   block_owners[..Int(store.lone_size).ceil_div(64)].fill(1)
   for chain in chains {
-    var block = chain.head, bytes = 0
+    var block = chain.head, bytes = 0, blocks = 0
     for _ in 0..chain.messages {
       if bytes > 0 and store.pages.is_boundary(block) { block = store.pages.next_start(block - 1) }
       size = Int(store.sizes.starting_at(store.pages, block, proof_only([]), proof_only(0)))
@@ -23,9 +23,11 @@ pub fn owns_each_block_once(store: Store, chains: [Chain]) -> Bool {
       }
 
       bytes += size
+      blocks += size.ceil_div(64)
     }
 
-    if bytes != chain.bytes or (bytes > 0 and block != chain.tail) { return false }
+    if bytes != chain.bytes or blocks != chain.blocks { return false }
+    if bytes > 0 and block != chain.tail { return false }
   }
 
   var spares = copy store.pages
@@ -38,5 +40,5 @@ pub fn owns_each_block_once(store: Store, chains: [Chain]) -> Bool {
     and block_owners.sum() + store.free_count() == store.capacity / 64
 }
 
-// A chain that has nothing but a count of bytes.
-pub fn chain_of_length(bytes: u32) -> Chain { Chain { bytes } }
+// A chain that has nothing but a count of blocks.
+pub fn chain_of_length(blocks: u32) -> Chain { Chain { blocks } }

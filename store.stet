@@ -32,6 +32,7 @@ pub type Chain {
   tail: Block = 0,
   pub readonly messages: u32 = 0,
   pub readonly bytes: u32 = 0,
+  pub readonly blocks: u32 = 0,
 }
 
 pub fn Chain.new() -> Chain { Chain {} }
@@ -187,7 +188,7 @@ pub fn Store.chain_lone(edit self, owner: Borrower = first_owner()) -> Chain {
     @held.with_item_at(owner, Held { messages: [@lone_message], starts: [from, from + tail] })
   )
   @lone_message = proof_only([])
-  chain = Chain { head: 0, tail, messages: 1, bytes: size }
+  chain = Chain { head: 0, tail, messages: 1, bytes: size, blocks: tail }
   proof chaining_is_sound(before, self, owner, chain)
   chain
 }
@@ -246,11 +247,13 @@ pub inline fn Store.save(
     proof reading_is_written(before.bytes, @bytes, @pages, owner, from, message)
     proof can_follow_loan(@sizes, @pages, owner, from, to)
     @sizes.set(@pages, first, first, size, proof_only(@loan(owner).blocks[from..to]))
+    chain.blocks += 1
     @unchained_count -= 1
   } else {
     chain.tail = @write_pages(first, message, owner)
     proof can_follow_loan(@sizes, @pages, owner, from, to)
     @sizes.set(@pages, first, chain.tail - 1, size, proof_only(@loan(owner).blocks[from..to]))
+    chain.blocks += u32(blocks_for(size))
     @unchained_count -= u32(blocks_for(size))
   }
 
@@ -283,9 +286,11 @@ pub inline fn Store.move_out(
   if is_reading(out.size) {
     at = Int(chain.head) * block_size
     readings.unpack(@bytes[at..at + block_size], edit out, proof_only(messages[0]))
+    chain.blocks -= 1
     @unchained_count += 1
   } else {
     end = @read_pages(chain.head, edit out, owner)
+    chain.blocks -= u32(blocks_for(out.size))
     @unchained_count += u32(blocks_for(out.size))
   }
 
@@ -328,6 +333,7 @@ pub fn Store.discard_newest(edit self, edit chain: Chain, owner: Borrower = firs
   )
   chain.messages -= 1
   chain.bytes -= size
+  chain.blocks -= u32(blocks_for(size))
   @unchained_count += u32(blocks_for(size))
 
   var left = blocks_for(size), last = chain.tail - 1

@@ -70,8 +70,8 @@ pub spec fn Scheduler.has_only_dropped(self, before: Scheduler, queue: Int) -> B
       == before.lost(queue).plus(count_of(before.waiting(queue)))
 }
 
-// The bytes that a queue has waiting.
-pub spec fn Scheduler.length(self, queue: Int) -> Int { bytes_of(@waiting(queue)) }
+// The blocks that a queue's waiting messages need.
+pub spec fn Scheduler.length(self, queue: Int) -> Int { blocks_of(@waiting(queue)) }
 
 pub spec fn Scheduler.has_lost(self, before: Scheduler, queue: Int) -> Bool {
   @waiting(queue).size < before.waiting(queue).size
@@ -83,7 +83,7 @@ spec fn Scheduler.size_of_last_lost(self, before: Scheduler, queue: Int) -> Int 
 }
 
 spec fn Scheduler.length_at_loss(self, before: Scheduler, queue: Int) -> Int {
-  @length(queue) + @size_of_last_lost(before, queue)
+  @length(queue) + blocks_in(@size_of_last_lost(before, queue))
 }
 
 // With its last loss put back, this queue would be the longest, and longer than the arrival's.

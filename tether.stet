@@ -1,7 +1,7 @@
 // Shares one thin link among weighted queues, whose messages all live in one fixed store.
 //
 // Queues with something waiting take turns, by deficit round-robin. When the store is full, the
-// queue holding the most bytes loses its newest messages. Only Scheduler.new allocates.
+// queue that takes up the most blocks loses its newest messages. Only Scheduler.new allocates.
 //
 // The claims' terms are defined in terms.stet. `stet doc FILE --code` shows a file without proofs.
 
@@ -12,7 +12,7 @@ part terms, proofs/tether
 import ./longest { Longest }
 import ./queues { Queue }
 import ./stats
-import ./store { Store, blocks_in, blocks_of, bytes_of }
+import ./store { Store, blocks_for, blocks_in, blocks_of, bytes_of }
 import ./turns { Turns }
 
 // A message takes up whole blocks of this many bytes.
@@ -87,7 +87,7 @@ pub unique type Scheduler {
   }
   // The tournament has been told of every queue's growth.
   claim @longest.queue_count() == @queues.size
-  claim every number, queue in @queues { queue.chain.bytes <= @longest.limit(number) }
+  claim every number, queue in @queues { queue.length() <= @longest.limit(number) }
   // No more is waiting or dropped than was accepted.
   claim every queue in 0..@queues.size { @sent(queue).is_possible() and @lost(queue).is_possible() }
   // No message is empty, so a queue's count of bytes runs out before its count of messages.
@@ -130,8 +130,9 @@ pub fn Scheduler.new(
   }
 }
 
-// Copies a message to the back of a queue. Until the store has room for it, the queue holding the
-// most bytes drops its newest message. This one counts as its queue's newest, so it may be dropped.
+// Copies a message to the back of a queue. Until the store has room for it, the queue that takes up
+// the most blocks drops its newest message. This one counts as its queue's newest, so it may be
+// dropped.
 pub fn Scheduler.enqueue(edit self, queue: Int, message: [u8]) -> Arrival fails Refused {
   claim never allocates
   claim never frees
@@ -186,7 +187,7 @@ pub fn Scheduler.enqueue(edit self, queue: Int, message: [u8]) -> Arrival fails 
   }
 
   // The arrival is dropped only if there's still no room, and its queue would be the longest.
-  spec arriving_length = (old self).length(queue) + message.size
+  spec arriving_length = (old self).length(queue) + blocks_in(message.size)
   claim if succeeds and result == :dropped {
     blocks_in(message.size) > @room()
       and every other in 0..@queue_count() { @length(other) <= arriving_length }
@@ -236,6 +237,7 @@ pub fn Scheduler.enqueue(edit self, queue: Int, message: [u8]) -> Arrival fails 
   spec cleared = self
   if fits { @append(u32(queue), message) } else { @dropped[queue].add(message.size) }
   proof drops_carry_over(old self, lined_up, cleared, self, queue, message, fits)
+  proof losers_were_over_share(old self, self, queue, message, fits)
   proof arrival_keeps_step(old self, lined_up, cleared, self, queue)
   if fits { :queued } else { :dropped }
 }
@@ -378,7 +380,7 @@ simd fn Scheduler.line_up_lone(edit self) {
   (queue, size) = (@lone.queue, @store.lone_size)
   @queues[queue].chain = @store.chain_lone(proof_only(queue))
   proof turns.only_seats_matter(@turns, unchained, @queues)
-  @longest.note_growth(queue, size)
+  @longest.note_growth(queue, @queues[queue].length())
   @turns.join(edit @queues, queue, size)
   if @lone.has_turn { _ = @turns.choose(edit @queues) }
 }
@@ -416,7 +418,7 @@ simd fn Scheduler.make_room(edit self, queue: Int, size: Size) -> Bool {
   claim @has_shape_of(old self) and @store.lone_size == 0 and result == (blocks_in(size) <= @room())
   claim @is_unchanged(old self, queue) and @keeps_turns_of(old self)
   claim every other in 0..@queue_count() { @has_only_dropped(old self, other) }
-  spec arriving_length = (old self).length(queue) + size
+  spec arriving_length = (old self).length(queue) + blocks_in(size)
   claim result or every other in 0..@queue_count() { @length(other) <= arriving_length }
   claim every other in 0..@queue_count() {
     if @has_lost(old self, other) { @was_longest(old self, other, arriving_length) }
@@ -437,7 +439,7 @@ simd fn Scheduler.make_room(edit self, queue: Int, size: Size) -> Bool {
     decreases blocks_in(size) - @room()
 
     victim = @longest.find(@queues)
-    if @queues[queue].length() + size >= @queues[victim].length() { return false }
+    if @queues[queue].length() + blocks_for(size) >= @queues[victim].length() { return false }
     spec undropped = self
     prove every other in 0..@queue_count() { @length(other) <= @length(victim) }
     @drop_newest(victim)

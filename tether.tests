@@ -104,13 +104,21 @@ test "the rest of the buffer is left alone" {
   expect buffer[..].utf8_lossy() == "4C...."
 }
 
-test "a full store costs the queue with the most bytes its newest message" {
-  var link = Scheduler.new([1, 1, 1], 6)
+test "a full store costs the queue with the most blocks its newest message" {
+  var link = Scheduler.new([1, 1, 1], 5)
   for text in ["a", "b", "c"] { _ = link.enqueue(0, text) }
-  for text in ["ping1", "ping2", "ping3"] { _ = link.enqueue(1, text) }
+  for text in ["ping1", "ping2"] { _ = link.enqueue(1, text) }
   expect link.enqueue(2, "4C") == :queued
-  expect link.stats(1).dropped == Tally { messages: 1, bytes: 5 }
-  expect link.drain() == ["0:a", "0:b", "0:c", "1:ping1", "1:ping2", "2:4C"]
+  expect link.stats(0).dropped == Tally { messages: 1, bytes: 1 }
+  expect link.drain() == ["0:a", "0:b", "1:ping1", "1:ping2", "2:4C"]
+}
+
+test "each tiny arrival counts as a whole block toward its own queue" {
+  var link = Scheduler.new([1, 1], 5)
+  expect link.enqueue(0, sample(0, 128)) == :queued
+  for _ in 0..3 { expect link.enqueue(1, "x") == :queued }
+  expect link.enqueue(1, "x") == :dropped
+  expect link.stats(0).dropped == Tally {}
 }
 
 test "a flood of tiny readings gives way to a ping" {
@@ -141,20 +149,47 @@ test "an arrival that ties with the longest queue is the one that's dropped" {
   var link = Scheduler.new([1, 1], 1)
   _ = link.enqueue(1, "abc")
   expect link.enqueue(0, "xyz") == :dropped
-  expect link.enqueue(0, "xy") == :queued
-  expect link.drain() == ["0:xy"]
+  expect link.enqueue(0, "xy") == :dropped
+  expect link.drain() == ["1:abc"]
+}
+
+test "an arrival that ties in blocks is dropped, however few bytes its queue has" {
+  var link = Scheduler.new([1, 1], 5)
+  expect link.enqueue(0, sample(0, 192)) == :queued
+  for _ in 0..2 { expect link.enqueue(1, "x") == :queued }
+  expect link.enqueue(1, "x") == :dropped
+  expect link.stats(0).dropped == Tally {}
+}
+
+test "of other queues that tie in blocks, the one with the highest number loses" {
+  var link = Scheduler.new([1, 1, 1], 4)
+  for (queue, size) in [(0, 128), (1, 1), (1, 2), (2, 64)] {
+    expect link.enqueue(queue, sample(0, size)) == :queued
+  }
+
+  expect link.stats(1).dropped == Tally { messages: 1, bytes: 2 }
+  expect link.stats(0).dropped == Tally {} and link.free_blocks() == 0
 }
 
 test "one arrival can take room from several queues" {
-  var link = Scheduler.new([1, 1, 1], 8)
-  for serial in 0..8 { _ = link.enqueue(serial % 2, sample(serial, 64)) }
-  expect link.enqueue(2, sample(8, 129)) == :queued
+  var link = Scheduler.new([1, 1, 1], 10)
+  for serial in 0..10 { _ = link.enqueue(serial % 2, sample(serial, 64)) }
+  expect link.enqueue(2, sample(10, 129)) == :queued
   expect link.stats(0).dropped.messages == 1 and link.stats(1).dropped.messages == 2
 }
 
+test "other queues can lose messages to an arrival that's then dropped too" {
+  var link = Scheduler.new([1, 1, 1], 8)
+  for serial in 0..8 { _ = link.enqueue(serial / 4, sample(serial, 64)) }
+  expect link.enqueue(2, sample(8, 192)) == :dropped
+  expect link.stats(0).dropped.messages == 1 and link.stats(1).dropped.messages == 1
+  expect link.free_blocks() == 2
+}
+
 test "a queue that has been sending is judged by what it holds now" {
-  var link = Scheduler.new([1, 1, 1], 4), buffer = [u8(0); 64]
-  for text in ["a long first ping", "p"] { _ = link.enqueue(0, text) }
+  var link = Scheduler.new([1, 1, 1], 4), buffer = [u8(0); 192]
+  _ = link.enqueue(0, sample(0, 192))
+  _ = link.enqueue(0, "p")
   _ = link.dequeue(edit buffer)
   for text in ["b1", "b2", "b3"] { _ = link.enqueue(1, text) }
   expect link.enqueue(2, "c") == :queued

@@ -25,7 +25,7 @@ fn Link.enqueue(edit self, message: Message) {
   queue = message.queue
   if @queues[queue].messages.is_empty() { @line.push_back(queue) }
   @queues[queue].messages.push_back(message)
-  @queues[queue].length += message.size
+  @queues[queue].length += message.size.ceil_div(64)
   @free_blocks -= message.size.ceil_div(64)
 
   while @free_blocks < 0 {
@@ -62,7 +62,7 @@ fn Link.dequeue(edit self) -> Message? {
 // Accounts for a message that has just left its queue.
 fn Link.release(edit self, message: Message) {
   edit owner = @queues[message.queue]
-  owner.length -= message.size
+  owner.length -= message.size.ceil_div(64)
   @free_blocks += message.size.ceil_div(64)
   if not owner.messages.is_empty() { return }
 

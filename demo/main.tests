@@ -7,10 +7,10 @@ test "the busy instruments split the link 4:2:1, and the small ones lose nothing
   expect code == 0
   expect stdout.out.utf8_lossy().lines() == [
     "                weight  accepted      sent   waiting   dropped   of link max delay",
-    "sonar                4     1,200       492         7       701    56.70%    12.0 s",
-    "camera               2     2,400       779        27     1,594    28.35%    23.2 s",
-    "hydrophone           1    12,000     3,401       224     8,375    14.17%    40.8 s",
-    "compass              1     6,000     6,000         0         0     0.75%     1.3 s",
-    "thermometer          1       600       600         0         0     0.04%     1.1 s",
+    "sonar                4     1,200       486         8       706    56.71%    12.0 s",
+    "camera               2     2,400       781        24     1,595    28.34%    23.2 s",
+    "hydrophone           1    12,000     3,401       216     8,383    14.16%    39.8 s",
+    "compass              1     6,000     5,995         5         0     0.75%     1.3 s",
+    "thermometer          1       600       600         0         0     0.04%     1.3 s",
   ]
 }

@@ -55,6 +55,7 @@ proof fn removal_is_sound(before: Store, after: Store, owner: Int, chain: Chain,
   require after.held == before.held.with_item_at(owner, kept),
     after.room() == before.room() + blocks_in(size)
   require chain.messages == kept.messages.size, chain.bytes == bytes_of(held.messages) - size
+  require chain.blocks == held.used() - blocks_in(size)
   require if kept.messages.is_empty() {
     loan.size() == 0
   } else {

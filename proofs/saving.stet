@@ -158,6 +158,7 @@ proof fn chaining_is_sound(before: Store, after: Store, owner: Int, chain: Chain
   require after.held
     == before.held.with_item_at(owner, Held { messages: [message], starts: [from, from + count] })
   require chain.head == 0, chain.tail == count, chain.messages == 1, chain.bytes == message.size
+  require chain.blocks == count
 
   claim after.has_changed(before, owner, [message]) and after.has_chain(owner, chain)
 
@@ -187,7 +188,8 @@ proof fn saving_is_sound(before: Store, after: Store, owner: Int, message: [u8],
   require after.held == before.held.with_item_at(owner, held.with_newest(message, from))
   require loan.blocks.get(after.held[owner].head()) == Int(chain.head)
   require chain.messages == held.messages.size + 1,
-    chain.bytes == bytes_of(held.messages) + message.size
+    chain.bytes == bytes_of(held.messages) + message.size,
+    chain.blocks == held.used() + blocks_in(message.size)
 
   claim after.has_changed(before, owner, held.messages + [message])
     and after.has_chain(owner, chain)

@@ -76,11 +76,13 @@ spec fn Chain.describes(self, held: Held, blocks: [Int]) -> Bool {
   claim if result {
     @messages == held.messages.size
       and @bytes == bytes_of(held.messages)
+      and @blocks == blocks_of(held.messages)
       and (@bytes == 0) == held.messages.is_empty()
   }
 
   @messages == held.messages.size
     and @bytes == bytes_of(held.messages)
+    and @blocks == blocks_of(held.messages)
     and (@bytes == 0) == held.messages.is_empty()
     and (held.messages.is_empty()
       or (blocks.get(held.head()) == Int(@head) and blocks.get(held.tail() - 1) == @tail - 1))

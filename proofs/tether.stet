@@ -64,7 +64,7 @@ proof fn drops_carry_over(
   fits: Bool,
 ) {
   spec count = before.queues.size
-  spec arriving_length = before.length(queue) + message.size
+  spec arriving_length = before.length(queue) + blocks_in(message.size)
   spec needed = blocks_in(message.size)
 
   require lined_up.queues.size == count,
@@ -109,6 +109,100 @@ proof fn drops_carry_over(
     if cleared.was_last_to_lose(lined_up, other, needed) {
       after.was_last_to_lose(before, other, if fits { 0 } else { needed })
     }
+  }
+}
+
+// Just before each loss, the queues and the arrival needed more than the whole store. The longest
+// of them therefore needed more than an equal share.
+proof fn losers_were_over_share(
+  before: Scheduler,
+  after: Scheduler,
+  queue: Int,
+  message: [u8],
+  fits: Bool,
+) {
+  spec count = after.queues.size
+  spec arriving_length = before.length(queue) + blocks_in(message.size)
+  spec needed = if fits { 0 } else { blocks_in(message.size) }
+
+  require 0 <= queue < count
+  require after.waiting(queue) == before.waiting(queue) + if fits { [message] } else { [] }
+  require fits
+    or (needed > after.room()
+      and every other in 0..count { after.length(other) <= arriving_length })
+  require every other in 0..count {
+    if after.has_lost(before, other) {
+      after.waiting(other).is_prefix_of(before.waiting(other))
+        and after.was_longest(before, other, arriving_length)
+    }
+  }
+
+  require after.has_dropped_no_more_than(before, needed)
+
+  claim fits or after.is_over_share(before.waiting(queue) + [message])
+  claim every other in 0..count {
+    if after.has_lost(before, other) {
+      after.is_over_share(before.waiting(other)[..after.waiting(other).size + 1])
+    }
+  } by {
+    if after.has_lost(before, other) {
+      prove blocks_of(before.waiting(other)[..after.waiting(other).size + 1])
+        == after.length_at_loss(before, other)
+      prove every last in 0..count {
+        if after.was_last_to_lose(before, last, needed) {
+          after.length_at_loss(before, other) * count > after.block_count()
+        }
+      } by {
+        if after.was_last_to_lose(before, last, needed) {
+          lost = blocks_in(after.size_of_last_lost(before, last))
+          lengths_add_up(
+            after,
+            count,
+            after.length_at_loss(before, other),
+            queue,
+            needed,
+            last,
+            lost,
+          )
+        }
+      }
+    }
+  }
+
+  no_block_is_lost(after)
+  if not fits {
+    lengths_add_up(after, count, arriving_length, queue, needed, queue, 0)
+  }
+}
+
+// If no queue is longer than `most`, even with the arrival's blocks and a loss put back, then the
+// first `count` need at most that much each.
+proof fn lengths_add_up(
+  link: Scheduler,
+  count: Int,
+  most: Int,
+  queue: Int,
+  needed: Int,
+  loser: Int,
+  lost: Int,
+) {
+  require 0 <= count, 0 <= queue, 0 <= loser
+  require every other in 0..count {
+    link.length(other)
+        + (if other == queue { needed } else { 0 })
+        + (if other == loser { lost } else { 0 })
+      <= most
+  }
+
+  decreases count
+
+  claim range_list(0, count).sum(other => blocks_of(link.waiting(other)))
+      + (if queue < count { needed } else { 0 })
+      + (if loser < count { lost } else { 0 })
+    <= most * count
+
+  if count > 0 {
+    lengths_add_up(link, count - 1, most, queue, needed, loser, lost)
   }
 }
 

@@ -9,5 +9,5 @@ timeout 120 tmp/bench
 for program in plain_dive dive; do
   stet build bench/$program.stet -o tmp/$program
   answers=$(timeout 120 tmp/$program)
-  test "$answers" = "49428892 sent, 2661 waiting, 568447 dropped, digest 3827649629483276966"
+  test "$answers" = "49427764 sent, 2579 waiting, 569657 dropped, digest 7424143455716645138"
 done
