@@ -10,9 +10,11 @@ const sonar = 0
 const thermometer = 1
 
 fn main() {
-  // The sonar gets 3 bytes for each of the thermometer's, while both are busy. The store is 1 MiB.
-  var link = Scheduler.new([3, 1], 16_384)
   var buffer = List.filled(65_536, u8(0))  // Make this as large as your largest message.
+
+  // The sonar gets 3 bytes for each of the thermometer's, while both are busy. The store is 1 MiB,
+  // and a message that wouldn't fit the buffer is refused.
+  var link = Scheduler.new([3, 1], 16_384, size_limit: buffer.size)
 
   _ = link.enqueue(sonar, List.filled(40_000, u8(7)))
   _ = link.enqueue(thermometer, "4.02 C")
@@ -33,17 +35,17 @@ queue 0 sends 40000 bytes
 
 | Call | What it does |
 |-|-|
-| `Scheduler.new(weights, block_count, quantum = 256)` | Makes a queue for each weight, numbered from 0. A busy queue earns `weight * quantum` bytes of credit a turn. |
-| `enqueue(queue, bytes)` | Copies a message in, and returns `:queued` or `:dropped`. A queued one may still be dropped later. It fails with `Refused` for an unknown queue, an empty message, one that's larger than the whole store, or one that its queue can no longer count. |
+| `Scheduler.new(weights, block_count, quantum = 256, size_limit = none)` | Makes a queue for each weight, numbered from 0. A busy queue earns `weight * quantum` bytes of credit a turn. `size_limit` is the most bytes that a message may have, in any queue. |
+| `enqueue(queue, bytes)` | Copies a message in, and returns `:queued` or `:dropped`. A queued one may still be dropped later. It fails with `Refused`, giving the first reason that applies, for an unknown queue, an empty message, one that's larger than the whole store, one that's larger than `size_limit`, or one that its queue can no longer count. |
 | `dequeue(edit buffer)` | Moves the next message into the buffer and returns its queue and size, or none if nothing is waiting. If it doesn't fit, the call fails with `BufferTooSmall { needed }`, and the message keeps its turn. |
 | `stats(queue)` | The messages and bytes that are `accepted`, `sent`, `waiting` and `dropped`. |
 | `free_blocks()`, `queue_count()` | The room that's left, and the number of queues. |
 
-- **Limits.** A weight or a quantum is from 1 to 2^30, and a store is under 4 GiB. A queue accepts under 2^63 bytes in all, including those that it drops. That's 290 years at 1 GB/s, but a loop that keeps offering a dropped 1 MiB message could get there in a day or two. A scheduler has no lock of its own.
+- **Limits.** A weight or a quantum is from 1 to 2^30, and a store is under 4 GiB. A `size_limit` is 1 or more, and may exceed the store. A queue accepts under 2^63 bytes in all, including those that it drops. That's 290 years at 1 GB/s, but a loop that keeps offering a dropped 1 MiB message could get there in a day or two. A scheduler has no lock of its own.
 - **Memory.** The store lends its blocks to queues in pages of up to 64. It sets aside up to an eighth more blocks than you ask for, so that partly used pages never cost a message its room. Bookkeeping takes 2 bytes a block, 8 a page and 104 a queue.
 - **Size the store for your largest message.** Under overload the longest queues are cut to about the same length, and a message that's longer than that is dropped as it arrives. What a queue can count on is an equal share of the store, `block_count` divided by the number of queues, so make that enough for a few of the largest. Weights divide the link, and not the store.
 - **Batch tiny readings that may flood.** A queue's length is the blocks that its messages need, and each message is rounded up to whole blocks. So a 2-byte reading uses as much of its queue's share of the store as a 64-byte one. Credit and `stats` count the messages' own bytes.
-- **Never enqueue a message that's larger than your buffer.** Once it has the turn, every `dequeue` fails and no queue sends, until you pass a larger buffer or that message is dropped.
+- **Set `size_limit` to your buffer's size.** An oversized message is then refused, and `dequeue` never fails. With no limit, or a smaller buffer, a message that doesn't fit is accepted. Once it has the turn, every `dequeue` fails and no queue sends, until you pass a larger buffer or that message is dropped.
 - **Messages go whole,** so a small one can wait behind a ping that's already on the link. If that's too long, split your pings.
 
 ## The demo
@@ -86,7 +88,8 @@ These are proved of the tuned code, for any weights, any size of store and any s
 - **Each block is either free or in exactly one message.** No two waiting messages share a block, and `free_blocks()` is `block_count` less the blocks that they need. The extra blocks are always enough, and are at most an eighth more.
 - **Shares go by weight.** Over any stretch in which two queues stay busy, their bytes per unit of weight differ by at most the quantum, plus each one's largest message so far, even a dropped one, divided by its weight. A queue that has been idle joins the back of the line, with no credit.
 - **Idle queues get no turns.** `dequeue` changes no idle queue. To choose what to send, it passes the turn only among the busy ones, and at most twice around them. That it doesn't even read an idle queue is only tested.
-- **A call that fails loses nothing.** `enqueue` refuses exactly the four cases above, gives a reason that's true, and then changes nothing. `dequeue` fails only if a queue's oldest message is larger than the buffer, and then reports that size, and leaves the buffer and every message and count as they were.
+- **A call that fails loses nothing.** `enqueue` refuses exactly the five cases above, gives the first reason that's true, and then changes nothing. `dequeue` fails only if a queue's oldest message is larger than the buffer, and then reports that size, and leaves the buffer and every message and count as they were.
+- **An oversized message can't stop the link.** With a buffer at least as large as `size_limit`, `dequeue` never fails.
 - **It can't stop in mid-dive.** `enqueue` and `dequeue` always end, and no index is out of range and no number overflows in any call.
 - **Nothing is allocated after setup,** and `enqueue` and `dequeue` free nothing. The compiler checks that in this package's own builds, and not again in yours.
 

@@ -4,6 +4,7 @@ pub data Model {
   weights: List<Int>,
   quantum: Int,
   block_count: Int,
+  size_limit: Int?,
   waiting: List<List<List<u8>>>,
   dropped: List<List<List<u8>>>,
   credit: List<Int>,
@@ -12,11 +13,12 @@ pub data Model {
   is_paid: Bool = false,
 }
 
-pub fn Model.new(weights: [Int], block_count: Int, quantum: Int) -> Model {
+pub fn Model.new(weights: [Int], block_count: Int, quantum: Int, size_limit: Int?) -> Model {
   Model {
     weights,
     quantum,
     block_count,
+    size_limit,
     waiting: weights.map(_ => List<List<u8>>()),
     dropped: weights.map(_ => List<List<u8>>()),
     credit: weights.map(_ => 0),
@@ -25,6 +27,10 @@ pub fn Model.new(weights: [Int], block_count: Int, quantum: Int) -> Model {
 
 pub fn Model.free_blocks(self) -> Int {
   @block_count - @waiting.sum(messages => messages.sum(message => message.size.ceil_div(64)))
+}
+
+pub fn Model.is_over_limit(self, message: [u8]) -> Bool {
+  @size_limit is some(limit) and message.size > limit
 }
 
 // Overfills the store, and then drops until it all fits. Returns whether the message survived.

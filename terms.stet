@@ -53,6 +53,7 @@ pub spec fn Scheduler.sent(self, queue: Int) -> Count {
 pub spec fn Scheduler.has_shape_of(self, before: Scheduler) -> Bool {
   @queues.size == before.queues.size
     and @store.capacity == before.store.capacity
+    and @size_limit == before.size_limit
     and every queue in 0..@queues.size { @credit_per_turn(queue) == before.credit_per_turn(queue) }
 }
 

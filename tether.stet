@@ -25,6 +25,9 @@ pub type BlockCount = store.BlockCount
 pub type Weight = turns.Weight
 pub type Quantum = turns.Quantum
 
+// The most bytes that a message may have. It may be more than the store could hold.
+pub type SizeLimit = Int where it >= 1
+
 // A queue's accepted, sent, waiting and dropped messages, each as a Tally of messages and bytes.
 pub type Stats = stats.Stats
 pub type Tally = stats.Tally
@@ -33,9 +36,15 @@ pub type Tally = stats.Tally
 pub type Arrival = queued | dropped
 
 // Why a message wasn't accepted. An empty one would hold a block and the link without paying for
-// either, and one that's larger than the whole store could never be sent. One that would take
-// its queue's accepted bytes past the largest Int couldn't be accounted for.
-pub type Refused = unknown_queue(Int) | empty | larger_than_store(Size) | count_is_full
+// either, and one that's larger than the whole store could never be sent. One that's over the
+// caller's limit might not fit their buffer, and one that would take its queue's accepted bytes
+// past the largest Int couldn't be accounted for. If several reasons apply, the first is given.
+pub type Refused =
+  | unknown_queue(Int)
+  | empty
+  | larger_than_store(Size)
+  | larger_than_limit(size: Size, limit: SizeLimit)
+  | count_is_full
 
 Refused is Shown {
   fn text(self) -> Text {
@@ -43,6 +52,8 @@ Refused is Shown {
       :unknown_queue(queue) => "there's no queue {queue}"
       :empty => "a message can't be empty"
       :larger_than_store(size) => "a message of {size} bytes is larger than the whole store"
+      :larger_than_limit(size, limit) =>
+        "a message of {size} bytes is larger than the limit of {limit}"
       :count_is_full => "the queue has accepted too many bytes to count this message"
     }
   }
@@ -69,6 +80,8 @@ pub unique type Scheduler {
   dropped: List<Tally>,
   turns: Turns,
   longest: Longest,
+  // If the caller gave none, this is the largest Int, which no message can exceed.
+  size_limit: SizeLimit,
   // This means nothing unless the store has a lone message.
   lone: Lone = Lone {},
   // For each queue, the size of the largest message that it has accepted.
@@ -95,21 +108,28 @@ pub unique type Scheduler {
   // No queue carries as much credit from one turn to the next as its largest message costs.
   claim @largest_sizes.size == @queues.size
   claim every queue in 0..@queues.size { @is_within_largest(queue) }
-  // The queues, their weights and the store's size are fixed.
+  // No queue has accepted a message that's over the limit.
+  claim every queue in 0..@queues.size { @largest(queue) <= @size_limit }
+  // The queues, their weights, the store's size and the limit are fixed.
   claim every pub method { @has_shape_of(old self) }
   // Any two queues that stay busy keep in step, which bounds how far one can get ahead.
   claim every pub method { @keeps_step_with(old self) }
 
 // Makes a queue for each weight, numbered from 0, and a store that they all share. A smaller
 // quantum mixes the queues more finely, and a larger one sends longer bursts from each.
+//
+// Give the size of your buffer as size_limit. Larger messages are then refused, so that none can
+// hold up the link.
 pub fn Scheduler.new(
   weights: [Weight],
   block_count: BlockCount,
   quantum: Quantum = 256,
+  size_limit: SizeLimit? = none,
 ) -> Scheduler {
   require weights.size <= 1 << 32  // A queue's number is kept in 32 bits.
   claim never panics
   claim result.queue_count() == weights.size and result.block_count() == block_count
+  claim result.size_limit == (size_limit else Int.max_value())
   claim every queue in 0..weights.size {
     result.waiting(queue).is_empty()
       and result.accepted(queue) == Count {}
@@ -126,6 +146,7 @@ pub fn Scheduler.new(
     dropped: List.filled(weights.size, Tally {}),
     turns: line,
     longest: Longest.new(weights.size),
+    size_limit: size_limit else Int.max_value(),
     largest_sizes: proof_only(weights.map(_ => 0)),
   }
 }
@@ -141,6 +162,7 @@ pub fn Scheduler.enqueue(edit self, queue: Int, message: [u8]) -> Arrival fails 
   claim succeeds
     == (0 <= queue < old @queues.size
       and 0 < message.size <= old @store.capacity
+      and message.size <= old @size_limit
       and (old self).accepted(queue).bytes + message.size <= Int.max_value())
   claim if fails { identical(self, old self) }
 
@@ -150,7 +172,22 @@ pub fn Scheduler.enqueue(edit self, queue: Int, message: [u8]) -> Arrival fails 
       :unknown_queue(number) => number == queue and not 0 <= queue < @queue_count()
       :empty => message.is_empty()
       :larger_than_store(size) => size == message.size and blocks_in(size) > @block_count()
+      :larger_than_limit(size, limit) =>
+        size == message.size and limit == @size_limit and size > limit
       :count_is_full => @accepted(queue).bytes + message.size > Int.max_value()
+    }
+  }
+
+  // And it's the first that applies.
+  claim if fails reason {
+    if not 0 <= queue < @queue_count() {
+      reason is :unknown_queue(_)
+    } else if message.is_empty() {
+      reason is :empty
+    } else if blocks_in(message.size) > @block_count() {
+      reason is :larger_than_store(_)
+    } else {
+      message.size <= @size_limit or reason is :larger_than_limit(_, _)
     }
   }
 
@@ -215,6 +252,7 @@ pub fn Scheduler.enqueue(edit self, queue: Int, message: [u8]) -> Arrival fails 
   if not 0 <= queue < @queues.size { fail :unknown_queue(queue) }
   if message.is_empty() { fail :empty }
   if message.size > @store.capacity { fail :larger_than_store(message.size) }
+  if message.size > @size_limit { fail :larger_than_limit(message.size, @size_limit) }
   if @queues[queue].accepted.bytes > Int.max_value() - message.size { fail :count_is_full }
 
   spec uncounted = @queues
@@ -278,6 +316,9 @@ pub fn Scheduler.dequeue(edit self, edit buffer: [u8]) -> Sent? fails BufferTooS
   claim every queue in 0..@queue_count() {
     if (old self).waiting(queue).is_empty() { identical(@queues[queue], (old @queues)[queue]) }
   }
+
+  // With a buffer as large as the limit, no message can hold up the link.
+  claim if buffer.size >= @size_limit { succeeds }
 
   // It fails only for a queue's oldest message that doesn't fit.
   claim if fails problem {

@@ -54,6 +54,46 @@ test "a queue that can't count any more bytes refuses them, and the link carries
   expect link.drain() == ["1:4C", "1:5C", "0:" + "a".repeat(127)]
 }
 
+test "a message that's over the limit is refused, and one of exactly the limit is sent" {
+  var link = Scheduler.new([1, 1], 64, size_limit: 1000), buffer = [u8(0); 1000]
+  expect link.enqueue(0, sample(0, 1001)) fails :larger_than_limit(1001, 1000)
+  expect link.enqueue(0, sample(1, 1000)) == :queued
+  expect link.enqueue(1, "4.02 C") == :queued
+  expect link.dequeue(edit buffer) == Sent { queue: 1, size: 6 }
+  expect link.dequeue(edit buffer) == Sent { queue: 0, size: 1000 }
+  expect link.dequeue(edit buffer) is none
+  expect link.stats(0).accepted == Tally { messages: 1, bytes: 1000 }
+  expect link.stats(0).dropped == Tally {}
+}
+
+test "a refusal gives the first reason that applies" {
+  var link = Scheduler.new([1], 2, size_limit: 100)
+  expect link.enqueue(1, sample(0, 101)) fails :unknown_queue(1)
+  expect link.enqueue(0, "") fails :empty
+  expect link.enqueue(0, sample(0, 129)) fails :larger_than_store(129)
+  expect link.enqueue(0, sample(0, 128)) fails :larger_than_limit(128, 100)
+  counts = link.stats(0)
+  expect [counts.accepted, counts.sent, counts.waiting, counts.dropped].all(it => it == Tally {})
+  expect link.free_blocks() == 2
+
+  link.count_as_dropped(0, (1 << 56) - 1, 128)
+  expect link.enqueue(0, "x") == :queued
+  link.count_as_dropped(0, 100, 1)
+  expect link.enqueue(0, sample(0, 101)) fails :larger_than_limit(101, 100)
+  expect link.enqueue(0, sample(0, 100)) fails :count_is_full
+}
+
+test "a limit may exceed the store, and a buffer that's too small still fails" {
+  var link = Scheduler.new([1], 2, size_limit: each(1000, 1 << 32, Int.max_value()))
+  var buffer = [u8(0); 128]
+  expect link.enqueue(0, sample(0, 129)) fails :larger_than_store(129)
+  expect link.enqueue(0, sample(0, 128)) == :queued
+  expect link.dequeue(edit buffer[..127]) fails BufferTooSmall { needed: 128 }
+  expect link.dequeue(edit buffer) == Sent { queue: 0, size: 128 }
+}
+
+expect SizeLimit.of(0) is none and SizeLimit.of(1) == 1
+
 test "a scheduler with no queues has nothing to send" {
   var link = Scheduler.new([], 1)
   expect link.enqueue(0, "x") fails :unknown_queue(0)
@@ -205,10 +245,15 @@ type Pair {
   serial: Int = 0,
 }
 
-fn Pair.new(weights: [Weight], blocks: BlockCount, quantum: Quantum) -> Pair {
+fn Pair.new(
+  weights: [Weight],
+  blocks: BlockCount,
+  quantum: Quantum,
+  size_limit: SizeLimit? = none,
+) -> Pair {
   Pair {
-    link: Scheduler.new(weights, blocks, quantum),
-    model: Model.new(weights.map(weight => Int(weight)), blocks, quantum),
+    link: Scheduler.new(weights, blocks, quantum, size_limit),
+    model: Model.new(weights.map(weight => Int(weight)), blocks, quantum, size_limit),
     offered: weights.map(_ => Tally {}),
     received: weights.map(_ => Tally {}),
   }
@@ -224,6 +269,11 @@ fn Pair.paged(weights: [Weight], blocks: BlockCount, quantum: Quantum, shift: Pa
 fn Pair.enqueue(edit self, queue: Int, size: Int) {
   @serial += 1
   message = sample(@serial, size)
+  if @model.is_over_limit(message) {
+    expect @link.enqueue(queue, message) fails :larger_than_limit(_, _)
+    return
+  }
+
   @offered[queue].messages += 1
   @offered[queue].bytes += size
   expect (@link.enqueue(queue, message) == :queued) == @model.enqueue(queue, message)
@@ -293,6 +343,25 @@ test "it agrees with the model" (
 
     pair.audit()
   }
+}
+
+test "with a limit, it agrees with the model and a buffer of that size is enough" (seed: u32) {
+  var rng = random.new(seed)
+  limit = 1 + rng.below(1 << rng.below(9))
+  var pair = Pair.new([1, 2, 3], rng.between(8, 20), 1 << rng.below(10), limit)
+  for _ in 0..200 {
+    if rng.chance(0.75) {
+      pair.enqueue(
+        rng.below(3),
+        if rng.chance(0.3) { limit + rng.below(2) } else { 1 + rng.below(2 * limit) },
+      )
+    } else {
+      expect pair.model.waiting.all(messages => messages.all(message => message.size <= limit))
+      pair.dequeue(limit)
+    }
+  }
+
+  pair.audit()
 }
 
 // Generated lists are short, so this one runs for longer, through spells of overload and of quiet.
@@ -381,6 +450,8 @@ test "each failure says what was wrong" {
   expect "{Refused.unknown_queue(7)}" == "there's no queue 7"
   expect "{Refused.empty}" == "a message can't be empty"
   expect "{Refused.larger_than_store(99)}" == "a message of 99 bytes is larger than the whole store"
+  over_limit = Refused.larger_than_limit(1001, 1000)
+  expect "{over_limit}" == "a message of 1001 bytes is larger than the limit of 1000"
   expect "{Refused.count_is_full}" == "the queue has accepted too many bytes to count this message"
   too_small = BufferTooSmall { needed: 5 }
   expect "{too_small}" == "the next message needs a buffer of 5 bytes"
