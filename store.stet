@@ -156,6 +156,15 @@ pub inline fn Store.move_out_lone(edit self, edit out: [u8]) {
   @lone_message = proof_only([])
 }
 
+// Empties the store without reading the lone message, and returns its size.
+pub fn Store.discard_lone(edit self) -> u32 {
+  proved require @is_sound()
+  claim @is_sound() and @has_chains_of(old self) and @lone_size == 0 and result == old @lone_size
+
+  @lone_message = proof_only([])
+  replace(edit @lone_size, 0)
+}
+
 // Returns a chain of the lone message. It needn't be moved, since fresh pages are lent in order.
 pub fn Store.chain_lone(edit self, owner: Borrower = first_owner()) -> Chain {
   require @lone_size > 0
@@ -297,8 +306,56 @@ pub inline fn Store.move_out(
   prove @pages.has_shrunk(before.pages, owner) and @pages.is_in_first_page(owner, to - 1, end - 1)
   proof pages.page_around(@pages, owner, to - 1)
   proof pages.same_page(end - 1, 1, @pages.shift)
+  @pass_oldest(edit chain, u32(out.size), end, owner)
+  proof removal_is_sound(before, self, owner, chain, 1)
+}
+
+// Frees the blocks of a chain's oldest message without reading them, and returns its size.
+pub fn Store.discard_oldest(edit self, edit chain: Chain, owner: Borrower = first_owner()) -> u32 {
+  require not chain.is_empty()
+  proved require @is_sound() and @has_chain(owner, chain)
+  spec messages = (old self).messages(owner)
+  claim never panics
+  claim terminates
+  claim result == messages[0].size
+  claim @has_changed(old self, owner, messages[1..]) and @has_chain(owner, chain)
+
+  spec before = self
+  spec to = @held[owner].starts[1]
+  proof about_chain(self, owner)
+  proof about_ends(self, owner, chain)
+  proof about_message(self, owner, 0)
+  size = @oldest_size(chain, owner)
+  chain.blocks -= u32(blocks_for(size))
+  @unchained_count += u32(blocks_for(size))
+
+  var left = blocks_for(size), first = chain.head
+  while left > @pages.blocks_from(first) {
+    invariant @pages.has_shrunk(before.pages, owner)
+      and @loan(owner).blocks == before.loan(owner).blocks
+    invariant left > 0 and @pages.is_in_first_page(owner, to - left, first)
+    decreases left
+
+    proof pages.page_around(@pages, owner, to - left)
+    left -= @pages.blocks_from(first)
+    first = @finish_page(first, owner)
+  }
+
+  proof pages.page_around(@pages, owner, to - left)
+  end = first + u32(left)
+  prove @pages.is_in_first_page(owner, to - 1, end - 1)
+  proof pages.page_around(@pages, owner, to - 1)
+  proof pages.same_page(end - 1, 1, @pages.shift)
+  @pass_oldest(edit chain, size, end, owner)
+  proof removal_is_sound(before, self, owner, chain, 1)
+  size
+}
+
+// Moves a chain's head past its oldest message, whose pages but the last have been given back.
+// `end` is one past that message's last block.
+inline fn Store.pass_oldest(edit self, edit chain: Chain, size: u32, end: Block, owner: Borrower) {
   chain.messages -= 1
-  chain.bytes -= u32(out.size)
+  chain.bytes -= size
   if chain.is_empty() {
     @pages.give_back_first(end - 1, owner)
   } else {
@@ -306,7 +363,6 @@ pub inline fn Store.move_out(
   }
 
   @held = proof_only(@held.with_item_at(owner, @held[owner].without_oldest()))
-  proof removal_is_sound(before, self, owner, chain, 1)
 }
 
 // Frees the blocks of a chain's newest message without reading them, and returns its size.

@@ -56,6 +56,27 @@ test "a size on either side of 64 KiB is found from both ends, wherever the page
   expect owns_each_block_once(blocks, [chain])
 }
 
+test "discarding the oldest message leaves the next intact, wherever the pages break" {
+  (size, shift) = (each(1, 64, 65, 128, 4096, 4097, 65_536), each(0, 1, 6))
+  lead_size = each(1, 63 * 64, 64 * 64)
+  var blocks = Store.with_pages(1200, 1, shift), chain = Chain.new()
+  for bytes in [sample(0, lead_size), sample(1, size), sample(2, 100)] {
+    blocks.save(edit chain, bytes)
+  }
+
+  expect blocks.discard_oldest(edit chain) == lead_size
+  expect blocks.discard_oldest(edit chain) == size
+  expect blocks.free_count() == 1198 and owns_each_block_once(blocks, [chain])
+  expect blocks.read_back(edit chain) == sample(2, 100)
+}
+
+test "discarding the lone message empties the store" {
+  var blocks = Store.new(3, 1)
+  blocks.save_lone(sample(0, 130))
+  expect blocks.discard_lone() == 130
+  expect blocks.free_count() == 3 and owns_each_block_once(blocks, [Chain.new()])
+}
+
 test "scattered free blocks can hold one large message" {
   var blocks = Store.with_pages(5, 5, each(0..=2)), chains = List.filled(5, Chain.new())
   for serial in 0..5 { blocks.save(edit chains[serial], sample(serial, 1)) }
@@ -95,7 +116,7 @@ test "the extra blocks are at most an eighth of the store" (count: u16, chain_co
 }
 
 type Owner = Int where 0 <= it < 3
-type Step = save(Owner, u8) | move_out(Owner) | discard(Owner)
+type Step = save(Owner, u8) | move_out(Owner) | discard(Owner) | discard_oldest(Owner)
 
 test "no block is ever lost or shared" (shift: PageShift, steps: List<Step>) {
   var blocks = Store.with_pages(12, 3, shift), chains = List.filled(3, Chain.new())
@@ -112,6 +133,9 @@ test "no block is ever lost or shared" (shift: PageShift, steps: List<Step>) {
       }
       :discard(owner) => if held[owner].pop() is some(bytes) {
         expect blocks.discard_newest(edit chains[owner]) == bytes.size
+      }
+      :discard_oldest(owner) => if not held[owner].is_empty() {
+        expect blocks.discard_oldest(edit chains[owner]) == held[owner].remove(0).size
       }
     }
 
