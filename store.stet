@@ -9,6 +9,8 @@
 // While the link keeps up, most messages come to an empty store and leave before the next arrives.
 // Such a lone message is just copied to the first blocks, and joins a chain only if it has to.
 //
+// A dated store also keeps a time for each chained message, beside its first block.
+//
 // A call's `owner` is the number of its chain. Only the proofs read it, so tests can leave it out.
 
 part proofs/store, proofs/saving, proofs/removing
@@ -39,13 +41,16 @@ pub fn Chain.new() -> Chain { Chain {} }
 
 pub fn Chain.is_empty(self) -> Bool { @bytes == 0 }
 
-// What the proofs know of a chain: its messages, oldest first, and the place in its loan at which
-// each starts. One more place follows those, which is where the next message will go.
-pub spec data Held { messages: List<List<u8>> = [], starts: List<Int> = [0] }
+// What the proofs know of a chain: its messages, oldest first, their times, and the place in its
+// loan at which each starts. One more place follows those, which is where the next message will go.
+pub spec data Held { messages: List<List<u8>> = [], times: List<Int> = [], starts: List<Int> = [0] }
 
 pub type Store {
   bytes: List<u8>,
   sizes: Sizes,
+  // For each block, the time of the message that starts there. It's empty unless the store is
+  // dated.
+  dates: List<Int>,
   pages: Pages,
   // The size of the largest message that the store could hold.
   pub readonly capacity: u32,
@@ -69,26 +74,32 @@ pub fn blocks_for(size: Size) -> Size {
 }
 
 // Takes the largest pages for which the extra blocks are at most an eighth of the store.
-pub fn Store.new(block_count: BlockCount, chain_count: Size) -> Store {
+pub fn Store.new(block_count: BlockCount, chain_count: Size, is_dated: Bool = false) -> Store {
   claim never panics
-  claim result.is_new(block_count, chain_count)
+  claim result.is_new(block_count, chain_count) and result.is_dated() == is_dated
 
   var shift: PageShift = 6
   while shift > 0 and extra_blocks(block_count, chain_count, shift) > block_count / 8 { shift -= 1 }
-  Store.with_pages(block_count, chain_count, shift)
+  Store.with_pages(block_count, chain_count, shift, is_dated)
 }
 
 // Tests pass larger pages than the proofs allow, so that a small store can have them.
-pub fn Store.with_pages(block_count: BlockCount, chain_count: Size, shift: PageShift) -> Store {
+pub fn Store.with_pages(
+  block_count: BlockCount,
+  chain_count: Size,
+  shift: PageShift,
+  is_dated: Bool = false,
+) -> Store {
   proved require extra_blocks(block_count, chain_count, shift) <= block_count / 8
   claim never panics
-  claim result.is_new(block_count, chain_count)
+  claim result.is_new(block_count, chain_count) and result.is_dated() == is_dated
 
   page_count = (block_count + extra_blocks(block_count, chain_count, shift)) >> shift
   proof pages.rounding_to_pages(block_count + extra_blocks(block_count, chain_count, shift), shift)
   store = Store {
     bytes: List.filled((page_count << shift) * block_size, u8(0)),
     sizes: Sizes.new(page_count << shift),
+    dates: List.filled(if is_dated { page_count << shift } else { 0 }, 0),
     pages: Pages.new(page_count, shift, proof_only(chain_count)),
     capacity: u32(block_count * block_size),
     unchained_count: u32(block_count),
@@ -166,12 +177,13 @@ pub fn Store.discard_lone(edit self) -> u32 {
 }
 
 // Returns a chain of the lone message. It needn't be moved, since fresh pages are lent in order.
-pub fn Store.chain_lone(edit self, owner: Borrower = first_owner()) -> Chain {
+pub fn Store.chain_lone(edit self, time: Int = 0, owner: Borrower = first_owner()) -> Chain {
   require @lone_size > 0
   proved require @is_sound() and 0 <= owner < @chain_count()
   claim never panics
   claim terminates
   claim @has_changed(old self, owner, [old @lone_message]) and @has_chain(owner, result)
+  claim @times(owner) == [time]
 
   spec before = self
   spec from = @loan(owner).end()
@@ -192,13 +204,18 @@ pub fn Store.chain_lone(edit self, owner: Borrower = first_owner()) -> Chain {
   spec blocks = @loan(owner).blocks[from..from + tail]
   proof can_follow_loan(@sizes, @pages, owner, from, from + tail)
   @sizes.set(@pages, 0, tail - 1, size, proof_only(blocks))
+  @set_date(0, time)
   @unchained_count -= tail
   @held = proof_only(
-    @held.with_item_at(owner, Held { messages: [@lone_message], starts: [from, from + tail] })
+    @held.with_item_at(owner, Held {
+      messages: [@lone_message],
+      times: [time],
+      starts: [from, from + tail],
+    })
   )
   @lone_message = proof_only([])
   chain = Chain { head: 0, tail, messages: 1, bytes: size, blocks: tail }
-  proof chaining_is_sound(before, self, owner, chain)
+  proof chaining_is_sound(before, self, owner, time, chain)
   chain
 }
 
@@ -216,11 +233,24 @@ pub inline fn Store.oldest_size(self, chain: Chain, owner: Borrower = first_owne
   )
 }
 
+pub inline fn Store.oldest_time(self, chain: Chain, owner: Borrower = first_owner()) -> Int {
+  proved require @is_sound() and @has_chain(owner, chain) and not @messages(owner).is_empty()
+  proved require @is_dated()
+  claim never panics
+  claim @times(owner).first() == result
+
+  proof about_chain(self, owner)
+  proof about_ends(self, owner, chain)
+  proof about_message(self, owner, 0)
+  @dates[chain.head]
+}
+
 // Copies a message to the back of a chain.
 pub inline fn Store.save(
   edit self,
   edit chain: Chain,
   message: [u8],
+  time: Int = 0,
   owner: Borrower = first_owner(),
 ) {
   require message.size > 0, @has_room_for(message.size)
@@ -229,6 +259,7 @@ pub inline fn Store.save(
   claim terminates
   claim @has_changed(old self, owner, (old self).messages(owner) + [message])
     and @has_chain(owner, chain)
+  claim @times(owner) == (old self).times(owner) + [time]
 
   spec before = self
   spec from = @next_place(owner)
@@ -247,6 +278,7 @@ pub inline fn Store.save(
   prove @pages.has_grown(before.pages, owner) and @pages.is_in_last_page(owner, from, first)
   proof pages.page_around(@pages, owner, from)
   size = u32(message.size)
+  @set_date(first, time)
   chain.messages += 1
   chain.bytes += size
   if is_reading(message.size) {
@@ -266,8 +298,8 @@ pub inline fn Store.save(
     @unchained_count -= u32(blocks_for(size))
   }
 
-  @held = proof_only(@held.with_item_at(owner, @held[owner].with_newest(message, from)))
-  proof saving_is_sound(before, self, owner, message, chain)
+  @held = proof_only(@held.with_item_at(owner, @held[owner].with_newest(message, time, from)))
+  proof saving_is_sound(before, self, owner, message, time, chain)
 }
 
 // Copies a chain's oldest message out, and frees its blocks. `out` has to be that message's size.
@@ -285,6 +317,7 @@ pub inline fn Store.move_out(
   claim out == messages[0]
     and @has_changed(old self, owner, messages[1..])
     and @has_chain(owner, chain)
+  claim @times(owner) == (old self).times(owner)[1..]
 
   spec before = self
   spec to = @held[owner].starts[1]
@@ -319,6 +352,7 @@ pub fn Store.discard_oldest(edit self, edit chain: Chain, owner: Borrower = firs
   claim terminates
   claim result == messages[0].size
   claim @has_changed(old self, owner, messages[1..]) and @has_chain(owner, chain)
+  claim @times(owner) == (old self).times(owner)[1..]
 
   spec before = self
   spec to = @held[owner].starts[1]
@@ -375,6 +409,7 @@ pub fn Store.discard_newest(edit self, edit chain: Chain, owner: Borrower = firs
   claim terminates
   claim result == messages[newest].size
   claim @has_changed(old self, owner, messages[..newest]) and @has_chain(owner, chain)
+  claim @times(owner) == (old self).times(owner)[..newest]
 
   spec before = self
   spec from = @held[owner].starts[newest]
@@ -416,6 +451,10 @@ pub fn Store.discard_newest(edit self, edit chain: Chain, owner: Borrower = firs
   @held = proof_only(@held.with_item_at(owner, @held[owner].without_newest()))
   proof removal_is_sound(before, self, owner, chain, 0)
   size
+}
+
+inline fn Store.set_date(edit self, first: Block, time: Int) {
+  if not @dates.is_empty() { @dates[first] = time }
 }
 
 // Borrows more pages as it needs them. Returns one past the message's last block.

@@ -143,3 +143,40 @@ test "no block is ever lost or shared" (shift: PageShift, steps: List<Step>) {
     expect chains.map(chain => Int(chain.messages)) == held.map(messages => messages.size)
   }
 }
+
+test "a dated store knows the time of each chain's oldest message" (
+  shift: PageShift,
+  steps: List<Step>,
+) {
+  var blocks = Store.with_pages(12, 3, shift, is_dated: true), chains = List.filled(3, Chain.new())
+  var times = List.filled(3, List<Int>())
+  blocks.save_lone("4C")
+  chains[0] = blocks.chain_lone(Int.max_value())
+  times[0].push(Int.max_value())
+
+  for time, step in steps {
+    match step {
+      :save(owner, size) => if blocks.has_room_for(Int(size) + 1) {
+        blocks.save(edit chains[owner], sample(time, Int(size) + 1), time)
+        times[owner].push(time)
+      }
+      :move_out(owner) => if not times[owner].is_empty() {
+        _ = blocks.read_back(edit chains[owner])
+        _ = times[owner].remove(0)
+      }
+      :discard(owner) => if times[owner].pop() is not none {
+        _ = blocks.discard_newest(edit chains[owner])
+      }
+      :discard_oldest(owner) => if not times[owner].is_empty() {
+        _ = blocks.discard_oldest(edit chains[owner])
+        _ = times[owner].remove(0)
+      }
+    }
+
+    for owner, chain in chains {
+      if times[owner].first() is some(oldest) { expect blocks.oldest_time(chain) == oldest }
+    }
+  }
+}
+
+test "a store that isn't dated has no room for times" { expect Store.new(1000, 3).dates.is_empty() }

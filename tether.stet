@@ -419,7 +419,7 @@ simd fn Scheduler.line_up_lone(edit self) {
   proof about_scheduler(self)
   spec unchained = @queues
   (queue, size) = (@lone.queue, @store.lone_size)
-  @queues[queue].chain = @store.chain_lone(proof_only(queue))
+  @queues[queue].chain = @store.chain_lone(owner: proof_only(queue))
   proof turns.only_seats_matter(@turns, unchained, @queues)
   @longest.note_growth(queue, @queues[queue].length())
   @turns.join(edit @queues, queue, size)
@@ -445,7 +445,7 @@ inline fn Scheduler.append(edit self, queue: u32, bytes: [u8]) {
   if @queues[queue].chain.is_empty() { @turns.join(edit @queues, queue, u32(bytes.size)) }
   spec joined = @queues
   edit owner = @queues[queue]
-  @store.save(edit owner.chain, bytes, proof_only(queue))
+  @store.save(edit owner.chain, bytes, owner: proof_only(queue))
   proof turns.only_seats_matter(@turns, joined, @queues)
   @longest.note_growth(queue, owner.length())
 }

@@ -28,26 +28,32 @@ proof fn run_is_read(store: Store, owner: Int, place: Int, size: Int) {
 }
 
 spec fn Held.without_oldest(self) -> Held {
-  require @messages.size > 0, @starts.size > 0
+  require @messages.size > 0, @times.size > 0, @starts.size > 0
 
-  Held { messages: @messages[1..], starts: @starts[1..] }
+  Held { messages: @messages[1..], times: @times[1..], starts: @starts[1..] }
 }
 
 spec fn Held.without_newest(self) -> Held {
-  require @messages.size > 0, @starts.size > 0
+  require @messages.size > 0, @times.size > 0, @starts.size > 0
 
-  Held { messages: @messages[..@messages.size - 1], starts: @starts[..@starts.size - 1] }
+  Held {
+    messages: @messages[..@messages.size - 1],
+    times: @times[..@times.size - 1],
+    starts: @starts[..@starts.size - 1],
+  }
 }
 
 // A chain has lost one message. It's the oldest if `skipped` is 1, and the newest if that's 0.
 proof fn removal_is_sound(before: Store, after: Store, owner: Int, chain: Chain, skipped: Int) {
   require before.is_sound(), not before.messages(owner).is_empty(), 0 <= skipped <= 1
   require after.pages.has_shrunk(before.pages, owner), after.has_frame_of(before)
-  require after.bytes == before.bytes, identical(after.sizes, before.sizes)
+  require after.bytes == before.bytes,
+    identical(after.sizes, before.sizes),
+    after.dates == before.dates
 
   spec (held, loan, page_size) = (before.held[owner], after.loan(owner), after.pages.page_size())
 
-  require held.starts.size > 0
+  require held.times.size > 0, held.starts.size > 0
 
   spec kept = if skipped == 1 { held.without_oldest() } else { held.without_newest() }
   spec size = held.messages[if skipped == 1 { 0 } else { held.messages.size - 1 }].size

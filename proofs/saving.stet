@@ -9,10 +9,11 @@ spec fn Store.next_place(self, owner: Int) -> Int {
   if @held[owner].messages.is_empty() { @loan(owner).end() } else { @held[owner].tail() }
 }
 
-spec fn Held.with_newest(self, message: [u8], from: Int) -> Held {
+spec fn Held.with_newest(self, message: [u8], time: Int, from: Int) -> Held {
   to = from + blocks_in(message.size)
   Held {
     messages: @messages + [message],
+    times: @times + [time],
     starts: if @messages.is_empty() { [from, to] } else { @starts + [to] },
   }
 }
@@ -141,7 +142,7 @@ proof fn run_is_written(
   prove every at in place..to { has_part(after, loan.blocks[at], message, at - from) }
 }
 
-proof fn chaining_is_sound(before: Store, after: Store, owner: Int, chain: Chain) {
+proof fn chaining_is_sound(before: Store, after: Store, owner: Int, time: Int, chain: Chain) {
   require before.is_sound(), before.lone_size > 0, 0 <= owner < before.held.size
 
   spec (message, from, count) =
@@ -150,13 +151,18 @@ proof fn chaining_is_sound(before: Store, after: Store, owner: Int, chain: Chain
 
   require after.pages.has_grown(before.pages, owner),
     after.has_frame_of(before),
-    after.bytes == before.bytes
+    after.bytes == before.bytes,
+    after.has_dated(before, 0, time)
   require loan.start == from, loan.end() - after.pages.page_size() < from + count <= loan.end()
   require every at in from..from + count { loan.blocks[at] == at - from }
   require after.sizes.records(loan.blocks[from..from + count], message.size),
     after.room() == before.room() - count
-  require after.held
-    == before.held.with_item_at(owner, Held { messages: [message], starts: [from, from + count] })
+  require after.held == before.held.with_item_at(owner, Held {
+    messages: [message],
+    times: [time],
+    starts: [from, from + count],
+  })
+
   require chain.head == 0, chain.tail == count, chain.messages == 1, chain.bytes == message.size
   require chain.blocks == count
 
@@ -170,7 +176,14 @@ proof fn chaining_is_sound(before: Store, after: Store, owner: Int, chain: Chain
   change_is_sound(before, after, owner)
 }
 
-proof fn saving_is_sound(before: Store, after: Store, owner: Int, message: [u8], chain: Chain) {
+proof fn saving_is_sound(
+  before: Store,
+  after: Store,
+  owner: Int,
+  message: [u8],
+  time: Int,
+  chain: Chain,
+) {
   require before.is_sound(), 0 <= owner < before.held.size, message.size > 0
 
   spec (held, loan, from) = (before.held[owner], after.loan(owner), before.next_place(owner))
@@ -179,13 +192,14 @@ proof fn saving_is_sound(before: Store, after: Store, owner: Int, message: [u8],
   require after.pages.has_grown(before.pages, owner), after.has_frame_of(before)
   require after.pages.is_in_last_page(owner, to - 1, chain.tail - 1)
   require has_written(before.bytes, after.bytes, loan.blocks, from, to, message)
+  require after.has_dated(before, loan.blocks[from], time)
   require after.sizes.records(loan.blocks[from..to], message.size),
     after.room() == before.room() - (to - from)
   require every block in 0..after.sizes.marks.size {
     loan.blocks[from..to].has(block) or after.sizes.mark(block) == before.sizes.mark(block)
   }
 
-  require after.held == before.held.with_item_at(owner, held.with_newest(message, from))
+  require after.held == before.held.with_item_at(owner, held.with_newest(message, time, from))
   require loan.blocks.get(after.held[owner].head()) == Int(chain.head)
   require chain.messages == held.messages.size + 1,
     chain.bytes == bytes_of(held.messages) + message.size,

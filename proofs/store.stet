@@ -23,12 +23,22 @@ pub spec fn Store.messages(self, owner: Int) -> [List<u8>] {
   if 0 <= owner < @held.size { @held[owner].messages } else { [] }
 }
 
+// The time that was given with each of a chain's messages. Only a dated store can read them back.
+pub spec fn Store.times(self, owner: Int) -> [Int] {
+  if 0 <= owner < @held.size { @held[owner].times } else { [] }
+}
+
+pub spec fn Store.is_dated(self) -> Bool { not @dates.is_empty() }
+
+spec fn Store.date(self, block: Int) -> Int { @dates.get(block) else 0 }
+
 spec fn Store.loan(self, owner: Int) -> Loan { @pages.loan(owner) }
 
 // The store is sound, one chain now has these messages, and the other chains are as they were.
 pub spec fn Store.has_changed(self, before: Store, owner: Int, messages: [List<u8>]) -> Bool {
   @is_sound()
     and @capacity == before.capacity
+    and @is_dated() == before.is_dated()
     and @lone_size == 0
     and @held.size == before.held.size
     and @messages(owner) == messages
@@ -60,6 +70,7 @@ pub spec fn Store.has_chains_of(self, other: Store) -> Bool {
   @held == other.held
     and @pages.loans == other.pages.loans
     and @capacity == other.capacity
+    and @is_dated() == other.is_dated()
     and @room() == other.room()
 }
 
@@ -108,6 +119,9 @@ pub spec fn Store.is_sound(self) -> Bool {
   }
 
   claim if result and @lone_size > 0 { @has_no_chained() }
+  claim if result {
+    every held in @held { held.times.size == held.messages.size }
+  }
 
   @has_geometry()
     and @pages.is_sound()
@@ -123,6 +137,7 @@ spec fn Store.has_geometry(self) -> Bool {
     and 1 <= asked <= total
     and @bytes.size == 64 * total
     and @sizes.marks.size == total
+    and (@dates.size == total or not @is_dated())
     and @pages.loans.size == @held.size
     and asked + slack_for(min(@held.size, asked), @pages.shift) < total + @pages.page_size()
 }
@@ -138,13 +153,14 @@ spec fn Store.holds_lone(self) -> Bool {
 
 spec fn Store.holds(self, held: Held, loan: Loan) -> Bool {
   held.lies_in(loan, @pages.page_size()) and every at in 0..held.messages.size {
-    @has_message(held.messages[at], loan.blocks, held.starts[at])
+    @has_message(held.messages[at], held.times[at], loan.blocks, held.starts[at])
   }
 }
 
 // The messages lie end to end, and there's no page in the loan that they don't use.
 spec fn Held.lies_in(self, loan: Loan, page_size: Int) -> Bool {
   @starts.size == @messages.size + 1
+    and @times.size == @messages.size
     and (every at in 0..@messages.size {
       @messages[at].size > 0 and @starts[at + 1] == @starts[at] + blocks_in(@messages[at].size)
     })
@@ -160,9 +176,10 @@ spec fn Held.lies_in(self, loan: Loan, page_size: Int) -> Bool {
     }
 }
 
-// Whether a message and its size are in the blocks that are listed from this place on.
-spec fn Store.has_message(self, message: [u8], blocks: [Int], from: Int) -> Bool {
+// Whether a message, its size and its time are in the blocks that are listed from this place on.
+spec fn Store.has_message(self, message: [u8], time: Int, blocks: [Int], from: Int) -> Bool {
   is_stored(@bytes, @sizes, message, blocks, from)
+    and (not @is_dated() or @date(blocks.get(from) else 0) == time)
 }
 
 spec fn is_stored(bytes: [u8], sizes: Sizes, message: [u8], blocks: [Int], from: Int) -> Bool {
@@ -191,13 +208,23 @@ spec fn is_same_block(before: [u8], after: [u8], block: Int) -> Bool {
 }
 
 spec fn Store.has_same_block(self, before: Store, block: Int) -> Bool {
-  is_same_block(before.bytes, @bytes, block) and @sizes.mark(block) == before.sizes.mark(block)
+  is_same_block(before.bytes, @bytes, block)
+    and @sizes.mark(block) == before.sizes.mark(block)
+    and @date(block) == before.date(block)
+    and @is_dated() == before.is_dated()
+}
+
+// A dated store has this time for the block, and no other block's has changed.
+spec fn Store.has_dated(self, before: Store, block: Int, time: Int) -> Bool {
+  (not @is_dated() or @date(block) == time)
+    and every other in 0..@dates.size { other == block or @date(other) == before.date(other) }
 }
 
 spec fn Store.has_frame_of(self, before: Store) -> Bool {
   @capacity == before.capacity
     and @bytes.size == before.bytes.size
     and @sizes.marks.size == before.sizes.marks.size
+    and @dates.size == before.dates.size
     and @lone_size == 0
     and @lone_message.is_empty()
 }
@@ -297,18 +324,22 @@ proof fn message_is_kept(
   before: Store,
   after: Store,
   message: [u8],
+  time: Int,
   listed: [Int],
   blocks: [Int],
   from: Int,
 ) {
   spec to = from + blocks_in(message.size)
 
-  require before.has_message(message, listed, from), 0 <= from, to <= listed.size, to <= blocks.size
+  require before.has_message(message, time, listed, from),
+    0 <= from,
+    to <= listed.size,
+    to <= blocks.size
   require every at in from..to {
     blocks[at] == listed[at] and after.has_same_block(before, listed[at])
   }
 
-  claim after.has_message(message, blocks, from)
+  claim after.has_message(message, time, blocks, from)
 }
 
 // A chain keeps its first `count` messages if their blocks are left alone.
@@ -327,9 +358,17 @@ proof fn messages_are_kept(
     })
 
   claim every at in 0..count {
-    after.has_message(held.messages[at], blocks, held.starts[at])
+    after.has_message(held.messages[at], held.times[at], blocks, held.starts[at])
   } by {
-    message_is_kept(before, after, held.messages[at], loan.blocks, blocks, held.starts[at])
+    message_is_kept(
+      before,
+      after,
+      held.messages[at],
+      held.times[at],
+      loan.blocks,
+      blocks,
+      held.starts[at],
+    )
   }
 }
 
