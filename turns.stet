@@ -19,7 +19,7 @@ pub type Seat {
   credit: Int = 0,
   // The size of the queue's oldest message.
   pub readonly cost: u32 = 0,
-  previous: u32 = 0,
+  pub readonly previous: u32 = 0,
   next: u32 = 0,
 }
 
@@ -37,6 +37,10 @@ pub fn Seat.charge(edit self, next_cost: u32) {
   @cost = next_cost
 }
 
+// The queue's oldest message has gone without being sent, which costs no credit and earns none. So
+// a queue may be able to afford its next message before its turn comes.
+pub fn Seat.reprice(edit self, next_cost: u32) { @cost = next_cost }
+
 // What the proofs know of each queue: whether it's in the line, its place there, and how many turns
 // it has finished.
 spec data Roster { is_busy: List<Bool>, places: List<Int>, laps: List<Int> }
@@ -44,7 +48,7 @@ spec data Roster { is_busy: List<Bool>, places: List<Int>, laps: List<Int> }
 // The two ends of the line mean nothing while no queue is busy. It's the first queue's turn.
 pub type Turns {
   pub readonly first: u32 = 0,
-  last: u32 = 0,
+  pub readonly last: u32 = 0,
   pub readonly busy_count: Int = 0,
   roster: ProofOnly<Roster>,
 }
@@ -128,6 +132,12 @@ pub inline fn Turns.choose(edit self, edit queues: [Queue]) -> u32? {
   loop {
     invariant @follows(before, waiting, queues, no_queue) and @busy_count == before.busy_count
     invariant @is_ring(queues) and @is_busy(start) and not queues[@first].seat.can_send()
+    invariant has_skipped or every queue in 0..queues.size {
+      if @is_busy(queue) and @wait_of(queue) >= @wait_of(start) {
+        not queues[queue].seat.can_send()
+      }
+    }
+
     invariant not has_skipped or any queue in 0..queues.size {
       @is_busy(queue) and queues[queue].seat.is_nearly_ready() and @wait_of(queue) < @wait_of(start)
     }
@@ -187,7 +197,11 @@ inline fn Turns.pass_turn(edit self, edit queues: [Queue], next: u32) {
 // that would still be so. The order of sending is the same as if they'd been played, and a choice
 // takes at most four trips around the ring, however small the quantum is.
 fn Turns.skip_silent_rounds(edit self, edit queues: [Queue]) {
-  proved require @is_sound(queues) and @is_ring(queues) and not queues[@first].seat.can_send()
+  proved require @is_sound(queues) and @is_ring(queues)
+  proved require every queue in 0..queues.size {
+    if @is_busy(queue) { not queues[queue].seat.can_send() }
+  }
+
   claim never panics
   claim terminates
   claim @follows(old self, old queues, queues, no_queue) and @is_ring(queues)

@@ -63,6 +63,23 @@ test "a queue that goes idle loses its credit" {
   expect turns.choose() == 1
 }
 
+test "a queue whose message goes unsent keeps its credit, and still waits for its turn" {
+  var turns = Line.new([1, 1, 1], 10)
+  for (queue, cost) in [(0, 25), (1, 20), (2, 1000)] { turns.join(u32(queue), u32(cost)) }
+  expect turns.choose() == 1
+
+  // Queue 0 has saved 20 bytes of credit, and is last in the line.
+  turns.queues[0].seat.reprice(5)
+  expect turns.choose() == 1
+  turns.charge(1000)
+  for _ in 0..6 {
+    expect turns.choose() == 0
+    turns.charge(5)
+  }
+
+  expect turns.queues[0].seat.credit == 0
+}
+
 test "a queue can leave from anywhere in the line" {
   leaver = each(u32(0), u32(1), u32(2))
   var turns = Line.new([1, 1, 1], 10)

@@ -59,7 +59,8 @@ spec fn Roster.turned(self, first: Int, busy_count: Int) -> Roster {
   }
 }
 
-// The busy queues have a place each, their links agree with those, and none has credit to spare.
+// The busy queues have a place each, their links agree with those, and none has carried over more
+// credit than a message could cost.
 pub spec fn Turns.is_sound(self, queues: [Queue]) -> Bool {
   opaque
 
@@ -98,9 +99,7 @@ spec fn Turns.is_linked(self, queue: Int, seat: Seat) -> Bool {
 }
 
 spec fn Turns.has_fair_credit(self, queue: Int, seat: Seat) -> Bool {
-  seat.cost > 0
-    and seat.credit >= 0
-    and @carried(queue, seat) < if queue == @first { 1 << 32 } else { Int(seat.cost) }
+  seat.cost > 0 and seat.credit >= 0 and @carried(queue, seat) < 1 << 32
 }
 
 spec fn Turns.is_ring(self, queues: [Queue]) -> Bool {
@@ -190,6 +189,18 @@ pub proof fn charging_is_sound(turns: Turns, was: [Queue], queues: [Queue]) {
 
   require earlier.can_send(), seat.cost > 0, seat.credit == earlier.credit - earlier.cost
   require seat == Seat { ..earlier, credit: seat.credit, cost: seat.cost }
+
+  claim turns.is_sound(queues)
+}
+
+// A busy queue has a new oldest message, and is otherwise as it was.
+pub proof fn repricing_is_sound(turns: Turns, was: [Queue], queues: [Queue], queue: Int) {
+  require turns.is_sound(was), queues.size == was.size, turns.is_busy(queue)
+  require every other in 0..queues.size { other == queue or queues[other].seat == was[other].seat }
+
+  spec seat = queues[queue].seat
+
+  require seat.cost > 0, seat == Seat { ..was[queue].seat, cost: seat.cost }
 
   claim turns.is_sound(queues)
 }
