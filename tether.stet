@@ -68,9 +68,15 @@ BufferTooSmall is Shown {
   fn text(self) -> Text { "the next message needs a buffer of {@needed} bytes" }
 }
 
+pub data TimeWentBack { from: Int, to: Int }
+
+TimeWentBack is Shown {
+  fn text(self) -> Text { "the time can't go back from {@from} to {@to}" }
+}
+
 // A message that's alone in the store goes next whatever its queue's credit, so that queue stays
 // out of the line until another message arrives. A dequeue that failed has given it the turn.
-type Lone { queue: u32 = 0, has_turn: Bool = false }
+type Lone { queue: u32 = 0, time: Int = 0, has_turn: Bool = false }
 
 // It's unique so that the whole store can't be copied by accident.
 pub unique type Scheduler {
@@ -82,6 +88,7 @@ pub unique type Scheduler {
   longest: Longest,
   // If the caller gave none, this is the largest Int, which no message can exceed.
   size_limit: SizeLimit,
+  now: Int = 0,
   // This means nothing unless the store has a lone message.
   lone: Lone = Lone {},
   // For each queue, the size of the largest message that it has accepted.
@@ -89,6 +96,7 @@ pub unique type Scheduler {
 }
   claim @dropped.size == @queues.size
   claim @store.lone_size == 0 or @lone.queue < @queues.size
+  claim @now >= 0
   // Every waiting message is intact in blocks of its own, and each queue's record agrees.
   claim @store.is_sound() and @store.chain_count() == @queues.size
   claim every number, queue in @queues { @store.has_chain(number, queue.chain) }
@@ -129,7 +137,7 @@ pub fn Scheduler.new(
   require weights.size <= 1 << 32  // A queue's number is kept in 32 bits.
   claim never panics
   claim result.queue_count() == weights.size and result.block_count() == block_count
-  claim result.size_limit == (size_limit else Int.max_value())
+  claim result.size_limit == (size_limit else Int.max_value()) and result.now == 0
   claim every queue in 0..weights.size {
     result.waiting(queue).is_empty()
       and result.accepted(queue) == Count {}
@@ -263,7 +271,7 @@ pub fn Scheduler.enqueue(edit self, queue: Int, message: [u8]) -> Arrival fails 
   if @turns.is_empty() {
     if @store.lone_size == 0 {
       @store.save_lone(message)
-      @lone = Lone { queue: u32(queue) }
+      @lone = Lone { queue: u32(queue), time: @now }
       return :queued
     }
 
@@ -364,6 +372,23 @@ pub fn Scheduler.dequeue(edit self, edit buffer: [u8]) -> Sent? fails BufferTooS
   Sent { queue, size }
 }
 
+// Tells the scheduler the time, in any unit. It starts at 0, and can't go back.
+pub fn Scheduler.set_time(edit self, now: Int) fails TimeWentBack {
+  claim never allocates
+  claim never frees
+  claim never panics
+  claim terminates
+  claim succeeds == (now >= old @now)
+  claim if fails reason {
+    reason.from == @now and reason.to == now and identical(self, old self)
+  }
+
+  claim if succeeds { @now == now }
+
+  if now < @now { fail TimeWentBack { from: @now, to: now } }
+  @now = now
+}
+
 pub fn Scheduler.queue_count(self) -> Size {
   claim never allocates
 
@@ -419,7 +444,7 @@ simd fn Scheduler.line_up_lone(edit self) {
   proof about_scheduler(self)
   spec unchained = @queues
   (queue, size) = (@lone.queue, @store.lone_size)
-  @queues[queue].chain = @store.chain_lone(owner: proof_only(queue))
+  @queues[queue].chain = @store.chain_lone(@lone.time, proof_only(queue))
   proof turns.only_seats_matter(@turns, unchained, @queues)
   @longest.note_growth(queue, @queues[queue].length())
   @turns.join(edit @queues, queue, size)
@@ -445,7 +470,7 @@ inline fn Scheduler.append(edit self, queue: u32, bytes: [u8]) {
   if @queues[queue].chain.is_empty() { @turns.join(edit @queues, queue, u32(bytes.size)) }
   spec joined = @queues
   edit owner = @queues[queue]
-  @store.save(edit owner.chain, bytes, owner: proof_only(queue))
+  @store.save(edit owner.chain, bytes, @now, proof_only(queue))
   proof turns.only_seats_matter(@turns, joined, @queues)
   @longest.note_growth(queue, owner.length())
 }

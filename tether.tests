@@ -236,6 +236,17 @@ test "a queue that has been sending is judged by what it holds now" {
   expect link.drain() == ["0:p", "1:b1", "1:b2", "2:c"]
 }
 
+test "the time starts at 0, and may stay the same but can't go back" {
+  var link = Scheduler.new([1], 8)
+  expect link.set_time(-1) fails TimeWentBack { from: 0, to: -1 }
+  for now in [0, 7, 7] { link.set_time(now) }
+  expect link.set_time(5) fails TimeWentBack { from: 7, to: 5 }
+  expect link.set_time(6) fails TimeWentBack { from: 7, to: 6 }
+
+  link.set_time(Int.max_value())
+  expect link.set_time(Int.min_value()) fails TimeWentBack { .. }
+}
+
 // The real scheduler and the model side by side, with counts of what went in and came out.
 type Pair {
   link: Scheduler,
@@ -455,4 +466,6 @@ test "each failure says what was wrong" {
   expect "{Refused.count_is_full}" == "the queue has accepted too many bytes to count this message"
   too_small = BufferTooSmall { needed: 5 }
   expect "{too_small}" == "the next message needs a buffer of 5 bytes"
+  went_back = TimeWentBack { from: 7, to: 5 }
+  expect "{went_back}" == "the time can't go back from 7 to 5"
 }
