@@ -2,7 +2,7 @@
 
 import ./tether { Scheduler }
 
-pub type Call = enqueue(Int, List<u8>) | dequeue(List<u8>)
+pub type Call = enqueue(Int, List<u8>) | dequeue(List<u8>) | set_time(Int)
 
 // Makes any calls, including ones that fail, for as long as two queues both stay busy. Returns
 // whether they did. Since the scheduler may start in any state, that covers every such stretch.
@@ -26,6 +26,7 @@ pub fn stay_busy(edit link: Scheduler, calls: [Call], a: Int, b: Int) -> Bool {
         var buffer = copy room
         _ = link.dequeue(edit buffer) catch _ {}
       }
+      :set_time(now) => link.set_time(now) catch _ {}
     }
 
     if not are_busy(link, a, b) { return false }

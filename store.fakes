@@ -42,3 +42,5 @@ pub fn owns_each_block_once(store: Store, chains: [Chain]) -> Bool {
 
 // A chain that has nothing but a count of blocks.
 pub fn chain_of_length(blocks: u32) -> Chain { Chain { blocks } }
+
+pub fn keeps_times(store: Store) -> Bool { not store.dates.is_empty() }

@@ -11,6 +11,24 @@ pub spec fn Scheduler.waiting(self, queue: Int) -> [List<u8>] {
   }
 }
 
+// The time at which each of those was accepted.
+pub spec fn Scheduler.times(self, queue: Int) -> [Int] {
+  if @store.lone_size > 0 and @lone.queue == queue { [@lone.time] } else { @store.times(queue) }
+}
+
+pub spec fn Scheduler.age_limit(self, queue: Int) -> AgeLimit? {
+  if 0 <= queue < @age_limits.size { @age_limits[queue] } else { none }
+}
+
+// Whether a message that was accepted at this time would be over its queue's limit by `now`.
+pub spec fn Scheduler.is_stale(self, queue: Int, time: Int, now: Int) -> Bool {
+  @age_limit(queue) is some(limit) and now - time > limit
+}
+
+pub spec fn Scheduler.is_fresh(self, queue: Int, now: Int) -> Bool {
+  every time in @times(queue) { not @is_stale(queue, time, now) }
+}
+
 pub spec fn Scheduler.block_count(self) -> Int { @store.capacity / 64 }
 
 // The blocks that no waiting message needs.
@@ -50,15 +68,22 @@ pub spec fn Scheduler.sent(self, queue: Int) -> Count {
   @accepted(queue).minus(count_of(@waiting(queue))).minus(@lost(queue))
 }
 
+// This is the count that `expired` gives.
+pub spec fn Scheduler.lost_to_age(self, queue: Int) -> Count {
+  Count.of(@expiries.get(queue) else Tally {})
+}
+
 pub spec fn Scheduler.has_shape_of(self, before: Scheduler) -> Bool {
   @queues.size == before.queues.size
     and @store.capacity == before.store.capacity
     and @size_limit == before.size_limit
+    and @age_limits == before.age_limits
     and every queue in 0..@queues.size { @credit_per_turn(queue) == before.credit_per_turn(queue) }
 }
 
 spec fn Scheduler.is_unchanged(self, before: Scheduler, queue: Int) -> Bool {
   @waiting(queue) == before.waiting(queue)
+    and @times(queue) == before.times(queue)
     and @accepted(queue) == before.accepted(queue)
     and @lost(queue) == before.lost(queue)
 }
@@ -66,9 +91,49 @@ spec fn Scheduler.is_unchanged(self, before: Scheduler, queue: Int) -> Bool {
 // This queue has at most lost its newest messages, and exactly those were counted as dropped.
 pub spec fn Scheduler.has_only_dropped(self, before: Scheduler, queue: Int) -> Bool {
   @waiting(queue).is_prefix_of(before.waiting(queue))
+    and @times(queue).is_prefix_of(before.times(queue))
     and @accepted(queue) == before.accepted(queue)
     and @lost(queue).plus(count_of(@waiting(queue)))
       == before.lost(queue).plus(count_of(before.waiting(queue)))
+}
+
+// Only this queue's oldest messages can have gone, and the rest have the times that they had.
+pub spec fn Scheduler.keeps_times_of(self, before: Scheduler, queue: Int) -> Bool {
+  gone = before.waiting(queue).size - @waiting(queue).size
+  0 <= gone <= before.times(queue).size and @times(queue) == before.times(queue)[gone..]
+}
+
+// This queue has at most lost its oldest messages, each of which is over its limit by `now`.
+// Exactly those were counted as dropped, and as expired.
+pub spec fn Scheduler.has_only_expired(self, before: Scheduler, queue: Int, now: Int) -> Bool {
+  gone = before.waiting(queue).size - @waiting(queue).size
+  count = count_of(before.waiting(queue)).minus(count_of(@waiting(queue)))
+  @keeps_times_of(before, queue)
+    and @waiting(queue) == before.waiting(queue)[gone..]
+    and (every at in 0..gone { before.is_stale(queue, before.times(queue)[at], now) })
+    and @accepted(queue) == before.accepted(queue)
+    and @lost(queue) == before.lost(queue).plus(count)
+    and @lost_to_age(queue) == before.lost_to_age(queue).plus(count)
+}
+
+// Each queue in the line has the credit that it had, any turn that it had, and the same ones behind
+// it, apart from those that have left. It may have been paid for a turn that has come to it since.
+pub spec fn Scheduler.keeps_places_of(self, before: Scheduler) -> Bool {
+  every a in 0..@queues.size {
+    if @turns.is_busy(a) {
+      before.turns.is_busy(a)
+        and @carried(a) == before.carried(a)
+        and (before.turns.first != a or @turns.first == a)
+        and every b in 0..@queues.size {
+          if @turns.is_busy(b) { @turns.is_ahead(a, b) == before.turns.is_ahead(a, b) }
+        }
+    }
+  }
+}
+
+// The credit that a queue in the line has saved from its earlier turns.
+spec fn Scheduler.carried(self, queue: Int) -> Int {
+  if 0 <= queue < @queues.size { @turns.carried(queue, @queues[queue].seat) } else { 0 }
 }
 
 // The blocks that a queue's waiting messages need.

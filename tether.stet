@@ -1,7 +1,8 @@
 // Shares one thin link among weighted queues, whose messages all live in one fixed store.
 //
 // Queues with something waiting take turns, by deficit round-robin. When the store is full, the
-// queue that takes up the most blocks loses its newest messages. Only Scheduler.new allocates.
+// queue that takes up the most blocks loses its newest messages. A queue may also have an age
+// limit, past which its messages expire. Only Scheduler.new allocates.
 //
 // The claims' terms are defined in terms.stet. `stet doc FILE --code` shows a file without proofs.
 
@@ -27,6 +28,9 @@ pub type Quantum = turns.Quantum
 
 // The most bytes that a message may have. It may be more than the store could hold.
 pub type SizeLimit = Int where it >= 1
+
+// The greatest age at which a queue's messages are worth sending, in the unit of set_time.
+pub type AgeLimit = Int where it >= 1
 
 // A queue's accepted, sent, waiting and dropped messages, each as a Tally of messages and bytes.
 pub type Stats = stats.Stats
@@ -89,6 +93,9 @@ pub unique type Scheduler {
   // If the caller gave none, this is the largest Int, which no message can exceed.
   size_limit: SizeLimit,
   now: Int = 0,
+  // For the first so many queues, and empty if no queue has a limit.
+  age_limits: List<AgeLimit?>,
+  expiries: List<Tally>,
   // This means nothing unless the store has a lone message.
   lone: Lone = Lone {},
   // For each queue, the size of the largest message that it has accepted.
@@ -96,7 +103,8 @@ pub unique type Scheduler {
 }
   claim @dropped.size == @queues.size
   claim @store.lone_size == 0 or @lone.queue < @queues.size
-  claim @now >= 0
+  claim @now >= 0 and @expiries.size == @age_limits.size
+  claim @age_limits.is_empty() or @store.is_dated()
   // Every waiting message is intact in blocks of its own, and each queue's record agrees.
   claim @store.is_sound() and @store.chain_count() == @queues.size
   claim every number, queue in @queues { @store.has_chain(number, queue.chain) }
@@ -118,7 +126,16 @@ pub unique type Scheduler {
   claim every queue in 0..@queues.size { @is_within_largest(queue) }
   // No queue has accepted a message that's over the limit.
   claim every queue in 0..@queues.size { @largest(queue) <= @size_limit }
-  // The queues, their weights, the store's size and the limit are fixed.
+  // No waiting message is over its queue's age limit, and none is older than one that's ahead of
+  // it.
+  claim every queue in 0..@queues.size {
+    @is_fresh(queue, @now) and is_in_order(@times(queue), @now)
+  }
+  // What has expired is among what was dropped.
+  claim every queue in 0..@queues.size {
+    @lost_to_age(queue).is_possible() and @lost(queue).minus(@lost_to_age(queue)).is_possible()
+  }
+  // The queues, their weights, the store's size and the limits are fixed.
   claim every pub method { @has_shape_of(old self) }
   // Any two queues that stay busy keep in step, which bounds how far one can get ahead.
   claim every pub method { @keeps_step_with(old self) }
@@ -128,13 +145,17 @@ pub unique type Scheduler {
 //
 // Give the size of your buffer as size_limit. Larger messages are then refused, so that none can
 // hold up the link.
+//
+// age_limits is in the order of the weights. A queue that's past its end has no limit.
 pub fn Scheduler.new(
   weights: [Weight],
   block_count: BlockCount,
   quantum: Quantum = 256,
   size_limit: SizeLimit? = none,
+  age_limits: [AgeLimit?] = [],
 ) -> Scheduler {
   require weights.size <= 1 << 32  // A queue's number is kept in 32 bits.
+  require age_limits.size <= weights.size
   claim never panics
   claim result.queue_count() == weights.size and result.block_count() == block_count
   claim result.size_limit == (size_limit else Int.max_value()) and result.now == 0
@@ -144,17 +165,23 @@ pub fn Scheduler.new(
       and result.lost(queue) == Count {}
       and result.credit_per_turn(queue) == weights[queue] * quantum
       and result.largest(queue) == 0
+      and result.lost_to_age(queue) == Count {}
+      and result.age_limit(queue) == if queue < age_limits.size { age_limits[queue] } else { none }
   }
 
   queues = weights.map(weight => Queue.new(weight, quantum))
   line = Turns.new(proof_only(queues))
+  is_dated = age_limits.any(limit => limit is not none)
+  kept_limits = if is_dated { age_limits } else { [] }
   Scheduler {
-    store: Store.new(block_count, weights.size),
+    store: Store.new(block_count, weights.size, is_dated),
     queues,
     dropped: List.filled(weights.size, Tally {}),
     turns: line,
     longest: Longest.new(weights.size),
     size_limit: size_limit else Int.max_value(),
+    age_limits: kept_limits,
+    expiries: List.filled(kept_limits.size, Tally {}),
     largest_sizes: proof_only(weights.map(_ => 0)),
   }
 }
@@ -213,6 +240,13 @@ pub fn Scheduler.enqueue(edit self, queue: Int, message: [u8]) -> Arrival fails 
       @waiting(queue) == waiting and @lost(queue) == lost.plus(count_of([message]))
     }
   }
+
+  // Its age is counted from now, and nothing expires.
+  claim if succeeds {
+    @times(queue) == (old self).times(queue) + if result == :queued { [@now] } else { [] }
+  }
+
+  claim @now == old @now and @expiries == old @expiries
 
   // Another queue can only lose whole messages from its back, and those are counted as dropped.
   claim every other in 0..@queue_count() { other == queue or @has_only_dropped(old self, other) }
@@ -320,6 +354,10 @@ pub fn Scheduler.dequeue(edit self, edit buffer: [u8]) -> Sent? fails BufferTooS
           and @sent(queue) == (old self).sent(queue)))
   }
 
+  // The messages that are left keep their ages, and nothing expires.
+  claim every queue in 0..@queue_count() { @keeps_times_of(old self, queue) }
+  claim @now == old @now and @expiries == old @expiries
+
   // An idle queue's record isn't touched.
   claim every queue in 0..@queue_count() {
     if (old self).waiting(queue).is_empty() { identical(@queues[queue], (old @queues)[queue]) }
@@ -372,7 +410,8 @@ pub fn Scheduler.dequeue(edit self, edit buffer: [u8]) -> Sent? fails BufferTooS
   Sent { queue, size }
 }
 
-// Tells the scheduler the time, in any unit. It starts at 0, and can't go back.
+// Tells the scheduler the time, in any unit. It starts at 0, and can't go back. Each waiting
+// message that's now over its queue's age limit expires.
 pub fn Scheduler.set_time(edit self, now: Int) fails TimeWentBack {
   claim never allocates
   claim never frees
@@ -385,7 +424,17 @@ pub fn Scheduler.set_time(edit self, now: Int) fails TimeWentBack {
 
   claim if succeeds { @now == now }
 
+  // Only messages that are over their limit go, and each is counted as dropped and as expired.
+  claim every queue in 0..@queue_count() { @has_only_expired(old self, queue, now) }
+
+  // A queue that still has messages keeps its place, its credit and any turn.
+  claim @keeps_places_of(old self) and @largest_sizes == old @largest_sizes
+
   if now < @now { fail TimeWentBack { from: @now, to: now } }
+  if now > @now and not @age_limits.is_empty() {
+    if @store.lone_size > 0 { @expire_lone(now) } else { @expire_line(now) }
+  }
+
   @now = now
 }
 
@@ -415,6 +464,22 @@ pub fn Scheduler.stats(self, queue: Int) -> Stats {
   var waiting = Tally { messages: chain.messages, bytes: chain.bytes }
   if @store.lone_size > 0 and @lone.queue == queue { waiting.add(@store.lone_size) }
   Stats.new(@queues[queue].accepted, waiting, @dropped[queue])
+}
+
+// The messages and bytes, among those that `stats` counts as dropped, that were lost to age.
+pub fn Scheduler.expired(self, queue: Int) -> Tally {
+  require 0 <= queue < @queue_count()
+  claim never allocates
+  claim never panics
+  claim Count.of(result) == @lost_to_age(queue)
+
+  if queue < @expiries.size { @expiries[queue] } else { Tally {} }
+}
+
+fn Scheduler.limit_of(self, queue: u32) -> AgeLimit? {
+  claim result == @age_limit(queue)
+
+  if queue < @age_limits.size { @age_limits[queue] } else { none }
 }
 
 inline fn Scheduler.send_lone(edit self, edit buffer: [u8]) -> Sent? {
@@ -462,6 +527,7 @@ inline fn Scheduler.append(edit self, queue: u32, bytes: [u8]) {
   claim terminates
   claim @keeps_turns_of(old self)
   claim @has_shape_of(old self) and @waiting(queue) == (old self).waiting(queue) + [bytes]
+  claim @times(queue) == (old self).times(queue) + [@now]
   claim @room() == (old self).room() - blocks_in(bytes.size)
   claim @accepted(queue) == (old self).accepted(queue) and @lost(queue) == (old self).lost(queue)
   claim every other in 0..@queue_count() { other == queue or @is_unchanged(old self, other) }
@@ -539,4 +605,95 @@ fn Scheduler.drop_newest(edit self, queue: u32) {
   @dropped[queue].add(@store.discard_newest(edit victim.chain, proof_only(queue)))
   proof turns.only_seats_matter(@turns, undropped, @queues)
   if victim.chain.is_empty() { @turns.leave(edit @queues, queue) }
+}
+
+fn Scheduler.expire_lone(edit self, now: Int) {
+  proved require @store.lone_size > 0 and now >= @now
+  claim never panics
+  claim @has_shape_of(old self) and identical(@turns, old @turns) and @queues == old @queues
+  claim every queue in 0..@queue_count() {
+    @has_only_expired(old self, queue, now) and @is_fresh(queue, now)
+  }
+
+  limit = @limit_of(@lone.queue) else return
+  if now - @lone.time <= limit { return }
+  size = @store.discard_lone()
+  @dropped[@lone.queue].add(size)
+  @expiries[@lone.queue].add(size)
+}
+
+// Goes through the line from its back, so that a queue that leaves moves none that's still to come.
+fn Scheduler.expire_line(edit self, now: Int) {
+  proved require @store.lone_size == 0 and now >= @now
+  claim never panics
+  claim terminates
+  claim @has_shape_of(old self) and @store.lone_size == 0
+  claim @keeps_turns_of(old self) and @keeps_places_of(old self)
+  claim every queue in 0..@queue_count() {
+    @has_only_expired(old self, queue, now) and @is_fresh(queue, now)
+  }
+
+  // It visits each busy queue once, and no idle one.
+  claim before Scheduler.expire(_, queue, _) { (old self).turns.is_busy(queue) }
+  claim if succeeds { Scheduler.expire.calls.size == old @turns.busy_count }
+
+  spec before = self
+  var queue = @turns.last
+  for _place in reverse 0..@turns.busy_count {
+    invariant @has_shape_of(before) and @store.lone_size == 0 and @now == before.now
+    invariant @keeps_turns_of(before) and @keeps_places_of(before)
+    invariant _place == 0 or (@turns.is_busy(queue) and @turns.place(queue) == _place - 1)
+    invariant every other in 0..@queue_count() { @has_only_expired(before, other, now) }
+    invariant every other in 0..@queue_count() {
+      @is_fresh(other, now) or (@turns.is_busy(other) and @turns.place(other) < _place)
+    }
+
+    invariant Scheduler.expire.calls.size == before.turns.busy_count - _place
+
+    ahead = @queues[queue].seat.previous
+    @expire(queue, now)
+    queue = ahead
+  }
+}
+
+// A queue's messages are in order of age, so this stops at the first that stays.
+inline fn Scheduler.expire(edit self, queue: u32, now: Int) {
+  proved require @turns.is_busy(queue) and @store.lone_size == 0 and now >= @now
+  claim never panics
+  claim terminates
+  claim @has_only_shortened(old self, queue)
+  claim @has_only_expired(old self, queue, now) and @is_fresh(queue, now)
+
+  spec before = self
+  limit = @limit_of(queue) else return
+  while not @queues[queue].chain.is_empty()
+      and now - @store.oldest_time(@queues[queue].chain, proof_only(queue)) > limit {
+    invariant @has_only_shortened(before, queue) and @has_only_expired(before, queue, now)
+    decreases @waiting(queue).size
+
+    @expire_oldest(queue, proof_only(now))
+  }
+}
+
+fn Scheduler.expire_oldest(edit self, queue: u32, now: ProofOnly<Int>) {
+  proved require queue < @queue_count() and not @store.messages(queue).is_empty()
+  proved require @is_stale(queue, @times(queue)[0], now)
+  claim never panics
+  claim terminates
+  claim @has_only_shortened(old self, queue) and @has_only_expired(old self, queue, now)
+  claim @waiting(queue).size == (old self).waiting(queue).size - 1
+
+  proof about_scheduler(self)
+  spec unexpired = @queues
+  edit owner = @queues[queue]
+  size = @store.discard_oldest(edit owner.chain, proof_only(queue))
+  @dropped[queue].add(size)
+  @expiries[queue].add(size)
+  if owner.chain.is_empty() {
+    proof turns.only_seats_matter(@turns, unexpired, @queues)
+    @turns.leave(edit @queues, queue)
+  } else {
+    owner.seat.reprice(@store.oldest_size(owner.chain, proof_only(queue)))
+    proof turns.repricing_is_sound(@turns, unexpired, @queues, queue)
+  }
 }

@@ -93,6 +93,12 @@ pub fn Turns.leave(edit self, edit queues: [Queue], queue: u32) {
   proved require @is_sound(queues) and @is_busy(queue)
   claim never panics
   claim @follows(old self, old queues, queues, queue) and not @is_busy(queue)
+  claim @has_closed_up(old self, queue)
+  claim every other in 0..queues.size {
+    if @is_busy(other) {
+      @carried(other, queues[other].seat) == (old self).carried(other, (old queues)[other].seat)
+    }
+  }
 
   if queue == @first { return @retire_first(edit queues) }
   proof { unfold @is_sound(queues) }
@@ -264,6 +270,7 @@ pub inline fn Turns.retire_first(edit self, edit queues: [Queue]) {
   proved require @is_sound(queues) and @busy_count > 0
   claim never panics
   claim @follows(old self, old queues, queues, old @first) and not @is_busy(old @first)
+  claim @has_closed_up(old self, old @first) and @roster.laps == old @roster.laps
 
   proof { unfold @is_sound(queues) }
   @roster = proof_only(@roster.without(@first))

@@ -9,6 +9,29 @@ spec fn Scheduler.is_within_largest(self, queue: Int) -> Bool {
     and (not @turns.is_busy(queue) or @turns.carried(queue, @queues[queue].seat) < @largest(queue))
 }
 
+// These times run from 0 to `now`, and never go back.
+spec fn is_in_order(times: [Int], now: Int) -> Bool {
+  every later in 0..times.size {
+    0 <= times[later] <= now and every at in 0..later { times[at] <= times[later] }
+  }
+}
+
+// Only this queue has lost anything, and only it can have left the line.
+spec fn Scheduler.has_only_shortened(self, before: Scheduler, queue: Int) -> Bool {
+  @has_shape_of(before)
+    and @store.lone_size == 0
+    and @now == before.now
+    and @keeps_turns_of(before)
+    and @turns.has_closed_up(before.turns, queue)
+    and (every other in 0..@queues.size {
+      if @turns.is_busy(other) { @carried(other) == before.carried(other) }
+    })
+    and every other in 0..@queues.size {
+      other == queue
+        or (@is_unchanged(before, other) and @lost_to_age(other) == before.lost_to_age(other))
+    }
+}
+
 // The bytes that a queue in the line has been charged for, counted from some fixed point.
 spec fn Scheduler.charged(self, queue: Int) -> Int {
   if 0 <= queue < @queues.size { @turns.spent(queue, @queues[queue].seat) } else { 0 }

@@ -7,7 +7,7 @@ pub const no_queue = -1
 
 pub spec fn Turns.is_busy(self, queue: Int) -> Bool { @roster.is_busy.get(queue) else false }
 
-spec fn Turns.place(self, queue: Int) -> Int { @roster.places.get(queue) else 0 }
+pub spec fn Turns.place(self, queue: Int) -> Int { @roster.places.get(queue) else 0 }
 
 // How many times the turn has to pass before this queue is next paid.
 spec fn Turns.wait_of(self, queue: Int) -> Int {
@@ -127,6 +127,19 @@ pub spec fn Turns.is_ahead(self, a: Int, b: Int) -> Bool { @place(a) < @place(b)
 // This stays the same for as long as both queues are busy, since they take their turns alternately.
 pub spec fn Turns.stagger(self, a: Int, b: Int) -> Int {
   @laps(a) - @laps(b) + if @is_ahead(a, b) { 1 } else { 0 }
+}
+
+// The line is as it was, except that if this queue has left, those behind it have moved up.
+pub spec fn Turns.has_closed_up(self, before: Turns, queue: Int) -> Bool {
+  (before.first == queue or @first == before.first)
+    and every other: Int { other == queue or @is_busy(other) == before.is_busy(other) }
+    and every other: Int {
+      if @is_busy(other) {
+        @place(other)
+          == before.place(other)
+            - if not @is_busy(queue) and before.is_ahead(queue, other) { 1 } else { 0 }
+      }
+    }
 }
 
 // What every change to the line keeps. Only `mover` may have joined it or left it.
