@@ -2,7 +2,7 @@
 
 import ./tether { Scheduler }
 
-pub type Call = enqueue(Int, List<u8>) | dequeue(List<u8>) | set_time(Int)
+pub type Call = enqueue(Int, List<u8>) | dequeue(List<u8>) | dequeue_dated(List<u8>) | set_time(Int)
 
 // Makes any calls, including ones that fail, for as long as two queues both stay busy. Returns
 // whether they did. Since the scheduler may start in any state, that covers every such stretch.
@@ -25,6 +25,10 @@ pub fn stay_busy(edit link: Scheduler, calls: [Call], a: Int, b: Int) -> Bool {
       :dequeue(room) => {
         var buffer = copy room
         _ = link.dequeue(edit buffer) catch _ {}
+      }
+      :dequeue_dated(room) => {
+        var buffer = copy room
+        _ = link.dequeue_dated(edit buffer) catch _ {}
       }
       :set_time(now) => link.set_time(now) catch _ {}
     }

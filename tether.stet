@@ -66,6 +66,11 @@ Refused is Shown {
 // The message that's now in the first `size` bytes of the caller's buffer.
 pub data Sent { queue: Int, size: Size }
 
+// The same, with how long the message waited. That's none if its queue has no age limit.
+//
+// Sent has no such field, so that a program which takes one apart still builds.
+pub data Dated { queue: Int, size: Size, age: Int? }
+
 pub data BufferTooSmall { needed: Size }
 
 BufferTooSmall is Shown {
@@ -363,6 +368,12 @@ pub fn Scheduler.dequeue(edit self, edit buffer: [u8]) -> Sent? fails BufferTooS
     if (old self).waiting(queue).is_empty() { identical(@queues[queue], (old @queues)[queue]) }
   }
 
+  // A queue that has already been chosen is the one that sends.
+  claim if succeeds and result is some(sent) and not (old @turns).is_empty() {
+    first = old @turns.first
+    if (old @queues)[first].seat.can_send() { sent.queue == first }
+  }
+
   // With a buffer as large as the limit, no message can hold up the link.
   claim if buffer.size >= @size_limit { succeeds }
 
@@ -408,6 +419,47 @@ pub fn Scheduler.dequeue(edit self, edit buffer: [u8]) -> Sent? fails BufferTooS
   }
 
   Sent { queue, size }
+}
+
+// Does what dequeue does, and also gives the message's age if its queue has an age limit.
+pub fn Scheduler.dequeue_dated(edit self, edit buffer: [u8]) -> Dated? fails BufferTooSmall {
+  claim never allocates
+  claim never frees
+  claim never panics
+  claim terminates
+  claim (succeeds and result is none)
+    == every queue in 0..@queue_count() { (old self).waiting(queue).is_empty() }
+  claim if buffer.size >= @size_limit { succeeds }
+  claim if fails or result is none { buffer == old buffer }
+  claim if succeeds and result is some(sent) {
+    0 <= sent.queue < @queue_count()
+      and sent.size <= buffer.size
+      and (old self).waiting(sent.queue) == [buffer[..sent.size]] + @waiting(sent.queue)
+      and buffer[sent.size..] == (old buffer)[sent.size..]
+  }
+
+  claim every queue in 0..@queue_count() {
+    @accepted(queue) == (old self).accepted(queue)
+      and @lost(queue) == (old self).lost(queue)
+      and @keeps_times_of(old self, queue)
+      and ((succeeds and result is some(sent) and sent.queue == queue)
+        or @waiting(queue) == (old self).waiting(queue))
+  }
+
+  claim @now == old @now and @expiries == old @expiries and @largest_sizes == old @largest_sizes
+
+  // The age is that message's own, and is never over the limit.
+  claim if succeeds and result is some(sent) {
+    if @age_limit(sent.queue) is some(limit) {
+      sent.age is some(age) and age == @now - (old self).times(sent.queue)[0] and 0 <= age <= limit
+    } else {
+      sent.age is none
+    }
+  }
+
+  age = if @turns.choose(edit @queues) is some(queue) { @oldest_age(queue) } else { @lone_age() }
+  sent = try @dequeue(edit buffer)
+  Dated { queue: sent.queue, size: sent.size, age }
 }
 
 // Tells the scheduler the time, in any unit. It starts at 0, and can't go back. Each waiting
@@ -480,6 +532,19 @@ fn Scheduler.limit_of(self, queue: u32) -> AgeLimit? {
   claim result == @age_limit(queue)
 
   if queue < @age_limits.size { @age_limits[queue] } else { none }
+}
+
+// The age of a queue's oldest chained message, if the queue has a limit.
+inline fn Scheduler.oldest_age(self, queue: u32) -> Int? {
+  proved require @turns.is_busy(queue)
+
+  if @limit_of(queue) is none { return none }
+  @now - @store.oldest_time(@queues[queue].chain, proof_only(queue))
+}
+
+inline fn Scheduler.lone_age(self) -> Int? {
+  if @store.lone_size == 0 or @limit_of(@lone.queue) is none { return none }
+  @now - @lone.time
 }
 
 inline fn Scheduler.send_lone(edit self, edit buffer: [u8]) -> Sent? {

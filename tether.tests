@@ -247,53 +247,6 @@ test "the time starts at 0, and may stay the same but can't go back" {
   expect link.set_time(Int.min_value()) fails TimeWentBack { .. }
 }
 
-fn Scheduler.offer(edit self, queue: Int, sizes: [Int]) {
-  for size in sizes { expect @enqueue(queue, sample(size, size)) == :queued }
-}
-
-test "a message expires once it's over the limit, and not when it's exactly at it" {
-  var link = Scheduler.new([1], 8, age_limits: [100]), buffer = [u8(0); 70]
-  link.offer(0, [10])
-  link.set_time(50)
-  link.offer(0, [70])
-  link.set_time(100)
-  expect link.stats(0).waiting.messages == 2 and link.free_blocks() == 5
-
-  link.set_time(101)
-  expect link.stats(0).dropped == Tally { messages: 1, bytes: 10 }
-  expect link.expired(0) == Tally { messages: 1, bytes: 10 } and link.free_blocks() == 6
-  expect link.dequeue(edit buffer) == Sent { queue: 0, size: 70 }
-  expect buffer[..] == sample(70, 70)
-  expect link.dequeue(edit buffer) is none
-}
-
-test "a full store drops the newest message whatever its age, and that isn't an expiry" {
-  var link = Scheduler.new([1, 1], 4, age_limits: [10])
-  link.offer(0, [128])
-  link.set_time(5)
-  link.offer(0, [128])
-  link.offer(1, [64])
-  expect link.stats(0).dropped.messages == 1 and link.expired(0) == Tally {}
-
-  link.set_time(11)
-  expect link.stats(0).dropped == Tally { messages: 2, bytes: 256 }
-  expect link.expired(0) == Tally { messages: 1, bytes: 128 } and link.free_blocks() == 3
-  link.offer(1, [192])
-  expect link.stats(0).dropped.messages == 2 and link.stats(1).dropped == Tally {}
-}
-
-test "a message that's alone expires, and takes its turn with it" {
-  var link = Scheduler.new([1, 1], 8, quantum: 2, age_limits: [10]), small = [u8(0); 4]
-  _ = link.enqueue(0, "stale")
-  expect link.dequeue(edit small) fails BufferTooSmall { needed: 5 }
-  link.set_time(11)
-  expect link.expired(0) == Tally { messages: 1, bytes: 5 } and link.free_blocks() == 8
-
-  _ = link.enqueue(0, "sonar")
-  _ = link.enqueue(1, "4C")
-  expect link.drain() == ["1:4C", "0:sonar"]
-}
-
 test "with no age limits, nothing is set aside for them" {
   link = Scheduler.new([1, 1], 8, age_limits: List<AgeLimit?>.filled(each(0..=2), none))
   expect link.age_limits.is_empty()

@@ -127,6 +127,8 @@ pub inline fn Turns.choose(edit self, edit queues: [Queue]) -> u32? {
     queue == @first and @is_busy(queue) and queues[queue].seat.can_send()
   }
 
+  claim if @busy_count > 0 and (old queues)[old @first].seat.can_send() { @first == old @first }
+
   spec (before, waiting) = (self, queues)
   proof about_line(self, queues)
   if @busy_count == 0 { return none }

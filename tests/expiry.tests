@@ -1,0 +1,153 @@
+// What an age limit does to a queue's messages, counts and turns. These see only what a user would.
+
+import tether { BufferTooSmall, Dated, Scheduler, Sent, Stats, Tally, TimeWentBack }
+import /helpers { sample }
+
+fn offer(edit link: Scheduler, queue: Int, sizes: [Int]) {
+  for size in sizes { expect link.enqueue(queue, sample(size, size)) == :queued }
+}
+
+// Takes this many messages, checks that each is intact, and returns their queues, sizes and ages.
+fn receive(edit link: Scheduler, count: Int) -> List<(Int, Int, Int?)> {
+  var buffer = [u8(0); 256], received = List<(Int, Int, Int?)>()
+  for _ in 0..count {
+    sent = link.dequeue_dated(edit buffer) else panic("a message is waiting")
+    expect buffer[..sent.size] == sample(sent.size, sent.size)
+    received.push((sent.queue, sent.size, sent.age))
+  }
+
+  received
+}
+
+fn has_nothing_to_send(edit link: Scheduler) -> Bool {
+  var buffer = [u8(0); 256]
+  link.dequeue_dated(edit buffer) is none
+}
+
+test "a message expires once it's over the limit, and not when it's exactly at it" {
+  var link = Scheduler.new([1], 8, age_limits: [100])
+  offer(edit link, 0, [10])
+  link.set_time(50)
+  offer(edit link, 0, [70])
+  link.set_time(100)
+  expect link.stats(0).waiting.messages == 2 and link.free_blocks() == 5
+
+  link.set_time(101)
+  expect link.stats(0).dropped == Tally { messages: 1, bytes: 10 }
+  expect link.expired(0) == Tally { messages: 1, bytes: 10 } and link.free_blocks() == 6
+  expect receive(edit link, 1) == [(0, 70, 51)] and has_nothing_to_send(edit link)
+}
+
+test "a queue with no limit keeps its messages, and gives no age" {
+  var link = Scheduler.new([1, 1], 8, age_limits: [10, none])
+  offer(edit link, 0, [20])
+  offer(edit link, 1, [30])
+  link.set_time(1_000_000)
+  expect receive(edit link, 1) == [(1, 30, none)] and has_nothing_to_send(edit link)
+  expect link.expired(0) == Tally { messages: 1, bytes: 20 } and link.free_blocks() == 8
+  expect link.expired(1) == Tally {}
+}
+
+test "a full store drops the newest message whatever its age, and that isn't an expiry" {
+  var link = Scheduler.new([1, 1], 4, age_limits: [10])
+  offer(edit link, 0, [128])
+  link.set_time(5)
+  offer(edit link, 0, [128])
+  offer(edit link, 1, [64])
+  expect link.stats(0).dropped.messages == 1 and link.expired(0) == Tally {}
+
+  link.set_time(11)
+  expect link.stats(0).dropped == Tally { messages: 2, bytes: 256 }
+  expect link.expired(0) == Tally { messages: 1, bytes: 128 } and link.free_blocks() == 3
+  offer(edit link, 1, [192])
+  expect link.stats(0).dropped.messages == 2 and link.stats(1).dropped == Tally {}
+}
+
+test "a queue that still has messages keeps its credit" {
+  var link = Scheduler.new([1, 1], 64, quantum: 100, age_limits: [10])
+  offer(edit link, 0, [250])
+  offer(edit link, 1, [100, 100, 100, 100])
+  link.set_time(5)
+  offer(edit link, 0, [150, 150])
+  expect receive(edit link, 2) == [(1, 100, none), (1, 100, none)]
+
+  link.set_time(11)
+  expect link.expired(0) == Tally { messages: 1, bytes: 250 }
+  expect receive(edit link, 4) == [(0, 150, 6), (0, 150, 6), (1, 100, none), (1, 100, none)]
+}
+
+test "a queue that expiry empties loses its place and its credit" {
+  var link = Scheduler.new([1, 1], 64, quantum: 100, age_limits: [10])
+  offer(edit link, 0, [250])
+  offer(edit link, 1, [100, 100, 100, 100])
+  link.set_time(5)
+  expect receive(edit link, 2) == [(1, 100, none), (1, 100, none)]
+
+  link.set_time(11)
+  offer(edit link, 0, [150, 150])
+  expect receive(edit link, 4) == [(1, 100, none), (0, 150, 0), (1, 100, none), (0, 150, 0)]
+}
+
+test "a queue keeps the turn when the message that held up the link expires" {
+  var link = Scheduler.new([1, 1], 64, age_limits: [10]), buffer = [u8(0); 100]
+  offer(edit link, 0, [200])
+  offer(edit link, 1, [6])
+  link.set_time(5)
+  offer(edit link, 0, [50])
+  expect link.dequeue_dated(edit buffer) fails BufferTooSmall { needed: 200 }
+
+  link.set_time(11)
+  expect link.dequeue_dated(edit buffer) == Dated { queue: 0, size: 50, age: 6 }
+  expect link.dequeue_dated(edit buffer) == Dated { queue: 1, size: 6, age: none }
+  expect link.dequeue_dated(edit buffer) is none
+}
+
+test "a limit and the time may be the largest Int" {
+  var link = Scheduler.new([1, 1], 8, age_limits: [Int.max_value(), 1])
+  link.set_time(7)
+  for queue in 0..2 { offer(edit link, queue, [5]) }
+  expect link.set_time(5) fails TimeWentBack { from: 7, to: 5 }
+  link.set_time(7)
+  expect link.stats(0).waiting.messages == 1 and link.stats(1).waiting.messages == 1
+
+  link.set_time(Int.max_value())
+  expect link.expired(1) == Tally { messages: 1, bytes: 5 }
+  expect receive(edit link, 1) == [(0, 5, Int.max_value() - 7)] and has_nothing_to_send(edit link)
+}
+
+test "an arrival that's dropped doesn't change the age of the message that's waiting" {
+  var link = Scheduler.new([1], 2, age_limits: [10])
+  offer(edit link, 0, [128])
+  link.set_time(8)
+  expect link.enqueue(0, "x") == :dropped
+  link.set_time(11)
+  offer(edit link, 0, [128])
+  link.set_time(21)
+  expect receive(edit link, 1) == [(0, 128, 10)]
+
+  counts = link.stats(0)
+  expect counts.accepted == Tally { messages: 3, bytes: 257 }
+  expect counts.sent == Tally { messages: 1, bytes: 128 }
+  expect counts.dropped == Tally { messages: 2, bytes: 129 }
+  expect link.expired(0) == Tally { messages: 1, bytes: 128 }
+}
+
+test "a message that's alone expires, and takes its turn with it" {
+  var link = Scheduler.new([1, 1], 8, quantum: 2, age_limits: [10]), small = [u8(0); 4]
+  offer(edit link, 0, [5])
+  expect link.dequeue(edit small) fails BufferTooSmall { needed: 5 }
+  link.set_time(11)
+  expect link.expired(0) == Tally { messages: 1, bytes: 5 } and link.free_blocks() == 8
+
+  offer(edit link, 0, [5])
+  offer(edit link, 1, [2])
+  expect receive(edit link, 2) == [(1, 2, none), (0, 5, 0)]
+}
+
+test "a program that names every field of a Sent or a Stats still builds" {
+  var link = Scheduler.new([1], 1), buffer = [u8(0); 2]
+  offer(edit link, 0, [2])
+  Sent { queue, size } = link.dequeue(edit buffer) else panic("a message is waiting")
+  Stats { accepted, sent, waiting, dropped } = link.stats(queue)
+  expect size == 2 and accepted == sent and waiting == dropped
+}
