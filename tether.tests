@@ -1,6 +1,6 @@
 import random
 import ./helpers { sample }
-import ./model { Model }
+import ./model { Message, Model }
 import ./pages { PageShift }
 
 // Sends everything that's waiting, and returns it as "queue:text" in the order that it went.
@@ -271,19 +271,28 @@ fn Pair.new(
   blocks: BlockCount,
   quantum: Quantum,
   size_limit: SizeLimit? = none,
+  age_limits: [AgeLimit?] = [],
 ) -> Pair {
+  ages = age_limits.map(limit => limit.map(age => Int(age)))
   Pair {
-    link: Scheduler.new(weights, blocks, quantum, size_limit),
-    model: Model.new(weights.map(weight => Int(weight)), blocks, quantum, size_limit),
+    link: Scheduler.new(weights, blocks, quantum, size_limit, age_limits),
+    model: Model.new(weights.map(weight => Int(weight)), blocks, quantum, size_limit, ages),
     offered: weights.map(_ => Tally {}),
     received: weights.map(_ => Tally {}),
   }
 }
 
 // A small store would have pages of one block, so this lets a test choose their size.
-fn Pair.paged(weights: [Weight], blocks: BlockCount, quantum: Quantum, shift: PageShift) -> Pair {
-  var pair = Pair.new(weights, blocks, quantum)
-  pair.link.store = Store.with_pages(blocks, weights.size, shift)
+fn Pair.paged(
+  weights: [Weight],
+  blocks: BlockCount,
+  quantum: Quantum,
+  shift: PageShift,
+  age_limits: [AgeLimit?] = [],
+) -> Pair {
+  var pair = Pair.new(weights, blocks, quantum, age_limits: age_limits)
+  is_dated = store.keeps_times(pair.link.store)
+  pair.link.store = Store.with_pages(blocks, weights.size, shift, is_dated)
   pair
 }
 
@@ -301,12 +310,12 @@ fn Pair.enqueue(edit self, queue: Int, size: Int) {
 }
 
 // Offers a buffer of this size, and checks that nothing but the message is written to it.
-fn Pair.dequeue(edit self, room: Int) {
+fn Pair.dequeue(edit self, room: Int, is_dated: Bool = false) {
   var buffer = List.filled(room, u8(255))
-  needed = @model.choose().map(queue => @model.waiting[queue][0].size) else 0
+  needed = @model.choose().map(queue => @model.waiting[queue][0].bytes.size) else 0
   if needed > room {
     reported = {
-      _ = @link.dequeue(edit buffer)
+      if is_dated { _ = @link.dequeue_dated(edit buffer) } else { _ = @link.dequeue(edit buffer) }
       0
     } catch e {
       e.needed
@@ -317,17 +326,32 @@ fn Pair.dequeue(edit self, room: Int) {
     return
   }
 
-  sent = @link.dequeue(edit buffer)
-  expect sent.map(it => (it.queue, copy buffer[..it.size])) == @model.dequeue()
+  expected = @model.dequeue()
+  if is_dated {
+    sent = @link.dequeue_dated(edit buffer)
+    expect sent.map(it => (it.queue, copy buffer[..it.size], it.age)) == expected
+  } else {
+    sent = @link.dequeue(edit buffer)
+    expect sent.map(it => (it.queue, copy buffer[..it.size])) == expected.map(it => (it.0, it.1))
+  }
+
   expect buffer[needed..] == List.filled(room - needed, u8(255))
-  if sent is some(it) {
-    @received[it.queue].messages += 1
-    @received[it.queue].bytes += it.size
+  if expected is some((queue, bytes, _)) {
+    @received[queue].messages += 1
+    @received[queue].bytes += bytes.size
   }
 }
 
-fn tally_of(messages: [List<u8>]) -> Tally {
-  Tally { messages: messages.size, bytes: messages.sum(message => message.size) }
+fn Pair.set_time(edit self, now: Int) {
+  if @model.set_time(now) {
+    @link.set_time(now)
+  } else {
+    expect @link.set_time(now) fails TimeWentBack { .. }
+  }
+}
+
+fn tally_of(messages: [Message]) -> Tally {
+  Tally { messages: messages.size, bytes: messages.sum(message => message.bytes.size) }
 }
 
 // Checks the counts against the model, and that each block is free or in one waiting message.
@@ -338,6 +362,7 @@ fn Pair.audit(self) {
     expect counts.sent == @received[number]
     expect counts.waiting == tally_of(@model.waiting[number])
     expect counts.dropped == tally_of(@model.dropped[number])
+    expect @link.expired(number) == tally_of(@model.expired[number])
   }
 
   expect @link.free_blocks() == @model.free_blocks()
@@ -377,7 +402,9 @@ test "with a limit, it agrees with the model and a buffer of that size is enough
         if rng.chance(0.3) { limit + rng.below(2) } else { 1 + rng.below(2 * limit) },
       )
     } else {
-      expect pair.model.waiting.all(messages => messages.all(message => message.size <= limit))
+      expect pair.model.waiting.all(
+        messages => messages.all(message => message.bytes.size <= limit)
+      )
       pair.dequeue(limit)
     }
   }
@@ -465,6 +492,79 @@ test "it agrees with the model on dozens or hundreds of queues" (seed: u32) {
   weights = List<Weight>.filled_by(queue_count, _ => 1 + rng.below(8))
   var pair = Pair.new(weights, queue_count * rng.between(1, 50), 1 << rng.below(10))
   pair.flood_and_drain(edit rng)
+}
+
+type TimedStep = enqueue(u8, u8) | dequeue | dequeue_dated | dequeue_into(u8) | wait(Small)
+
+test "with age limits, it agrees with the model" (
+  age_limits: [Small?; 3],
+  quantum: u8,
+  spare: Small,
+  shift: PageShift,
+  steps: [TimedStep],
+) {
+  limits = List<AgeLimit?>.filled_by(3, queue => AgeLimit.of(try age_limits[queue]))
+  var pair = Pair.paged([1, 2, 3], 3 + spare, Int(quantum) + 1, shift, limits)
+  for step in steps {
+    match step {
+      :enqueue(queue, size) => pair.enqueue(queue % 3, Int(size) + 1)
+      :dequeue => pair.dequeue(512)
+      :dequeue_dated => pair.dequeue(512, is_dated: true)
+      :dequeue_into(room) => pair.dequeue(room, is_dated: true)
+      :wait(time) => pair.set_time(pair.model.now + time)
+    }
+
+    pair.audit()
+  }
+}
+
+// Most queues get a limit, and the list may stop short of the last ones.
+fn draw_age_limits(edit rng: random.Rng, queue_count: Size) -> List<AgeLimit?> {
+  List<AgeLimit?>.filled_by(queue_count - rng.below(2), _ => {
+    if rng.chance(0.8) { AgeLimit.of(1 + rng.below(1 << rng.below(8))) } else { none }
+  })
+}
+
+// The link by turns keeps up, falls behind and is down. The clock mostly creeps, but may also
+// stand still, go back or jump.
+fn Pair.dive_by_the_clock(edit self, edit rng: random.Rng, size_limits: [Int]) {
+  for offer_chance in [0.3, 0.8, 1.0, 0.5] {
+    for _ in 0..80 {
+      largest = size_limits[rng.below(size_limits.size)]
+      if rng.chance(0.25) {
+        @set_time(@model.now + rng.between(-1, if rng.chance(0.05) { 60 } else { 3 }))
+      } else if rng.chance(offer_chance) {
+        @enqueue(rng.below(@link.queue_count()), rng.between(largest / 8, largest))
+      } else {
+        room = if rng.chance(0.8) { size_limits[size_limits.size - 1] } else { rng.below(largest) }
+        @dequeue(room, is_dated: rng.chance(0.8))
+      }
+    }
+
+    @audit()
+  }
+
+  @set_time(Int.max_value())
+  @audit()
+}
+
+test "with age limits, it agrees with the model over a long run" (seed: u32, shift: PageShift) {
+  set_time_limit(120s)
+  var rng = random.new(seed)
+  weights = List<Weight>.filled_by(1 + rng.below(1 << rng.between(1, 6)), _ => 1 + rng.below(5))
+  age_limits = draw_age_limits(edit rng, weights.size)
+  var pair = Pair.paged(weights, 8 + rng.below(80), 1 << rng.below(10), shift, age_limits)
+  pair.set_time([0, (1 << 32) - 50, Int.max_value() - 20_000][rng.below(3)])
+  pair.dive_by_the_clock(edit rng, [8, 64, 64, 200, 512])
+}
+
+test "with age limits, it agrees with the model on large messages" (seed: u32, shift: PageShift) {
+  set_time_limit(120s)
+  var rng = random.new(seed)
+  weights = List<Weight>.filled_by(1 + rng.below(6), _ => 1 + rng.below(8))
+  age_limits = draw_age_limits(edit rng, weights.size)
+  var pair = Pair.paged(weights, 1100 + rng.below(2000), 256, shift, age_limits)
+  pair.dive_by_the_clock(edit rng, [64, 64, 64, 1500, 1500, 9000, 70_000])
 }
 
 test "each failure says what was wrong" {
