@@ -1,23 +1,30 @@
 // What an instrument can count on, whatever the others do. These see only what a user would.
 
 import random
-import tether { Scheduler, Weight }
+import tether { AgeLimit, Scheduler, Weight }
 
 // The least and the most that one queue has led another by, since both became busy.
 data Leads { least: Int, most: Int }
 
+// A test that calls this runs with no age limits, and again with one for each of its four queues.
+fn draw_age_limits(edit rng: random.Rng) -> List<AgeLimit?> {
+  List.filled_by(each(0, 4), _ => AgeLimit.of(1 << rng.below(8)))
+}
+
 // Over every stretch in which two queues both stay busy, their bytes per unit of weight differ by
 // at most quantum + largest / weight + largest / other weight. Here both sides are multiplied by
-// the two weights. Meanwhile queues fill, empty, and lose messages.
+// the two weights. Meanwhile queues fill, empty, and lose messages to a full store or to age.
 test "busy queues get bytes in proportion to their weights" (seed: u32) {
   var rng = random.new(seed), buffer = [u8(0); 512], leads = Map<(Int, Int), Leads>()
   weights = List<Weight>.filled_by(4, _ => 1 + rng.below(8))
   size_limits = List.filled_by(4, _ => 1 << rng.below(10))
   quantum = 1 << rng.below(9)
-  var link = Scheduler.new(weights, 64, quantum)
+  var link = Scheduler.new(weights, 64, quantum, age_limits: draw_age_limits(edit rng))
 
-  for _ in 0..400 {
-    if rng.chance(0.65) {
+  for now in 0..500 {
+    if now % 5 == 0 {
+      link.set_time(now)
+    } else if rng.chance(0.65) {
       queue = rng.below(4)
       _ = link.enqueue(queue, buffer[..1 + rng.below(size_limits[queue])])
     } else {
@@ -67,15 +74,18 @@ test "a queue can't get ahead by going idle and coming back" {
 }
 
 // The proved bound is only about queues that both stay busy. Here one does, and the rest keep going
-// idle, by sending or by drops. None of those may gain more on it than that same bound.
+// idle, by sending, by drops or by expiry. None of those may gain more on it than that same bound.
 test "queues that come and go can't take a busy queue's share" (seed: u32) {
   var rng = random.new(seed), buffer = [u8(0); 512], least_leads = Map<Int, Int>()
   weights = List<Weight>.filled_by(4, _ => 1 + rng.below(8))
   size_limits = List.filled_by(4, _ => 1 << rng.below(10))
   quantum = 1 << rng.below(9)
-  var link = Scheduler.new(weights, rng.between(16, 40), quantum)
+  var link =
+    Scheduler.new(weights, rng.between(16, 40), quantum, age_limits: draw_age_limits(edit rng))
 
-  for _ in 0..600 {
+  for now in 0..600 {
+    link.set_time(now)
+    if link.stats(0).waiting.messages == 0 { least_leads.clear() }
     for queue in 0..4 {
       if link.stats(queue).waiting.messages < (if queue == 0 { 2 } else { 1 }) and rng.chance(0.9) {
         _ = link.enqueue(queue, buffer[..1 + rng.below(size_limits[queue])])
