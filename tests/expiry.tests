@@ -1,6 +1,8 @@
 // What an age limit does to a queue's messages, counts and turns. These see only what a user would.
 
-import tether { BufferTooSmall, Dated, Scheduler, Sent, Stats, Tally, TimeWentBack }
+import sim
+import tasks
+import tether { BufferTooSmall, Dated, Scheduler, Sent, Stats, Tally, TimeWentBack, Weight }
 import /helpers { sample }
 
 fn offer(edit link: Scheduler, queue: Int, sizes: [Int]) {
@@ -142,6 +144,21 @@ test "a message that's alone expires, and takes its turn with it" {
   offer(edit link, 0, [5])
   offer(edit link, 1, [2])
   expect receive(edit link, 2) == [(1, 2, none), (0, 5, 0)]
+}
+
+fn is_stopped(create: concurrent fn() -> Size) -> Bool {
+  _ = tasks.isolated(() => create()) catch _ { return true }
+  false
+}
+
+test "a limit under 1, or one for a queue that doesn't exist, panics as a bad weight does" {
+  sim.allow_panics(3)
+  number = each(-1, 0, 1)
+  expect is_stopped(() => Scheduler.new([number], 8).queue_count()) == (number < 1)
+  expect is_stopped(() => Scheduler.new([1], 8, age_limits: [number]).queue_count()) == (number < 1)
+  weights = List<Weight>.filled(number + 1, 1)
+  expect is_stopped(() => Scheduler.new(weights, 8, age_limits: [none, 5]).queue_count())
+    == (weights.size < 2)
 }
 
 test "a program that names every field of a Sent or a Stats still builds" {
