@@ -6,17 +6,17 @@ import random
 import tether { Scheduler, Weight }
 
 pub const message_count = 50_000_000
-const spell_length = 1_000_000
+pub const spell_length = 1_000_000
 pub const queue_count = 48
 pub const block_count = 4 * 1024 * 1024 / tether.block_size
-const largest = 32 * 1024
+pub const largest = 32 * 1024
 
 // These are drawn beforehand and used in rotation, so that drawing them isn't timed.
 pub const offer_count = 1 << 16
 
 pub data Offer { queue: u16, size: u16 }
 
-data Broken { problem: Text }
+pub data Broken { problem: Text }
 
 fn draw_offer(edit rng: random.Rng) -> Offer {
   (queue, size) = match rng.below(100) {

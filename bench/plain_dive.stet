@@ -1,13 +1,14 @@
 // Plays dive.stet's offers through a plain scheduler that shares no code with the real one, and
-// prints the answers that the real one should give.
+// prints the answers that the real one should give, first without age limits and then with them.
 //
 // The model in model.tests keeps every byte and recounts the store for each message, so it's far
 // too slow for 50 million of them.
 
+import ./dated_dive { age_limit_of, tick_length }
 import ./dive { block_count, message_count, offer_count, queue_count }
 
 // Of a message's contents, the dive reads only the number that it begins with.
-data Message { queue: Int, number: Int, size: Int }
+data Message { queue: Int, number: Int, size: Int, accepted_at: Int }
 
 data Queue { messages: Deque<Message> = Deque(), length: Int = 0, credit: Int = 0 }
 
@@ -18,6 +19,8 @@ data Link {
   line: Deque<Int> = Deque(),
   is_paid: Bool = false,
   dropped: Int = 0,
+  expired: Int = 0,
+  now: Int = 0,
 }
 
 // Overfills the store, and then drops until it all fits.
@@ -59,6 +62,18 @@ fn Link.dequeue(edit self) -> Message? {
   }
 }
 
+fn Link.set_time(edit self, now: Int) {
+  @now = now
+  for queue in 0..queue_count {
+    limit = age_limit_of(queue) else continue
+    while @queues[queue].messages.first() is some(oldest) and now - oldest.accepted_at > limit {
+      @release(@queues[queue].messages.pop_front() else panic("it has an oldest message"))
+      @dropped += 1
+      @expired += 1
+    }
+  }
+}
+
 // Accounts for a message that has just left its queue.
 fn Link.release(edit self, message: Message) {
   edit owner = @queues[message.queue]
@@ -71,13 +86,14 @@ fn Link.release(edit self, message: Message) {
   @line.retain(other => other != message.queue)
 }
 
-fn main() {
+fn run(is_dated: Bool) {
   offers = dive.draw_offers()
   var link = Link { queues: List.filled(queue_count, Queue {}) }
   var digest: u64 = 0, allowance = 0, sent = 0
   for number in 0..message_count {
+    if is_dated and number % tick_length == 0 { link.set_time(number) }
     offer = offers[number % offer_count]
-    link.enqueue(Message { queue: offer.queue, number, size: offer.size })
+    link.enqueue(Message { queue: offer.queue, number, size: offer.size, accepted_at: link.now })
     allowance += dive.pace_at(number) * Int(offer.size)
     while allowance > 0 {
       message = link.dequeue() else {
@@ -87,10 +103,19 @@ fn main() {
 
       allowance -= 2 * message.size
       digest = digest *% 31 +% u64(message.number + message.queue + message.size)
+      if is_dated and age_limit_of(message.queue) is not none {
+        digest = digest *% 31 +% u64(link.now - message.accepted_at)
+      }
+
       sent += 1
     }
   }
 
   waiting = link.queues.sum(queue => queue.messages.size)
   Console.print("{sent} sent, {waiting} waiting, {link.dropped} dropped, digest {digest}")
+  if is_dated { Console.print("{link.expired} expired") }
+}
+
+fn main() {
+  for is_dated in [false, true] { run(is_dated) }
 }
