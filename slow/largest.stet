@@ -1,7 +1,8 @@
 // Tries the largest store that's allowed: first with one message that fills it, and then with a
-// message in every block. It needs about 10 GB of memory, so it's run by hand.
+// message in every block. Then it lets each of those expire. It needs about 10 GB of memory, so
+// it's run by hand.
 
-import tether { Scheduler, Sent }
+import tether { Dated, Scheduler, Sent, Tally }
 
 const block_count = (1 << 26) - 1
 const store_size = block_count * tether.block_size
@@ -10,7 +11,7 @@ fn check(holds: Bool, what: Str) {
   if not holds { panic("it's false that {what}") }
 }
 
-fn main() {
+fn fill_and_send() {
   var link = Scheduler.new([1, 1 << 30], block_count, quantum: 1)
   var buffer = List.filled_by(store_size, at => u8(at % 251))
 
@@ -29,5 +30,29 @@ fn main() {
   while link.dequeue(edit buffer) is not none {}
   check(link.stats(1).sent.messages == block_count - (1 << 14), "the rest are sent")
   check(link.free_blocks() == block_count, "every block is free again")
+}
+
+fn fill_and_expire() {
+  var link = Scheduler.new([1, 1], block_count, age_limits: [1, Int.max_value()])
+  var buffer = List.filled(store_size - tether.block_size, u8(0))
+
+  check(link.enqueue(0, buffer) == :queued and link.enqueue(1, "x") == :queued, "the store fills")
+  link.set_time(2)
+  check(link.expired(0) == Tally { messages: 1, bytes: buffer.size }, "the huge message expires")
+
+  for _ in 1..block_count {
+    check(link.enqueue(0, "x") == :queued, "its blocks are free")
+  }
+
+  link.set_time(Int.max_value())
+  check(link.expired(0).messages == block_count, "each tiny message expires")
+  survivor = Dated { queue: 1, size: 1, age: Int.max_value() }
+  check(link.dequeue_dated(edit buffer) == survivor, "the one that's at its limit is sent")
+  check(link.free_blocks() == block_count, "every block is free again")
+}
+
+fn main() {
+  fill_and_send()
+  fill_and_expire()
   Console.print("ok")
 }

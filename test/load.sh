@@ -5,6 +5,10 @@ set -e
 stet build bench/main.stet -o tmp/bench
 timeout 120 tmp/bench
 
+# So would one that searched its idle queues, or the messages that stay, to set the time.
+stet build bench/clock.stet -o tmp/clock
+timeout 120 tmp/clock
+
 # The long dive has to give the recorded answers, both on a plain model and on the real scheduler,
 # without age limits and with them.
 recorded="49427764 sent, 2579 waiting, 569657 dropped, digest 7424143455716645138
