@@ -1,7 +1,8 @@
 // Simulates a ten-minute dive in which the instruments produce far more than the tether can carry.
+// It runs twice: with no age limits, and then with them.
 
 import random
-import tether { Scheduler, Weight }
+import tether { AgeLimit, Scheduler, Weight }
 
 // Each instrument makes a message of smallest..=largest bytes every period_ms.
 table Instrument | weight: Weight | period_ms: Int | smallest: Int | largest: Int {
@@ -10,6 +11,12 @@ table Instrument | weight: Weight | period_ms: Int | smallest: Int | largest: In
   hydrophone     | 1              | 50             | 800           | 800
   compass        | 1              | 100            | 24            | 24
   thermometer    | 1              | 1_000          | 12            | 12
+}
+
+table age_limit_ms(instrument: Instrument) -> AgeLimit? {
+  :sonar                             => 3_000
+  :camera or :hydrophone or :compass => 2_000
+  :thermometer                       => none
 }
 
 const dive_ms = 600_000
@@ -40,6 +47,7 @@ fn dive(edit link: Scheduler) -> List<Arrivals> {
   // The bytes that have been handed to the link and aren't yet across.
   var in_flight = 0
   for now_ms in 0..dive_ms {
+    link.set_time(now_ms)
     take_readings(edit link, now_ms, edit rng, edit buffer)
 
     // A message is only taken when the link is about to be free, so that later ones can compete.
@@ -62,16 +70,21 @@ fn print_row(name: Str, cells: [Text]) {
   Console.print(name.pad_end(12) + cells.map(cell => cell.pad_start(10)).join(""))
 }
 
-fn main() {
+// A dive with age limits gets a column for what expired.
+fn report_dive(age_limits: [AgeLimit?]) {
   weights = Instrument.all.map(instrument => instrument.weight)
-  var link = Scheduler.new(weights, store_size / tether.block_size)
+  var link = Scheduler.new(weights, store_size / tether.block_size, age_limits: age_limits)
   logs = dive(edit link)
 
   total_bytes = logs.sum(log => log.bytes)
-  print_row("", ["weight", "accepted", "sent", "waiting", "dropped", "of link", "max delay"])
+  var titles: List<Text> = [
+    "weight", "accepted", "sent", "waiting", "dropped", "of link", "max delay",
+  ]
+  if not age_limits.is_empty() { titles.push("expired") }
+  print_row("", titles)
   for queue, instrument in Instrument.all {
     stats = link.stats(queue)
-    print_row(instrument.name, [
+    var cells: List<Text> = [
       "{instrument.weight}",
       stats.accepted.messages.with_commas(),
       stats.sent.messages.with_commas(),
@@ -79,6 +92,14 @@ fn main() {
       stats.dropped.messages.with_commas(),
       "{(100.0 * F64(logs[queue].bytes) / F64(total_bytes)).to_fixed(2)}%",
       "{(F64(logs[queue].longest_delay_ms) / 1000.0).to_fixed(1)} s",
-    ])
+    ]
+    if not age_limits.is_empty() { cells.push(link.expired(queue).messages.with_commas()) }
+    print_row(instrument.name, cells)
   }
+}
+
+fn main() {
+  report_dive([])
+  Console.print("\nThe same dive, with age limits:")
+  report_dive(Instrument.all.map(instrument => age_limit_ms(instrument)))
 }
