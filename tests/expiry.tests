@@ -146,6 +146,21 @@ test "a message that's alone expires, and takes its turn with it" {
   expect receive(edit link, 2) == [(1, 2, none), (0, 5, 0)]
 }
 
+// This is the README's example. While the ping earns its credit, the other queue sends three
+// quarters as many bytes, which take 750 ms at 32 KB/s.
+test "a rare ping never goes if its limit is shorter than it takes to earn its credit" {
+  (limit_ms, pings_sent) = each((700, 0), (800, 3))
+  var link = Scheduler.new([4, 3], 1000, age_limits: [limit_ms]), buffer = [u8(0); 32_000]
+  for now_ms in 0..15_000 by 25 {
+    link.set_time(now_ms)
+    if now_ms % 5000 == 0 { _ = link.enqueue(0, buffer) }
+    while link.stats(1).waiting.messages < 2 { _ = link.enqueue(1, buffer[..800]) }
+    _ = link.dequeue(edit buffer)
+  }
+
+  expect link.stats(0).sent.messages == pings_sent and link.expired(0).messages == 3 - pings_sent
+}
+
 fn is_stopped(create: concurrent fn() -> Size) -> Bool {
   _ = tasks.isolated(() => create()) catch _ { return true }
   false
