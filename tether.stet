@@ -320,7 +320,9 @@ pub fn Scheduler.enqueue(edit self, queue: Int, message: [u8]) -> Arrival fails 
   spec lined_up = self
   fits = @store.has_room_for(message.size) or @make_room(queue, message.size)
   spec cleared = self
+  prove every number in 0..@queue_count() { @sent(number) == lined_up.sent(number) }
   if fits { @append(u32(queue), message) } else { @dropped[queue].add(message.size) }
+  prove every number in 0..@queue_count() { @sent(number) == (old self).sent(number) }
   proof drops_carry_over(old self, lined_up, cleared, self, queue, message, fits)
   proof losers_were_over_share(old self, self, queue, message, fits)
   proof arrival_keeps_step(old self, lined_up, cleared, self, queue)
@@ -448,6 +450,16 @@ pub fn Scheduler.dequeue_dated(edit self, edit buffer: [u8]) -> Dated? fails Buf
 
   claim @now == old @now and @expiries == old @expiries and @largest_sizes == old @largest_sizes
 
+  claim every queue in 0..@queue_count() {
+    if (old self).waiting(queue).is_empty() { identical(@queues[queue], (old @queues)[queue]) }
+  }
+
+  claim if fails problem {
+    problem.needed > buffer.size and any queue in 0..@queue_count() {
+      @waiting(queue).first() is some(oldest) and oldest.size == problem.needed
+    }
+  }
+
   // The age is that message's own, and is never over the limit.
   claim if succeeds and result is some(sent) {
     if @age_limit(sent.queue) is some(limit) {
@@ -480,7 +492,7 @@ pub fn Scheduler.set_time(edit self, now: Int) fails TimeWentBack {
   claim every queue in 0..@queue_count() { @has_only_expired(old self, queue, now) }
 
   // A queue that still has messages keeps its place, its credit and any turn.
-  claim @keeps_places_of(old self) and @largest_sizes == old @largest_sizes
+  claim @keeps_places_of(old self) and @lone == old @lone and @largest_sizes == old @largest_sizes
 
   if now < @now { fail TimeWentBack { from: @now, to: now } }
   if now > @now and not @age_limits.is_empty() {
@@ -702,6 +714,7 @@ fn Scheduler.expire_line(edit self, now: Int) {
   claim before Scheduler.expire(_, queue, _) { (old self).turns.is_busy(queue) }
   claim if succeeds { Scheduler.expire.calls.size == old @turns.busy_count }
 
+  proof turns.about_places(@turns, @queues)
   spec before = self
   var queue = @turns.last
   for _place in reverse 0..@turns.busy_count {
@@ -715,10 +728,18 @@ fn Scheduler.expire_line(edit self, now: Int) {
 
     invariant Scheduler.expire.calls.size == before.turns.busy_count - _place
 
+    proof turns.about_places(@turns, @queues)
+    spec unexpired = self
     ahead = @queues[queue].seat.previous
     @expire(queue, now)
+    prove every other in 0..@queue_count() {
+      if unexpired.is_fresh(other, now) { @is_fresh(other, now) }
+    }
+
     queue = ahead
   }
+
+  proof turns.about_places(@turns, @queues)
 }
 
 // A queue's messages are in order of age, so this stops at the first that stays.

@@ -185,6 +185,23 @@ pub proof fn about_line(turns: Turns, queues: [Queue]) {
   }
 }
 
+// Each busy queue has a place of its own, and is linked to the one that's just ahead.
+pub proof fn about_places(turns: Turns, queues: [Queue]) {
+  require turns.is_sound(queues)
+  claim turns.busy_count == 0
+    or (turns.is_busy(turns.last) and turns.place(turns.last) == turns.busy_count - 1)
+  claim every queue in 0..queues.size {
+    if turns.is_busy(queue) {
+      (place, ahead) = (turns.place(queue), queues[queue].seat.previous)
+      0 <= place < turns.busy_count
+        and (place == 0 or (turns.is_busy(ahead) and turns.place(ahead) == place - 1))
+        and every other in 0..queues.size {
+          if turns.is_busy(other) and turns.place(other) == place { other == queue }
+        }
+    }
+  }
+}
+
 pub proof fn only_seats_matter(turns: Turns, was: [Queue], queues: [Queue]) {
   require turns.is_sound(was), queues.size == was.size
   require every queue in 0..queues.size { queues[queue].seat == was[queue].seat }
