@@ -95,6 +95,8 @@ pub fn Store.with_pages(
   claim result.is_new(block_count, chain_count) and result.is_dated() == is_dated
 
   page_count = (block_count + extra_blocks(block_count, chain_count, shift)) >> shift
+
+  // Rounding down to whole pages loses less than a page of the extra blocks.
   proof pages.rounding_to_pages(block_count + extra_blocks(block_count, chain_count, shift), shift)
   store = Store {
     bytes: List.filled((page_count << shift) * block_size, u8(0)),
@@ -240,8 +242,6 @@ pub inline fn Store.oldest_time(self, chain: Chain, owner: Borrower = first_owne
   claim @times(owner).first() == result
 
   proof about_chain(self, owner)
-  proof about_ends(self, owner, chain)
-  proof about_message(self, owner, 0)
   @dates[chain.head]
 }
 

@@ -676,7 +676,6 @@ fn Scheduler.drop_newest(edit self, queue: u32) {
   claim @waiting(queue) == waiting[..waiting.size - 1] and @has_only_dropped(old self, queue)
   claim every other in 0..@queue_count() { other == queue or @is_unchanged(old self, other) }
 
-  proof about_scheduler(self)
   spec undropped = @queues
   edit victim = @queues[queue]
   @dropped[queue].add(@store.discard_newest(edit victim.chain, proof_only(queue)))

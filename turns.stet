@@ -101,7 +101,6 @@ pub fn Turns.leave(edit self, edit queues: [Queue], queue: u32) {
   }
 
   if queue == @first { return @retire_first(edit queues) }
-  proof { unfold @is_sound(queues) }
   seat = queues[queue].seat
   if queue == @last { @last = seat.previous } else { link(edit queues, seat.previous, seat.next) }
   @busy_count -= 1

@@ -353,7 +353,6 @@ pub proof fn page_around(pages: Pages, borrower: Int, at: Int) {
 
   unfold pages.is_sound()
   list_has_page(pages, loan.blocks, loan.start, at)
-  prove if from > loan.start { pages.leads_to(loan.blocks[from - 1], loan.blocks[from]) }
   if from > loan.start { same_page(loan.blocks[from - 1], 1, pages.shift) }
 }
 
@@ -436,7 +435,6 @@ proof fn lending_is_sound(before: Pages, after: Pages, borrower: Int, first: Int
   prove share_nothing(after.loans)
   prove are_apart(after.loans, after.returned)
   prove after.is_linked(after.returned, 0)
-  prove after.lists_returned()
   prove after.is_linked(after.loans[borrower].blocks, loan.start)
   prove after.is_linked_back(after.loans[borrower])
   prove every other in 0..after.loans.size {

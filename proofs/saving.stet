@@ -49,7 +49,6 @@ proof fn extra_blocks_are_enough(store: Store, owner: Int, needed: Int) {
 
   (loans, held, asked) = (store.pages.loans, store.held, store.capacity / 64)
   slack = 2 * (store.pages.page_size() - 1)
-  prove every other in held { other.used() >= 0 }
 
   slack_adds_up(loans.without(owner), held.without(owner), slack)
   used_by_others = held.without(owner).sum(each => each.used())

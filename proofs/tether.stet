@@ -244,6 +244,8 @@ proof fn lead_is_bounded(link: Scheduler, a: Int, b: Int) {
     (link.turns.carried(a, link.queues[a].seat), link.turns.carried(b, link.queues[b].seat))
   prove carried_a * turn_b <= link.largest(a) * turn_b
     and carried_b * turn_a <= link.largest(b) * turn_a
+
+  // The laps cancel against the stagger, which leaves just the credit that each has carried.
   if link.turns.is_ahead(a, b) {} else { prove lead == carried_b * turn_a - carried_a * turn_b }
 }
 
