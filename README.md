@@ -1,5 +1,5 @@
 # tether
-Shares one thin link among a submersible's instruments, by deficit round-robin. Each instrument gets a weighted queue, and all messages live in one store of 64-byte blocks that's fixed at creation. When the store is full, the queue that takes up the most blocks loses its newest messages.
+Shares one thin link among a submersible's instruments, by deficit round-robin. Each instrument gets a weighted queue, and all messages live in one store of 64-byte blocks that's fixed at creation. When the store is full, the queue that takes up the most blocks loses its newest messages. A queue may also have an age limit, past which its messages expire.
 
 Add it to a Stet project with `stet add PATH/TO/THIS/FOLDER sub/tether`.
 
@@ -35,21 +35,60 @@ queue 0 sends 40000 bytes
 
 | Call | What it does |
 |-|-|
-| `Scheduler.new(weights, block_count, quantum = 256, size_limit = none)` | Makes a queue for each weight, numbered from 0. A busy queue earns `weight * quantum` bytes of credit a turn. `size_limit` is the most bytes that a message may have, in any queue. |
+| `Scheduler.new(weights, block_count, quantum = 256, size_limit = none, age_limits = [])` | Makes a queue for each weight, numbered from 0. A busy queue earns `weight * quantum` bytes of credit a turn. `size_limit` is the most bytes that a message may have, in any queue. `age_limits` has a limit or `none` for each queue, in the order of the weights. A queue past its end has none. |
 | `enqueue(queue, bytes)` | Copies a message in, and returns `:queued` or `:dropped`. A queued one may still be dropped later. It fails with `Refused`, giving the first reason that applies, for an unknown queue, an empty message, one that's larger than the whole store, one that's larger than `size_limit`, or one that its queue can no longer count. |
 | `dequeue(edit buffer)` | Moves the next message into the buffer and returns its queue and size, or none if nothing is waiting. If it doesn't fit, the call fails with `BufferTooSmall { needed }`, and the message keeps its turn. |
+| `dequeue_dated(edit buffer)` | The same, and also returns the message's `age`, which is none if its queue has no age limit. |
+| `set_time(now)` | Sets the time, in any unit, and expires every waiting message that's now over its queue's limit. The time starts at 0. An earlier one fails with `TimeWentBack { from, to }`, and changes nothing. |
 | `stats(queue)` | The messages and bytes that are `accepted`, `sent`, `waiting` and `dropped`. |
+| `expired(queue)` | The messages and bytes, among the `dropped`, that were lost to age. |
 | `free_blocks()`, `queue_count()` | The room that's left, and the number of queues. |
 
-- **Limits.** A weight or a quantum is from 1 to 2^30, and a store is under 4 GiB. A `size_limit` is 1 or more, and may exceed the store. A queue accepts under 2^63 bytes in all, including those that it drops. That's 290 years at 1 GB/s, but a loop that keeps offering a dropped 1 MiB message could get there in a day or two. A scheduler has no lock of its own.
-- **Memory.** The store lends its blocks to queues in pages of up to 64. It sets aside up to an eighth more blocks than you ask for, so that partly used pages never cost a message its room. Bookkeeping takes 2 bytes a block, 8 a page and 104 a queue.
+- **Limits.** A weight or a quantum is from 1 to 2^30, and a store is under 4 GiB. A `size_limit` is 1 or more, and may exceed the store. An age limit is 1 or more, and both it and the time may be up to 2^63 - 1. A queue accepts under 2^63 bytes in all, including those that it drops. That's 290 years at 1 GB/s, but a loop that keeps offering a dropped 1 MiB message could get there in a day or two. A scheduler has no lock of its own.
+- **Memory.** The store lends its blocks to queues in pages of up to 64. It sets aside up to an eighth more blocks than you ask for, so that partly used pages never cost a message its room. Bookkeeping takes 2 bytes a block, 8 a page and 104 a queue. If any queue has an age limit, add 8 bytes a block and up to 32 a queue.
 - **Size the store for your largest message.** Under overload the longest queues are cut to about the same length, and a message that's longer than that is dropped as it arrives. What a queue can count on is an equal share of the store, `block_count` divided by the number of queues, so make that enough for a few of the largest. Weights divide the link, and not the store.
 - **Batch tiny readings that may flood.** A queue's length is the blocks that its messages need, and each message is rounded up to whole blocks. So a 2-byte reading uses as much of its queue's share of the store as a 64-byte one. Credit and `stats` count the messages' own bytes.
-- **Set `size_limit` to your buffer's size.** An oversized message is then refused, and `dequeue` never fails. With no limit, or a smaller buffer, a message that doesn't fit is accepted. Once it has the turn, every `dequeue` fails and no queue sends, until you pass a larger buffer or that message is dropped.
+- **Set `size_limit` to your buffer's size.** An oversized message is then refused, and `dequeue` never fails. With no limit, or a smaller buffer, a message that doesn't fit is accepted. Once it has the turn, every `dequeue` fails and no queue sends, until you pass a larger buffer or that message is dropped or expires.
 - **Messages go whole,** so a small one can wait behind a ping that's already on the link. If that's too long, split your pings.
 
+## Age limits
+A message's age is the time now, less the time when it was accepted. One that's exactly at its limit stays, and nothing expires except in `set_time`.
+
+```stet
+import sub/tether { Scheduler }
+
+const camera = 0
+
+fn main() {
+  var buffer = List.filled(1024, u8(0))
+
+  // The time is in milliseconds. A frame is worth sending for 2 seconds, and queue 1 has no limit.
+  var link = Scheduler.new([2, 1], 1024, size_limit: buffer.size, age_limits: [2_000, none])
+  for now in [60_000, 61_000, 62_500] {
+    link.set_time(now)
+    _ = link.enqueue(camera, "a frame")
+  }
+
+  while link.dequeue_dated(edit buffer) is some(sent) {
+    if sent.age is some(age) { Console.print("a frame that's {age} ms old") }
+  }
+
+  Console.print("{link.expired(camera).messages} expired")
+}
+```
+```text
+a frame that's 1500 ms old
+a frame that's 0 ms old
+1 expired
+```
+
+- **Set the time before the first message.** Otherwise that message is dated 0, and your clock's first real reading may expire it at once. Then keep setting it, even while the link is down. Ages are only as fine as those calls.
+- **Give a large message time to earn its credit.** A queue that has been idle starts with none. While it earns enough, the other busy queues send about the message's size, times their total weight, divided by its own. So a 32 KB ping of weight 4, beside busy queues whose weights add up to 3, waits while they send 24 KB. That's 750 ms at 32 KB/s. With a limit of 700 ms, a rare ping never goes: each one expires, and its queue goes idle and loses what it had earned.
+- **To choose a limit,** work out that wait for the queue's largest message at the link's slowest rate. Add the time for a turn's credit and a largest message from each other queue, and leave a margin. If readings are stale sooner than that, raise the queue's weight or split its messages.
+- **Compare `expired` with `dropped`.** What expired was lost to the limit, and the rest to a full store. A full store drops the newest messages, whatever their ages.
+
 ## The demo
-demo/main.stet simulates a ten-minute dive, with nearly 100 KB/s of readings and a 32 KB/s tether. The three busy instruments split the link 4:2:1, and the two small ones lose nothing.
+demo/main.stet simulates a ten-minute dive, with nearly 100 KB/s of readings and a 32 KB/s tether. The three busy instruments split the link 4:2:1, and the two small ones lose nothing. It then runs again, with limits of 3 seconds for the sonar, 2 for the camera, hydrophone and compass, and none for the thermometer. A delay includes the time on the link, so it can be over the limit: the largest ping takes a second to cross.
 
 ```text
 $ stet build demo/main.stet -o tmp/demo && tmp/demo
@@ -59,10 +98,28 @@ camera               2     2,400       781        24     1,595    28.34%    23.2
 hydrophone           1    12,000     3,401       216     8,383    14.16%    39.8 s
 compass              1     6,000     5,995         5         0     0.75%     1.3 s
 thermometer          1       600       600         0         0     0.04%     1.3 s
+
+The same dive, with age limits:
+                weight  accepted      sent   waiting   dropped   of link max delay   expired
+sonar                4     1,200       485         6       709    56.68%     4.0 s       709
+camera               2     2,400       746         8     1,646    28.35%     2.4 s     1,646
+hydrophone           1    12,000     3,403        38     8,559    14.18%     2.0 s     8,559
+compass              1     6,000     6,000         0         0     0.75%     1.3 s         0
+thermometer          1       600       600         0         0     0.04%     1.1 s         0
 ```
 
 ## Speed
 bench/dive.stet offers 50 million readings, packets and pings to 48 queues that share 4 MiB, over a link that by turns keeps up and carries half. That takes 1.4 s, or 28 ns a message, and the whole program peaks at 4.8 MB. The times here are from one core of a Xeon at 3 GHz, and include copying in and out.
+
+bench/dated_dive.stet is that dive with age limits on 36 of the queues, and 3.1 million of its messages expire. These are medians of ten runs on a busier machine, so compare them only with each other.
+
+| The long dive | Time | Peak memory |
+|-|-|-|
+| With no limits | 2.2 s, or 43 ns a message | 4.8 MB |
+| With limits, setting the time once in 100 offers | 2.7 s, or 54 ns | 5.3 MB |
+| With limits, setting the time before every offer | 10.9 s, or 217 ns | 5.3 MB |
+
+If any queue has a limit, a `set_time` that moves the time on visits each busy queue, at 5 to 10 ns each. So call it once for each tick of your clock. Idle queues and the messages that stay add nothing, and a reading takes about 35 ns to expire. bench/clock.stet times those.
 
 `stet build bench/main.stet -o tmp/bench && tmp/bench` offers 5 million messages to 48 queues, under each of these loads.
 
@@ -79,28 +136,31 @@ Large messages are fastest when the store has about 1,000 blocks or more for eac
 If messages are much larger than a turn's credit, a `dequeue` may walk past every busy queue. That matters only with very many: beside 10,000 busy queues of 4 to 32 KiB messages, a quantum of 1 byte is 20 times as slow as the default.
 
 ## What's proved, and what's tested
-These are proved of the tuned code, for any weights, any size of store and any sequence of calls. The main claims are in tether.stet, terms.stet and proved.stet, those about the line are in turns.stet, and none is left to tests.
+These are proved of the tuned code, for any weights, any size of store and any sequence of calls. The main claims are in tether.stet, terms.stet and proved.stet, those about the line are in turns.stet, and none is left to tests. What's said of `dequeue` goes for `dequeue_dated` too.
 
 - **Messages arrive intact, once and in order.** A queued message goes to the back of its queue. `dequeue` copies out exactly the bytes of a queue's oldest message, removes that message alone, and leaves the rest of the buffer as it was. It returns none only if nothing is waiting.
 - **No message goes missing.** `accepted` counts what `enqueue` took, and `sent` only what `dequeue` returned. `waiting` is what's in the store. Any other message that leaves a queue is counted as `dropped`, and nothing else is. That's so in messages and in bytes.
-- **Only a full store drops, and only from the longest queue,** which is the one that takes up the most blocks. If the arrival fits, nothing is dropped. Otherwise a queue can lose only its newest messages, whole, and with its last loss put back it would be the longest. The arrival is dropped only if there's still no room and its own queue would be the longest. Dropping stops as soon as there's room. A drop is never undone, so other queues can lose messages to an arrival that's then dropped too.
-- **Each queue can count on an equal share of the store.** A queue loses a message only if, counting that message and those ahead of it, it needs more blocks than `block_count` divided by the number of queues. That goes for an arrival too, whatever the other queues hold.
+- **Apart from expiry, only a full store drops, and only from the longest queue,** which is the one that takes up the most blocks. If the arrival fits, nothing is dropped. Otherwise a queue can lose only its newest messages, whole, and with its last loss put back it would be the longest. The arrival is dropped only if there's still no room and its own queue would be the longest. Dropping stops as soon as there's room. A drop is never undone, so other queues can lose messages to an arrival that's then dropped too.
+- **Each queue can count on an equal share of the store.** Apart from expiry, a queue loses a message only if, counting that message and those ahead of it, it needs more blocks than `block_count` divided by the number of queues. That goes for an arrival too, whatever the other queues hold.
+- **Nothing stale is waiting or sent.** No waiting message is ever over its queue's age limit, by the time that was last set. `dequeue_dated` gives exactly the time since that message was accepted, or none if its queue has no limit.
+- **Only stale messages expire.** `set_time` removes only messages that are over their own queue's limit, whole, and counts each once as dropped and as expired. The rest keep their bytes, order and times. No other call changes the time or `expired`.
+- **Expiry costs no credit and earns none.** A queue that still has messages keeps its place, its credit and any turn. One that's emptied leaves the line.
 - **Each block is either free or in exactly one message.** No two waiting messages share a block, and `free_blocks()` is `block_count` less the blocks that they need. The extra blocks are always enough, and are at most an eighth more.
-- **Shares go by weight.** Over any stretch in which two queues stay busy, their bytes per unit of weight differ by at most the quantum, plus each one's largest message so far, even a dropped one, divided by its weight. A queue that has been idle joins the back of the line, with no credit.
-- **Idle queues get no turns.** `dequeue` changes no idle queue. To choose what to send, it passes the turn only among the busy ones, and at most twice around them. That it doesn't even read an idle queue is only tested.
-- **A call that fails loses nothing.** `enqueue` refuses exactly the five cases above, gives the first reason that's true, and then changes nothing. `dequeue` fails only if a queue's oldest message is larger than the buffer, and then reports that size, and leaves the buffer and every message and count as they were.
+- **Shares go by weight.** Over any stretch in which two queues stay busy, their bytes per unit of weight differ by at most the quantum, plus each one's largest message so far, even a dropped or expired one, divided by its weight. A queue that has been idle joins the back of the line, with no credit.
+- **Idle queues get no turns.** `dequeue` changes no idle queue. To choose what to send, it passes the turn only among the busy ones, and at most twice around them. `set_time` looks for stale messages only in the busy ones. That neither even reads an idle queue is only tested.
+- **A call that fails loses nothing.** `enqueue` refuses exactly the five cases above, gives the first reason that's true, and then changes nothing. `dequeue` fails only if a queue's oldest message is larger than the buffer, and then reports that size, and leaves the buffer and every message and count as they were. `set_time` refuses exactly the earlier times, and then changes nothing.
 - **An oversized message can't stop the link.** With a buffer at least as large as `size_limit`, `dequeue` never fails.
-- **It can't stop in mid-dive.** `enqueue` and `dequeue` always end, and no index is out of range and no number overflows in any call.
-- **Nothing is allocated after setup,** and `enqueue` and `dequeue` free nothing. The compiler checks that in this package's own builds, and not again in yours.
+- **It can't stop in mid-dive.** `enqueue`, `dequeue` and `set_time` always end, and no index is out of range and no number overflows in any call.
+- **Nothing is allocated after setup,** and `enqueue`, `dequeue` and `set_time` free nothing. The compiler checks that in this package's own builds, and not again in yours.
 
-Two mistakes by a caller are checked at run time, by a panic: a number that's outside the limits of `Scheduler.new`, and an unknown queue that's passed to `stats`.
+Three mistakes by a caller are checked at run time, by a panic: a number that's outside the limits of `Scheduler.new`, more `age_limits` than queues, and an unknown queue that's passed to `stats` or `expired`.
 
 No proof covers `Scheduler.new` running out of memory, or how long a call takes.
 
 Only tested:
-- That queues which keep going idle can't gain more than that bound on one that stays busy, and so can't starve it.
-- The exact order in which queues send, which of two equally long queues loses a message, that a `dequeue` fails only for the message whose turn it is, and that the message then keeps its turn. Generated runs compare these with a plain model, with up to 300 queues, and on the stores that `Scheduler.new` makes with every size of page.
-- That a million idle queues don't stall it, and that the long dive gives the same answers as a plain model, bench/plain_dive.stet. Those are in test/load.sh.
+- That queues which keep going idle can't gain more than that bound on one that stays busy, and so can't starve it. Nothing promises a share to a queue that expiry keeps emptying.
+- The exact order in which queues send, which of two equally long queues loses a message, that a `dequeue` fails only for the message whose turn it is, and that the message then keeps its turn. Generated runs compare these with a plain model, with up to 300 queues, and on the stores that `Scheduler.new` makes with every size of page. Runs with age limits have up to 64 queues.
+- That a million idle queues don't stall it, that `set_time` doesn't search the messages that stay, and that the long dive, with limits and without, gives the same answers as a plain model, bench/plain_dive.stet. Those are in test/load.sh.
 - The largest store on a real machine, and a queue that really accepts all the bytes that it can count. Those are in slow/, and are run by hand.
 
 The proofs keep their own record of the messages, the pages and the line, in `ProofOnly` fields and arguments that are never worked out. Their lemmas are in proofs/. `stet doc store.stet --code` prints a file without its proofs.
