@@ -1,7 +1,7 @@
 # Notes
 
 ## Open questions about the spec
-None.
+- Should a scheduler that was made with no age limits be able to get one later? For now it can, since the ticket makes no exception. Ages count from acceptance and nothing is allocated after setup, so every scheduler now reserves 8 bytes a block and 32 a queue, which only those with limits used to. If that's too much for a vehicle, `Scheduler.new` could take a flag to go without, and `set_age_limit` would then refuse.
 
 ## Rules that must always hold
 1. No message goes missing: each one that's accepted is sent, still waiting, or counted as dropped.
@@ -11,11 +11,11 @@ None.
 5. Apart from expiry, messages are dropped only when the store is full, only whole, and only from the queue that takes up the most blocks.
 6. Nothing is allocated after setup.
 7. Idle queues are never visited to choose what to send, or to set the time. Setting the time doesn't search through the messages that stay.
-8. `enqueue`, `dequeue`, `dequeue_dated` and `set_time` never panic, whatever they're given.
+8. `enqueue`, `dequeue`, `dequeue_dated`, `set_time` and `set_age_limit` never panic, whatever they're given.
 9. Apart from expiry, a queue never loses a message while it takes up no more than an equal share of the store: the store's blocks divided by the number of queues, with its own arrival counted. That's so whatever the other instruments send.
 10. With a buffer at least as large as the limit on a message's size, `dequeue` never fails.
-11. No message is ever waiting, or handed over, with an age over its queue's limit.
-12. A message expires only as the time is set, only whole, and only when it's over its own queue's limit. It's then counted once, as dropped and as expired.
+11. No message is ever waiting, or handed over, with an age over its queue's limit. A new limit holds at once, for the waiting messages too.
+12. A message expires only as the time is set or its own queue's limit is changed, only whole, and only when it's over its own queue's limit. It's then counted once, as dropped and as expired.
 
 ## Other rules
 - The spec's "queue holding the most bytes" is the one that takes up the most of the store. So a queue's length is the blocks that its waiting messages need, each rounded up to whole blocks. Credit, shares of the link and every `bytes` in `stats` count the messages' own bytes.
@@ -30,8 +30,9 @@ None.
 - A queue that drops or expiry have emptied is idle, so it loses its place in the line and its credit.
 - A turn ends when a `dequeue` finds that the queue can't afford its next message. So a queue that joins while that turn's last message is on the link goes ahead of the sender's next turn.
 - `Scheduler.new` may be given an age limit of 1 or more for any queue, in a list that's in the order of the weights. A queue past the list's end has none. A list that's longer than the weights names a queue that doesn't exist, and panics like a limit under 1.
+- `set_age_limit` refuses an unknown queue, and then a limit under 1, which doesn't panic there. A refusal changes nothing, and nor does the limit that a queue already has.
 - The time starts at 0, and may be set to the same or a later one, up to 2^63 - 1. An earlier one, such as a negative one, is refused with both times and changes nothing.
-- A message's age is the time now, less the time when it was accepted. One that's exactly at its limit stays.
+- A message's age is the time now, less the time when it was accepted, even if its queue had no limit then. One that's exactly at its limit stays, and raising a limit brings nothing back.
 - Expired bytes cost no credit and earn none. A queue that expiry leaves with messages keeps its place, its credit and any turn, even if the expired message was holding up the link.
 - A full store drops the same messages whatever the limits and ages, and those don't count as expired.
-- A program that gives no age limits builds unchanged, and is about as fast and as small as without the feature. A new field would break one that takes a `Sent` or a `Stats` apart, so the age comes from `dequeue_dated`, and the count from `expired`. From a queue with no limit, the age is none.
+- A program that gives no age limits builds unchanged, and is about as fast as without the feature. If it never sets the time either, it doesn't touch the memory that's reserved for ages. A new field would break one that takes a `Sent` or a `Stats` apart, so the age comes from `dequeue_dated`, and the count from `expired`. From a queue that has no limit at that moment, the age is none.
