@@ -43,4 +43,4 @@ pub fn owns_each_block_once(store: Store, chains: [Chain]) -> Bool {
 // A chain that has nothing but a count of blocks.
 pub fn chain_of_length(blocks: u32) -> Chain { Chain { blocks } }
 
-pub fn keeps_times(store: Store) -> Bool { not store.dates.is_empty() }
+pub fn has_written_times(store: Store) -> Bool { store.dates.is_in_use }

@@ -9,12 +9,13 @@
 // While the link keeps up, most messages come to an empty store and leave before the next arrives.
 // Such a lone message is just copied to the first blocks, and joins a chain only if it has to.
 //
-// A dated store also keeps a time for each chained message, beside its first block.
+// The store also keeps a time for each chained message.
 //
 // A call's `owner` is the number of its chain. Only the proofs read it, so tests can leave it out.
 
 part proofs/store, proofs/saving, proofs/removing
 
+import ./dates { Dates }
 import ./pages { Block, Borrower, Loan, PageShift, Pages }
 import ./readings { is_reading }
 import ./sizes { Sizes }
@@ -48,9 +49,7 @@ pub spec data Held { messages: List<List<u8>> = [], times: List<Int> = [], start
 pub type Store {
   bytes: List<u8>,
   sizes: Sizes,
-  // For each block, the time of the message that starts there. It's empty unless the store is
-  // dated.
-  dates: List<Int>,
+  dates: Dates,
   pages: Pages,
   // The size of the largest message that the store could hold.
   pub readonly capacity: u32,
@@ -74,25 +73,20 @@ pub fn blocks_for(size: Size) -> Size {
 }
 
 // Takes the largest pages for which the extra blocks are at most an eighth of the store.
-pub fn Store.new(block_count: BlockCount, chain_count: Size, is_dated: Bool = false) -> Store {
+pub fn Store.new(block_count: BlockCount, chain_count: Size) -> Store {
   claim never panics
-  claim result.is_new(block_count, chain_count) and result.is_dated() == is_dated
+  claim result.is_new(block_count, chain_count)
 
   var shift: PageShift = 6
   while shift > 0 and extra_blocks(block_count, chain_count, shift) > block_count / 8 { shift -= 1 }
-  Store.with_pages(block_count, chain_count, shift, is_dated)
+  Store.with_pages(block_count, chain_count, shift)
 }
 
 // Tests pass larger pages than the proofs allow, so that a small store can have them.
-pub fn Store.with_pages(
-  block_count: BlockCount,
-  chain_count: Size,
-  shift: PageShift,
-  is_dated: Bool = false,
-) -> Store {
+pub fn Store.with_pages(block_count: BlockCount, chain_count: Size, shift: PageShift) -> Store {
   proved require extra_blocks(block_count, chain_count, shift) <= block_count / 8
   claim never panics
-  claim result.is_new(block_count, chain_count) and result.is_dated() == is_dated
+  claim result.is_new(block_count, chain_count)
 
   page_count = (block_count + extra_blocks(block_count, chain_count, shift)) >> shift
 
@@ -101,7 +95,7 @@ pub fn Store.with_pages(
   store = Store {
     bytes: List.filled((page_count << shift) * block_size, u8(0)),
     sizes: Sizes.new(page_count << shift),
-    dates: List.filled(if is_dated { page_count << shift } else { 0 }, 0),
+    dates: Dates.new(page_count << shift),
     pages: Pages.new(page_count, shift, proof_only(chain_count)),
     capacity: u32(block_count * block_size),
     unchained_count: u32(block_count),
@@ -206,7 +200,7 @@ pub fn Store.chain_lone(edit self, time: Int = 0, owner: Borrower = first_owner(
   spec blocks = @loan(owner).blocks[from..from + tail]
   proof can_follow_loan(@sizes, @pages, owner, from, from + tail)
   @sizes.set(@pages, 0, tail - 1, size, proof_only(blocks))
-  @set_date(0, time)
+  @dates.set(0, time)
   @unchained_count -= tail
   @held = proof_only(
     @held.with_item_at(owner, Held {
@@ -237,12 +231,11 @@ pub inline fn Store.oldest_size(self, chain: Chain, owner: Borrower = first_owne
 
 pub inline fn Store.oldest_time(self, chain: Chain, owner: Borrower = first_owner()) -> Int {
   proved require @is_sound() and @has_chain(owner, chain) and not @messages(owner).is_empty()
-  proved require @is_dated()
   claim never panics
   claim @times(owner).first() == result
 
   proof about_chain(self, owner)
-  @dates[chain.head]
+  @dates.times[chain.head]
 }
 
 // Copies a message to the back of a chain.
@@ -278,7 +271,7 @@ pub inline fn Store.save(
   prove @pages.has_grown(before.pages, owner) and @pages.is_in_last_page(owner, from, first)
   proof pages.page_around(@pages, owner, from)
   size = u32(message.size)
-  @set_date(first, time)
+  @dates.set(first, time)
   chain.messages += 1
   chain.bytes += size
   if is_reading(message.size) {
@@ -451,10 +444,6 @@ pub fn Store.discard_newest(edit self, edit chain: Chain, owner: Borrower = firs
   @held = proof_only(@held.with_item_at(owner, @held[owner].without_newest()))
   proof removal_is_sound(before, self, owner, chain, 0)
   size
-}
-
-inline fn Store.set_date(edit self, first: Block, time: Int) {
-  if not @dates.is_empty() { @dates[first] = time }
 }
 
 // Borrows more pages as it needs them. Returns one past the message's last block.

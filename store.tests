@@ -144,11 +144,11 @@ test "no block is ever lost or shared" (shift: PageShift, steps: List<Step>) {
   }
 }
 
-test "a dated store knows the time of each chain's oldest message" (
+test "the store knows the time of each chain's oldest message" (
   shift: PageShift,
   steps: List<Step>,
 ) {
-  var blocks = Store.with_pages(12, 3, shift, is_dated: true), chains = List.filled(3, Chain.new())
+  var blocks = Store.with_pages(12, 3, shift), chains = List.filled(3, Chain.new())
   var times = List.filled(3, List<Int>())
   blocks.save_lone("4C")
   chains[0] = blocks.chain_lone(Int.max_value())
@@ -178,5 +178,3 @@ test "a dated store knows the time of each chain's oldest message" (
     }
   }
 }
-
-test "a store that isn't dated has no room for times" { expect Store.new(1000, 3).dates.is_empty() }

@@ -109,7 +109,6 @@ pub unique type Scheduler {
   claim @dropped.size == @queues.size
   claim @store.lone_size == 0 or @lone.queue < @queues.size
   claim @now >= 0 and @expiries.size == @age_limits.size
-  claim @age_limits.is_empty() or @store.is_dated()
   // Every waiting message is intact in blocks of its own, and each queue's record agrees.
   claim @store.is_sound() and @store.chain_count() == @queues.size
   claim every number, queue in @queues { @store.has_chain(number, queue.chain) }
@@ -179,7 +178,7 @@ pub fn Scheduler.new(
   is_dated = age_limits.any(limit => limit is not none)
   kept_limits = if is_dated { age_limits } else { [] }
   Scheduler {
-    store: Store.new(block_count, weights.size, is_dated),
+    store: Store.new(block_count, weights.size),
     queues,
     dropped: List.filled(weights.size, Tally {}),
     turns: line,

@@ -247,12 +247,20 @@ test "the time starts at 0, and may stay the same but can't go back" {
   expect link.set_time(Int.min_value()) fails TimeWentBack { .. }
 }
 
-test "with no age limits, nothing is set aside for them" {
+test "with no age limits, nothing is set aside for each queue's" {
   link = Scheduler.new([1, 1], 8, age_limits: List<AgeLimit?>.filled(each(0..=2), none))
-  expect link.age_limits.is_empty()
-    and link.expiries.is_empty()
-    and not store.keeps_times(link.store)
+  expect link.age_limits.is_empty() and link.expiries.is_empty()
   expect link.expired(1) == Tally {}
+}
+
+test "a program that never sets the time doesn't touch the memory for times" {
+  var link = Scheduler.new([1, 1], 8)
+  for queue in [0, 1, 0] { _ = link.enqueue(queue, "4C") }
+  expect not store.has_written_times(link.store)
+
+  link.set_time(1)
+  _ = link.enqueue(1, "5C")
+  expect store.has_written_times(link.store)
 }
 
 expect AgeLimit.of(0) is none and AgeLimit.of(1) == 1
@@ -291,8 +299,7 @@ fn Pair.paged(
   age_limits: [AgeLimit?] = [],
 ) -> Pair {
   var pair = Pair.new(weights, blocks, quantum, age_limits: age_limits)
-  is_dated = store.keeps_times(pair.link.store)
-  pair.link.store = Store.with_pages(blocks, weights.size, shift, is_dated)
+  pair.link.store = Store.with_pages(blocks, weights.size, shift)
   pair
 }
 

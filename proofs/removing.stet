@@ -49,7 +49,7 @@ proof fn removal_is_sound(before: Store, after: Store, owner: Int, chain: Chain,
   require after.pages.has_shrunk(before.pages, owner), after.has_frame_of(before)
   require after.bytes == before.bytes,
     identical(after.sizes, before.sizes),
-    after.dates == before.dates
+    after.dates.times == before.dates.times
 
   spec (held, loan, page_size) = (before.held[owner], after.loan(owner), after.pages.page_size())
 

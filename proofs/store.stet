@@ -23,14 +23,12 @@ pub spec fn Store.messages(self, owner: Int) -> [List<u8>] {
   if 0 <= owner < @held.size { @held[owner].messages } else { [] }
 }
 
-// The time that was given with each of a chain's messages. Only a dated store can read them back.
+// The time that was given with each of a chain's messages.
 pub spec fn Store.times(self, owner: Int) -> [Int] {
   if 0 <= owner < @held.size { @held[owner].times } else { [] }
 }
 
-pub spec fn Store.is_dated(self) -> Bool { not @dates.is_empty() }
-
-spec fn Store.date(self, block: Int) -> Int { @dates.get(block) else 0 }
+spec fn Store.date(self, block: Int) -> Int { @dates.times.get(block) else 0 }
 
 spec fn Store.loan(self, owner: Int) -> Loan { @pages.loan(owner) }
 
@@ -38,7 +36,6 @@ spec fn Store.loan(self, owner: Int) -> Loan { @pages.loan(owner) }
 pub spec fn Store.has_changed(self, before: Store, owner: Int, messages: [List<u8>]) -> Bool {
   @is_sound()
     and @capacity == before.capacity
-    and @is_dated() == before.is_dated()
     and @lone_size == 0
     and @held.size == before.held.size
     and @messages(owner) == messages
@@ -70,7 +67,6 @@ pub spec fn Store.has_chains_of(self, other: Store) -> Bool {
   @held == other.held
     and @pages.loans == other.pages.loans
     and @capacity == other.capacity
-    and @is_dated() == other.is_dated()
     and @room() == other.room()
 }
 
@@ -137,7 +133,7 @@ spec fn Store.has_geometry(self) -> Bool {
     and 1 <= asked <= total
     and @bytes.size == 64 * total
     and @sizes.marks.size == total
-    and (@dates.size == total or not @is_dated())
+    and @dates.times.size == total
     and @pages.loans.size == @held.size
     and asked + slack_for(min(@held.size, asked), @pages.shift) < total + @pages.page_size()
 }
@@ -178,8 +174,7 @@ spec fn Held.lies_in(self, loan: Loan, page_size: Int) -> Bool {
 
 // Whether a message, its size and its time are in the blocks that are listed from this place on.
 spec fn Store.has_message(self, message: [u8], time: Int, blocks: [Int], from: Int) -> Bool {
-  is_stored(@bytes, @sizes, message, blocks, from)
-    and (not @is_dated() or @date(blocks.get(from) else 0) == time)
+  is_stored(@bytes, @sizes, message, blocks, from) and @date(blocks.get(from) else 0) == time
 }
 
 spec fn is_stored(bytes: [u8], sizes: Sizes, message: [u8], blocks: [Int], from: Int) -> Bool {
@@ -211,20 +206,19 @@ spec fn Store.has_same_block(self, before: Store, block: Int) -> Bool {
   is_same_block(before.bytes, @bytes, block)
     and @sizes.mark(block) == before.sizes.mark(block)
     and @date(block) == before.date(block)
-    and @is_dated() == before.is_dated()
 }
 
-// A dated store has this time for the block, and no other block's has changed.
+// The store has this time for the block, and no other block's has changed.
 spec fn Store.has_dated(self, before: Store, block: Int, time: Int) -> Bool {
-  (not @is_dated() or @date(block) == time)
-    and every other in 0..@dates.size { other == block or @date(other) == before.date(other) }
+  @date(block) == time
+    and every other in 0..@dates.times.size { other == block or @date(other) == before.date(other) }
 }
 
 spec fn Store.has_frame_of(self, before: Store) -> Bool {
   @capacity == before.capacity
     and @bytes.size == before.bytes.size
     and @sizes.marks.size == before.sizes.marks.size
-    and @dates.size == before.dates.size
+    and @dates.times.size == before.dates.times.size
     and @lone_size == 0
     and @lone_message.is_empty()
 }
