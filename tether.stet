@@ -98,9 +98,11 @@ pub unique type Scheduler {
   // If the caller gave none, this is the largest Int, which no message can exceed.
   size_limit: SizeLimit,
   now: Int = 0,
-  // For the first so many queues, and empty if no queue has a limit.
+  // These two are for each queue, since any may be given a limit later.
   age_limits: List<AgeLimit?>,
   expiries: List<Tally>,
+  // How many queues have an age limit. While none has, setting the time visits no queue.
+  limited_count: Int,
   // This means nothing unless the store has a lone message.
   lone: Lone = Lone {},
   // For each queue, the size of the largest message that it has accepted.
@@ -108,7 +110,8 @@ pub unique type Scheduler {
 }
   claim @dropped.size == @queues.size
   claim @store.lone_size == 0 or @lone.queue < @queues.size
-  claim @now >= 0 and @expiries.size == @age_limits.size
+  claim @now >= 0 and @age_limits.size == @queues.size and @expiries.size == @queues.size
+  claim @limited_count == @age_limits.count(limit => limit is not none)
   // Every waiting message is intact in blocks of its own, and each queue's record agrees.
   claim @store.is_sound() and @store.chain_count() == @queues.size
   claim every number, queue in @queues { @store.has_chain(number, queue.chain) }
@@ -175,8 +178,9 @@ pub fn Scheduler.new(
 
   queues = weights.map(weight => Queue.new(weight, quantum))
   line = Turns.new(proof_only(queues))
-  is_dated = age_limits.any(limit => limit is not none)
-  kept_limits = if is_dated { age_limits } else { [] }
+  var limits = List<AgeLimit?>.filled(weights.size, none)
+  limits[..age_limits.size].copy_from(age_limits)
+  limited_count = age_limits.count(limit => limit is not none)
   Scheduler {
     store: Store.new(block_count, weights.size),
     queues,
@@ -184,8 +188,9 @@ pub fn Scheduler.new(
     turns: line,
     longest: Longest.new(weights.size),
     size_limit: size_limit else Int.max_value(),
-    age_limits: kept_limits,
-    expiries: List.filled(kept_limits.size, Tally {}),
+    age_limits: limits,
+    expiries: List.filled(weights.size, Tally {}),
+    limited_count,
     largest_sizes: proof_only(weights.map(_ => 0)),
   }
 }
@@ -494,7 +499,7 @@ pub fn Scheduler.set_time(edit self, now: Int) fails TimeWentBack {
   claim @keeps_places_of(old self) and @lone == old @lone and @largest_sizes == old @largest_sizes
 
   if now < @now { fail TimeWentBack { from: @now, to: now } }
-  if now > @now and not @age_limits.is_empty() {
+  if now > @now and @limited_count > 0 {
     if @store.lone_size > 0 { @expire_lone(now) } else { @expire_line(now) }
   }
 
@@ -536,25 +541,19 @@ pub fn Scheduler.expired(self, queue: Int) -> Tally {
   claim never panics
   claim Count.of(result) == @lost_to_age(queue)
 
-  if queue < @expiries.size { @expiries[queue] } else { Tally {} }
-}
-
-fn Scheduler.limit_of(self, queue: u32) -> AgeLimit? {
-  claim result == @age_limit(queue)
-
-  if queue < @age_limits.size { @age_limits[queue] } else { none }
+  @expiries[queue]
 }
 
 // The age of a queue's oldest chained message, if the queue has a limit.
 inline fn Scheduler.oldest_age(self, queue: u32) -> Int? {
   proved require @turns.is_busy(queue)
 
-  if @limit_of(queue) is none { return none }
+  if @age_limits[queue] is none { return none }
   @now - @store.oldest_time(@queues[queue].chain, proof_only(queue))
 }
 
 inline fn Scheduler.lone_age(self) -> Int? {
-  if @store.lone_size == 0 or @limit_of(@lone.queue) is none { return none }
+  if @store.lone_size == 0 or @age_limits[@lone.queue] is none { return none }
   @now - @lone.time
 }
 
@@ -690,7 +689,7 @@ fn Scheduler.expire_lone(edit self, now: Int) {
     @has_only_expired(old self, queue, now) and @is_fresh(queue, now)
   }
 
-  limit = @limit_of(@lone.queue) else return
+  limit = @age_limits[@lone.queue] else return
   if now - @lone.time <= limit { return }
   size = @store.discard_lone()
   @dropped[@lone.queue].add(size)
@@ -749,7 +748,7 @@ inline fn Scheduler.expire(edit self, queue: u32, now: Int) {
   claim @has_only_expired(old self, queue, now) and @is_fresh(queue, now)
 
   spec before = self
-  limit = @limit_of(queue) else return
+  limit = @age_limits[queue] else return
   while not @queues[queue].chain.is_empty()
       and now - @store.oldest_time(@queues[queue].chain, proof_only(queue)) > limit {
     invariant @has_only_shortened(before, queue) and @has_only_expired(before, queue, now)

@@ -247,9 +247,9 @@ test "the time starts at 0, and may stay the same but can't go back" {
   expect link.set_time(Int.min_value()) fails TimeWentBack { .. }
 }
 
-test "with no age limits, nothing is set aside for each queue's" {
+test "with no age limits, setting the time has no queue to visit" {
   link = Scheduler.new([1, 1], 8, age_limits: List<AgeLimit?>.filled(each(0..=2), none))
-  expect link.age_limits.is_empty() and link.expiries.is_empty()
+  expect link.limited_count == 0
   expect link.expired(1) == Tally {}
 }
 
