@@ -20,13 +20,18 @@ pub spec fn Scheduler.age_limit(self, queue: Int) -> AgeLimit? {
   if 0 <= queue < @age_limits.size { @age_limits[queue] } else { none }
 }
 
-// Whether a message that was accepted at this time would be over its queue's limit by `now`.
-pub spec fn Scheduler.is_stale(self, queue: Int, time: Int, now: Int) -> Bool {
-  @age_limit(queue) is some(limit) and now - time > limit
+// Whether a message that was accepted at this time would be over this limit by `now`.
+pub spec fn is_over(limit: Int?, time: Int, now: Int) -> Bool {
+  limit is some(most) and now - time > most
+}
+
+// None of this queue's waiting messages would be over this limit by `now`.
+pub spec fn Scheduler.is_within(self, queue: Int, limit: Int?, now: Int) -> Bool {
+  every time in @times(queue) { not is_over(limit, time, now) }
 }
 
 pub spec fn Scheduler.is_fresh(self, queue: Int, now: Int) -> Bool {
-  every time in @times(queue) { not @is_stale(queue, time, now) }
+  @is_within(queue, @age_limit(queue), now)
 }
 
 pub spec fn Scheduler.block_count(self) -> Int { @store.capacity / 64 }
@@ -77,7 +82,6 @@ pub spec fn Scheduler.has_shape_of(self, before: Scheduler) -> Bool {
   @queues.size == before.queues.size
     and @store.capacity == before.store.capacity
     and @size_limit == before.size_limit
-    and @age_limits == before.age_limits
     and every queue in 0..@queues.size { @credit_per_turn(queue) == before.credit_per_turn(queue) }
 }
 
@@ -103,14 +107,20 @@ pub spec fn Scheduler.keeps_times_of(self, before: Scheduler, queue: Int) -> Boo
   0 <= gone <= before.times(queue).size and @times(queue) == before.times(queue)[gone..]
 }
 
-// This queue has at most lost its oldest messages, each of which is over its limit by `now`.
+// This queue has at most lost its oldest messages, each of which is over this limit by `now`.
 // Exactly those were counted as dropped, and as expired.
-pub spec fn Scheduler.has_only_expired(self, before: Scheduler, queue: Int, now: Int) -> Bool {
+pub spec fn Scheduler.has_only_expired(
+  self,
+  before: Scheduler,
+  queue: Int,
+  limit: Int?,
+  now: Int,
+) -> Bool {
   gone = before.waiting(queue).size - @waiting(queue).size
   count = count_of(before.waiting(queue)).minus(count_of(@waiting(queue)))
   @keeps_times_of(before, queue)
     and @waiting(queue) == before.waiting(queue)[gone..]
-    and (every at in 0..gone { before.is_stale(queue, before.times(queue)[at], now) })
+    and (every at in 0..gone { is_over(limit, before.times(queue)[at], now) })
     and @accepted(queue) == before.accepted(queue)
     and @lost(queue) == before.lost(queue).plus(count)
     and @lost_to_age(queue) == before.lost_to_age(queue).plus(count)

@@ -2,7 +2,8 @@
 //
 // Queues with something waiting take turns, by deficit round-robin. When the store is full, the
 // queue that takes up the most blocks loses its newest messages. A queue may also have an age
-// limit, past which its messages expire. Only Scheduler.new allocates.
+// limit, past which its messages expire, and that can be changed at any time. Only Scheduler.new
+// allocates.
 //
 // The claims' terms are defined in terms.stet. `stet doc FILE --code` shows a file without proofs.
 
@@ -83,6 +84,20 @@ TimeWentBack is Shown {
   fn text(self) -> Text { "the time can't go back from {@from} to {@to}" }
 }
 
+// Why an age limit wasn't changed. If both reasons apply, the first is given.
+//
+// These aren't cases of Refused, so that a program which matches all of those still builds.
+pub type LimitRefused = unknown_queue(Int) | under_one(Int)
+
+LimitRefused is Shown {
+  fn text(self) -> Text {
+    match self {
+      :unknown_queue(queue) => "there's no queue {queue}"
+      :under_one(limit) => "an age limit has to be 1 or more, and {limit} isn't"
+    }
+  }
+}
+
 // A message that's alone in the store goes next whatever its queue's credit, so that queue stays
 // out of the line until another message arrives. A dequeue that failed has given it the turn.
 type Lone { queue: u32 = 0, time: Int = 0, has_turn: Bool = false }
@@ -142,8 +157,9 @@ pub unique type Scheduler {
   claim every queue in 0..@queues.size {
     @lost_to_age(queue).is_possible() and @lost(queue).minus(@lost_to_age(queue)).is_possible()
   }
-  // The queues, their weights, the store's size and the limits are fixed.
+  // The queues, their weights, the store's size and the limit on a message's size are fixed.
   claim every pub method { @has_shape_of(old self) }
+  claim every pub method except [set_age_limit] { @age_limits == old @age_limits }
   // Any two queues that stay busy keep in step, which bounds how far one can get ahead.
   claim every pub method { @keeps_step_with(old self) }
 
@@ -493,17 +509,77 @@ pub fn Scheduler.set_time(edit self, now: Int) fails TimeWentBack {
   claim if succeeds { @now == now }
 
   // Only messages that are over their limit go, and each is counted as dropped and as expired.
-  claim every queue in 0..@queue_count() { @has_only_expired(old self, queue, now) }
+  claim every queue in 0..@queue_count() {
+    @has_only_expired(old self, queue, @age_limit(queue), now)
+  }
 
   // A queue that still has messages keeps its place, its credit and any turn.
   claim @keeps_places_of(old self) and @lone == old @lone and @largest_sizes == old @largest_sizes
 
   if now < @now { fail TimeWentBack { from: @now, to: now } }
   if now > @now and @limited_count > 0 {
-    if @store.lone_size > 0 { @expire_lone(now) } else { @expire_line(now) }
+    if @store.lone_size > 0 {
+      @expire_lone(@age_limits[@lone.queue], now)
+    } else {
+      @expire_line(now)
+    }
   }
 
   @now = now
+}
+
+// Gives a queue a new age limit, or none. It holds at once, so each waiting message that's over it
+// expires. The limit is any Int, so that one under 1 is refused and doesn't panic in mid-dive.
+pub fn Scheduler.set_age_limit(edit self, queue: Int, limit: Int?) fails LimitRefused {
+  claim never allocates
+  claim never frees
+  claim never panics
+  claim terminates
+  spec is_known = 0 <= queue < old @queues.size
+  claim succeeds == (is_known and (limit else 1) >= 1)
+  claim if fails reason {
+    identical(self, old self) and match reason {
+      :unknown_queue(number) => number == queue and not is_known
+      :under_one(number) => is_known and limit == number and number < 1
+    }
+  }
+
+  // No waiting message is over the new limit. Only those that were over it go, and each is counted
+  // as dropped and as expired.
+  claim if succeeds {
+    @age_limit(queue) == limit
+      and @is_within(queue, limit, @now)
+      and @has_only_expired(old self, queue, limit, @now)
+  }
+
+  // No other queue's limit, messages or counts change.
+  claim every other in 0..@queue_count() {
+    other == queue
+      or (@age_limit(other) == (old self).age_limit(other)
+        and @is_unchanged(old self, other)
+        and @lost_to_age(other) == (old self).lost_to_age(other))
+  }
+
+  // A queue that still has messages keeps its place, its credit and any turn.
+  claim @keeps_places_of(old self) and @lone == old @lone and @largest_sizes == old @largest_sizes
+  claim @now == old @now
+
+  // The limit that it already has changes nothing.
+  claim if limit == (old self).age_limit(queue) { identical(self, old self) }
+
+  if not 0 <= queue < @queues.size { fail :unknown_queue(queue) }
+  if limit is some(number) and number < 1 { fail :under_one(number) }
+  if limit == @age_limits[queue] { return }
+
+  if @store.lone_size > 0 and @lone.queue == queue {
+    @expire_lone(limit, @now)
+  } else if not @queues[queue].chain.is_empty() {
+    @expire(u32(queue), limit, @now)
+  }
+
+  if @age_limits[queue] is none { @limited_count += 1 }
+  if limit is none { @limited_count -= 1 }
+  @age_limits[queue] = limit
 }
 
 pub fn Scheduler.queue_count(self) -> Size {
@@ -681,16 +757,16 @@ fn Scheduler.drop_newest(edit self, queue: u32) {
   if victim.chain.is_empty() { @turns.leave(edit @queues, queue) }
 }
 
-fn Scheduler.expire_lone(edit self, now: Int) {
+fn Scheduler.expire_lone(edit self, limit: Int?, now: Int) {
   proved require @store.lone_size > 0 and now >= @now
   claim never panics
   claim @has_shape_of(old self) and identical(@turns, old @turns) and @queues == old @queues
   claim every queue in 0..@queue_count() {
-    @has_only_expired(old self, queue, now) and @is_fresh(queue, now)
+    @has_only_expired(old self, queue, limit, now) and @is_within(queue, limit, now)
   }
 
-  limit = @age_limits[@lone.queue] else return
-  if now - @lone.time <= limit { return }
+  most = limit else return
+  if now - @lone.time <= most { return }
   size = @store.discard_lone()
   @dropped[@lone.queue].add(size)
   @expiries[@lone.queue].add(size)
@@ -704,11 +780,11 @@ fn Scheduler.expire_line(edit self, now: Int) {
   claim @has_shape_of(old self) and @store.lone_size == 0
   claim @keeps_turns_of(old self) and @keeps_places_of(old self)
   claim every queue in 0..@queue_count() {
-    @has_only_expired(old self, queue, now) and @is_fresh(queue, now)
+    @has_only_expired(old self, queue, @age_limit(queue), now) and @is_fresh(queue, now)
   }
 
   // It visits each busy queue once, and no idle one.
-  claim before Scheduler.expire(_, queue, _) { (old self).turns.is_busy(queue) }
+  claim before Scheduler.expire(_, queue, _, _) { (old self).turns.is_busy(queue) }
   claim if succeeds { Scheduler.expire.calls.size == old @turns.busy_count }
 
   proof turns.about_places(@turns, @queues)
@@ -718,7 +794,10 @@ fn Scheduler.expire_line(edit self, now: Int) {
     invariant @has_shape_of(before) and @store.lone_size == 0 and @now == before.now
     invariant @keeps_turns_of(before) and @keeps_places_of(before)
     invariant _place == 0 or (@turns.is_busy(queue) and @turns.place(queue) == _place - 1)
-    invariant every other in 0..@queue_count() { @has_only_expired(before, other, now) }
+    invariant every other in 0..@queue_count() {
+      @has_only_expired(before, other, @age_limit(other), now)
+    }
+
     invariant every other in 0..@queue_count() {
       @is_fresh(other, now) or (@turns.is_busy(other) and @turns.place(other) < _place)
     }
@@ -728,7 +807,7 @@ fn Scheduler.expire_line(edit self, now: Int) {
     proof turns.about_places(@turns, @queues)
     spec unexpired = self
     ahead = @queues[queue].seat.previous
-    @expire(queue, now)
+    @expire(queue, @age_limits[queue], now)
     prove every other in 0..@queue_count() {
       if unexpired.is_fresh(other, now) { @is_fresh(other, now) }
     }
@@ -740,30 +819,30 @@ fn Scheduler.expire_line(edit self, now: Int) {
 }
 
 // A queue's messages are in order of age, so this stops at the first that stays.
-inline fn Scheduler.expire(edit self, queue: u32, now: Int) {
+inline fn Scheduler.expire(edit self, queue: u32, limit: Int?, now: Int) {
   proved require @turns.is_busy(queue) and @store.lone_size == 0 and now >= @now
   claim never panics
   claim terminates
   claim @has_only_shortened(old self, queue)
-  claim @has_only_expired(old self, queue, now) and @is_fresh(queue, now)
+  claim @has_only_expired(old self, queue, limit, now) and @is_within(queue, limit, now)
 
   spec before = self
-  limit = @age_limits[queue] else return
+  most = limit else return
   while not @queues[queue].chain.is_empty()
-      and now - @store.oldest_time(@queues[queue].chain, proof_only(queue)) > limit {
-    invariant @has_only_shortened(before, queue) and @has_only_expired(before, queue, now)
+      and now - @store.oldest_time(@queues[queue].chain, proof_only(queue)) > most {
+    invariant @has_only_shortened(before, queue) and @has_only_expired(before, queue, limit, now)
     decreases @waiting(queue).size
 
-    @expire_oldest(queue, proof_only(now))
+    @expire_oldest(queue, proof_only(limit), proof_only(now))
   }
 }
 
-fn Scheduler.expire_oldest(edit self, queue: u32, now: ProofOnly<Int>) {
+fn Scheduler.expire_oldest(edit self, queue: u32, limit: ProofOnly<Int?>, now: ProofOnly<Int>) {
   proved require queue < @queue_count() and not @store.messages(queue).is_empty()
-  proved require @is_stale(queue, @times(queue)[0], now)
+  proved require is_over(limit, @times(queue)[0], now)
   claim never panics
   claim terminates
-  claim @has_only_shortened(old self, queue) and @has_only_expired(old self, queue, now)
+  claim @has_only_shortened(old self, queue) and @has_only_expired(old self, queue, limit, now)
   claim @waiting(queue).size == (old self).waiting(queue).size - 1
 
   proof about_scheduler(self)

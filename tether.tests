@@ -253,6 +253,14 @@ test "with no age limits, setting the time has no queue to visit" {
   expect link.expired(1) == Tally {}
 }
 
+test "once the last age limit is taken away, setting the time has no queue to visit" {
+  var link = Scheduler.new([1, 1], 8, age_limits: [5])
+  for queue in 0..2 { link.set_age_limit(queue, 7) }
+  expect link.limited_count == 2
+  for queue in [0, 0, 1] { link.set_age_limit(queue, none) }
+  expect link.limited_count == 0
+}
+
 test "a program that never sets the time doesn't touch the memory for times" {
   var link = Scheduler.new([1, 1], 8)
   for queue in [0, 1, 0] { _ = link.enqueue(queue, "4C") }
@@ -585,4 +593,7 @@ test "each failure says what was wrong" {
   expect "{too_small}" == "the next message needs a buffer of 5 bytes"
   went_back = TimeWentBack { from: 7, to: 5 }
   expect "{went_back}" == "the time can't go back from 7 to 5"
+  expect "{LimitRefused.unknown_queue(2)}" == "there's no queue 2"
+  expect "{LimitRefused.unknown_queue(-1)}" == "there's no queue -1"
+  expect "{LimitRefused.under_one(0)}" == "an age limit has to be 1 or more, and 0 isn't"
 }

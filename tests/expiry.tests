@@ -161,6 +161,132 @@ test "a rare ping never goes if its limit is shorter than it takes to earn its c
   expect link.stats(0).sent.messages == pings_sent and link.expired(0).messages == 3 - pings_sent
 }
 
+test "a limit that's raised holds for a message that's already waiting" {
+  var link = Scheduler.new([1], 8, age_limits: [10])
+  offer(edit link, 0, [10])
+  link.set_time(10)
+  link.set_age_limit(0, 100)
+  link.set_time(100)
+  expect receive(edit link, 1) == [(0, 10, 100)] and link.expired(0) == Tally {}
+}
+
+test "lowering a limit expires what's over it at once, and raising it brings nothing back" {
+  var link = Scheduler.new([1], 8, age_limits: [100])
+  for (now, size) in [(0, 10), (20, 70), (30, 5)] {
+    link.set_time(now)
+    offer(edit link, 0, [size])
+  }
+
+  link.set_time(50)
+  for limit in [30, 100] {
+    link.set_age_limit(0, limit)
+    expect link.stats(0).dropped == Tally { messages: 1, bytes: 10 }
+    expect link.expired(0) == Tally { messages: 1, bytes: 10 } and link.free_blocks() == 5
+  }
+
+  expect receive(edit link, 2) == [(0, 70, 30), (0, 5, 20)]
+}
+
+test "a queue that had no limit can be given one, and no other queue loses by it" {
+  var link = Scheduler.new([1, 1], 8, age_limits: [1000, none])
+  offer(edit link, 0, [6])
+  offer(edit link, 1, [20])
+  link.set_time(40)
+  offer(edit link, 1, [30])
+  link.set_time(50)
+  link.set_age_limit(1, 25)
+  expect link.expired(1) == Tally { messages: 1, bytes: 20 } and link.free_blocks() == 6
+  expect receive(edit link, 2) == [(0, 6, 50), (1, 30, 10)]
+}
+
+test "a scheduler that was made with no limits knows its messages' ages too" {
+  var link = Scheduler.new([1], 8)
+  for (now, size) in [(0, 10), (20, 70), (30, 5)] {
+    link.set_time(now)
+    offer(edit link, 0, [size])
+  }
+
+  link.set_time(50)
+  link.set_age_limit(0, 30)
+  expect link.expired(0) == Tally { messages: 1, bytes: 10 }
+  expect receive(edit link, 1) == [(0, 70, 30)]
+
+  link.set_time(61)
+  expect link.expired(0) == Tally { messages: 2, bytes: 15 } and has_nothing_to_send(edit link)
+}
+
+test "ages still count while a limit is taken away, though none is given" {
+  var link = Scheduler.new([1], 8, age_limits: [10])
+  offer(edit link, 0, [10])
+  link.set_age_limit(0, none)
+  for (now, size) in [(500, 20), (600, 30)] {
+    link.set_time(now)
+    offer(edit link, 0, [size])
+  }
+
+  expect receive(edit link, 1) == [(0, 10, none)]
+  link.set_time(700)
+  link.set_age_limit(0, 150)
+  expect link.expired(0) == Tally { messages: 1, bytes: 20 }
+  expect receive(edit link, 1) == [(0, 30, 100)]
+}
+
+test "a queue that a lower limit leaves with messages keeps its credit" {
+  var link = Scheduler.new([1, 1], 64, quantum: 100, age_limits: [1000, none])
+  offer(edit link, 0, [250])
+  offer(edit link, 1, [100, 100, 100, 100])
+  link.set_time(5)
+  offer(edit link, 0, [150, 150])
+  expect receive(edit link, 2) == [(1, 100, none), (1, 100, none)]
+
+  link.set_time(11)
+  link.set_age_limit(0, 10)
+  expect link.expired(0) == Tally { messages: 1, bytes: 250 }
+  expect receive(edit link, 4) == [(0, 150, 6), (0, 150, 6), (1, 100, none), (1, 100, none)]
+}
+
+test "a queue that a lower limit empties loses its place and its credit" {
+  var link = Scheduler.new([1, 1], 64, quantum: 100, age_limits: [1000, none])
+  offer(edit link, 0, [250])
+  offer(edit link, 1, [100, 100, 100, 100])
+  link.set_time(5)
+  expect receive(edit link, 2) == [(1, 100, none), (1, 100, none)]
+
+  link.set_time(11)
+  link.set_age_limit(0, 10)
+  offer(edit link, 0, [150, 150])
+  expect receive(edit link, 4) == [(1, 100, none), (0, 150, 0), (1, 100, none), (0, 150, 0)]
+}
+
+test "a refused limit changes nothing, and nor does the one that a queue has" {
+  var link = Scheduler.new([1, 1], 8, age_limits: [10, 10])
+  offer(edit link, 0, [5])
+  link.set_time(10)
+  expect link.set_age_limit(2, 1) fails :unknown_queue(2)
+  expect link.set_age_limit(-1, 1) fails :unknown_queue(-1)
+  expect link.set_age_limit(2, 0) fails :unknown_queue(2)
+  expect link.set_age_limit(0, 0) fails :under_one(0)
+  expect link.set_age_limit(0, Int.min_value()) fails :under_one(_)
+  link.set_age_limit(0, 10)
+  expect link.stats(0).waiting == Tally { messages: 1, bytes: 5 }
+
+  link.set_time(11)
+  expect link.expired(0) == Tally { messages: 1, bytes: 5 }
+}
+
+test "a message that's alone expires only by its own queue's new limit" {
+  var link = Scheduler.new([1, 1], 8)
+  offer(edit link, 0, [5])
+  link.set_time(Int.max_value())
+  link.set_age_limit(1, 1)
+  link.set_age_limit(0, Int.max_value())
+  expect link.stats(0).waiting.messages == 1
+
+  link.set_age_limit(0, Int.max_value() - 1)
+  expect link.expired(0) == Tally { messages: 1, bytes: 5 } and link.free_blocks() == 8
+  expect link.expired(1) == Tally {} and has_nothing_to_send(edit link)
+}
+
 fn is_stopped(create: concurrent fn() -> Size) -> Bool {
   _ = tasks.isolated(() => create()) catch _ { return true }
   false
