@@ -95,16 +95,26 @@ pub fn Model.dequeue(edit self) -> (Int, List<u8>, Int?)? {
 pub fn Model.set_time(edit self, now: Int) -> Bool {
   if now < @now { return false }
   @now = now
-  for queue in 0..@weights.size {
-    limit = @age_limits[queue] else continue
-    stale = @waiting[queue].filter(message => now - message.accepted_at > limit)
-    @waiting[queue].retain(message => now - message.accepted_at <= limit)
-    @dropped[queue].extend(stale)
-    @expired[queue].extend(stale)
-    @retire_if_idle(queue)
-  }
-
+  for queue in 0..@weights.size { @expire(queue) }
   true
+}
+
+// Returns false if there's no such queue, or the limit is under 1.
+pub fn Model.set_age_limit(edit self, queue: Int, limit: Int?) -> Bool {
+  if not 0 <= queue < @weights.size or (limit is some(number) and number < 1) { return false }
+  @age_limits[queue] = limit
+  @expire(queue)
+  true
+}
+
+fn Model.expire(edit self, queue: Int) {
+  limit = @age_limits[queue] else return
+  now = @now
+  stale = @waiting[queue].filter(message => now - message.accepted_at > limit)
+  @waiting[queue].retain(message => now - message.accepted_at <= limit)
+  @dropped[queue].extend(stale)
+  @expired[queue].extend(stale)
+  @retire_if_idle(queue)
 }
 
 fn Model.retire_if_idle(edit self, queue: Int) {

@@ -2,7 +2,12 @@
 
 import ./tether { Scheduler }
 
-pub type Call = enqueue(Int, List<u8>) | dequeue(List<u8>) | dequeue_dated(List<u8>) | set_time(Int)
+pub type Call =
+  | enqueue(Int, List<u8>)
+  | dequeue(List<u8>)
+  | dequeue_dated(List<u8>)
+  | set_time(Int)
+  | set_age_limit(Int, Int?)
 
 // Makes any calls, including ones that fail, for as long as two queues both stay busy. Returns
 // whether they did. Since the scheduler may start in any state, that covers every such stretch.
@@ -31,6 +36,7 @@ pub fn stay_busy(edit link: Scheduler, calls: [Call], a: Int, b: Int) -> Bool {
         _ = link.dequeue_dated(edit buffer) catch _ {}
       }
       :set_time(now) => link.set_time(now) catch _ {}
+      :set_age_limit(queue, limit) => link.set_age_limit(queue, limit) catch _ {}
     }
 
     if not are_busy(link, a, b) { return false }

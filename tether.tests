@@ -365,6 +365,17 @@ fn Pair.set_time(edit self, now: Int) {
   }
 }
 
+fn Pair.set_age_limit(edit self, queue: Int, limit: Int?) {
+  is_changed = {
+    @link.set_age_limit(queue, limit)
+    true
+  } catch _ {
+    false
+  }
+
+  expect is_changed == @model.set_age_limit(queue, limit)
+}
+
 fn tally_of(messages: [Message]) -> Tally {
   Tally { messages: messages.size, bytes: messages.sum(message => message.bytes.size) }
 }
@@ -509,7 +520,13 @@ test "it agrees with the model on dozens or hundreds of queues" (seed: u32) {
   pair.flood_and_drain(edit rng)
 }
 
-type TimedStep = enqueue(u8, u8) | dequeue | dequeue_dated | dequeue_into(u8) | wait(Small)
+type TimedStep =
+  | enqueue(u8, u8)
+  | dequeue
+  | dequeue_dated
+  | dequeue_into(u8)
+  | wait(Small)
+  | set_age_limit(u8, Small?)
 
 test "with age limits, it agrees with the model" (
   age_limits: [Small?; 3],
@@ -527,6 +544,7 @@ test "with age limits, it agrees with the model" (
       :dequeue_dated => pair.dequeue(512, is_dated: true)
       :dequeue_into(room) => pair.dequeue(room, is_dated: true)
       :wait(time) => pair.set_time(pair.model.now + time)
+      :set_age_limit(queue, limit) => pair.set_age_limit(queue % 3, limit)
     }
 
     pair.audit()
@@ -541,10 +559,18 @@ fn draw_age_limits(edit rng: random.Rng, queue_count: Size) -> List<AgeLimit?> {
 }
 
 // The link by turns keeps up, falls behind and is down. The clock mostly creeps, but may also
-// stand still, go back or jump.
+// stand still, go back or jump. A test that calls this runs with fixed age limits, and again with
+// ones that keep changing, some of them to a bad number or for an unknown queue.
 fn Pair.dive_by_the_clock(edit self, edit rng: random.Rng, size_limits: [Int]) {
+  do_limits_change = each(false, true)
   for offer_chance in [0.3, 0.8, 1.0, 0.5] {
     for _ in 0..80 {
+      if do_limits_change and rng.chance(0.1) {
+        limit = if rng.chance(0.8) { rng.between(-1, 1 << rng.below(8)) } else { none }
+        @set_age_limit(rng.between(-1, @link.queue_count()), limit)
+        @audit()
+      }
+
       largest = size_limits[rng.below(size_limits.size)]
       if rng.chance(0.25) {
         @set_time(@model.now + rng.between(-1, if rng.chance(0.05) { 60 } else { 3 }))
@@ -570,6 +596,15 @@ test "with age limits, it agrees with the model over a long run" (seed: u32, shi
   age_limits = draw_age_limits(edit rng, weights.size)
   var pair = Pair.paged(weights, 8 + rng.below(80), 1 << rng.below(10), shift, age_limits)
   pair.set_time([0, (1 << 32) - 50, Int.max_value() - 20_000][rng.below(3)])
+  pair.dive_by_the_clock(edit rng, [8, 64, 64, 200, 512])
+}
+
+test "made with no age limits, it agrees with the model once it's given some" (seed: u32) {
+  set_time_limit(120s)
+  var rng = random.new(seed)
+  weights = List<Weight>.filled_by(1 + rng.below(6), _ => 1 + rng.below(5))
+  var pair = Pair.new(weights, 8 + rng.below(200), 1 << rng.below(10))
+  for _ in 0..rng.below(20) { pair.enqueue(rng.below(weights.size), 1 + rng.below(512)) }
   pair.dive_by_the_clock(edit rng, [8, 64, 64, 200, 512])
 }
 
