@@ -196,6 +196,8 @@ pub fn Scheduler.new(
   line = Turns.new(proof_only(queues))
   var limits = List<AgeLimit?>.filled(weights.size, none)
   limits[..age_limits.size].copy_from(age_limits)
+  prove limits == age_limits + limits[age_limits.size..]
+  prove limits[age_limits.size..].count(limit => limit is not none) == 0
   limited_count = age_limits.count(limit => limit is not none)
   Scheduler {
     store: Store.new(block_count, weights.size),
@@ -765,6 +767,8 @@ fn Scheduler.expire_lone(edit self, limit: Int?, now: Int) {
     @has_only_expired(old self, queue, limit, now) and @is_within(queue, limit, now)
   }
 
+  prove @times(@lone.queue) == [@lone.time] and @waiting(@lone.queue) == [@store.lone_message]
+  prove is_in_order(@times(@lone.queue), @now) and @sent(@lone.queue).is_possible()
   most = limit else return
   if now - @lone.time <= most { return }
   size = @store.discard_lone()
