@@ -1,5 +1,5 @@
-// Times set_time beside a million idle queues and a million messages that stay, and then as all of
-// those messages expire at once. It fails if one expires at any other time.
+// Times set_time and set_age_limit beside a million idle queues and a million messages that stay,
+// and then set_time as all of those expire at once. It fails if one expires at any other time.
 
 import tether { AgeLimit, Scheduler, Weight }
 
@@ -7,6 +7,7 @@ const busy_queues = 48
 const queue_count = busy_queues + 1_000_000
 const message_count = 1_000_000
 const age_limit = 1_000_000
+const change_count = 10_000_000
 
 data Broken { problem: Text }
 
@@ -19,6 +20,13 @@ fn main() {
   start = Clock.monotonic()
   for now in 1..=age_limit { link.set_time(now) }
   at_limit = Clock.monotonic()
+
+  // Each busy queue's limit is raised, and then lowered to exactly its messages' age.
+  for number in 0..change_count / 2 {
+    for limit in [age_limit + 1, age_limit] { link.set_age_limit(number % busy_queues, limit) }
+  }
+
+  changed = Clock.monotonic()
   if link.free_blocks() != 0 { fail Broken { problem: "a message expired too soon" } }
 
   link.set_time(age_limit + 1)
@@ -32,5 +40,6 @@ fn main() {
   Console.print(
     "with nothing to expire, {1000 * (at_limit - start).micros() / age_limit} ns a call"
   )
-  Console.print("{1000 * (end - at_limit).micros() / message_count} ns for each expired message")
+  Console.print("{1000 * (changed - at_limit).micros() / change_count} ns to change a limit")
+  Console.print("{1000 * (end - changed).micros() / message_count} ns for each expired message")
 }

@@ -1,6 +1,6 @@
 // Tries the largest store that's allowed: first with one message that fills it, and then with a
-// message in every block. Then it lets each of those expire. It needs about 10 GB of memory, so
-// it's run by hand.
+// message in every block. Then it lets each of those expire, by the clock and by a new limit. It
+// needs about 10 GB of memory, so it's run by hand.
 
 import tether { Dated, Scheduler, Sent, Tally }
 
@@ -51,8 +51,30 @@ fn fill_and_expire() {
   check(link.free_blocks() == block_count, "every block is free again")
 }
 
+fn fill_and_limit() {
+  var link = Scheduler.new([1, 1], block_count)
+  var buffer = List.filled(store_size, u8(0))
+
+  check(link.enqueue(0, buffer) == :queued, "the largest message fits")
+  link.set_time(2)
+  link.set_age_limit(0, 1)
+  check(link.expired(0) == Tally { messages: 1, bytes: store_size }, "a new limit expires it")
+
+  for now in 2..2 + block_count {
+    link.set_time(now)
+    check(link.enqueue(1, "x") == :queued, "its blocks are free")
+  }
+
+  link.set_time(2 + block_count)
+  link.set_age_limit(1, 1)
+  check(link.expired(1).messages == block_count - 1, "all but the newest tiny message expire")
+  check(link.dequeue_dated(edit buffer) == Dated { queue: 1, size: 1, age: 1 }, "that one is sent")
+  check(link.free_blocks() == block_count, "every block is free again")
+}
+
 fn main() {
   fill_and_send()
   fill_and_expire()
+  fill_and_limit()
   Console.print("ok")
 }

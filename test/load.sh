@@ -5,7 +5,8 @@ set -e
 stet build bench/main.stet -o tmp/bench
 timeout 120 tmp/bench
 
-# So would one that searched its idle queues, or the messages that stay, to set the time.
+# So would one that searched its idle queues, or the messages that stay, to set the time or an age
+# limit.
 stet build bench/clock.stet -o tmp/clock
 timeout 120 tmp/clock
 
