@@ -82,9 +82,14 @@ test "queues that come and go can't take a busy queue's share" (seed: u32) {
   quantum = 1 << rng.below(9)
   var link =
     Scheduler.new(weights, rng.between(16, 40), quantum, age_limits: draw_age_limits(edit rng))
+  do_limits_change = each(false, true)
 
   for now in 0..600 {
     link.set_time(now)
+    if do_limits_change and rng.chance(0.2) {
+      link.set_age_limit(rng.below(4), if rng.chance(0.8) { 1 << rng.below(8) } else { none })
+    }
+
     if link.stats(0).waiting.messages == 0 { least_leads.clear() }
     for queue in 0..4 {
       if link.stats(queue).waiting.messages < (if queue == 0 { 2 } else { 1 }) and rng.chance(0.9) {
