@@ -1,5 +1,5 @@
 # tether
-Shares one thin link among a submersible's instruments, by deficit round-robin. Each instrument gets a weighted queue, and all messages live in one store of 64-byte blocks that's fixed at creation. When the store is full, the queue that takes up the most blocks loses its newest messages. A queue may also have an age limit, past which its messages expire.
+Shares one thin link among a submersible's instruments, by deficit round-robin. Each instrument gets a weighted queue, and all messages live in one store of 64-byte blocks that's fixed at creation. When the store is full, the queue that takes up the most blocks loses its newest messages. A queue may also have an age limit, past which its messages expire, and you can change that during a dive.
 
 Add it to a Stet project with `stet add PATH/TO/THIS/FOLDER sub/tether`.
 
@@ -40,19 +40,20 @@ queue 0 sends 40000 bytes
 | `dequeue(edit buffer)` | Moves the next message into the buffer and returns its queue and size, or none if nothing is waiting. If it doesn't fit, the call fails with `BufferTooSmall { needed }`, and the message keeps its turn. |
 | `dequeue_dated(edit buffer)` | The same, and also returns the message's `age`, which is none if its queue has no age limit. |
 | `set_time(now)` | Sets the time, in any unit, and expires every waiting message that's now over its queue's limit. The time starts at 0. An earlier one fails with `TimeWentBack { from, to }`, and changes nothing. |
+| `set_age_limit(queue, limit)` | Gives a queue a new age limit, or `none`, and expires each of its waiting messages that's over it. It fails with `LimitRefused`, and changes nothing, for an unknown queue, or else a limit under 1. |
 | `stats(queue)` | The messages and bytes that are `accepted`, `sent`, `waiting` and `dropped`. |
 | `expired(queue)` | The messages and bytes, among the `dropped`, that were lost to age. |
 | `free_blocks()`, `queue_count()` | The room that's left, and the number of queues. |
 
 - **Limits.** A weight or a quantum is from 1 to 2^30, and a store is under 4 GiB. A `size_limit` is 1 or more, and may exceed the store. An age limit is 1 or more, and both it and the time may be up to 2^63 - 1. A queue accepts under 2^63 bytes in all, including those that it drops. That's 290 years at 1 GB/s, but a loop that keeps offering a dropped 1 MiB message could get there in a day or two. A scheduler has no lock of its own.
-- **Memory.** The store lends its blocks to queues in pages of up to 64. It sets aside up to an eighth more blocks than you ask for, so that partly used pages never cost a message its room. Bookkeeping takes 2 bytes a block, 8 a page and 104 a queue. If any queue has an age limit, add 8 bytes a block and up to 32 a queue.
+- **Memory.** The store lends its blocks to queues in pages of up to 64. It sets aside up to an eighth more blocks than you ask for, so that partly used pages never cost a message its room. Bookkeeping takes 2 bytes a block, 8 a page and 104 a queue. Since any queue may be given an age limit later, another 8 bytes a block and up to 32 a queue are always reserved. A program that gives no limit and never sets the time doesn't touch those, so they cost it nothing on a system that supplies memory as it's first used.
 - **Size the store for your largest message.** Under overload the longest queues are cut to about the same length, and a message that's longer than that is dropped as it arrives. What a queue can count on is an equal share of the store, `block_count` divided by the number of queues, so make that enough for a few of the largest. Weights divide the link, and not the store.
 - **Batch tiny readings that may flood.** A queue's length is the blocks that its messages need, and each message is rounded up to whole blocks. So a 2-byte reading uses as much of its queue's share of the store as a 64-byte one. Credit and `stats` count the messages' own bytes.
 - **Set `size_limit` to your buffer's size.** An oversized message is then refused, and `dequeue` never fails. With no limit, or a smaller buffer, a message that doesn't fit is accepted. Once it has the turn, every `dequeue` fails and no queue sends, until you pass a larger buffer or that message is dropped or expires.
 - **Messages go whole,** so a small one can wait behind a ping that's already on the link. If that's too long, split your pings.
 
 ## Age limits
-A message's age is the time now, less the time when it was accepted. One that's exactly at its limit stays, and nothing expires except in `set_time`.
+A message's age is the time now, less the time when it was accepted. One that's exactly at its limit stays, and nothing expires except in `set_time` and `set_age_limit`.
 
 ```stet
 import sub/tether { Scheduler }
@@ -87,6 +88,43 @@ a frame that's 0 ms old
 - **To choose a limit,** work out that wait for the queue's largest message at the link's slowest rate. Add the time for a turn's credit and a largest message from each other queue, and leave a margin. If readings are stale sooner than that, raise the queue's weight or split its messages.
 - **Compare `expired` with `dropped`.** What expired was lost to the limit, and the rest to a full store. A full store drops the newest messages, whatever their ages.
 
+### Changing a limit
+`set_age_limit` can raise a limit, lower one, take one away, or give one to a queue that had none, even if the scheduler was made with no limits at all.
+
+```stet
+import sub/tether { Scheduler }
+
+const camera = 0
+
+fn main() {
+  var buffer = List.filled(1024, u8(0))
+
+  // On the way down, a frame is worth sending for 10 seconds.
+  var link = Scheduler.new([2, 1], 1024, size_limit: buffer.size, age_limits: [10_000, none])
+  for now in [60_000, 61_000, 61_500] {
+    link.set_time(now)
+    _ = link.enqueue(camera, "a frame")
+  }
+
+  // The pilot takes the controls.
+  link.set_age_limit(camera, 500)
+  Console.print("{link.expired(camera).messages} expired")
+
+  while link.dequeue_dated(edit buffer) is some(sent) {
+    if sent.age is some(age) { Console.print("a frame that's {age} ms old") }
+  }
+}
+```
+```text
+1 expired
+a frame that's 500 ms old
+a frame that's 0 ms old
+```
+
+- **The new limit holds at once.** Waiting messages that are over it expire in that call, with the same effect on the counts, the free blocks and the turns as in `set_time`. Raising a limit brings nothing back, and the limit that a queue already has changes nothing.
+- **Ages still count from acceptance,** even if the queue had no limit then. So if you may give one later, set the time from the start. `dequeue_dated` gives an age if the queue has a limit at that moment.
+- **It goes by the time that was last set.** To raise a limit, do that before you move the time on, or the old limit may expire what you meant to keep.
+
 ## The demo
 demo/main.stet simulates a ten-minute dive, with nearly 100 KB/s of readings and a 32 KB/s tether. The three busy instruments split the link 4:2:1, and the two small ones lose nothing. It then runs again, with limits of 3 seconds for the sonar, 2 for the camera, hydrophone and compass, and none for the thermometer. A delay includes the time on the link, so it can be over the limit: the largest ping takes a second to cross.
 
@@ -119,7 +157,7 @@ bench/dated_dive.stet is that dive with age limits on 36 of the queues, and 3.1 
 | With limits, setting the time once in 100 offers | 2.7 s, or 54 ns | 5.3 MB |
 | With limits, setting the time before every offer | 10.9 s, or 217 ns | 5.3 MB |
 
-If any queue has a limit, a `set_time` that moves the time on visits each busy queue, at 5 to 10 ns each. So call it once for each tick of your clock. Idle queues and the messages that stay add nothing, and a reading takes about 35 ns to expire. bench/clock.stet times those.
+If any queue has a limit, a `set_time` that moves the time on visits each busy queue, at 5 to 10 ns each. So call it once for each tick of your clock. Idle queues and the messages that stay add nothing, and a reading takes about 35 ns to expire. `set_age_limit` looks at its own queue alone, and takes about 5 ns if nothing expires. bench/clock.stet times those.
 
 `stet build bench/main.stet -o tmp/bench && tmp/bench` offers 5 million messages to 48 queues, under each of these loads.
 
@@ -142,16 +180,17 @@ These are proved of the tuned code, for any weights, any size of store and any s
 - **No message goes missing.** `accepted` counts what `enqueue` took, and `sent` only what `dequeue` returned. `waiting` is what's in the store. Any other message that leaves a queue is counted as `dropped`, and nothing else is. That's so in messages and in bytes.
 - **Apart from expiry, only a full store drops, and only from the longest queue,** which is the one that takes up the most blocks. If the arrival fits, nothing is dropped. Otherwise a queue can lose only its newest messages, whole, and with its last loss put back it would be the longest. The arrival is dropped only if there's still no room and its own queue would be the longest. Dropping stops as soon as there's room. A drop is never undone, so other queues can lose messages to an arrival that's then dropped too.
 - **Each queue can count on an equal share of the store.** Apart from expiry, a queue loses a message only if, counting that message and those ahead of it, it needs more blocks than `block_count` divided by the number of queues. That goes for an arrival too, whatever the other queues hold.
-- **Nothing stale is waiting or sent.** No waiting message is ever over its queue's age limit, by the time that was last set. `dequeue_dated` gives exactly the time since that message was accepted, or none if its queue has no limit.
-- **Only stale messages expire.** `set_time` removes only messages that are over their own queue's limit, whole, and counts each once as dropped and as expired. The rest keep their bytes, order and times. No other call changes the time or `expired`.
+- **Nothing stale is waiting or sent.** No waiting message is ever over its queue's current age limit, by the time that was last set. `dequeue_dated` gives exactly the time since that message was accepted, or none if its queue has no limit.
+- **Only stale messages expire.** `set_time` removes only messages that are over their own queue's limit, whole, and counts each once as dropped and as expired. The rest keep their bytes, order and times. No other call changes the time.
+- **A new limit holds at once, and costs no other queue anything.** `set_age_limit` removes exactly that queue's messages that are over the new limit, whole, and counts each once as dropped and as expired. The rest keep their bytes, order and times, and every other queue keeps its limit, messages and counts. The limit that a queue already has changes nothing. No other call changes a limit, and only this one and `set_time` change `expired`.
 - **Expiry costs no credit and earns none.** A queue that still has messages keeps its place, its credit and any turn. One that's emptied leaves the line.
 - **Each block is either free or in exactly one message.** No two waiting messages share a block, and `free_blocks()` is `block_count` less the blocks that they need. The extra blocks are always enough, and are at most an eighth more.
 - **Shares go by weight.** Over any stretch in which two queues stay busy, their bytes per unit of weight differ by at most the quantum, plus each one's largest message so far, even a dropped or expired one, divided by its weight. A queue that has been idle joins the back of the line, with no credit.
 - **Idle queues get no turns.** `dequeue` changes no idle queue. To choose what to send, it passes the turn only among the busy ones, and at most twice around them. `set_time` looks for stale messages only in the busy ones. That neither even reads an idle queue is only tested.
-- **A call that fails loses nothing.** `enqueue` refuses exactly the five cases above, gives the first reason that's true, and then changes nothing. `dequeue` fails only if a queue's oldest message is larger than the buffer, and then reports that size, and leaves the buffer and every message and count as they were. `set_time` refuses exactly the earlier times, and then changes nothing.
+- **A call that fails loses nothing.** `enqueue` refuses exactly the five cases above, gives the first reason that's true, and then changes nothing. `dequeue` fails only if a queue's oldest message is larger than the buffer, and then reports that size, and leaves the buffer and every message and count as they were. `set_time` refuses exactly the earlier times, and then changes nothing. `set_age_limit` refuses exactly the two cases above, gives the first that's true, and then changes nothing.
 - **An oversized message can't stop the link.** With a buffer at least as large as `size_limit`, `dequeue` never fails.
-- **It can't stop in mid-dive.** `enqueue`, `dequeue` and `set_time` always end, and no index is out of range and no number overflows in any call.
-- **Nothing is allocated after setup,** and `enqueue`, `dequeue` and `set_time` free nothing. The compiler checks that in this package's own builds, and not again in yours.
+- **It can't stop in mid-dive.** `enqueue`, `dequeue`, `set_time` and `set_age_limit` always end, and no index is out of range and no number overflows in any call.
+- **Nothing is allocated after setup,** and `enqueue`, `dequeue`, `set_time` and `set_age_limit` free nothing. The compiler checks that in this package's own builds, and not again in yours.
 
 Three mistakes by a caller are checked at run time, by a panic: a number that's outside the limits of `Scheduler.new`, more `age_limits` than queues, and an unknown queue that's passed to `stats` or `expired`.
 
@@ -159,8 +198,9 @@ No proof covers `Scheduler.new` running out of memory, or how long a call takes.
 
 Only tested:
 - That queues which keep going idle can't gain more than that bound on one that stays busy, and so can't starve it. Nothing promises a share to a queue that expiry keeps emptying.
-- The exact order in which queues send, which of two equally long queues loses a message, that a `dequeue` fails only for the message whose turn it is, and that the message then keeps its turn. Generated runs compare these with a plain model, with up to 300 queues, and on the stores that `Scheduler.new` makes with every size of page. Runs with age limits have up to 64 queues.
-- That a million idle queues don't stall it, that `set_time` doesn't search the messages that stay, and that the long dive, with limits and without, gives the same answers as a plain model, bench/plain_dive.stet. Those are in test/load.sh.
+- The exact order in which queues send, which of two equally long queues loses a message, that a `dequeue` fails only for the message whose turn it is, and that the message then keeps its turn. Generated runs compare these with a plain model, with up to 300 queues, and on the stores that `Scheduler.new` makes with every size of page. Runs with age limits, fixed or changing, have up to 64 queues.
+- That a million idle queues don't stall it, that `set_time` and `set_age_limit` don't search the messages that stay, and that the long dive, with limits and without, gives the same answers as a plain model, bench/plain_dive.stet. Those are in test/load.sh.
+- That a program which never sets the time writes no message's time.
 - The largest store on a real machine, and a queue that really accepts all the bytes that it can count. Those are in slow/, and are run by hand.
 
 The proofs keep their own record of the messages, the pages and the line, in `ProofOnly` fields and arguments that are never worked out. Their lemmas are in proofs/. `stet doc store.stet --code` prints a file without its proofs.
