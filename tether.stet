@@ -197,7 +197,6 @@ pub fn Scheduler.new(
   var limits = List<AgeLimit?>.filled(weights.size, none)
   limits[..age_limits.size].copy_from(age_limits)
   prove limits == age_limits + limits[age_limits.size..]
-  prove limits[age_limits.size..].count(limit => limit is not none) == 0
   limited_count = age_limits.count(limit => limit is not none)
   Scheduler {
     store: Store.new(block_count, weights.size),

@@ -105,7 +105,6 @@ pub fn Turns.leave(edit self, edit queues: [Queue], queue: u32) {
   if queue == @last { @last = seat.previous } else { link(edit queues, seat.previous, seat.next) }
   @busy_count -= 1
   @roster = proof_only(@roster.without(queue))
-  proof { unfold @is_sound(queues) }
 }
 
 // Passes the turn on until a queue can afford its oldest message, and returns that queue.

@@ -353,7 +353,6 @@ pub proof fn page_around(pages: Pages, borrower: Int, at: Int) {
 
   unfold pages.is_sound()
   list_has_page(pages, loan.blocks, loan.start, at)
-  if from > loan.start { same_page(loan.blocks[from - 1], 1, pages.shift) }
 }
 
 proof fn first_spare_page(pages: Pages) {

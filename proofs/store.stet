@@ -314,28 +314,6 @@ proof fn can_follow_loan(sizes: Sizes, lender: Pages, owner: Int, from: Int, to:
   claim sizes.can_follow(lender, loan.blocks[from..to])
 }
 
-proof fn message_is_kept(
-  before: Store,
-  after: Store,
-  message: [u8],
-  time: Int,
-  listed: [Int],
-  blocks: [Int],
-  from: Int,
-) {
-  spec to = from + blocks_in(message.size)
-
-  require before.has_message(message, time, listed, from),
-    0 <= from,
-    to <= listed.size,
-    to <= blocks.size
-  require every at in from..to {
-    blocks[at] == listed[at] and after.has_same_block(before, listed[at])
-  }
-
-  claim after.has_message(message, time, blocks, from)
-}
-
 // A chain keeps its first `count` messages if their blocks are left alone.
 proof fn messages_are_kept(
   before: Store,
@@ -353,16 +331,6 @@ proof fn messages_are_kept(
 
   claim every at in 0..count {
     after.has_message(held.messages[at], held.times[at], blocks, held.starts[at])
-  } by {
-    message_is_kept(
-      before,
-      after,
-      held.messages[at],
-      held.times[at],
-      loan.blocks,
-      blocks,
-      held.starts[at],
-    )
   }
 }
 
