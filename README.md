@@ -182,7 +182,7 @@ These are proved of the tuned code, for any weights, any size of store and any s
 - **Each queue can count on an equal share of the store.** Apart from expiry, a queue loses a message only if, counting that message and those ahead of it, it needs more blocks than `block_count` divided by the number of queues. That goes for an arrival too, whatever the other queues hold.
 - **Nothing stale is waiting or sent.** No waiting message is ever over its queue's current age limit, by the time that was last set. `dequeue_dated` gives exactly the time since that message was accepted, or none if its queue has no limit.
 - **Only stale messages expire.** `set_time` removes only messages that are over their own queue's limit, whole, and counts each once as dropped and as expired. The rest keep their bytes, order and times. No other call changes the time.
-- **A new limit holds at once, and costs no other queue anything.** `set_age_limit` removes exactly that queue's messages that are over the new limit, whole, and counts each once as dropped and as expired. The rest keep their bytes, order and times, and every other queue keeps its limit, messages and counts. The limit that a queue already has changes nothing. No other call changes a limit, and only this one and `set_time` change `expired`.
+- **A new limit holds at once, and only for its own queue.** `set_age_limit` removes exactly that queue's messages that are over the new limit, whole, and counts each once as dropped and as expired. The rest keep their bytes, order and times, and every other queue keeps its limit, messages and counts. The limit that a queue already has changes nothing. No other call changes a limit, and only this one and `set_time` change `expired`.
 - **Expiry costs no credit and earns none.** A queue that still has messages keeps its place, its credit and any turn. One that's emptied leaves the line.
 - **Each block is either free or in exactly one message.** No two waiting messages share a block, and `free_blocks()` is `block_count` less the blocks that they need. The extra blocks are always enough, and are at most an eighth more.
 - **Shares go by weight.** Over any stretch in which two queues stay busy, their bytes per unit of weight differ by at most the quantum, plus each one's largest message so far, even a dropped or expired one, divided by its weight. A queue that has been idle joins the back of the line, with no credit.
