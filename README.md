@@ -174,21 +174,21 @@ Large messages are fastest when the store has about 1,000 blocks or more for eac
 If messages are much larger than a turn's credit, a `dequeue` may walk past every busy queue. That matters only with very many: beside 10,000 busy queues of 4 to 32 KiB messages, a quantum of 1 byte is 20 times as slow as the default.
 
 ## What's proved, and what's tested
-These are proved of the tuned code, for any weights, any size of store and any sequence of calls. The main claims are in tether.stet, terms.stet and proved.stet, those about the line are in turns.stet, and none is left to tests. What's said of `dequeue` goes for `dequeue_dated` too.
+These rules are proved of the code that runs, for any weights, any size of store and any sequence of calls. What's said of `dequeue` goes for `dequeue_dated` too. A queue is *busy* while it has a message waiting, and otherwise *idle*. The busy queues wait for their turns in a *line*.
 
 - **Messages arrive intact, once and in order.** A queued message goes to the back of its queue. `dequeue` copies out exactly the bytes of a queue's oldest message, removes that message alone, and leaves the rest of the buffer as it was. It returns none only if nothing is waiting.
 - **No message goes missing.** `accepted` counts what `enqueue` took, and `sent` only what `dequeue` returned. `waiting` is what's in the store. Any other message that leaves a queue is counted as `dropped`, and nothing else is. That's so in messages and in bytes.
-- **Apart from expiry, only a full store drops, and only from the longest queue,** which is the one that takes up the most blocks. If the arrival fits, nothing is dropped. Otherwise a queue can lose only its newest messages, whole, and with its last loss put back it would be the longest. The arrival is dropped only if there's still no room and its own queue would be the longest. Dropping stops as soon as there's room. A drop is never undone, so other queues can lose messages to an arrival that's then dropped too.
-- **Each queue can count on an equal share of the store.** Apart from expiry, a queue loses a message only if, counting that message and those ahead of it, it needs more blocks than `block_count` divided by the number of queues. That goes for an arrival too, whatever the other queues hold.
+- **Apart from expiry, only a full store drops, and only from the longest queue,** which is the one that takes up the most blocks. If an arrival doesn't fit, the longest queue loses its newest message, whole, and that repeats only until there's room. The arrival itself is dropped only if there's still no room, and no queue is longer than its own would be. What other queues have lost by then stays lost.
+- **Each queue can count on an equal share of the store.** That's `block_count` divided by the number of queues, busy or idle. A full store never drops a message that fits in that share together with those ahead of it in its queue. That goes for an arrival too, whatever the other queues hold.
 - **Nothing stale is waiting or sent.** No waiting message is ever over its queue's current age limit, by the time that was last set. `dequeue_dated` gives exactly the time since that message was accepted, or none if its queue has no limit.
 - **Only stale messages expire.** `set_time` removes only messages that are over their own queue's limit, whole, and counts each once as dropped and as expired. The rest keep their bytes, order and times. No other call changes the time.
-- **A new limit holds at once, and only for its own queue.** `set_age_limit` removes exactly that queue's messages that are over the new limit, whole, and counts each once as dropped and as expired. The rest keep their bytes, order and times, and every other queue keeps its limit, messages and counts. The limit that a queue already has changes nothing. No other call changes a limit, and only this one and `set_time` change `expired`.
-- **Expiry costs no credit and earns none.** A queue that still has messages keeps its place, its credit and any turn. One that's emptied leaves the line.
-- **Each block is either free or in exactly one message.** No two waiting messages share a block, and `free_blocks()` is `block_count` less the blocks that they need. The extra blocks are always enough, and are at most an eighth more.
-- **Shares go by weight.** Over any stretch in which two queues stay busy, their bytes per unit of weight differ by at most the quantum, plus each one's largest message so far, even a dropped or expired one, divided by its weight. A queue that has been idle joins the back of the line, with no credit.
-- **Idle queues get no turns.** `dequeue` changes no idle queue. To choose what to send, it passes the turn only among the busy ones, and at most twice around them. `set_time` looks for stale messages only in the busy ones. That neither even reads an idle queue is only tested.
-- **A call that fails loses nothing.** `enqueue` refuses exactly the five cases above, gives the first reason that's true, and then changes nothing. `dequeue` fails only if a queue's oldest message is larger than the buffer, and then reports that size, and leaves the buffer and every message and count as they were. `set_time` refuses exactly the earlier times, and then changes nothing. `set_age_limit` refuses exactly the two cases above, gives the first that's true, and then changes nothing.
-- **An oversized message can't stop the link.** With a buffer at least as large as `size_limit`, `dequeue` never fails.
+- **A new limit holds at once, and only for its own queue.** `set_age_limit` expires exactly that queue's messages that are over the new limit, in the same way. Every other queue keeps its limit, messages and counts. Giving a queue the limit that it already has changes nothing. No other call changes a limit, and only this one and `set_time` change `expired`.
+- **Expiry costs no credit and earns none.** A queue that still has messages keeps its place in the line, its credit and any turn. One that's emptied leaves the line.
+- **Each block is either free or in exactly one message.** No two waiting messages share a block, and `free_blocks()` is `block_count` less the blocks that they need. A message that needs no more than the free blocks always fits. The store sets aside at most an eighth more blocks than you ask for.
+- **Shares go by weight, while queues stay busy.** Take any stretch in which two queues both stay busy, and divide the bytes that each sends by its weight. The results differ by at most `quantum + largest_a / weight_a + largest_b / weight_b`. A queue's `largest` is the largest message that it has ever accepted, even one that was dropped or expired.
+- **Idle queues get no turns.** `dequeue` changes no idle queue. To choose what to send, it passes the turn only among the busy ones, and at most twice around them. `set_time` looks for stale messages only in the busy ones.
+- **A call that fails loses nothing.** `enqueue`, `set_time` and `set_age_limit` fail in exactly the cases that the table of calls lists, give the first reason that applies, and change nothing. `dequeue` fails only if a queue's oldest message is larger than the buffer. It then reports that size, and leaves the buffer and every message and count as they were.
+- **If you set `size_limit`, an oversized message can't stop the link.** With a buffer at least that large, `dequeue` never fails.
 - **It can't stop in mid-dive.** `enqueue`, `dequeue`, `set_time` and `set_age_limit` always end, and no index is out of range and no number overflows in any call.
 - **Nothing is allocated after setup,** and `enqueue`, `dequeue`, `set_time` and `set_age_limit` free nothing. The compiler checks that in this package's own builds, and not again in yours.
 
@@ -197,10 +197,11 @@ Three mistakes by a caller are checked at run time, by a panic: a number that's 
 No proof covers `Scheduler.new` running out of memory, or how long a call takes.
 
 Only tested:
-- That queues which keep going idle can't gain more than that bound on one that stays busy, and so can't starve it. Nothing promises a share to a queue that expiry keeps emptying.
+- That a queue gains nothing by going idle and coming back. It rejoins at the back of the line, with no credit. The step that puts it there is proved, but not that the rest of `enqueue` gives it no head start. Nor is it proved that such queues can't starve a busy one, or get further ahead of it than the bound on shares allows. Nothing promises a share to a queue that drops or expiry keep emptying.
 - The exact order in which queues send, which of two equally long queues loses a message, that a `dequeue` fails only for the message whose turn it is, and that the message then keeps its turn. Generated runs compare these with a plain model, with up to 300 queues, and on the stores that `Scheduler.new` makes with every size of page. Runs with age limits, fixed or changing, have up to 64 queues.
-- That a million idle queues don't stall it, that `set_time` and `set_age_limit` don't search the messages that stay, and that the long dive, with limits and without, gives the same answers as a plain model, bench/plain_dive.stet. Those are in test/load.sh.
+- That `dequeue` and `set_time` don't even read an idle queue.
+- That a million idle queues don't stall the scheduler, that `set_time` and `set_age_limit` don't search the messages that stay, and that the long dive, with limits and without, gives the same answers as a plain model, bench/plain_dive.stet. Those are in test/load.sh.
 - That a program which never sets the time writes no message's time.
 - The largest store on a real machine, and a queue that really accepts all the bytes that it can count. Those are in slow/, and are run by hand.
 
-The proofs keep their own record of the messages, the pages and the line, in `ProofOnly` fields and arguments that are never worked out. Their lemmas are in proofs/. `stet doc store.stet --code` prints a file without its proofs.
+The main claims are in tether.stet, terms.stet and proved.stet, and those about the line are in turns.stet. The proofs keep their own record of the messages, the pages and the line, in `ProofOnly` fields and arguments that are never worked out. Their lemmas are in proofs/. `stet doc store.stet --code` prints a file without its proofs.
