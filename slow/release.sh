@@ -7,7 +7,7 @@ package=$(cd "$(dirname "$0")/.." && pwd)
 work=$(mktemp -d)
 trap 'rm -rf "$work"' EXIT
 cd "$work"
-export STET_CACHE="$work/cache"
+export STET_CACHE="${STET_CACHE:-$work/cache}"
 failures=0
 
 # Usage: ships NAME PROGRAM_FILE OUTPUT_FILE
@@ -37,6 +37,40 @@ examples=$(awk '
 ' "$package/README.md")
 for number in $(seq "$examples"); do
   ships "example $number" example$number.stet example$number.txt
+done
+
+# What a release has to prove depends on the calls that the program makes. So this tries each mix of
+# the five that change a scheduler, each of the others alone, and then all of them. The compiler
+# can't know `n`.
+cat >calls <<'END'
+_ = link.enqueue(n, "abc") catch e { Log.line("{e}") }
+_ = link.dequeue(edit buffer) catch e { Log.line("{e}") }
+_ = link.dequeue_dated(edit buffer) catch e { Log.line("{e}") }
+link.set_time(n) catch e { Log.line("{e}") }
+link.set_age_limit(n, n) catch e { Log.line("{e}") }
+if n < 2 { Log.line("{link.stats(n).sent.bytes}") }
+if n < 2 { Log.line("{link.expired(n).bytes}") }
+Log.line("{link.free_blocks()}")
+Log.line("{link.queue_count()}")
+END
+for name in $(sed -n 's/^pub fn Scheduler\.\([a-z_]*\)(.*self.*/\1/p' "$package/tether.stet"); do
+  grep -qF "link.$name(" calls || { echo "this script needs a call of $name" && exit 1; }
+done
+
+echo "0 64" >mix.txt
+for mix in $(seq 31) 32 64 128 256 511; do
+  cat >mix.stet <<END
+import sub/tether { Scheduler }
+
+fn main() {
+  n = Env.args().size
+  var buffer = List.filled(64, u8(0))
+  var link = Scheduler.new([3, 1], 1024, size_limit: buffer.size)
+$(awk -v mix=$mix 'int(mix / 2 ^ (NR - 1)) % 2 { print "  " $0 }' calls)
+  Console.print("{n} {buffer.size}")
+}
+END
+  ships "calls of $(grep -o 'link\.[a-z_]*' mix.stet | xargs)" mix.stet mix.txt
 done
 
 echo "$failures failed"
