@@ -85,7 +85,8 @@ pub inline fn Sizes.starting_at(
   claim result == size
 
   if @marks[first] != 0 { return @marks[first] }
-  @read_huge(first, block => pages.block_after(block))
+  second = pages.block_after(first)
+  @read_huge(second, pages.block_after(second))
 }
 
 // The size of the message that ends with this block.
@@ -103,7 +104,8 @@ pub fn Sizes.ending_at(
   claim result == size
 
   if @marks[last] != 0 { return @marks[last] }
-  @read_huge(last, block => pages.block_before(block))
+  second = pages.block_before(last)
+  @read_huge(second, pages.block_before(second))
 }
 
 fn Sizes.set_huge(edit self, pages: Pages, first: Block, last: Block, size: u32, blocks: Blocks) {
@@ -117,18 +119,17 @@ fn Sizes.set_huge(edit self, pages: Pages, first: Block, last: Block, size: u32,
     blocks.has(block) or @mark(block) == (old self).mark(block)
   }
 
-  @write_huge(first, size, block => pages.block_after(block))
-  @write_huge(last, size, block => pages.block_before(block))
+  (second, second_last) = (pages.block_after(first), pages.block_before(last))
+  @write_huge(first, second, pages.block_after(second), size)
+  @write_huge(last, second_last, pages.block_before(second_last), size)
 }
 
-fn Sizes.write_huge(edit self, end: Block, size: u32, inward: fn(Block) -> Block) {
-  second = inward(end)
+fn Sizes.write_huge(edit self, end: Block, second: Block, third: Block, size: u32) {
   @marks[end] = 0
   @marks[second] = u16(size >> 16)
-  @marks[inward(second)] = u16(size & 0xffff)
+  @marks[third] = u16(size & 0xffff)
 }
 
-fn Sizes.read_huge(self, end: Block, inward: fn(Block) -> Block) -> u32 {
-  second = inward(end)
-  (u32(@marks[second]) << 16) | u32(@marks[inward(second)])
+fn Sizes.read_huge(self, second: Block, third: Block) -> u32 {
+  (u32(@marks[second]) << 16) | u32(@marks[third])
 }
