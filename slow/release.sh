@@ -10,18 +10,22 @@ cd "$work"
 export STET_CACHE="${STET_CACHE:-$work/cache}"
 failures=0
 
-# Usage: ships NAME PROGRAM_FILE OUTPUT_FILE
+# Usage: ships NAME FILE [MUST_LINE...]
+# Puts those lines at the top of FILE.stet, and expects its release to print FILE.txt.
 ships() {
+  name=$1 file=$2
+  shift 2
+  for line; do name="$name, $line"; done
   rm -rf vehicle
   stet new vehicle tool empty >log 2>&1
-  cp "$2" vehicle/src/main.stet
+  printf '%s\n' "$@" "" | cat - "$file.stet" >vehicle/src/main.stet
   if (
     cd vehicle && stet add "$package" sub/tether && stet check --fix && stet release &&
-      out/main >../printed && diff "../$3" ../printed
+      out/main >../printed && diff "../$file.txt" ../printed
   ) >log 2>&1; then
-    echo "ok: $1"
+    echo "ok: $name"
   else
-    echo "FAILED: $1"
+    echo "FAILED: $name"
     tail -n 20 log
     failures=$((failures + 1))
   fi
@@ -36,8 +40,40 @@ examples=$(awk '
   END { print count }
 ' "$package/README.md")
 for number in $(seq "$examples"); do
-  ships "example $number" example$number.stet example$number.txt
+  ships "example $number" example$number
 done
+ships "example 1" example1 "must only panic explicitly"
+
+cat >plain.stet <<'END'
+import sub/tether { Scheduler }
+
+fn main() {
+  var buffer = List.filled(1024, u8(0))
+  var link = Scheduler.new([3, 1], 1024, size_limit: 1024)
+  _ = link.enqueue(0, "abc")
+  if link.dequeue(edit buffer) is some(sent) { Console.print("{sent.size}") }
+}
+END
+echo 3 >plain.txt
+ships "one message" plain "must not panic"
+ships "one message" plain "must terminate"
+
+cat >dated.stet <<'END'
+import sub/tether { Scheduler }
+
+fn main() {
+  var buffer = List.filled(1024, u8(0))
+  var link = Scheduler.new([3, 1], 1024, size_limit: 1024, age_limits: [100])
+  _ = link.enqueue(0, "abc")
+  link.set_time(40)
+  link.set_age_limit(0, 50)
+  if link.dequeue_dated(edit buffer) is some(sent) and sent.age is some(age) {
+    Console.print("{sent.size} {age}")
+  }
+}
+END
+echo 3 40 >dated.txt
+ships "one dated message" dated "must not panic" "must terminate"
 
 # What a release has to prove depends on the calls that the program makes. So this tries each mix of
 # the five that change a scheduler, each of the others alone, and then all of them. The compiler
@@ -70,7 +106,7 @@ $(awk -v mix=$mix 'int(mix / 2 ^ (NR - 1)) % 2 { print "  " $0 }' calls)
   Console.print("{n} {buffer.size}")
 }
 END
-  ships "calls of $(grep -o 'link\.[a-z_]*' mix.stet | xargs)" mix.stet mix.txt
+  ships "calls of $(grep -o 'link\.[a-z_]*' mix.stet | xargs)" mix
 done
 
 echo "$failures failed"
