@@ -41,6 +41,7 @@ examples=$(awk '
 ' "$package/README.md")
 for number in $(seq "$examples"); do
   ships "example $number" example$number
+  ships "example $number" example$number "must not panic"
 done
 ships "example 1" example1 "must only panic explicitly"
 
@@ -106,7 +107,9 @@ $(awk -v mix=$mix 'int(mix / 2 ^ (NR - 1)) % 2 { print "  " $0 }' calls)
   Console.print("{n} {buffer.size}")
 }
 END
-  ships "calls of $(grep -o 'link\.[a-z_]*' mix.stet | xargs)" mix
+  calls=$(grep -o 'link\.[a-z_]*' mix.stet | paste -s -d ' ' -)
+  ships "$calls" mix
+  ships "$calls" mix "must not panic" "must terminate"
 done
 
 echo "$failures failed"
