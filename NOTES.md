@@ -16,6 +16,7 @@
 10. With a buffer at least as large as the limit on a message's size, `dequeue` never fails.
 11. No message is ever waiting, or handed over, with an age over its queue's limit. A new limit holds at once, for the waiting messages too.
 12. A message expires only as the time is set or its own queue's limit is changed, only whole, and only when it's over its own queue's limit. It's then counted once, as dropped and as expired.
+13. A separate program that uses the package as the README shows can be released, whichever calls it makes, and can insist that it never panics and always ends.
 
 ## Other rules
 - The spec's "queue holding the most bytes" is the one that takes up the most of the store. So a queue's length is the blocks that its waiting messages need, each rounded up to whole blocks. Credit, shares of the link and every `bytes` in `stats` count the messages' own bytes.

@@ -58,7 +58,7 @@ pub fn Longest.note_growth(edit self, queue: u32, length: u32) {
 // Returns the longest queue, or the last of those that tie. At least one has to hold something.
 pub fn Longest.find(edit self, queues: [Queue]) -> u32 {
   proved require 0 < @queue_count() and queues.size == @queue_count()
-  proved require every queue in 0..@queue_count() { queues[queue].length() <= @limit(queue) }
+  proved require every queue in 0..@queue_count() { queues[queue].chain.blocks <= @limit(queue) }
   claim never panics
   claim terminates
   claim @queue_count() == (old self).queue_count() and result < @queue_count()

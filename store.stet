@@ -84,7 +84,7 @@ pub fn Store.new(block_count: BlockCount, chain_count: Size) -> Store {
 
 // Tests pass larger pages than the proofs allow, so that a small store can have them.
 pub fn Store.with_pages(block_count: BlockCount, chain_count: Size, shift: PageShift) -> Store {
-  proved require extra_blocks(block_count, chain_count, shift) <= block_count / 8
+  proved require slack_for(min(max(chain_count, 1), block_count), shift) <= block_count / 8
   claim never panics
   claim result.is_new(block_count, chain_count)
 

@@ -6,6 +6,10 @@
 // allocates.
 //
 // The claims' terms are defined in terms.stet. `stet doc FILE --code` shows a file without proofs.
+//
+// No `proved require` in this package may call ordinary code, even queue_count. A user's release
+// would have to assume that it returns, and could then use none of the claims for a `must` line.
+// Only slow/release.sh shows that.
 
 pub module
 
@@ -635,7 +639,7 @@ inline fn Scheduler.lone_age(self) -> Int? {
 }
 
 inline fn Scheduler.send_lone(edit self, edit buffer: [u8]) -> Sent? {
-  proved require @turns.is_empty()
+  proved require @turns.busy_count == 0
 
   size = @store.lone_size
   if size == 0 { return none }
@@ -669,7 +673,7 @@ simd fn Scheduler.line_up_lone(edit self) {
 }
 
 inline fn Scheduler.append(edit self, queue: u32, bytes: [u8]) {
-  proved require queue < @queue_count()
+  proved require queue < @queues.size
     and @store.lone_size == 0
     and 0 < bytes.size
     and blocks_in(bytes.size) <= @room()
@@ -696,7 +700,7 @@ inline fn Scheduler.append(edit self, queue: u32, bytes: [u8]) {
 // Drops other queues' messages until an arrival of this size fits. Returns false if it gets to
 // where the arrival's own queue would be the longest.
 simd fn Scheduler.make_room(edit self, queue: Int, size: Size) -> Bool {
-  proved require 0 <= queue < @queue_count() and @store.lone_size == 0 and size <= @store.capacity
+  proved require 0 <= queue < @queues.size and @store.lone_size == 0 and size <= @store.capacity
   claim never panics
   claim terminates
   claim @has_shape_of(old self) and @store.lone_size == 0 and result == (blocks_in(size) <= @room())
@@ -741,7 +745,7 @@ simd fn Scheduler.make_room(edit self, queue: Int, size: Size) -> Bool {
 
 // The oldest message goes last, so a queue keeps its turn and its credit while it has any left.
 fn Scheduler.drop_newest(edit self, queue: u32) {
-  proved require queue < @queue_count() and not @store.messages(queue).is_empty()
+  proved require queue < @queues.size and not @store.messages(queue).is_empty()
   spec waiting = (old self).waiting(queue)
   claim never panics
   claim terminates
@@ -841,7 +845,7 @@ inline fn Scheduler.expire(edit self, queue: u32, limit: Int?, now: Int) {
 }
 
 fn Scheduler.expire_oldest(edit self, queue: u32, limit: ProofOnly<Int?>, now: ProofOnly<Int>) {
-  proved require queue < @queue_count() and not @store.messages(queue).is_empty()
+  proved require queue < @queues.size and not @store.messages(queue).is_empty()
   proved require is_over(limit, @times(queue)[0], now)
   claim never panics
   claim terminates

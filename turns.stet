@@ -178,7 +178,7 @@ inline fn Turns.close_ring(self, edit queues: [Queue]) {
 // Turns the ring by one place, so that the first queue becomes the last.
 inline fn Turns.pass_turn(edit self, edit queues: [Queue], next: u32) {
   proved require @is_sound(queues) and @is_ring(queues)
-  proved require not queues[@first].seat.can_send() and next == queues[@first].seat.next
+  proved require queues[@first].seat.stays_short(0) and next == queues[@first].seat.next
   claim never panics
   claim @follows(old self, old queues, queues, no_queue) and @is_ring(queues) and @first == next
   claim every queue in 0..queues.size {
@@ -205,7 +205,7 @@ inline fn Turns.pass_turn(edit self, edit queues: [Queue], next: u32) {
 fn Turns.skip_silent_rounds(edit self, edit queues: [Queue]) {
   proved require @is_sound(queues) and @is_ring(queues)
   proved require every queue in 0..queues.size {
-    if @is_busy(queue) { not queues[queue].seat.can_send() }
+    if @is_busy(queue) { queues[queue].seat.stays_short(0) }
   }
 
   claim never panics
