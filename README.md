@@ -21,6 +21,8 @@ fn main() {
 
   // On a real link, take one message each time that it's free, and transmit buffer[..sent.size].
   while link.dequeue(edit buffer) is some(sent) {
+    decreases link.backlog()  // Only a program that says `must terminate` needs this line.
+
     Console.print("queue {sent.queue} sends {sent.size} bytes")
   }
 
@@ -71,6 +73,8 @@ fn main() {
   }
 
   while link.dequeue_dated(edit buffer) is some(sent) {
+    decreases link.backlog()
+
     if sent.age is some(age) { Console.print("a frame that's {age} ms old") }
   }
 
@@ -111,6 +115,8 @@ fn main() {
   Console.print("{link.expired(camera).messages} expired")
 
   while link.dequeue_dated(edit buffer) is some(sent) {
+    decreases link.backlog()
+
     if sent.age is some(age) { Console.print("a frame that's {age} ms old") }
   }
 }
@@ -124,6 +130,12 @@ a frame that's 0 ms old
 - **The new limit holds at once.** Waiting messages that are over it expire in that call, with the same effect on the counts, the free blocks and the turns as in `set_time`. Raising a limit brings nothing back, and the limit that a queue already has changes nothing.
 - **Ages still count from acceptance,** even if the queue had no limit then. So if you may give one later, set the time from the start. `dequeue_dated` gives an age if the queue has a limit at that moment.
 - **It goes by the time that was last set.** To raise a limit, do that before you move the time on, or the old limit may expire what you meant to keep.
+
+## Shipping
+`stet release` ships a program that uses the package, whichever calls it makes. The program may begin with `must not panic`, `must terminate` or both, and so may each example here. Its first release takes a minute or two, since it proves the parts of the package that it uses.
+
+- **Under `must not panic`,** the release has to prove that your own arguments are in range: the numbers that you give `Scheduler.new`, and the queue that you give `stats` or `expired`. So test any that come from outside.
+- **Under `must terminate`,** begin a loop that takes messages until there's none with `decreases link.backlog()`. That's the blocks that the waiting messages need, and only a proof can read it.
 
 ## The demo
 demo/main.stet simulates a ten-minute dive, with nearly 100 KB/s of readings and a 32 KB/s tether. The three busy instruments split the link 4:2:1, and the two small ones lose nothing. It then runs again, with limits of 3 seconds for the sonar, 2 for the camera, hydrophone and compass, and none for the thermometer. A delay includes the time on the link, so it can be over the limit: the largest ping takes a second to cross.

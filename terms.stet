@@ -39,6 +39,13 @@ pub spec fn Scheduler.block_count(self) -> Int { @store.capacity / 64 }
 // The blocks that no waiting message needs.
 pub spec fn Scheduler.room(self) -> Int { @store.room() - blocks_in(@store.lone_size) }
 
+// The blocks that the waiting messages need. A loop that takes messages `decreases` this.
+pub spec fn Scheduler.backlog(self) -> Int {
+  claim result >= 0 by { about_scheduler(self) }
+
+  @block_count() - @room()
+}
+
 // A Tally that can't overflow.
 pub spec data Count { messages: Int = 0, bytes: Int = 0 }
 

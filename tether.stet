@@ -377,6 +377,9 @@ pub fn Scheduler.dequeue(edit self, edit buffer: [u8]) -> Sent? fails BufferTooS
   claim if fails or result is none { buffer == old buffer }
   claim @largest_sizes == old @largest_sizes
 
+  // A loop that takes messages until there's none comes to an end.
+  claim if succeeds and result is not none { @backlog() < (old self).backlog() }
+
   // No other queue's messages or counts change, and nothing is counted as accepted or dropped.
   claim every queue in 0..@queue_count() {
     @accepted(queue) == (old self).accepted(queue)
@@ -458,6 +461,7 @@ pub fn Scheduler.dequeue_dated(edit self, edit buffer: [u8]) -> Dated? fails Buf
     == every queue in 0..@queue_count() { (old self).waiting(queue).is_empty() }
   claim if buffer.size >= @size_limit { succeeds }
   claim if fails or result is none { buffer == old buffer }
+  claim if succeeds and result is not none { @backlog() < (old self).backlog() }
   claim if succeeds and result is some(sent) {
     0 <= sent.queue < @queue_count()
       and sent.size <= buffer.size

@@ -41,7 +41,7 @@ examples=$(awk '
 ' "$package/README.md")
 for number in $(seq "$examples"); do
   ships "example $number" example$number
-  ships "example $number" example$number "must not panic"
+  ships "example $number" example$number "must not panic" "must terminate"
 done
 ships "example 1" example1 "must only panic explicitly"
 
