@@ -5,7 +5,7 @@
 import io
 import tether { AgeLimit, BlockCount, Scheduler, Weight }
 
-type Limits = no_limit | at_creation
+type Limits = no_limit | at_creation | later
 
 fn kib_in(file: Path, label: Str) -> Int {
   text = io.read(file).utf8_lossy()
@@ -20,12 +20,26 @@ fn offer_readings(edit link: Scheduler, count: Int) {
   for serial in 0..count { _ = link.enqueue(serial % link.queue_count(), reading) }
 }
 
+// Uses every block, and then has every queue lose messages: to a full store, and to any limit.
 fn dive(edit link: Scheduler, block_count: Int, limits: Limits) {
   var buffer = [u8(0); 64], sent = 0
   if limits != :no_limit { link.set_time(1) }
   offer_readings(edit link, block_count)
   while link.dequeue(edit buffer) is not none { sent += 1 }
   if sent != block_count { panic("every reading is sent") }
+
+  offer_readings(edit link, 2 * block_count)
+  if limits != :no_limit {
+    for queue in 0..link.queue_count() { link.set_age_limit(queue, 10) }
+    link.set_time(100)
+  }
+
+  while link.dequeue(edit buffer) is not none {}
+  for queue in 0..link.queue_count() {
+    (dropped, expired) = (link.stats(queue).dropped.messages, link.expired(queue).messages)
+    if dropped == expired { panic("every queue loses to a full store") }
+    if limits != :no_limit and expired == 0 { panic("every queue loses to its limit") }
+  }
 }
 
 fn main() {

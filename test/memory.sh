@@ -27,3 +27,21 @@ test "$grown" -lt 1024
 
 # With no limit, the room for ages is left untouched.
 test $((peak - plain_peak)) -ge $((30 * 1024))
+
+# Whatever is kept for each block, page or queue comes to over 1 MiB in one of these stores. The
+# last has pages of one block.
+blocks=2000000
+for queues in 1 10000 1000000; do
+  measure $queues $blocks no_limit
+  test "$grown" -lt 1024
+  plain_created=$created
+
+  measure $queues $blocks at_creation
+  test "$grown" -lt 1024
+  room_for_ages=$((created - plain_created))
+
+  # Only that room comes later, and it's no more than the README says.
+  measure $queues $blocks later
+  test "$grown" -lt $((room_for_ages + 1024))
+  test "$grown" -lt $(((9 * blocks + 32 * queues) / 1024 + 1024))
+done
