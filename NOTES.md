@@ -1,7 +1,7 @@
 # Notes
 
 ## Open questions about the spec
-- Should a scheduler that was made with no age limits be able to get one later? For now it can, since the ticket makes no exception. Ages count from acceptance and nothing is allocated after setup, so every scheduler now reserves 8 bytes a block and 32 a queue, which only those with limits used to. If that's too much for a vehicle, `Scheduler.new` could take a flag to go without, and `set_age_limit` would then refuse.
+None.
 
 ## Rules that must always hold
 1. No message goes missing: each one that's accepted is sent, still waiting, or counted as dropped.
@@ -9,7 +9,7 @@
 3. Each block is either free or belongs to exactly one message.
 4. Queues that stay busy get bytes in proportion to their weights, give or take a turn's credit and a largest message.
 5. Apart from expiry, messages are dropped only when the store is full, only whole, and only from the queue that takes up the most blocks.
-6. Nothing is allocated after setup.
+6. Nothing is allocated after setup. After creation, the scheduler's memory doesn't grow, apart from the room for ages in one that was made with no limits.
 7. Idle queues are never visited to choose what to send, or to set the time. Setting the time doesn't search through the messages that stay.
 8. `enqueue`, `dequeue`, `dequeue_dated`, `set_time` and `set_age_limit` never panic, whatever they're given.
 9. Apart from expiry, a queue never loses a message while it takes up no more than an equal share of the store: the store's blocks divided by the number of queues, with its own arrival counted. That's so whatever the other instruments send.
@@ -31,6 +31,7 @@
 - A queue that drops or expiry have emptied is idle, so it loses its place in the line and its credit.
 - A turn ends when a `dequeue` finds that the queue can't afford its next message. So a queue that joins while that turn's last message is on the link goes ahead of the sender's next turn.
 - `Scheduler.new` may be given an age limit of 1 or more for any queue, in a list that's in the order of the weights. A queue past the list's end has none. A list that's longer than the weights names a queue that doesn't exist, and panics like a limit under 1.
+- Every scheduler can be given an age limit later, and there's no flag to go without the room for ages. One whose `age_limits` are all `none` counts as made with no limits.
 - `set_age_limit` refuses an unknown queue, and then a limit under 1, which doesn't panic there. A refusal changes nothing, and nor does the limit that a queue already has.
 - The time starts at 0, and may be set to the same or a later one, up to 2^63 - 1. An earlier one, such as a negative one, is refused with both times and changes nothing.
 - A message's age is the time now, less the time when it was accepted, even if its queue had no limit then. One that's exactly at its limit stays, and raising a limit brings nothing back.

@@ -48,7 +48,8 @@ queue 0 sends 40000 bytes
 | `free_blocks()`, `queue_count()` | The room that's left, and the number of queues. |
 
 - **Limits.** A weight or a quantum is from 1 to 2^30, and a store is under 4 GiB. A `size_limit` is 1 or more, and may exceed the store. An age limit is 1 or more, and both it and the time may be up to 2^63 - 1. A queue accepts under 2^63 bytes in all, including those that it drops. That's 290 years at 1 GB/s, but a loop that keeps offering a dropped 1 MiB message could get there in a day or two. A scheduler has no lock of its own.
-- **Memory.** The store lends its blocks to queues in pages of up to 64. It sets aside up to an eighth more blocks than you ask for, so that partly used pages never cost a message its room. Bookkeeping takes 2 bytes a block, 8 a page and 104 a queue. Since any queue may be given an age limit later, another 8 bytes a block and up to 32 a queue are always reserved. A program that gives no limit and never sets the time doesn't touch those, so they cost it nothing on a system that supplies memory as it's first used.
+- **Memory.** The store lends its blocks to queues in pages of up to 64. It sets aside up to an eighth more blocks than you ask for, so that partly used pages never cost a message its room. Bookkeeping takes 2 bytes a block, 8 a page and 104 a queue. `Scheduler.new` writes all of that, so it's really in memory, and a store that's too large for the vehicle shows on deck.
+- **The room for ages** is another 8 bytes a block, extra ones included, and up to 32 a queue. It's always reserved, since any queue may be given a limit later. If any has one at creation, this is in memory at once too. Otherwise it's left untouched, and it's the only memory that may come in mid-dive: at most `9 * block_count + 32 * queues` bytes, or 36 MiB for a 256 MiB store with a few queues. The blocks' part comes as messages are queued once the time has been set above 0, even if no queue ever has a limit. A queue's part comes when it's given a limit, or first has a message expire. To have it all on deck, give a queue a limit at creation, and take that away with `set_age_limit`.
 - **Size the store for your largest message.** Under overload the longest queues are cut to about the same length, and a message that's longer than that is dropped as it arrives. What a queue can count on is an equal share of the store, `block_count` divided by the number of queues, so make that enough for a few of the largest. Weights divide the link, and not the store.
 - **Batch tiny readings that may flood.** A queue's length is the blocks that its messages need, and each message is rounded up to whole blocks. So a 2-byte reading uses as much of its queue's share of the store as a 64-byte one. Credit and `stats` count the messages' own bytes.
 - **Set `size_limit` to your buffer's size.** An oversized message is then refused, and `dequeue` never fails. With no limit, or a smaller buffer, a message that doesn't fit is accepted. Once it has the turn, every `dequeue` fails and no queue sends, until you pass a larger buffer or that message is dropped or expires.
@@ -159,15 +160,15 @@ thermometer          1       600       600         0         0     0.04%     1.1
 ```
 
 ## Speed
-bench/dive.stet offers 50 million readings, packets and pings to 48 queues that share 4 MiB, over a link that by turns keeps up and carries half. That takes 1.4 s, or 28 ns a message, and the whole program peaks at 4.8 MB. The times here are from one core of a Xeon at 3 GHz, and include copying in and out.
+bench/dive.stet offers 50 million readings, packets and pings to 48 queues that share 4 MiB, over a link that by turns keeps up and carries half. That takes 1.4 s, or 28 ns a message, and the whole program peaks at 4.9 MB. The times here are from one core of a Xeon at 3 GHz, and include copying in and out.
 
 bench/dated_dive.stet is that dive with age limits on 36 of the queues, and 3.1 million of its messages expire. These are medians of ten runs on a busier machine, so compare them only with each other.
 
 | The long dive | Time | Peak memory |
 |-|-|-|
-| With no limits | 2.2 s, or 43 ns a message | 4.8 MB |
-| With limits, setting the time once in 100 offers | 2.7 s, or 54 ns | 5.3 MB |
-| With limits, setting the time before every offer | 10.9 s, or 217 ns | 5.3 MB |
+| With no limits | 2.2 s, or 43 ns a message | 4.9 MB |
+| With limits, setting the time once in 100 offers | 2.7 s, or 54 ns | 5.6 MB |
+| With limits, setting the time before every offer | 10.9 s, or 217 ns | 5.6 MB |
 
 If any queue has a limit, a `set_time` that moves the time on visits each busy queue, at 5 to 10 ns each. So call it once for each tick of your clock. Idle queues and the messages that stay add nothing, and a reading takes about 35 ns to expire. `set_age_limit` looks at its own queue alone, and takes about 5 ns if nothing expires. bench/clock.stet times those.
 
@@ -201,7 +202,7 @@ These rules are proved of the code that runs, for any weights, any size of store
 - **Idle queues get no turns.** `dequeue` changes no idle queue. To choose what to send, it passes the turn only among the busy ones, and at most twice around them. `set_time` looks for stale messages only in the busy ones.
 - **A call that fails loses nothing.** `enqueue`, `set_time` and `set_age_limit` fail in exactly the cases that the table of calls lists, give the first reason that applies, and change nothing. `dequeue` fails only if a queue's oldest message is larger than the buffer. It then reports that size, and leaves the buffer and every message and count as they were.
 - **If you set `size_limit`, an oversized message can't stop the link.** With a buffer at least that large, `dequeue` never fails.
-- **It can't stop in mid-dive.** `enqueue`, `dequeue`, `set_time` and `set_age_limit` always end, and no index is out of range and no number overflows in any call.
+- **It can't stop in mid-dive.** `enqueue`, `dequeue`, `set_time` and `set_age_limit` always end, and no index is out of range and no number overflows in any call. Each message that `dequeue` returns lessens the backlog, so a loop that only takes messages ends too.
 - **Nothing is allocated after setup,** and `enqueue`, `dequeue`, `set_time` and `set_age_limit` free nothing. The compiler checks that in this package's own builds, and not again in yours.
 
 Three mistakes by a caller are checked at run time, by a panic: a number that's outside the limits of `Scheduler.new`, more `age_limits` than queues, and an unknown queue that's passed to `stats` or `expired`.
@@ -213,7 +214,9 @@ Only tested:
 - The exact order in which queues send, which of two equally long queues loses a message, that a `dequeue` fails only for the message whose turn it is, and that the message then keeps its turn. Generated runs compare these with a plain model, with up to 300 queues, and on the stores that `Scheduler.new` makes with every size of page. Runs with age limits, fixed or changing, have up to 64 queues.
 - That `dequeue` and `set_time` don't even read an idle queue.
 - That a million idle queues don't stall the scheduler, that `set_time` and `set_age_limit` don't search the messages that stay, and that the long dive, with limits and without, gives the same answers as a plain model, bench/plain_dive.stet. Those are in test/load.sh.
+- That the memory is really there once `Scheduler.new` returns, and that only the room for ages can come later. test/memory.sh measures that on Linux. It doesn't stop a system from swapping the memory out.
 - That a program which never sets the time writes no message's time.
+- That a separate project can release the examples here, and each mix of the calls that change a scheduler, with the `must` lines and without. That's slow/release.sh, which is run by hand.
 - The largest store on a real machine, and a queue that really accepts all the bytes that it can count. Those are in slow/, and are run by hand.
 
 The main claims are in tether.stet, terms.stet and proved.stet, and those about the line are in turns.stet. The proofs keep their own record of the messages, the pages and the line, in `ProofOnly` fields and arguments that are never worked out. Their lemmas are in proofs/. `stet doc store.stet --code` prints a file without its proofs.

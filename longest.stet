@@ -6,6 +6,7 @@
 part proofs/longest
 
 import ./queues { Queue }
+import ./resident
 
 // A length above a queue's number, so that one comparison orders by both.
 type Entry = u64
@@ -27,7 +28,7 @@ pub fn Longest.new(queue_count: Size) -> Longest {
   proved require queue_count <= 1 << 32
   claim result.queue_count() == queue_count
 
-  Longest { nodes: List.filled(2 * queue_count, u64(0)) }
+  Longest { nodes: resident.filled(2 * queue_count, u64(0)) }
 }
 
 // This has to be called whenever a queue grows.

@@ -5,6 +5,8 @@
 
 part proofs/pages
 
+import ./resident
+
 pub type Block = u32
 
 // A page has 2^shift blocks. Beyond 64 of them, copying gets hardly any faster.
@@ -42,7 +44,7 @@ pub fn Pages.new(count: Size, shift: PageShift, borrower_count: ProofOnly<Int>) 
   claim result.loans.size == borrower_count and every loan in result.loans { loan.size() == 0 }
 
   Pages {
-    links: List.filled(2 * count, u32(0)),
+    links: resident.filled(2 * count, u32(0)),
     shift,
     mask: u32((1 << shift) - 1),
     loans: proof_only(range_list(0, borrower_count).map(_ => Loan {})),

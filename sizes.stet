@@ -4,6 +4,7 @@
 // Such a message has over a thousand blocks, so its two ends can't meet.
 
 import ./pages { Block, Pages }
+import ./resident
 
 pub type Sizes { pub readonly marks: List<u16> }
 
@@ -13,7 +14,7 @@ type Blocks = ProofOnly<List<Int>>
 pub fn Sizes.new(block_count: Size) -> Sizes {
   claim result.marks.size == block_count
 
-  Sizes { marks: List.filled(block_count, u16(0)) }
+  Sizes { marks: resident.filled(block_count, u16(0)) }
 }
 
 // Whether both ends of a message that has these blocks give this size.

@@ -18,6 +18,7 @@ part proofs/store, proofs/saving, proofs/removing
 import ./dates { Dates }
 import ./pages { Block, Borrower, Loan, PageShift, Pages }
 import ./readings { is_reading }
+import ./resident
 import ./sizes { Sizes }
 
 // Large enough to copy at full speed, and small enough that a tiny message wastes little.
@@ -72,18 +73,24 @@ pub fn blocks_for(size: Size) -> Size {
   (size + block_size - 1) / block_size
 }
 
-// Takes the largest pages for which the extra blocks are at most an eighth of the store.
-pub fn Store.new(block_count: BlockCount, chain_count: Size) -> Store {
+// Takes the largest pages for which the extra blocks are at most an eighth of the store. It's all
+// in memory at once, apart from the messages' times if no queue has an age limit.
+pub fn Store.new(block_count: BlockCount, chain_count: Size, has_limits: Bool = false) -> Store {
   claim never panics
   claim result.is_new(block_count, chain_count)
 
   var shift: PageShift = 6
   while shift > 0 and extra_blocks(block_count, chain_count, shift) > block_count / 8 { shift -= 1 }
-  Store.with_pages(block_count, chain_count, shift)
+  Store.with_pages(block_count, chain_count, shift, has_limits)
 }
 
 // Tests pass larger pages than the proofs allow, so that a small store can have them.
-pub fn Store.with_pages(block_count: BlockCount, chain_count: Size, shift: PageShift) -> Store {
+pub fn Store.with_pages(
+  block_count: BlockCount,
+  chain_count: Size,
+  shift: PageShift,
+  has_limits: Bool = false,
+) -> Store {
   proved require slack_for(min(max(chain_count, 1), block_count), shift) <= block_count / 8
   claim never panics
   claim result.is_new(block_count, chain_count)
@@ -93,9 +100,9 @@ pub fn Store.with_pages(block_count: BlockCount, chain_count: Size, shift: PageS
   // Rounding down to whole pages loses less than a page of the extra blocks.
   proof pages.rounding_to_pages(block_count + extra_blocks(block_count, chain_count, shift), shift)
   store = Store {
-    bytes: List.filled((page_count << shift) * block_size, u8(0)),
+    bytes: resident.filled((page_count << shift) * block_size, u8(0)),
     sizes: Sizes.new(page_count << shift),
-    dates: Dates.new(page_count << shift),
+    dates: Dates.new(page_count << shift, has_limits),
     pages: Pages.new(page_count, shift, proof_only(chain_count)),
     capacity: u32(block_count * block_size),
     unchained_count: u32(block_count),

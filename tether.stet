@@ -17,6 +17,7 @@ part terms, proofs/tether
 
 import ./longest { Longest }
 import ./queues { Queue }
+import ./resident
 import ./stats
 import ./store { Store, blocks_for, blocks_in, blocks_of, bytes_of }
 import ./turns { Turns }
@@ -174,6 +175,9 @@ pub unique type Scheduler {
 // hold up the link.
 //
 // age_limits is in the order of the weights. A queue that's past its end has no limit.
+//
+// It takes its memory now, so that a store that's too large shows at once. If no queue has a limit,
+// the room for ages is left untouched until it's used.
 pub fn Scheduler.new(
   weights: [Weight],
   block_count: BlockCount,
@@ -198,19 +202,20 @@ pub fn Scheduler.new(
 
   queues = weights.map(weight => Queue.new(weight, quantum))
   line = Turns.new(proof_only(queues))
-  var limits = List<AgeLimit?>.filled(weights.size, none)
+  limited_count = age_limits.count(limit => limit is not none)
+  has_limits = limited_count > 0
+  var limits = resident.filled_if<AgeLimit?>(has_limits, weights.size, none)
   limits[..age_limits.size].copy_from(age_limits)
   prove limits == age_limits + limits[age_limits.size..]
-  limited_count = age_limits.count(limit => limit is not none)
   Scheduler {
-    store: Store.new(block_count, weights.size),
+    store: Store.new(block_count, weights.size, has_limits),
     queues,
-    dropped: List.filled(weights.size, Tally {}),
+    dropped: resident.filled(weights.size, Tally {}),
     turns: line,
     longest: Longest.new(weights.size),
     size_limit: size_limit else Int.max_value(),
     age_limits: limits,
-    expiries: List.filled(weights.size, Tally {}),
+    expiries: resident.filled_if(has_limits, weights.size, Tally {}),
     limited_count,
     largest_sizes: proof_only(weights.map(_ => 0)),
   }
