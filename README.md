@@ -41,7 +41,7 @@ queue 0 sends 40000 bytes
 | `enqueue(queue, bytes)` | Copies a message in, and returns `:queued` or `:dropped`. A queued one may still be dropped later. It fails with `Refused`, giving the first reason that applies, for an unknown queue, an empty message, one that's larger than the whole store, one that's larger than `size_limit`, or one that its queue can no longer count. |
 | `dequeue(edit buffer)` | Moves the next message into the buffer and returns its queue and size, or none if nothing is waiting. If it doesn't fit, the call fails with `BufferTooSmall { needed }`, and the message keeps its turn. |
 | `dequeue_dated(edit buffer)` | The same, and also returns the message's `age`, which is none if its queue has no age limit. |
-| `set_time(now)` | Sets the time, in any unit, and expires every waiting message that's now over its queue's limit. The time starts at 0. An earlier one fails with `TimeWentBack { from, to }`, and changes nothing. |
+| `set_time(now)` | Sets the time, in any unit, and expires every waiting message that's now over its queue's limit. The time starts at 0. An earlier one fails with `TimeWentBack { from, to }`, and changes nothing, even if the last one was a mistake: see [A bad clock reading](#a-bad-clock-reading). |
 | `set_age_limit(queue, limit)` | Gives a queue a new age limit, or `none`, and expires each of its waiting messages that's over it. It fails with `LimitRefused`, and changes nothing, for an unknown queue, or else a limit under 1. |
 | `stats(queue)` | The messages and bytes that are `accepted`, `sent`, `waiting` and `dropped`. |
 | `expired(queue)` | The messages and bytes, among the `dropped`, that were lost to age. |
@@ -131,6 +131,51 @@ a frame that's 0 ms old
 - **The new limit holds at once.** Waiting messages that are over it expire in that call, with the same effect on the counts, the free blocks and the turns as in `set_time`. Raising a limit brings nothing back, and the limit that a queue already has changes nothing.
 - **Ages still count from acceptance,** even if the queue had no limit then. So if you may give one later, set the time from the start. `dequeue_dated` gives an age if the queue has a limit at that moment.
 - **It goes by the time that was last set.** To raise a limit, do that before you move the time on, or the old limit may expire what you meant to keep.
+
+### A bad clock reading
+**Use a clock that never jumps,** such as a monotonic one, and not the time of day. The package can't tell a bad reading from a long gap, and its time never goes back. So one reading that's far ahead is accepted, and expires what's waiting in each queue that has a limit. Every true reading after it fails with `TimeWentBack`. If you ignore those failures, the time stands still: nothing expires, and each new message goes with an age of 0, however long it has waited.
+
+To carry on, add the difference between the refusal's two times to every reading from then on.
+
+```stet
+import sub/tether { Scheduler }
+
+const camera = 0
+
+type Offset = Int where it >= 0
+data OutOfTime { reading: Size }
+
+fn keep_time(edit link: Scheduler, edit offset: Offset, reading: Size) {
+  now = offset.checked_add(reading) else fail OutOfTime { reading }
+  link.set_time(now) catch refusal {
+    Console.print("{refusal}")
+    offset += refusal.from - refusal.to
+  }
+}
+
+fn main() {
+  var link = Scheduler.new([1], 8, age_limits: [500]), offset: Offset = 0
+  keep_time(edit link, edit offset, 1_000)
+  _ = link.enqueue(camera, "frame")
+
+  keep_time(edit link, edit offset, 1 << 40)  // This reading is wrong, and the frame expires.
+  keep_time(edit link, edit offset, 1_001)
+  _ = link.enqueue(camera, "frame 2")
+
+  for reading in [1_501, 1_502] {
+    keep_time(edit link, edit offset, reading)
+    Console.print("{link.stats(camera).waiting.bytes} bytes are waiting at {reading}")
+  }
+}
+```
+```text
+the time can't go back from 1099511627776 to 1001
+7 bytes are waiting at 1501
+0 bytes are waiting at 1502
+```
+
+- **What has expired stays lost.** And after a reading that's close to 2^63 there's little time left to count, so make a new scheduler.
+- **If it's the refused reading that's wrong, just skip it.** Adding the difference would turn the next true one into a jump ahead.
 
 ## Shipping
 `stet release` ships a program that uses the package, whichever calls it makes. The program may begin with `must not panic`, `must terminate` or both, and so may each example here. Its first release takes a minute or two, since it proves the parts of the package that it uses.

@@ -161,6 +161,25 @@ test "a rare ping never goes if its limit is shorter than it takes to earn its c
   expect link.stats(0).sent.messages == pings_sent and link.expired(0).messages == 3 - pings_sent
 }
 
+test "after a bad clock reading, adding the refusal's difference lets messages expire again" {
+  var link = Scheduler.new([1], 8, age_limits: [500]), offset = 0
+  link.set_time(1_000)
+  offer(edit link, 0, [5])
+  link.set_time(1 << 40)
+  expect link.expired(0) == Tally { messages: 1, bytes: 5 }
+
+  link.set_time(1_001) catch refusal {
+    expect refusal == TimeWentBack { from: 1 << 40, to: 1_001 }
+    offset = refusal.from - refusal.to
+  }
+
+  offer(edit link, 0, [7])
+  link.set_time(1_501 + offset)
+  expect link.stats(0).waiting == Tally { messages: 1, bytes: 7 }
+  link.set_time(1_502 + offset)
+  expect link.stats(0).waiting == Tally {} and link.expired(0) == Tally { messages: 2, bytes: 12 }
+}
+
 test "a limit that's raised holds for a message that's already waiting" {
   var link = Scheduler.new([1], 8, age_limits: [10])
   offer(edit link, 0, [10])
