@@ -28,7 +28,7 @@ None.
 - A queue refuses a message that it can't count, which is one that would take its accepted bytes, dropped ones included, to 2^63. The other queues carry on.
 - A refusal changes nothing and is counted nowhere. Where several reasons apply, it gives the first of these: an unknown queue, empty, larger than the whole store, larger than the limit, the count is full.
 - The store may set aside up to an eighth more blocks than were asked for. No more than `block_count` ever hold messages, and the store counts as full by that number.
-- A queue that drops or expiry have emptied is idle, so it loses its place in the line and its credit.
+- A queue that sending, drops or expiry have emptied is idle, so it loses its place in the line and its credit.
 - A turn ends when a `dequeue` finds that the queue can't afford its next message. So a queue that joins while that turn's last message is on the link goes ahead of the sender's next turn.
 - `Scheduler.new` may be given an age limit of 1 or more for any queue, in a list that's in the order of the weights. A queue past the list's end has none. A list that's longer than the weights names a queue that doesn't exist, and panics like a limit under 1.
 - Every scheduler can be given an age limit later, and there's no flag to go without the room for ages. One whose `age_limits` are all `none` counts as made with no limits.

@@ -37,7 +37,7 @@ queue 0 sends 40000 bytes
 
 | Call | What it does |
 |-|-|
-| `Scheduler.new(weights, block_count, quantum = 256, size_limit = none, age_limits = [])` | Makes a queue for each weight, numbered from 0. A busy queue earns `weight * quantum` bytes of credit a turn. `size_limit` is the most bytes that a message may have, in any queue. `age_limits` has a limit or `none` for each queue, in the order of the weights. A queue past its end has none. |
+| `Scheduler.new(weights, block_count, quantum = 256, size_limit = none, age_limits = [])` | Makes a queue for each weight, numbered from 0. A busy queue earns `weight * quantum` bytes of credit a turn, and loses what's left once it's emptied. `size_limit` is the most bytes that a message may have, in any queue. `age_limits` has a limit or `none` for each queue, in the order of the weights. A queue past its end has none. |
 | `enqueue(queue, bytes)` | Copies a message in, and returns `:queued` or `:dropped`. A queued one may still be dropped later. It fails with `Refused`, giving the first reason that applies, for an unknown queue, an empty message, one that's larger than the whole store, one that's larger than `size_limit`, or one that its queue can no longer count. |
 | `dequeue(edit buffer)` | Moves the next message into the buffer and returns its queue and size, or none if nothing is waiting. If it doesn't fit, the call fails with `BufferTooSmall { needed }`, and the message keeps its turn. |
 | `dequeue_dated(edit buffer)` | The same, and also returns the message's `age`, which is none if its queue has no age limit. |
@@ -47,6 +47,7 @@ queue 0 sends 40000 bytes
 | `expired(queue)` | The messages and bytes, among the `dropped`, that were lost to age. |
 | `free_blocks()`, `queue_count()` | The room that's left, and the number of queues. |
 
+- **Keep two messages waiting to get your weight.** Weights divide the link only among queues that stay busy. One that's emptied is idle, even for an instant, and loses its credit and its place in the line. So an instrument that offers its next message only when the last is handed over gets nothing for its weight. With 64-byte messages, beside a busy queue of weight 1, it gets 20% of the link whether its own weight is 1, 3 or 100. With two waiting before each `dequeue`, it gets 50%, 75% or 99%.
 - **Limits.** A weight or a quantum is from 1 to 2^30, and a store is under 4 GiB. A `size_limit` is 1 or more, and may exceed the store. An age limit is 1 or more, and both it and the time may be up to 2^63 - 1. A queue accepts under 2^63 bytes in all, including those that it drops. That's 290 years at 1 GB/s, but a loop that keeps offering a dropped 1 MiB message could get there in a day or two. A scheduler has no lock of its own.
 - **Memory.** The store lends its blocks to queues in pages of up to 64. It sets aside up to an eighth more blocks than you ask for, so that partly used pages never cost a message its room. Bookkeeping takes 2 bytes a block, 8 a page and 104 a queue. `Scheduler.new` writes all of that, so it's really in memory, and a store that's too large for the vehicle shows on deck.
 - **The room for ages** is another 8 bytes a block, extra ones included, and up to 32 a queue. It's always reserved, since any queue may be given a limit later. If any has one at creation, this is in memory at once too. Otherwise it's left untouched, and it's the only memory that may come in mid-dive: at most `9 * block_count + 32 * queues` bytes, or 36 MiB for a 256 MiB store with a few queues. The blocks' part comes as messages are queued once the time has been set above 0, even if no queue ever has a limit. A queue's part comes when it's given a limit, or first has a message expire. To have it all on deck, give a queue a limit at creation, and take that away with `set_age_limit`.

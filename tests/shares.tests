@@ -75,6 +75,28 @@ test "a queue can't get ahead by going idle and coming back" {
 
 // The proved bound is only about queues that both stay busy. Here one does, and the rest keep going
 // idle, by sending, by drops or by expiry. None of those may gain more on it than that same bound.
+// Queue 0 is topped up to `kept` messages before each is taken, beside a busy queue of weight 1.
+fn sent_when_keeping(kept: Int, weight: Weight, total: Int) -> Int {
+  var link = Scheduler.new([weight, 1], 1024), buffer = [u8(0); 64]
+  for _ in 0..total {
+    while link.stats(0).waiting.messages < kept { _ = link.enqueue(0, buffer) }
+    while link.stats(1).waiting.messages < 5 { _ = link.enqueue(1, buffer) }
+    _ = link.dequeue(edit buffer)
+  }
+
+  link.stats(0).sent.messages
+}
+
+test "a queue that's emptied by each message gets nothing for its weight" {
+  expect sent_when_keeping(1, each(1, 3, 100), 1600) == 320
+}
+
+test "a queue that keeps two messages waiting gets its weight" {
+  expect sent_when_keeping(2, 1, 1600) == 800
+  expect sent_when_keeping(2, 3, 1600) == 1200
+  expect sent_when_keeping(2, 100, 1616) == 1600
+}
+
 test "queues that come and go can't take a busy queue's share" (seed: u32) {
   var rng = random.new(seed), buffer = [u8(0); 512], least_leads = Map<Int, Int>()
   weights = List<Weight>.filled_by(4, _ => 1 + rng.below(8))
