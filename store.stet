@@ -109,7 +109,6 @@ pub fn Store.with_pages(
     held: proof_only(range_list(0, chain_count).map(_ => Held {})),
   }
 
-  proof { unfold store.is_sound() }
   store
 }
 
