@@ -236,6 +236,28 @@ test "a queue that has been sending is judged by what it holds now" {
   expect link.drain() == ["0:p", "1:b1", "1:b2", "2:c"]
 }
 
+test "a message that held up the link can be dropped, and the link then moves again" {
+  var link = Scheduler.new([1, 1], 4), buffer = [u8(0); 64]
+  for (queue, size) in [(0, 192), (1, 10)] {
+    expect link.enqueue(queue, sample(0, size)) == :queued
+    expect link.dequeue(edit buffer) fails BufferTooSmall { needed: 192 }
+  }
+
+  expect link.enqueue(1, sample(0, 20)) == :queued
+  expect link.stats(0).dropped == Tally { messages: 1, bytes: 192 }
+  for size in [10, 20] { expect link.dequeue(edit buffer) == Sent { queue: 1, size } }
+}
+
+test "a message that's over an equal share of the store is dropped, whatever its weight" {
+  (size, arrival, kept, free) =
+    each((32_000, Arrival.dropped, [500, 500], 24), (21_824, Arrival.queued, [342, 341], 0))
+  var link = Scheduler.new([100, 1, 1], 1024)
+  for serial in 0..1024 { _ = link.enqueue(1 + serial % 2, sample(serial, 64)) }
+  expect link.enqueue(0, sample(0, size)) == arrival
+  expect [link.stats(1).waiting.messages, link.stats(2).waiting.messages] == kept
+  expect link.free_blocks() == free
+}
+
 test "the time starts at 0, and may stay the same but can't go back" {
   var link = Scheduler.new([1], 8)
   expect link.set_time(-1) fails TimeWentBack { from: 0, to: -1 }

@@ -5,7 +5,7 @@
 import io
 import tether { AgeLimit, BlockCount, Scheduler, Weight }
 
-type Limits = no_limit | at_creation | later
+type Limits = no_limit | at_creation | later | taken_away
 
 fn kib_in(file: Path, label: Str) -> Int {
   text = io.read(file).utf8_lossy()
@@ -49,9 +49,10 @@ fn main() {
   limits = Limits.from_name(when.text()) else panic("the limits are one of Limits")
 
   weights = List<Weight>.filled(queue_count, 1)
-  age_limit: AgeLimit? = if limits == :at_creation { 1_000 } else { none }
+  age_limit: AgeLimit? = if limits is :at_creation | :taken_away { 1_000 } else { none }
   var link = Scheduler.new(weights, block_count, age_limits: [age_limit])
   created = held()
+  if limits == :taken_away { link.set_age_limit(0, none) }
   dive(edit link, block_count, limits)
   Console.print("{created} {held() - created} {kib_in("/proc/self/status", "VmHWM:")}")
 

@@ -76,6 +76,41 @@ END
 echo 3 40 >dated.txt
 ships "one dated message" dated "must not panic" "must terminate"
 
+# A user's own claims and guards may rest on the package's claims, and name its terms.
+cat >claims.stet <<'END'
+import sub/tether { Scheduler }
+
+fn offer(edit link: Scheduler, message: [u8]) {
+  require link.queue_count() > 0
+  claim link.lost_to_age(0) == (old link).lost_to_age(0)
+  claim link.lost(0).messages >= (old link).lost(0).messages
+  claim if succeeds {
+    link.stats(0).accepted.messages == (old link).stats(0).accepted.messages + 1
+  }
+
+  _ = link.enqueue(0, message)
+}
+
+fn send(edit link: Scheduler, edit buffer: [u8]) -> Int? {
+  claim if succeeds and result is some(queue) {
+    link.stats(queue).sent.messages == (old link).stats(queue).sent.messages + 1
+  }
+
+  sent = try link.dequeue(edit buffer)
+  Console.print("{buffer[..sent.size].utf8_lossy()} {link.stats(sent.queue).sent.bytes}")
+  sent.queue
+}
+
+fn main() {
+  var buffer = List.filled(1024, u8(0))
+  var link = Scheduler.new([3, 1], 1024, size_limit: 1024)
+  offer(edit link, "abc")
+  _ = send(edit link, edit buffer)
+}
+END
+echo abc 3 >claims.txt
+ships "claims of its own" claims "must not panic" "must terminate"
+
 # What a release has to prove depends on the calls that the program makes. So this tries each mix of
 # the five that change a scheduler, each of the others alone, and then all of them. The compiler
 # can't know `n`.

@@ -28,6 +28,10 @@ test "$grown" -lt 1024
 # With no limit, the room for ages is left untouched.
 test $((peak - plain_peak)) -ge $((30 * 1024))
 
+# A limit that's taken away at once has still brought that room into memory.
+measure 1 4194304 taken_away
+test "$grown" -lt 1024
+
 # Whatever is kept for each block, page or queue comes to over 1 MiB in one of these stores. The
 # last has pages of one block.
 blocks=2000000

@@ -2,7 +2,9 @@
 
 import sim
 import tasks
-import tether { BufferTooSmall, Dated, Scheduler, Sent, Stats, Tally, TimeWentBack, Weight }
+import tether {
+  AgeLimit, BufferTooSmall, Dated, Scheduler, Sent, Stats, Tally, TimeWentBack, Weight,
+}
 import /helpers { sample }
 
 fn offer(edit link: Scheduler, queue: Int, sizes: [Int]) {
@@ -102,6 +104,62 @@ test "a queue keeps the turn when the message that held up the link expires" {
   expect link.dequeue_dated(edit buffer) == Dated { queue: 0, size: 50, age: 6 }
   expect link.dequeue_dated(edit buffer) == Dated { queue: 1, size: 6, age: none }
   expect link.dequeue_dated(edit buffer) is none
+}
+
+test "the credit that a failed dequeue paid out outlasts the message that it was for" {
+  (has_failed, sent_first) = each((true, 10), (false, 1))
+  var link = Scheduler.new([1, 1], 64, quantum: 100, age_limits: [10]), buffer = [u8(0); 100]
+  offer(edit link, 0, [950])
+  link.set_time(5)
+  offer(edit link, 0, List.filled(12, 100))
+  if has_failed {
+    expect link.dequeue(edit buffer) fails BufferTooSmall { needed: 950 }
+  }
+
+  offer(edit link, 1, [6])
+  link.set_time(11)
+  expect receive(edit link, 13).find_where(sent => sent.0 == 1) == sent_first
+}
+
+test "a huge message that was alone keeps its time once another arrives" {
+  var link = Scheduler.new([1, 1], 2048, age_limits: [100]), buffer = List.filled(70_000, u8(0))
+  link.set_time(7)
+  offer(edit link, 0, [70_000])
+  link.set_time(20)
+  offer(edit link, 1, [6])
+  if each(false, true) {
+    link.set_time(108)
+    expect link.expired(0) == Tally { messages: 1, bytes: 70_000 } and link.free_blocks() == 2047
+  } else {
+    link.set_time(107)
+    expect receive(edit link, 1) == [(1, 6, none)]
+    expect link.dequeue_dated(edit buffer) == Dated { queue: 0, size: 70_000, age: 100 }
+    expect buffer == sample(70_000, 70_000)
+  }
+}
+
+// Offers ten readings a second for a minute, to a store that holds 100, and takes none. Expects 500
+// to be dropped, and the rest to be those from `first` to `last`.
+fn check_outage(limit: AgeLimit?, first: Int, last: Int, expired: Int) {
+  var link = Scheduler.new([1], 100, age_limits: [limit]), buffer = [u8(0); 64]
+  for now in 100..=60_000 by 100 {
+    link.set_time(now)
+    buffer.store_le64(0, u64(now))
+    _ = link.enqueue(0, buffer)
+  }
+
+  expect link.stats(0).dropped.messages == 500 and link.expired(0).messages == expired
+  for now in first..=last by 100 {
+    expect link.dequeue(edit buffer) is not none and buffer.load_le64(0) == now
+  }
+
+  expect has_nothing_to_send(edit link)
+}
+
+test "in an outage, the latest readings get in only if there's room for a limit's worth" {
+  check_outage(none, first: 100, last: 10_000, expired: 0)
+  check_outage(15_000, first: 45_400, last: 55_300, expired: 300)
+  check_outage(9_900, first: 50_100, last: 60_000, expired: 500)
 }
 
 test "a limit and the time may be the largest Int" {
@@ -306,7 +364,7 @@ test "a message that's alone expires only by its own queue's new limit" {
   expect link.expired(1) == Tally {} and has_nothing_to_send(edit link)
 }
 
-fn is_stopped(create: concurrent fn() -> Size) -> Bool {
+fn is_stopped(create: concurrent fn() -> Int) -> Bool {
   _ = tasks.isolated(() => create()) catch _ { return true }
   false
 }
@@ -319,6 +377,31 @@ test "a limit under 1, or one for a queue that doesn't exist, panics as a bad we
   weights = List<Weight>.filled(number + 1, 1)
   expect is_stopped(() => Scheduler.new(weights, 8, age_limits: [none, 5]).queue_count())
     == (weights.size < 2)
+}
+
+test "asking about a queue that doesn't exist panics" {
+  sim.allow_panics(2)
+  (link, queue) = (Scheduler.new([1, 1], 8), each(-1..=2))
+  is_unknown = queue == -1 or queue == 2
+  expect is_stopped(() => link.stats(queue).sent.messages) == is_unknown
+  expect is_stopped(() => link.expired(queue).messages) == is_unknown
+}
+
+fn can_make(
+  weight: Int = 1,
+  block_count: Int = 8,
+  quantum: Int = 256,
+  size_limit: Int = 1,
+) -> Bool {
+  not is_stopped(() => Scheduler.new([weight], block_count, quantum, size_limit).queue_count())
+}
+
+test "making a scheduler with a number that's out of range panics" {
+  sim.allow_panics(6)
+  expect can_make() and can_make(weight: 1 << 30, block_count: 1, quantum: 1 << 30)
+  expect not can_make(block_count: 0) and not can_make(block_count: 1 << 26)
+  expect not can_make(quantum: 0) and not can_make(quantum: (1 << 30) + 1)
+  expect not can_make(weight: (1 << 30) + 1) and not can_make(size_limit: 0)
 }
 
 test "a program that names every field of a Sent or a Stats still builds" {
