@@ -1,12 +1,12 @@
 // Whether each block is either free or in exactly one message, lone or of these chains, each page
 // is either spare or in exactly one chain, and the counts of blocks, messages and bytes are right.
-pub fn owns_each_block_once(store: Store, chains: [Chain]) -> Bool {
+pub fn owns_each_block_once(store: Store, chains: [Chain], lone_size: Int = 0) -> Bool {
   block_count = store.bytes.size / 64
   page_blocks = store.pages.blocks_each()
   var block_owners = List.filled(block_count, 0)
   var page_owners = List.filled(block_count / page_blocks, 0)
-  if store.lone_size > 0 and not chains.all(chain => chain.is_empty()) { return false }
-  block_owners[..Int(store.lone_size).ceil_div(64)].fill(1)
+  if lone_size > 0 and not chains.all(chain => chain.is_empty()) { return false }
+  block_owners[..lone_size.ceil_div(64)].fill(1)
   for chain in chains {
     var block = chain.head, bytes = 0, blocks = 0
     for _ in 0..chain.messages {
@@ -37,7 +37,7 @@ pub fn owns_each_block_once(store: Store, chains: [Chain]) -> Bool {
 
   block_owners.all(count => count <= 1)
     and page_owners.all(count => count == 1)
-    and block_owners.sum() + store.free_count() == store.capacity / 64
+    and block_owners.sum() + store.unchained_count - lone_size.ceil_div(64) == store.capacity / 64
 }
 
 // A chain that has nothing but a count of blocks.

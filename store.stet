@@ -6,8 +6,8 @@
 // A queue's first and last pages may be partly empty. The store has enough extra blocks to make up
 // for that, so a message fits whenever the count of free blocks says that it does.
 //
-// While the link keeps up, most messages come to an empty store and leave before the next arrives.
-// Such a lone message is just copied to the first blocks, and joins a chain only if it has to.
+// An empty store can also hold one lone message in its first blocks, outside any chain. It keeps
+// only the bytes, and the caller remembers the rest.
 //
 // The store also keeps a time for each chained message.
 //
@@ -55,10 +55,9 @@ pub type Store {
   // The size of the largest message that the store could hold.
   pub readonly capacity: u32,
   // The blocks that aren't in a chain's message.
-  unchained_count: u32,
-  // The size of the lone message, or 0 if there's none. While there's one, every chain is empty.
-  pub readonly lone_size: u32 = 0,
-  // What the blocks stand for: the lone message, and each chain's messages.
+  pub readonly unchained_count: u32,
+  // What the blocks stand for: any lone message, and each chain's messages. While there's a lone
+  // one, every chain is empty.
   pub readonly lone_message: ProofOnly<List<u8>> = proof_only([]),
   pub readonly held: ProofOnly<List<Held>>,
 }
@@ -120,15 +119,7 @@ fn extra_blocks(block_count: BlockCount, chain_count: Size, shift: PageShift) ->
   min(max(chain_count, 1), block_count) * 2 * ((1 << shift) - 1)
 }
 
-pub fn Store.free_count(self) -> Size {
-  proved require @is_sound()
-  claim never panics
-  claim result == @room() - blocks_in(@lone_size)
-
-  @unchained_count - blocks_for(@lone_size)
-}
-
-// This doesn't count a lone message, which has to join its chain first.
+// This counts only the chained messages.
 pub fn Store.has_room_for(self, size: Size) -> Bool {
   claim result == (blocks_in(size) <= @room())
 
@@ -137,12 +128,11 @@ pub fn Store.has_room_for(self, size: Size) -> Bool {
 
 // Copies a message into an empty store.
 pub inline fn Store.save_lone(edit self, message: [u8]) {
-  require 0 < message.size <= @capacity, @lone_size == 0
-  proved require @is_sound() and @has_no_chained()
+  require 0 < message.size <= @capacity
+  proved require @is_sound() and @has_no_chained() and @lone_size() == 0
   claim never panics
   claim @is_sound() and @has_chains_of(old self) and @lone_message == message
 
-  @lone_size = u32(message.size)
   @lone_message = proof_only(message)
   if is_reading(message.size) {
     readings.pack(edit @bytes[..block_size], message)
@@ -153,13 +143,11 @@ pub inline fn Store.save_lone(edit self, message: [u8]) {
 
 // Copies the lone message out, which leaves the store empty.
 pub inline fn Store.move_out_lone(edit self, edit out: [u8]) {
-  require out.size == @lone_size
-  proved require @is_sound() and @lone_size > 0
+  proved require @is_sound() and @lone_size() > 0 and out.size == @lone_size()
   claim never panics
-  claim @is_sound() and @has_chains_of(old self) and @lone_size == 0
+  claim @is_sound() and @has_chains_of(old self) and @lone_size() == 0
   claim out == old @lone_message
 
-  @lone_size = 0
   if is_reading(out.size) {
     readings.unpack(@bytes[..block_size], edit out, @lone_message)
   } else {
@@ -169,18 +157,23 @@ pub inline fn Store.move_out_lone(edit self, edit out: [u8]) {
   @lone_message = proof_only([])
 }
 
-// Empties the store without reading the lone message, and returns its size.
-pub fn Store.discard_lone(edit self) -> u32 {
+// Empties the store without reading the lone message. Only the proofs see a difference.
+pub fn Store.discard_lone(edit self) {
   proved require @is_sound()
-  claim @is_sound() and @has_chains_of(old self) and @lone_size == 0 and result == old @lone_size
+  claim @is_sound() and @has_chains_of(old self) and @lone_size() == 0
 
   @lone_message = proof_only([])
-  replace(edit @lone_size, 0)
 }
 
 // Returns a chain of the lone message. It needn't be moved, since fresh pages are lent in order.
-pub fn Store.chain_lone(edit self, time: Int = 0, owner: Borrower = first_owner()) -> Chain {
-  require @lone_size > 0
+pub fn Store.chain_lone(
+  edit self,
+  size: u32,
+  time: Int = 0,
+  owner: Borrower = first_owner(),
+) -> Chain {
+  require size > 0
+  proved require size == @lone_size()
   proved require @is_sound() and 0 <= owner < @chain_count()
   claim never panics
   claim terminates
@@ -191,7 +184,6 @@ pub fn Store.chain_lone(edit self, time: Int = 0, owner: Borrower = first_owner(
   spec from = @loan(owner).end()
   proof about_chain(self, owner)
   proof about_lone(self)
-  size = replace(edit @lone_size, 0)
   tail = u32(blocks_for(size))
   @pages.reset()
   var page = @pages.borrow(owner)
@@ -253,7 +245,7 @@ pub inline fn Store.save(
   owner: Borrower = first_owner(),
 ) {
   require message.size > 0, @has_room_for(message.size)
-  proved require @is_sound() and @has_chain(owner, chain) and @lone_size == 0
+  proved require @is_sound() and @has_chain(owner, chain) and @lone_size() == 0
   claim never panics
   claim terminates
   claim @has_changed(old self, owner, (old self).messages(owner) + [message])

@@ -10,9 +10,9 @@ test "a message of any size comes back intact" {
   (size, shift) = (each(1..=192), each(0..=2))
   var blocks = Store.with_pages(3, 1, shift), chain = Chain.new()
   blocks.save(edit chain, sample(1, size))
-  expect blocks.free_count() == if size <= 64 { 2 } else if size <= 128 { 1 } else { 0 }
+  expect blocks.unchained_count == if size <= 64 { 2 } else if size <= 128 { 1 } else { 0 }
   expect blocks.read_back(edit chain) == sample(1, size)
-  expect blocks.free_count() == 3
+  expect blocks.unchained_count == 3
 }
 
 test "a lone message of any size comes back intact, whether or not it has joined a chain" {
@@ -24,12 +24,13 @@ test "a lone message of any size comes back intact, whether or not it has joined
   _ = blocks.read_back(edit chain)
 
   blocks.save_lone(sample(1, size))
-  if joins { chain = blocks.chain_lone() }
-  expect blocks.free_count() == 3 - size.ceil_div(64) and owns_each_block_once(blocks, [chain])
+  if joins { chain = blocks.chain_lone(u32(size)) }
+  expect blocks.unchained_count == if joins { 3 - size.ceil_div(64) } else { 3 }
+  expect owns_each_block_once(blocks, [chain], lone_size: if joins { 0 } else { size })
 
   var out = List.filled(size, u8(0))
   if joins { blocks.move_out(edit chain, edit out) } else { blocks.move_out_lone(edit out) }
-  expect out == sample(1, size) and blocks.free_count() == 3
+  expect out == sample(1, size) and blocks.unchained_count == 3
 }
 
 test "a size on either side of 64 KiB is found from both ends, wherever the pages break" {
@@ -51,7 +52,7 @@ test "a size on either side of 64 KiB is found from both ends, wherever the page
   expect blocks.read_back(edit chain) == huge
 
   blocks.save_lone(huge)
-  chain = blocks.chain_lone()
+  chain = blocks.chain_lone(u32(size))
   expect blocks.oldest_size(chain) == size and blocks.discard_newest(edit chain) == size
   expect owns_each_block_once(blocks, [chain])
 }
@@ -66,15 +67,15 @@ test "discarding the oldest message leaves the next intact, wherever the pages b
 
   expect blocks.discard_oldest(edit chain) == lead_size
   expect blocks.discard_oldest(edit chain) == size
-  expect blocks.free_count() == 1198 and owns_each_block_once(blocks, [chain])
+  expect blocks.unchained_count == 1198 and owns_each_block_once(blocks, [chain])
   expect blocks.read_back(edit chain) == sample(2, 100)
 }
 
 test "discarding the lone message empties the store" {
   var blocks = Store.new(3, 1)
   blocks.save_lone(sample(0, 130))
-  expect blocks.discard_lone() == 130
-  expect blocks.free_count() == 3 and owns_each_block_once(blocks, [Chain.new()])
+  blocks.discard_lone()
+  expect blocks.unchained_count == 3 and owns_each_block_once(blocks, [Chain.new()])
 }
 
 test "scattered free blocks can hold one large message" {
@@ -104,7 +105,7 @@ test "the store can fill while every chain leaves the most of its pages empty" {
     blocks.save(edit chain, sample(1, (page_blocks + 1) * 64))
   }
 
-  expect blocks.free_count() == 0 and owns_each_block_once(blocks, chains)
+  expect blocks.unchained_count == 0 and owns_each_block_once(blocks, chains)
 }
 
 test "a store with no chains still has its blocks" { expect Store.new(1, 0).bytes.size == 64 }
@@ -151,7 +152,7 @@ test "the store knows the time of each chain's oldest message" (
   var blocks = Store.with_pages(12, 3, shift), chains = List.filled(3, Chain.new())
   var times = List.filled(3, List<Int>())
   blocks.save_lone("4C")
-  chains[0] = blocks.chain_lone(Int.max_value())
+  chains[0] = blocks.chain_lone(2, Int.max_value())
   times[0].push(Int.max_value())
 
   for time, step in steps {

@@ -4,7 +4,7 @@ part of tether
 
 // A queue's waiting messages, oldest first.
 pub spec fn Scheduler.waiting(self, queue: Int) -> [List<u8>] {
-  if @store.lone_size > 0 and @lone.queue == queue {
+  if @lone.size > 0 and @lone.queue == queue {
     [@store.lone_message]
   } else {
     @store.messages(queue)
@@ -13,7 +13,7 @@ pub spec fn Scheduler.waiting(self, queue: Int) -> [List<u8>] {
 
 // The time at which each of those was accepted.
 pub spec fn Scheduler.times(self, queue: Int) -> [Int] {
-  if @store.lone_size > 0 and @lone.queue == queue { [@lone.time] } else { @store.times(queue) }
+  if @lone.size > 0 and @lone.queue == queue { [@lone.time] } else { @store.times(queue) }
 }
 
 pub spec fn Scheduler.age_limit(self, queue: Int) -> AgeLimit? {
@@ -37,7 +37,7 @@ pub spec fn Scheduler.is_fresh(self, queue: Int, now: Int) -> Bool {
 pub spec fn Scheduler.block_count(self) -> Int { @store.capacity / 64 }
 
 // The blocks that no waiting message needs.
-pub spec fn Scheduler.room(self) -> Int { @store.room() - blocks_in(@store.lone_size) }
+pub spec fn Scheduler.room(self) -> Int { @store.room() - blocks_in(@lone.size) }
 
 // The blocks that the waiting messages need. A loop that takes messages `decreases` this.
 pub spec fn Scheduler.backlog(self) -> Int {
@@ -135,8 +135,9 @@ pub spec fn Scheduler.has_only_expired(
 
 // Each queue in the line has the credit that it had, any turn that it had, and the same ones behind
 // it, apart from those that have left. It may have been paid for a turn that has come to it since.
+// A lone message keeps any turn too.
 pub spec fn Scheduler.keeps_places_of(self, before: Scheduler) -> Bool {
-  every a in 0..@queues.size {
+  @lone == Lone { ..before.lone, size: @lone.size } and every a in 0..@queues.size {
     if @turns.is_busy(a) {
       before.turns.is_busy(a)
         and @carried(a) == before.carried(a)
@@ -225,8 +226,8 @@ pub spec fn Scheduler.has_shared_fairly(self, before: Scheduler, a: Int, b: Int)
 
 // The blocks that hold one of a queue's waiting messages.
 pub spec fn Scheduler.blocks(self, queue: Int, at: Int) -> [Int] {
-  if @store.lone_size > 0 {
-    range_list(0, blocks_in(@store.lone_size))
+  if @lone.size > 0 {
+    range_list(0, blocks_in(@lone.size))
   } else {
     @store.blocks_of_message(queue, at)
   }
@@ -251,7 +252,7 @@ pub proof fn no_block_is_shared(
     }
   }
 
-  if link.store.lone_size == 0 {
+  if link.lone.size == 0 {
     store.messages_are_apart(link.store, queue, at, other_queue, other_at)
   }
 }

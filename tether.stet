@@ -105,7 +105,9 @@ LimitRefused is Shown {
 
 // A message that's alone in the store goes next whatever its queue's credit, so that queue stays
 // out of the line until another message arrives. A dequeue that failed has given it the turn.
-type Lone { queue: u32 = 0, time: Int = 0, has_turn: Bool = false }
+//
+// While there's none, the size is 0 and the rest means nothing.
+type Lone { size: u32 = 0, queue: u32 = 0, time: Int = 0, has_turn: Bool = false }
 
 // It's unique so that the whole store can't be copied by accident.
 pub unique type Scheduler {
@@ -123,13 +125,12 @@ pub unique type Scheduler {
   expiries: List<Tally>,
   // How many queues have an age limit. While none has, setting the time visits no queue.
   limited_count: Int,
-  // This means nothing unless the store has a lone message.
   lone: Lone = Lone {},
   // For each queue, the size of the largest message that it has accepted.
   largest_sizes: ProofOnly<List<Int>>,
 }
   claim @dropped.size == @queues.size
-  claim @store.lone_size == 0 or @lone.queue < @queues.size
+  claim @lone.size == @store.lone_size() and (@lone.size == 0 or @lone.queue < @queues.size)
   claim @now >= 0 and @age_limits.size == @queues.size and @expiries.size == @queues.size
   claim @limited_count == @age_limits.count(limit => limit is not none)
   // Every waiting message is intact in blocks of its own, and each queue's record agrees.
@@ -338,9 +339,9 @@ pub fn Scheduler.enqueue(edit self, queue: Int, message: [u8]) -> Arrival fails 
     proof_only(@largest_sizes.with_item_at(queue, max(@largest_sizes[queue], message.size)))
   proof turns.only_seats_matter(@turns, uncounted, @queues)
   if @turns.is_empty() {
-    if @store.lone_size == 0 {
+    if @lone.size == 0 {
       @store.save_lone(message)
-      @lone = Lone { queue: u32(queue), time: @now }
+      @lone = Lone { size: u32(message.size), queue: u32(queue), time: @now }
       return :queued
     }
 
@@ -438,7 +439,7 @@ pub fn Scheduler.dequeue(edit self, edit buffer: [u8]) -> Sent? fails BufferTooS
     after.messages == before.messages + 1 and after.bytes == before.bytes + sent.size
   }
 
-  prove @store.lone_size == 0 or not @waiting(@lone.queue).is_empty()
+  prove @lone.size == 0 or not @waiting(@lone.queue).is_empty()
   queue = @turns.choose(edit @queues) else return @send_lone(edit buffer)
   edit sender = @queues[queue]
   size = sender.seat.cost
@@ -528,15 +529,11 @@ pub fn Scheduler.set_time(edit self, now: Int) fails TimeWentBack {
   }
 
   // A queue that still has messages keeps its place, its credit and any turn.
-  claim @keeps_places_of(old self) and @lone == old @lone and @largest_sizes == old @largest_sizes
+  claim @keeps_places_of(old self) and @largest_sizes == old @largest_sizes
 
   if now < @now { fail TimeWentBack { from: @now, to: now } }
   if now > @now and @limited_count > 0 {
-    if @store.lone_size > 0 {
-      @expire_lone(@age_limits[@lone.queue], now)
-    } else {
-      @expire_line(now)
-    }
+    if @lone.size > 0 { @expire_lone(@age_limits[@lone.queue], now) } else { @expire_line(now) }
   }
 
   @now = now
@@ -575,7 +572,7 @@ pub fn Scheduler.set_age_limit(edit self, queue: Int, limit: Int?) fails LimitRe
   }
 
   // A queue that still has messages keeps its place, its credit and any turn.
-  claim @keeps_places_of(old self) and @lone == old @lone and @largest_sizes == old @largest_sizes
+  claim @keeps_places_of(old self) and @largest_sizes == old @largest_sizes
   claim @now == old @now
 
   // The limit that it already has changes nothing.
@@ -585,7 +582,7 @@ pub fn Scheduler.set_age_limit(edit self, queue: Int, limit: Int?) fails LimitRe
   if limit is some(number) and number < 1 { fail :under_one(number) }
   if limit == @age_limits[queue] { return }
 
-  if @store.lone_size > 0 and @lone.queue == queue {
+  if @lone.size > 0 and @lone.queue == queue {
     @expire_lone(limit, @now)
   } else if not @queues[queue].chain.is_empty() {
     @expire(u32(queue), limit, @now)
@@ -607,7 +604,7 @@ pub fn Scheduler.free_blocks(self) -> Size {
   claim never panics
   claim result == @room()
 
-  @store.free_count()
+  @store.unchained_count - blocks_for(@lone.size)
 }
 
 pub fn Scheduler.stats(self, queue: Int) -> Stats {
@@ -620,7 +617,7 @@ pub fn Scheduler.stats(self, queue: Int) -> Stats {
 
   chain = @queues[queue].chain
   var waiting = Tally { messages: chain.messages, bytes: chain.bytes }
-  if @store.lone_size > 0 and @lone.queue == queue { waiting.add(@store.lone_size) }
+  if @lone.size > 0 and @lone.queue == queue { waiting.add(@lone.size) }
   Stats.new(@queues[queue].accepted, waiting, @dropped[queue])
 }
 
@@ -643,20 +640,21 @@ inline fn Scheduler.oldest_age(self, queue: u32) -> Int? {
 }
 
 inline fn Scheduler.lone_age(self) -> Int? {
-  if @store.lone_size == 0 or @age_limits[@lone.queue] is none { return none }
+  if @lone.size == 0 or @age_limits[@lone.queue] is none { return none }
   @now - @lone.time
 }
 
 inline fn Scheduler.send_lone(edit self, edit buffer: [u8]) -> Sent? {
   proved require @turns.busy_count == 0
 
-  size = @store.lone_size
+  size = @lone.size
   if size == 0 { return none }
   if size > buffer.size {
     @lone.has_turn = true
     fail BufferTooSmall { needed: size }
   }
 
+  @lone.size = 0
   @store.move_out_lone(edit buffer[..size])
   Sent { queue: @lone.queue, size }
 }
@@ -665,16 +663,16 @@ inline fn Scheduler.send_lone(edit self, edit buffer: [u8]) -> Sent? {
 //
 // This and make_room are `simd` only so that they aren't inlined, which slows the common path.
 simd fn Scheduler.line_up_lone(edit self) {
-  proved require @store.lone_size > 0
+  proved require @lone.size > 0
   claim never panics
   claim terminates
-  claim @store.lone_size == 0 and @has_shape_of(old self) and @room() == (old self).room()
+  claim @lone.size == 0 and @has_shape_of(old self) and @room() == (old self).room()
   claim every queue in 0..@queue_count() { @is_unchanged(old self, queue) }
 
   proof about_scheduler(self)
   spec unchained = @queues
-  (queue, size) = (@lone.queue, @store.lone_size)
-  @queues[queue].chain = @store.chain_lone(@lone.time, proof_only(queue))
+  (queue, size) = (@lone.queue, replace(edit @lone.size, 0))
+  @queues[queue].chain = @store.chain_lone(size, @lone.time, proof_only(queue))
   proof turns.only_seats_matter(@turns, unchained, @queues)
   @longest.note_growth(queue, @queues[queue].length())
   @turns.join(edit @queues, queue, size)
@@ -683,7 +681,7 @@ simd fn Scheduler.line_up_lone(edit self) {
 
 inline fn Scheduler.append(edit self, queue: u32, bytes: [u8]) {
   proved require queue < @queues.size
-    and @store.lone_size == 0
+    and @lone.size == 0
     and 0 < bytes.size
     and blocks_in(bytes.size) <= @room()
   proved require @sent(queue).messages >= 1 and @sent(queue).bytes >= bytes.size
@@ -709,10 +707,10 @@ inline fn Scheduler.append(edit self, queue: u32, bytes: [u8]) {
 // Drops other queues' messages until an arrival of this size fits. Returns false if it gets to
 // where the arrival's own queue would be the longest.
 simd fn Scheduler.make_room(edit self, queue: Int, size: Size) -> Bool {
-  proved require 0 <= queue < @queues.size and @store.lone_size == 0 and size <= @store.capacity
+  proved require 0 <= queue < @queues.size and @lone.size == 0 and size <= @store.capacity
   claim never panics
   claim terminates
-  claim @has_shape_of(old self) and @store.lone_size == 0 and result == (blocks_in(size) <= @room())
+  claim @has_shape_of(old self) and @lone.size == 0 and result == (blocks_in(size) <= @room())
   claim @is_unchanged(old self, queue) and @keeps_turns_of(old self)
   claim every other in 0..@queue_count() { @has_only_dropped(old self, other) }
   spec arriving_length = (old self).length(queue) + blocks_in(size)
@@ -725,7 +723,7 @@ simd fn Scheduler.make_room(edit self, queue: Int, size: Size) -> Bool {
 
   spec before = self
   while not @store.has_room_for(size) {
-    invariant @has_shape_of(before) and @store.lone_size == 0 and @is_unchanged(before, queue)
+    invariant @has_shape_of(before) and @lone.size == 0 and @is_unchanged(before, queue)
     invariant @keeps_turns_of(before)
     invariant every other in 0..@queue_count() { @has_only_dropped(before, other) }
     invariant every other in 0..@queue_count() {
@@ -758,7 +756,7 @@ fn Scheduler.drop_newest(edit self, queue: u32) {
   spec waiting = (old self).waiting(queue)
   claim never panics
   claim terminates
-  claim @has_shape_of(old self) and @store.lone_size == 0 and @room() > (old self).room()
+  claim @has_shape_of(old self) and @lone.size == 0 and @room() > (old self).room()
   claim @room() == (old self).room() + blocks_in(waiting[waiting.size - 1].size)
   claim @keeps_turns_of(old self)
   claim @waiting(queue) == waiting[..waiting.size - 1] and @has_only_dropped(old self, queue)
@@ -772,7 +770,7 @@ fn Scheduler.drop_newest(edit self, queue: u32) {
 }
 
 fn Scheduler.expire_lone(edit self, limit: Int?, now: Int) {
-  proved require @store.lone_size > 0 and now >= @now
+  proved require @lone.size > 0 and now >= @now
   claim never panics
   claim @has_shape_of(old self) and identical(@turns, old @turns) and @queues == old @queues
   claim every queue in 0..@queue_count() {
@@ -783,17 +781,18 @@ fn Scheduler.expire_lone(edit self, limit: Int?, now: Int) {
   prove is_in_order(@times(@lone.queue), @now) and @sent(@lone.queue).is_possible()
   most = limit else return
   if now - @lone.time <= most { return }
-  size = @store.discard_lone()
+  size = replace(edit @lone.size, 0)
+  @store.discard_lone()
   @dropped[@lone.queue].add(size)
   @expiries[@lone.queue].add(size)
 }
 
 // Goes through the line from its back, so that a queue that leaves moves none that's still to come.
 fn Scheduler.expire_line(edit self, now: Int) {
-  proved require @store.lone_size == 0 and now >= @now
+  proved require @lone.size == 0 and now >= @now
   claim never panics
   claim terminates
-  claim @has_shape_of(old self) and @store.lone_size == 0
+  claim @has_shape_of(old self) and @lone.size == 0
   claim @keeps_turns_of(old self) and @keeps_places_of(old self)
   claim every queue in 0..@queue_count() {
     @has_only_expired(old self, queue, @age_limit(queue), now) and @is_fresh(queue, now)
@@ -807,7 +806,7 @@ fn Scheduler.expire_line(edit self, now: Int) {
   spec before = self
   var queue = @turns.last
   for _place in reverse 0..@turns.busy_count {
-    invariant @has_shape_of(before) and @store.lone_size == 0 and @now == before.now
+    invariant @has_shape_of(before) and @lone.size == 0 and @now == before.now
     invariant @keeps_turns_of(before) and @keeps_places_of(before)
     invariant _place == 0 or (@turns.is_busy(queue) and @turns.place(queue) == _place - 1)
     invariant every other in 0..@queue_count() {
@@ -836,7 +835,7 @@ fn Scheduler.expire_line(edit self, now: Int) {
 
 // A queue's messages are in order of age, so this stops at the first that stays.
 inline fn Scheduler.expire(edit self, queue: u32, limit: Int?, now: Int) {
-  proved require @turns.is_busy(queue) and @store.lone_size == 0 and now >= @now
+  proved require @turns.is_busy(queue) and @lone.size == 0 and now >= @now
   claim never panics
   claim terminates
   claim @has_only_shortened(old self, queue)

@@ -414,7 +414,8 @@ fn Pair.audit(self) {
   }
 
   expect @link.free_blocks() == @model.free_blocks()
-  expect store.owns_each_block_once(@link.store, @link.queues.map(queue => queue.chain))
+  chains = @link.queues.map(queue => queue.chain)
+  expect store.owns_each_block_once(@link.store, chains, @link.lone.size)
 }
 
 type Small = Int where 1 <= it <= 8

@@ -142,10 +142,10 @@ proof fn run_is_written(
 }
 
 proof fn chaining_is_sound(before: Store, after: Store, owner: Int, time: Int, chain: Chain) {
-  require before.is_sound(), before.lone_size > 0, 0 <= owner < before.held.size
+  require before.is_sound(), before.lone_size() > 0, 0 <= owner < before.held.size
 
   spec (message, from, count) =
-    (before.lone_message, before.loan(owner).end(), blocks_in(before.lone_size))
+    (before.lone_message, before.loan(owner).end(), blocks_in(before.lone_size()))
   spec loan = after.loan(owner)
 
   require after.pages.has_grown(before.pages, owner),

@@ -18,6 +18,9 @@ pub spec fn Store.chain_count(self) -> Int { @held.size }
 // The blocks that aren't in a chain's message.
 pub spec fn Store.room(self) -> Int { @unchained_count }
 
+// This is 0 if there's no lone message.
+pub spec fn Store.lone_size(self) -> Int { @lone_message.size }
+
 // A chain's messages, oldest first.
 pub spec fn Store.messages(self, owner: Int) -> [List<u8>] {
   if 0 <= owner < @held.size { @held[owner].messages } else { [] }
@@ -36,7 +39,7 @@ spec fn Store.loan(self, owner: Int) -> Loan { @pages.loan(owner) }
 pub spec fn Store.has_changed(self, before: Store, owner: Int, messages: [List<u8>]) -> Bool {
   @is_sound()
     and @capacity == before.capacity
-    and @lone_size == 0
+    and @lone_size() == 0
     and @held.size == before.held.size
     and @messages(owner) == messages
     and @room() + blocks_of(messages) == before.room() + blocks_of(before.messages(owner))
@@ -60,7 +63,7 @@ pub spec fn Store.is_new(self, block_count: Int, chain_count: Int) -> Bool {
     and @bytes.size <= 64 * (block_count + block_count / 8)
     and @chain_count() == chain_count
     and @has_no_chained()
-    and @lone_size == 0
+    and @lone_size() == 0
 }
 
 pub spec fn Store.has_chains_of(self, other: Store) -> Bool {
@@ -110,11 +113,8 @@ spec fn slack_for(chain_count: Int, shift: PageShift) -> Int {
 pub spec fn Store.is_sound(self) -> Bool {
   opaque
 
-  claim if result {
-    @lone_message.size == @lone_size and @pages.loans.size == @held.size
-  }
-
-  claim if result and @lone_size > 0 { @has_no_chained() }
+  claim if result { @pages.loans.size == @held.size }
+  claim if result and @lone_size() > 0 { @has_no_chained() }
   claim if result {
     every held in @held { held.times.size == held.messages.size }
   }
@@ -123,8 +123,7 @@ pub spec fn Store.is_sound(self) -> Bool {
     and @pages.is_sound()
     and (every owner in 0..@held.size { @holds(@held[owner], @pages.loans[owner]) })
     and @unchained_count == @capacity / 64 - @held.sum(held => held.used())
-    and @lone_message.size == @lone_size
-    and (@lone_size == 0 or (@has_no_chained() and @holds_lone()))
+    and (@lone_size() == 0 or (@has_no_chained() and @holds_lone()))
 }
 
 spec fn Store.has_geometry(self) -> Bool {
@@ -139,8 +138,8 @@ spec fn Store.has_geometry(self) -> Bool {
 }
 
 spec fn Store.holds_lone(self) -> Bool {
-  @lone_size <= @capacity
-    and if 8 <= @lone_size <= 64 {
+  @lone_size() <= @capacity
+    and if 8 <= @lone_size() <= 64 {
       readings.is_packed(@bytes, 0, @lone_message)
     } else {
       appears_at(@bytes, @lone_message, 0)
@@ -219,8 +218,7 @@ spec fn Store.has_frame_of(self, before: Store) -> Bool {
     and @bytes.size == before.bytes.size
     and @sizes.marks.size == before.sizes.marks.size
     and @dates.times.size == before.dates.times.size
-    and @lone_size == 0
-    and @lone_message.is_empty()
+    and @lone_size() == 0
 }
 
 // The blocks of one of a chain's messages.
@@ -242,14 +240,14 @@ pub proof fn totals(store: Store) {
   require store.is_sound()
   claim store.capacity % 64 == 0
     and 64 <= store.capacity <= store.bytes.size
-    and store.lone_size <= store.capacity
+    and store.lone_size() <= store.capacity
   claim store.room() == store.capacity / 64 - store.held.sum(held => blocks_of(held.messages))
   claim if store.has_no_chained() { store.room() == store.capacity / 64 }
   claim store.room() <= store.capacity / 64
 }
 
 proof fn about_lone(store: Store) {
-  require store.is_sound(), store.lone_size > 0
+  require store.is_sound(), store.lone_size() > 0
   claim store.holds_lone() and store.room() == store.capacity / 64
   claim every loan in store.pages.loans { loan.size() == 0 }
 

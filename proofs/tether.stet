@@ -19,7 +19,7 @@ spec fn is_in_order(times: [Int], now: Int) -> Bool {
 // Only this queue has lost anything, and only it can have left the line.
 spec fn Scheduler.has_only_shortened(self, before: Scheduler, queue: Int) -> Bool {
   @has_shape_of(before)
-    and @store.lone_size == 0
+    and @lone.size == 0
     and @now == before.now
     and @keeps_turns_of(before)
     and @turns.has_closed_up(before.turns, queue)
@@ -278,7 +278,7 @@ proof fn arrival_keeps_step(
     cleared.queues.size == count,
     after.queues.size == count,
     0 <= queue < count
-  require lined_up.store.lone_size == 0, cleared.store.lone_size == 0, after.store.lone_size == 0
+  require lined_up.lone.size == 0, cleared.lone.size == 0, after.lone.size == 0
   require every other in 0..count { lined_up.waiting(other) == before.waiting(other) }
   require every other in 0..count {
     cleared.waiting(other)
@@ -289,7 +289,7 @@ proof fn arrival_keeps_step(
     after.sent(other) == before.sent(other) and after.largest(other) >= before.largest(other)
   }
 
-  require before.store.lone_size > 0 or lined_up.keeps_turns_of(before)
+  require before.lone.size > 0 or lined_up.keeps_turns_of(before)
   require cleared.keeps_turns_of(lined_up), after.keeps_turns_of(cleared)
 
   claim after.keeps_step_with(before)
@@ -305,7 +305,7 @@ proof fn waiting_adds_up(link: Scheduler, count: Int) {
   require 0 <= count <= link.queues.size
   decreases count
 
-  spec lone_blocks = if link.lone.queue < count { blocks_in(link.store.lone_size) } else { 0 }
+  spec lone_blocks = if link.lone.queue < count { blocks_in(link.lone.size) } else { 0 }
   claim range_list(0, count).sum(queue => blocks_of(link.waiting(queue)))
     == link.store.held[..count].sum(held => blocks_of(held.messages)) + lone_blocks
 
