@@ -34,6 +34,14 @@ pub spec fn Scheduler.is_fresh(self, queue: Int, now: Int) -> Bool {
   @is_within(queue, @age_limit(queue), now)
 }
 
+// This queue is first in the line, and can afford its oldest message. So it has been chosen.
+spec fn Scheduler.has_turn(self, queue: Int) -> Bool {
+  0 <= queue < @queues.size
+    and @turns.is_busy(queue)
+    and @turns.first == queue
+    and not @queues[queue].seat.is_short()
+}
+
 pub spec fn Scheduler.block_count(self) -> Int { @store.capacity / 64 }
 
 // The blocks that no waiting message needs.

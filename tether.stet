@@ -13,7 +13,7 @@
 
 pub module
 
-part terms, proofs/tether
+part lone, chained, expiry, terms, proofs/tether
 
 import ./longest { Longest }
 import ./queues { Queue }
@@ -102,12 +102,6 @@ LimitRefused is Shown {
     }
   }
 }
-
-// A message that's alone in the store goes next whatever its queue's credit, so that queue stays
-// out of the line until another message arrives. A dequeue that failed has given it the turn.
-//
-// While there's none, the size is 0 and the rest means nothing.
-type Lone { size: u32 = 0, queue: u32 = 0, time: Int = 0, has_turn: Bool = false }
 
 // It's unique so that the whole store can't be copied by accident.
 pub unique type Scheduler {
@@ -338,15 +332,7 @@ pub fn Scheduler.enqueue(edit self, queue: Int, message: [u8]) -> Arrival fails 
   @largest_sizes =
     proof_only(@largest_sizes.with_item_at(queue, max(@largest_sizes[queue], message.size)))
   proof turns.only_seats_matter(@turns, uncounted, @queues)
-  if @turns.is_empty() {
-    if @lone.size == 0 {
-      @store.save_lone(message)
-      @lone = Lone { size: u32(message.size), queue: u32(queue), time: @now }
-      return :queued
-    }
-
-    @line_up_lone()
-  }
+  if @hold_if_alone(u32(queue), message) { return :queued }
 
   spec lined_up = self
   fits = @store.has_room_for(message.size) or @make_room(queue, message.size)
@@ -439,22 +425,8 @@ pub fn Scheduler.dequeue(edit self, edit buffer: [u8]) -> Sent? fails BufferTooS
     after.messages == before.messages + 1 and after.bytes == before.bytes + sent.size
   }
 
-  prove @lone.size == 0 or not @waiting(@lone.queue).is_empty()
-  queue = @turns.choose(edit @queues) else return @send_lone(edit buffer)
-  edit sender = @queues[queue]
-  size = sender.seat.cost
-  if size > buffer.size { fail BufferTooSmall { needed: size } }
-
-  @store.move_out(edit sender.chain, edit buffer[..size], proof_only(queue))
-  spec uncharged = @queues
-  if sender.chain.is_empty() {
-    @turns.retire_first(edit @queues)
-  } else {
-    sender.seat.charge(@store.oldest_size(sender.chain, proof_only(queue)))
-    proof turns.charging_is_sound(@turns, uncharged, @queues)
-  }
-
-  Sent { queue, size }
+  queue = try @next_sender()
+  Sent { queue, size: @send_oldest(queue, edit buffer) }
 }
 
 // Does what dequeue does, and also gives the message's age if its queue has an age limit.
@@ -504,9 +476,9 @@ pub fn Scheduler.dequeue_dated(edit self, edit buffer: [u8]) -> Dated? fails Buf
     }
   }
 
-  age = if @turns.choose(edit @queues) is some(queue) { @oldest_age(queue) } else { @lone_age() }
-  sent = try @dequeue(edit buffer)
-  Dated { queue: sent.queue, size: sent.size, age }
+  queue = try @next_sender()
+  age = if @age_limits[queue] is none { none } else { @oldest_age(queue, @now) }
+  Dated { queue, size: @send_oldest(queue, edit buffer), age }
 }
 
 // Tells the scheduler the time, in any unit. It starts at 0, and can't go back. Each waiting
@@ -604,7 +576,7 @@ pub fn Scheduler.free_blocks(self) -> Size {
   claim never panics
   claim result == @room()
 
-  @store.unchained_count - blocks_for(@lone.size)
+  @free_count()
 }
 
 pub fn Scheduler.stats(self, queue: Int) -> Stats {
@@ -615,10 +587,7 @@ pub fn Scheduler.stats(self, queue: Int) -> Stats {
   claim Count.of(result.accepted) == @accepted(queue) and Count.of(result.dropped) == @lost(queue)
   claim Count.of(result.sent) == @sent(queue)
 
-  chain = @queues[queue].chain
-  var waiting = Tally { messages: chain.messages, bytes: chain.bytes }
-  if @lone.size > 0 and @lone.queue == queue { waiting.add(@lone.size) }
-  Stats.new(@queues[queue].accepted, waiting, @dropped[queue])
+  Stats.new(@queues[queue].accepted, @waiting_tally(queue), @dropped[queue])
 }
 
 // The messages and bytes, among those that `stats` counts as dropped, that were lost to age.
@@ -629,248 +598,4 @@ pub fn Scheduler.expired(self, queue: Int) -> Tally {
   claim Count.of(result) == @lost_to_age(queue)
 
   @expiries[queue]
-}
-
-// The age of a queue's oldest chained message, if the queue has a limit.
-inline fn Scheduler.oldest_age(self, queue: u32) -> Int? {
-  proved require @turns.is_busy(queue)
-
-  if @age_limits[queue] is none { return none }
-  @now - @store.oldest_time(@queues[queue].chain, proof_only(queue))
-}
-
-inline fn Scheduler.lone_age(self) -> Int? {
-  if @lone.size == 0 or @age_limits[@lone.queue] is none { return none }
-  @now - @lone.time
-}
-
-inline fn Scheduler.send_lone(edit self, edit buffer: [u8]) -> Sent? {
-  proved require @turns.busy_count == 0
-
-  size = @lone.size
-  if size == 0 { return none }
-  if size > buffer.size {
-    @lone.has_turn = true
-    fail BufferTooSmall { needed: size }
-  }
-
-  @lone.size = 0
-  @store.move_out_lone(edit buffer[..size])
-  Sent { queue: @lone.queue, size }
-}
-
-// Leaves things as if the lone message had been appended like any other.
-//
-// This and make_room are `simd` only so that they aren't inlined, which slows the common path.
-simd fn Scheduler.line_up_lone(edit self) {
-  proved require @lone.size > 0
-  claim never panics
-  claim terminates
-  claim @lone.size == 0 and @has_shape_of(old self) and @room() == (old self).room()
-  claim every queue in 0..@queue_count() { @is_unchanged(old self, queue) }
-
-  proof about_scheduler(self)
-  spec unchained = @queues
-  (queue, size) = (@lone.queue, replace(edit @lone.size, 0))
-  @queues[queue].chain = @store.chain_lone(size, @lone.time, proof_only(queue))
-  proof turns.only_seats_matter(@turns, unchained, @queues)
-  @longest.note_growth(queue, @queues[queue].length())
-  @turns.join(edit @queues, queue, size)
-  if @lone.has_turn { _ = @turns.choose(edit @queues) }
-}
-
-inline fn Scheduler.append(edit self, queue: u32, bytes: [u8]) {
-  proved require queue < @queues.size
-    and @lone.size == 0
-    and 0 < bytes.size
-    and blocks_in(bytes.size) <= @room()
-  proved require @sent(queue).messages >= 1 and @sent(queue).bytes >= bytes.size
-  proved require bytes.size <= @largest(queue)
-  claim never panics
-  claim terminates
-  claim @keeps_turns_of(old self)
-  claim @has_shape_of(old self) and @waiting(queue) == (old self).waiting(queue) + [bytes]
-  claim @times(queue) == (old self).times(queue) + [@now]
-  claim @room() == (old self).room() - blocks_in(bytes.size)
-  claim @accepted(queue) == (old self).accepted(queue) and @lost(queue) == (old self).lost(queue)
-  claim every other in 0..@queue_count() { other == queue or @is_unchanged(old self, other) }
-
-  proof about_scheduler(self)
-  if @queues[queue].chain.is_empty() { @turns.join(edit @queues, queue, u32(bytes.size)) }
-  spec joined = @queues
-  edit owner = @queues[queue]
-  @store.save(edit owner.chain, bytes, @now, proof_only(queue))
-  proof turns.only_seats_matter(@turns, joined, @queues)
-  @longest.note_growth(queue, owner.length())
-}
-
-// Drops other queues' messages until an arrival of this size fits. Returns false if it gets to
-// where the arrival's own queue would be the longest.
-simd fn Scheduler.make_room(edit self, queue: Int, size: Size) -> Bool {
-  proved require 0 <= queue < @queues.size and @lone.size == 0 and size <= @store.capacity
-  claim never panics
-  claim terminates
-  claim @has_shape_of(old self) and @lone.size == 0 and result == (blocks_in(size) <= @room())
-  claim @is_unchanged(old self, queue) and @keeps_turns_of(old self)
-  claim every other in 0..@queue_count() { @has_only_dropped(old self, other) }
-  spec arriving_length = (old self).length(queue) + blocks_in(size)
-  claim result or every other in 0..@queue_count() { @length(other) <= arriving_length }
-  claim every other in 0..@queue_count() {
-    if @has_lost(old self, other) { @was_longest(old self, other, arriving_length) }
-  }
-
-  claim @has_dropped_no_more_than(old self, blocks_in(size))
-
-  spec before = self
-  while not @store.has_room_for(size) {
-    invariant @has_shape_of(before) and @lone.size == 0 and @is_unchanged(before, queue)
-    invariant @keeps_turns_of(before)
-    invariant every other in 0..@queue_count() { @has_only_dropped(before, other) }
-    invariant every other in 0..@queue_count() {
-      if @has_lost(before, other) { @was_longest(before, other, arriving_length) }
-    }
-
-    invariant @has_dropped_no_more_than(before, blocks_in(size))
-    decreases blocks_in(size) - @room()
-
-    victim = @longest.find(@queues)
-    if @queues[queue].length() + blocks_for(size) >= @queues[victim].length() { return false }
-    spec undropped = self
-    prove every other in 0..@queue_count() { @length(other) <= @length(victim) }
-    @drop_newest(victim)
-    prove @has_lost(before, victim) and @length_at_loss(before, victim) == undropped.length(victim)
-    prove every other in 0..@queue_count() { @length(other) <= undropped.length(other) }
-    prove every other in 0..@queue_count() {
-      if @has_lost(before, other) { @length_at_loss(before, other) >= undropped.length(victim) }
-    }
-
-    prove @was_last_to_lose(before, victim, blocks_in(size))
-  }
-
-  true
-}
-
-// The oldest message goes last, so a queue keeps its turn and its credit while it has any left.
-fn Scheduler.drop_newest(edit self, queue: u32) {
-  proved require queue < @queues.size and not @store.messages(queue).is_empty()
-  spec waiting = (old self).waiting(queue)
-  claim never panics
-  claim terminates
-  claim @has_shape_of(old self) and @lone.size == 0 and @room() > (old self).room()
-  claim @room() == (old self).room() + blocks_in(waiting[waiting.size - 1].size)
-  claim @keeps_turns_of(old self)
-  claim @waiting(queue) == waiting[..waiting.size - 1] and @has_only_dropped(old self, queue)
-  claim every other in 0..@queue_count() { other == queue or @is_unchanged(old self, other) }
-
-  spec undropped = @queues
-  edit victim = @queues[queue]
-  @dropped[queue].add(@store.discard_newest(edit victim.chain, proof_only(queue)))
-  proof turns.only_seats_matter(@turns, undropped, @queues)
-  if victim.chain.is_empty() { @turns.leave(edit @queues, queue) }
-}
-
-fn Scheduler.expire_lone(edit self, limit: Int?, now: Int) {
-  proved require @lone.size > 0 and now >= @now
-  claim never panics
-  claim @has_shape_of(old self) and identical(@turns, old @turns) and @queues == old @queues
-  claim every queue in 0..@queue_count() {
-    @has_only_expired(old self, queue, limit, now) and @is_within(queue, limit, now)
-  }
-
-  prove @times(@lone.queue) == [@lone.time] and @waiting(@lone.queue) == [@store.lone_message]
-  prove is_in_order(@times(@lone.queue), @now) and @sent(@lone.queue).is_possible()
-  most = limit else return
-  if now - @lone.time <= most { return }
-  size = replace(edit @lone.size, 0)
-  @store.discard_lone()
-  @dropped[@lone.queue].add(size)
-  @expiries[@lone.queue].add(size)
-}
-
-// Goes through the line from its back, so that a queue that leaves moves none that's still to come.
-fn Scheduler.expire_line(edit self, now: Int) {
-  proved require @lone.size == 0 and now >= @now
-  claim never panics
-  claim terminates
-  claim @has_shape_of(old self) and @lone.size == 0
-  claim @keeps_turns_of(old self) and @keeps_places_of(old self)
-  claim every queue in 0..@queue_count() {
-    @has_only_expired(old self, queue, @age_limit(queue), now) and @is_fresh(queue, now)
-  }
-
-  // It visits each busy queue once, and no idle one.
-  claim before Scheduler.expire(_, queue, _, _) { (old self).turns.is_busy(queue) }
-  claim if succeeds { Scheduler.expire.calls.size == old @turns.busy_count }
-
-  proof turns.about_places(@turns, @queues)
-  spec before = self
-  var queue = @turns.last
-  for _place in reverse 0..@turns.busy_count {
-    invariant @has_shape_of(before) and @lone.size == 0 and @now == before.now
-    invariant @keeps_turns_of(before) and @keeps_places_of(before)
-    invariant _place == 0 or (@turns.is_busy(queue) and @turns.place(queue) == _place - 1)
-    invariant every other in 0..@queue_count() {
-      @has_only_expired(before, other, @age_limit(other), now)
-    }
-
-    invariant every other in 0..@queue_count() {
-      @is_fresh(other, now) or (@turns.is_busy(other) and @turns.place(other) < _place)
-    }
-
-    invariant Scheduler.expire.calls.size == before.turns.busy_count - _place
-
-    proof turns.about_places(@turns, @queues)
-    spec unexpired = self
-    ahead = @queues[queue].seat.previous
-    @expire(queue, @age_limits[queue], now)
-    prove every other in 0..@queue_count() {
-      if unexpired.is_fresh(other, now) { @is_fresh(other, now) }
-    }
-
-    queue = ahead
-  }
-
-  proof turns.about_places(@turns, @queues)
-}
-
-// A queue's messages are in order of age, so this stops at the first that stays.
-inline fn Scheduler.expire(edit self, queue: u32, limit: Int?, now: Int) {
-  proved require @turns.is_busy(queue) and @lone.size == 0 and now >= @now
-  claim never panics
-  claim terminates
-  claim @has_only_shortened(old self, queue)
-  claim @has_only_expired(old self, queue, limit, now) and @is_within(queue, limit, now)
-
-  spec before = self
-  most = limit else return
-  while not @queues[queue].chain.is_empty()
-      and now - @store.oldest_time(@queues[queue].chain, proof_only(queue)) > most {
-    invariant @has_only_shortened(before, queue) and @has_only_expired(before, queue, limit, now)
-    decreases @waiting(queue).size
-
-    @expire_oldest(queue, proof_only(limit), proof_only(now))
-  }
-}
-
-fn Scheduler.expire_oldest(edit self, queue: u32, limit: ProofOnly<Int?>, now: ProofOnly<Int>) {
-  proved require queue < @queues.size and not @store.messages(queue).is_empty()
-  proved require is_over(limit, @times(queue)[0], now)
-  claim never panics
-  claim terminates
-  claim @has_only_shortened(old self, queue) and @has_only_expired(old self, queue, limit, now)
-  claim @waiting(queue).size == (old self).waiting(queue).size - 1
-
-  proof about_scheduler(self)
-  spec unexpired = @queues
-  edit owner = @queues[queue]
-  size = @store.discard_oldest(edit owner.chain, proof_only(queue))
-  @dropped[queue].add(size)
-  @expiries[queue].add(size)
-  if owner.chain.is_empty() {
-    proof turns.only_seats_matter(@turns, unexpired, @queues)
-    @turns.leave(edit @queues, queue)
-  } else {
-    owner.seat.reprice(@store.oldest_size(owner.chain, proof_only(queue)))
-    proof turns.repricing_is_sound(@turns, unexpired, @queues, queue)
-  }
 }

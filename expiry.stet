@@ -1,0 +1,116 @@
+// Works out the messages' ages, and expires those that are over their queue's limit.
+
+part of tether
+
+// The age that a queue's oldest message has by `now`, or none if the queue is idle.
+inline fn Scheduler.oldest_age(self, queue: u32, now: Int) -> Int? {
+  proved require queue < @queues.size and now >= @now
+
+  now - try @oldest_time(queue)
+}
+
+fn Scheduler.expire_lone(edit self, limit: Int?, now: Int) {
+  proved require @lone.size > 0 and now >= @now
+  claim never panics
+  claim @has_shape_of(old self) and identical(@turns, old @turns) and @queues == old @queues
+  claim every queue in 0..@queue_count() {
+    @has_only_expired(old self, queue, limit, now) and @is_within(queue, limit, now)
+  }
+
+  prove @times(@lone.queue) == [@lone.time] and @waiting(@lone.queue) == [@store.lone_message]
+  prove is_in_order(@times(@lone.queue), @now) and @sent(@lone.queue).is_possible()
+  most = limit else return
+  if now - @lone.time <= most { return }
+  size = replace(edit @lone.size, 0)
+  @store.discard_lone()
+  @dropped[@lone.queue].add(size)
+  @expiries[@lone.queue].add(size)
+}
+
+// Goes through the line from its back, so that a queue that leaves moves none that's still to come.
+fn Scheduler.expire_line(edit self, now: Int) {
+  proved require @lone.size == 0 and now >= @now
+  claim never panics
+  claim terminates
+  claim @has_shape_of(old self) and @lone.size == 0
+  claim @keeps_turns_of(old self) and @keeps_places_of(old self)
+  claim every queue in 0..@queue_count() {
+    @has_only_expired(old self, queue, @age_limit(queue), now) and @is_fresh(queue, now)
+  }
+
+  // It visits each busy queue once, and no idle one.
+  claim before Scheduler.expire(_, queue, _, _) { (old self).turns.is_busy(queue) }
+  claim if succeeds { Scheduler.expire.calls.size == old @turns.busy_count }
+
+  proof turns.about_places(@turns, @queues)
+  spec before = self
+  var queue = @turns.last
+  for _place in reverse 0..@turns.busy_count {
+    invariant @has_shape_of(before) and @lone.size == 0 and @now == before.now
+    invariant @keeps_turns_of(before) and @keeps_places_of(before)
+    invariant _place == 0 or (@turns.is_busy(queue) and @turns.place(queue) == _place - 1)
+    invariant every other in 0..@queue_count() {
+      @has_only_expired(before, other, @age_limit(other), now)
+    }
+
+    invariant every other in 0..@queue_count() {
+      @is_fresh(other, now) or (@turns.is_busy(other) and @turns.place(other) < _place)
+    }
+
+    invariant Scheduler.expire.calls.size == before.turns.busy_count - _place
+
+    proof turns.about_places(@turns, @queues)
+    spec unexpired = self
+    ahead = @queues[queue].seat.previous
+    @expire(queue, @age_limits[queue], now)
+    prove every other in 0..@queue_count() {
+      if unexpired.is_fresh(other, now) { @is_fresh(other, now) }
+    }
+
+    queue = ahead
+  }
+
+  proof turns.about_places(@turns, @queues)
+}
+
+// A queue's messages are in order of age, so this stops at the first that stays.
+inline fn Scheduler.expire(edit self, queue: u32, limit: Int?, now: Int) {
+  proved require @turns.is_busy(queue) and @lone.size == 0 and now >= @now
+  claim never panics
+  claim terminates
+  claim @has_only_shortened(old self, queue)
+  claim @has_only_expired(old self, queue, limit, now) and @is_within(queue, limit, now)
+
+  spec before = self
+  most = limit else return
+  while not @queues[queue].chain.is_empty()
+      and now - @store.oldest_time(@queues[queue].chain, proof_only(queue)) > most {
+    invariant @has_only_shortened(before, queue) and @has_only_expired(before, queue, limit, now)
+    decreases @waiting(queue).size
+
+    @expire_oldest(queue, proof_only(limit), proof_only(now))
+  }
+}
+
+fn Scheduler.expire_oldest(edit self, queue: u32, limit: ProofOnly<Int?>, now: ProofOnly<Int>) {
+  proved require queue < @queues.size and not @store.messages(queue).is_empty()
+  proved require is_over(limit, @times(queue)[0], now)
+  claim never panics
+  claim terminates
+  claim @has_only_shortened(old self, queue) and @has_only_expired(old self, queue, limit, now)
+  claim @waiting(queue).size == (old self).waiting(queue).size - 1
+
+  proof about_scheduler(self)
+  spec unexpired = @queues
+  edit owner = @queues[queue]
+  size = @store.discard_oldest(edit owner.chain, proof_only(queue))
+  @dropped[queue].add(size)
+  @expiries[queue].add(size)
+  if owner.chain.is_empty() {
+    proof turns.only_seats_matter(@turns, unexpired, @queues)
+    @turns.leave(edit @queues, queue)
+  } else {
+    owner.seat.reprice(@store.oldest_size(owner.chain, proof_only(queue)))
+    proof turns.repricing_is_sound(@turns, unexpired, @queues, queue)
+  }
+}
