@@ -107,7 +107,7 @@ fn Scheduler.drop_newest(edit self, queue: u32) {
 
   spec undropped = @queues
   edit victim = @queues[queue]
-  @dropped[queue].add(@store.discard_newest(edit victim.chain, proof_only(queue)))
+  @losses.add_drop(queue, @store.discard_newest(edit victim.chain, proof_only(queue)))
   proof turns.only_seats_matter(@turns, undropped, @queues)
   if victim.chain.is_empty() { @turns.leave(edit @queues, queue) }
 }

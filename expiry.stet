@@ -2,29 +2,19 @@
 
 part of tether
 
-// The age that a queue's oldest message has by `now`, or none if the queue is idle.
-inline fn Scheduler.oldest_age(self, queue: u32, now: Int) -> Int? {
-  proved require queue < @queues.size and now >= @now
+fn age_at(now: Int, accepted_at: Int) -> Int { now - accepted_at }
 
-  now - try @oldest_time(queue)
+// A message that's exactly at its limit stays.
+fn is_stale(accepted_at: Int, limit: AgeLimit, now: Int) -> Bool {
+  age_at(now, accepted_at) > limit
 }
 
-fn Scheduler.expire_lone(edit self, limit: Int?, now: Int) {
-  proved require @lone.size > 0 and now >= @now
-  claim never panics
-  claim @has_shape_of(old self) and identical(@turns, old @turns) and @queues == old @queues
-  claim every queue in 0..@queue_count() {
-    @has_only_expired(old self, queue, limit, now) and @is_within(queue, limit, now)
-  }
+// The age that dequeue_dated gives for a busy queue's oldest message.
+inline fn Scheduler.oldest_age(self, queue: u32) -> Int? {
+  proved require queue < @queues.size and @is_busy(queue)
 
-  prove @times(@lone.queue) == [@lone.time] and @waiting(@lone.queue) == [@store.lone_message]
-  prove is_in_order(@times(@lone.queue), @now) and @sent(@lone.queue).is_possible()
-  most = limit else return
-  if now - @lone.time <= most { return }
-  size = replace(edit @lone.size, 0)
-  @store.discard_lone()
-  @dropped[@lone.queue].add(size)
-  @expiries[@lone.queue].add(size)
+  if @age_limits[queue] is none { return none }
+  age_at(@now, @oldest_time(queue))
 }
 
 // Goes through the line from its back, so that a queue that leaves moves none that's still to come.
@@ -39,8 +29,8 @@ fn Scheduler.expire_line(edit self, now: Int) {
   }
 
   // It visits each busy queue once, and no idle one.
-  claim before Scheduler.expire(_, queue, _, _) { (old self).turns.is_busy(queue) }
-  claim if succeeds { Scheduler.expire.calls.size == old @turns.busy_count }
+  claim before Scheduler.expire_chained(_, queue, _, _) { (old self).turns.is_busy(queue) }
+  claim if succeeds { Scheduler.expire_chained.calls.size == old @turns.busy_count }
 
   proof turns.about_places(@turns, @queues)
   spec before = self
@@ -57,12 +47,12 @@ fn Scheduler.expire_line(edit self, now: Int) {
       @is_fresh(other, now) or (@turns.is_busy(other) and @turns.place(other) < _place)
     }
 
-    invariant Scheduler.expire.calls.size == before.turns.busy_count - _place
+    invariant Scheduler.expire_chained.calls.size == before.turns.busy_count - _place
 
     proof turns.about_places(@turns, @queues)
     spec unexpired = self
     ahead = @queues[queue].seat.previous
-    @expire(queue, @age_limits[queue], now)
+    @expire_chained(queue, @age_limits[queue], now)
     prove every other in 0..@queue_count() {
       if unexpired.is_fresh(other, now) { @is_fresh(other, now) }
     }
@@ -74,7 +64,7 @@ fn Scheduler.expire_line(edit self, now: Int) {
 }
 
 // A queue's messages are in order of age, so this stops at the first that stays.
-inline fn Scheduler.expire(edit self, queue: u32, limit: Int?, now: Int) {
+inline fn Scheduler.expire_chained(edit self, queue: u32, limit: AgeLimit?, now: Int) {
   proved require @turns.is_busy(queue) and @lone.size == 0 and now >= @now
   claim never panics
   claim terminates
@@ -84,7 +74,7 @@ inline fn Scheduler.expire(edit self, queue: u32, limit: Int?, now: Int) {
   spec before = self
   most = limit else return
   while not @queues[queue].chain.is_empty()
-      and now - @store.oldest_time(@queues[queue].chain, proof_only(queue)) > most {
+      and is_stale(@store.oldest_time(@queues[queue].chain, proof_only(queue)), most, now) {
     invariant @has_only_shortened(before, queue) and @has_only_expired(before, queue, limit, now)
     decreases @waiting(queue).size
 
@@ -92,7 +82,12 @@ inline fn Scheduler.expire(edit self, queue: u32, limit: Int?, now: Int) {
   }
 }
 
-fn Scheduler.expire_oldest(edit self, queue: u32, limit: ProofOnly<Int?>, now: ProofOnly<Int>) {
+fn Scheduler.expire_oldest(
+  edit self,
+  queue: u32,
+  limit: ProofOnly<AgeLimit?>,
+  now: ProofOnly<Int>,
+) {
   proved require queue < @queues.size and not @store.messages(queue).is_empty()
   proved require is_over(limit, @times(queue)[0], now)
   claim never panics
@@ -104,8 +99,7 @@ fn Scheduler.expire_oldest(edit self, queue: u32, limit: ProofOnly<Int?>, now: P
   spec unexpired = @queues
   edit owner = @queues[queue]
   size = @store.discard_oldest(edit owner.chain, proof_only(queue))
-  @dropped[queue].add(size)
-  @expiries[queue].add(size)
+  @losses.add_expiry(queue, size)
   if owner.chain.is_empty() {
     proof turns.only_seats_matter(@turns, unexpired, @queues)
     @turns.leave(edit @queues, queue)

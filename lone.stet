@@ -75,13 +75,50 @@ inline fn Scheduler.send_oldest(edit self, queue: u32, edit buffer: [u8]) -> Siz
   size
 }
 
-// When a queue's oldest message was accepted, or none if the queue is idle.
-inline fn Scheduler.oldest_time(self, queue: u32) -> Int? {
-  proved require queue < @queues.size
+// When a busy queue's oldest message was accepted.
+inline fn Scheduler.oldest_time(self, queue: u32) -> Int {
+  proved require queue < @queues.size and @is_busy(queue)
 
-  chain = @queues[queue].chain
-  if not chain.is_empty() { return @store.oldest_time(chain, proof_only(queue)) }
-  if @lone.is_in(queue) { @lone.time } else { none }
+  if @turns.is_empty() { return @lone.time }
+  @store.oldest_time(@queues[queue].chain, proof_only(queue))
+}
+
+// Expires every message that's over its queue's limit by `now`.
+//
+// This and expire_queue ask which kind is waiting before any loop begins. One loop for both kinds
+// costs set_time a third more for each busy queue.
+inline fn Scheduler.expire_all(edit self, now: Int) {
+  proved require now >= @now
+
+  if @lone.size > 0 { @expire_lone(@age_limits[@lone.queue], now) } else { @expire_line(now) }
+}
+
+// Expires each of one queue's messages that's over this limit.
+inline fn Scheduler.expire_queue(edit self, queue: Int, limit: AgeLimit?) {
+  proved require 0 <= queue < @queues.size
+
+  if @lone.is_in(queue) {
+    @expire_lone(limit, @now)
+  } else if not @queues[queue].chain.is_empty() {
+    @expire_chained(u32(queue), limit, @now)
+  }
+}
+
+fn Scheduler.expire_lone(edit self, limit: AgeLimit?, now: Int) {
+  proved require @lone.size > 0 and now >= @now
+  spec queue = old @lone.queue
+  claim never panics
+  claim @has_shape_of(old self) and identical(@turns, old @turns) and @queues == old @queues
+  claim @has_only_expired(old self, queue, limit, now) and @is_within(queue, limit, now)
+  claim @has_left_others_alone(old self, queue)
+
+  prove @times(queue) == [@lone.time] and @waiting(queue) == [@store.lone_message]
+  prove is_in_order(@times(queue), @now) and @sent(queue).is_possible()
+  most = limit else return
+  if not is_stale(@lone.time, most, now) { return }
+  size = replace(edit @lone.size, 0)
+  @store.discard_lone()
+  @losses.add_expiry(@lone.queue, size)
 }
 
 inline fn Scheduler.waiting_tally(self, queue: Int) -> Tally {

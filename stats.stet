@@ -1,5 +1,7 @@
 // Counts what has become of a queue's messages.
 
+import ./resident
+
 pub data Tally { messages: Int = 0, bytes: Int = 0 }
 
 pub type Stats {
@@ -26,4 +28,23 @@ internal fn Stats.new(accepted: Tally, waiting: Tally, dropped: Tally) -> Stats 
 internal fn Tally.add(edit self, size: Size) {
   @messages += 1
   @bytes += size
+}
+
+// What each queue has had dropped, and how much of that expired. Few messages need these, so they
+// stay out of the queue's record.
+internal type Losses { pub readonly dropped: List<Tally>, pub readonly expired: List<Tally> }
+
+// Any queue may be given an age limit later, so there's always room to count what expires.
+internal fn Losses.new(queue_count: Size, has_limits: Bool) -> Losses {
+  Losses {
+    dropped: resident.filled(queue_count, Tally {}),
+    expired: resident.filled_if(has_limits, queue_count, Tally {}),
+  }
+}
+
+internal inline fn Losses.add_drop(edit self, queue: Int, size: Size) { @dropped[queue].add(size) }
+
+internal inline fn Losses.add_expiry(edit self, queue: Int, size: Size) {
+  @add_drop(queue, size)
+  @expired[queue].add(size)
 }

@@ -11,7 +11,9 @@ pub spec fn Scheduler.waiting(self, queue: Int) -> [List<u8>] {
   }
 }
 
-// The time at which each of those was accepted.
+spec fn Scheduler.is_busy(self, queue: Int) -> Bool { not @waiting(queue).is_empty() }
+
+// The time at which each of a queue's waiting messages was accepted.
 pub spec fn Scheduler.times(self, queue: Int) -> [Int] {
   if @lone.size > 0 and @lone.queue == queue { [@lone.time] } else { @store.times(queue) }
 }
@@ -21,6 +23,9 @@ pub spec fn Scheduler.age_limit(self, queue: Int) -> AgeLimit? {
 }
 
 // Whether a message that was accepted at this time would be over this limit by `now`.
+//
+// Code always holds a limit as an AgeLimit. These terms take any number, so that a claim can ask
+// about one that set_age_limit hasn't checked yet.
 pub spec fn is_over(limit: Int?, time: Int, now: Int) -> Bool {
   limit is some(most) and now - time > most
 }
@@ -81,7 +86,7 @@ pub spec fn Scheduler.accepted(self, queue: Int) -> Count {
 }
 
 pub spec fn Scheduler.lost(self, queue: Int) -> Count {
-  Count.of(@dropped.get(queue) else Tally {})
+  Count.of(@losses.dropped.get(queue) else Tally {})
 }
 
 pub spec fn Scheduler.sent(self, queue: Int) -> Count {
@@ -90,7 +95,7 @@ pub spec fn Scheduler.sent(self, queue: Int) -> Count {
 
 // This is the count that `expired` gives.
 pub spec fn Scheduler.lost_to_age(self, queue: Int) -> Count {
-  Count.of(@expiries.get(queue) else Tally {})
+  Count.of(@losses.expired.get(queue) else Tally {})
 }
 
 pub spec fn Scheduler.has_shape_of(self, before: Scheduler) -> Bool {
@@ -105,6 +110,14 @@ spec fn Scheduler.is_unchanged(self, before: Scheduler, queue: Int) -> Bool {
     and @times(queue) == before.times(queue)
     and @accepted(queue) == before.accepted(queue)
     and @lost(queue) == before.lost(queue)
+}
+
+// No other queue's messages or counts have changed.
+spec fn Scheduler.has_left_others_alone(self, before: Scheduler, queue: Int) -> Bool {
+  every other in 0..@queues.size {
+    other == queue
+      or (@is_unchanged(before, other) and @lost_to_age(other) == before.lost_to_age(other))
+  }
 }
 
 // This queue has at most lost its newest messages, and exactly those were counted as dropped.
@@ -219,9 +232,7 @@ pub spec fn Scheduler.credit_per_turn(self, queue: Int) -> Int {
 // The size of the largest message that a queue has accepted.
 pub spec fn Scheduler.largest(self, queue: Int) -> Int { @largest_sizes.get(queue) else 0 }
 
-pub spec fn Scheduler.are_busy(self, a: Int, b: Int) -> Bool {
-  not @waiting(a).is_empty() and not @waiting(b).is_empty()
-}
+pub spec fn Scheduler.are_busy(self, a: Int, b: Int) -> Bool { @is_busy(a) and @is_busy(b) }
 
 // The bytes that each has sent for each turn's credit differ by at most one turn, and the turns
 // that each would need for its largest message. Both sides are multiplied by the two credits.

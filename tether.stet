@@ -18,7 +18,7 @@ part lone, chained, expiry, terms, proofs/tether
 import ./longest { Longest }
 import ./queues { Queue }
 import ./resident
-import ./stats
+import ./stats { Losses }
 import ./store { Store, blocks_for, blocks_in, blocks_of, bytes_of }
 import ./turns { Turns }
 
@@ -107,25 +107,23 @@ LimitRefused is Shown {
 pub unique type Scheduler {
   store: Store,
   queues: List<Queue>,
-  // For each queue. Few messages need this, so it stays out of the queue's record.
-  dropped: List<Tally>,
+  losses: Losses,
   turns: Turns,
   longest: Longest,
   // If the caller gave none, this is the largest Int, which no message can exceed.
   size_limit: SizeLimit,
   now: Int = 0,
-  // These two are for each queue, since any may be given a limit later.
+  // This is for each queue, since any may be given a limit later.
   age_limits: List<AgeLimit?>,
-  expiries: List<Tally>,
   // How many queues have an age limit. While none has, setting the time visits no queue.
   limited_count: Int,
   lone: Lone = Lone {},
   // For each queue, the size of the largest message that it has accepted.
   largest_sizes: ProofOnly<List<Int>>,
 }
-  claim @dropped.size == @queues.size
+  claim @losses.dropped.size == @queues.size and @losses.expired.size == @queues.size
   claim @lone.size == @store.lone_size() and (@lone.size == 0 or @lone.queue < @queues.size)
-  claim @now >= 0 and @age_limits.size == @queues.size and @expiries.size == @queues.size
+  claim @now >= 0 and @age_limits.size == @queues.size
   claim @limited_count == @age_limits.count(limit => limit is not none)
   // Every waiting message is intact in blocks of its own, and each queue's record agrees.
   claim @store.is_sound() and @store.chain_count() == @queues.size
@@ -205,12 +203,11 @@ pub fn Scheduler.new(
   Scheduler {
     store: Store.new(block_count, weights.size, has_limits),
     queues,
-    dropped: resident.filled(weights.size, Tally {}),
+    losses: Losses.new(weights.size, has_limits),
     turns: line,
     longest: Longest.new(weights.size),
     size_limit: size_limit else Int.max_value(),
     age_limits: limits,
-    expiries: resident.filled_if(has_limits, weights.size, Tally {}),
     limited_count,
     largest_sizes: proof_only(weights.map(_ => 0)),
   }
@@ -276,7 +273,7 @@ pub fn Scheduler.enqueue(edit self, queue: Int, message: [u8]) -> Arrival fails 
     @times(queue) == (old self).times(queue) + if result == :queued { [@now] } else { [] }
   }
 
-  claim @now == old @now and @expiries == old @expiries
+  claim @now == old @now and @losses.expired == old @losses.expired
 
   // Another queue can only lose whole messages from its back, and those are counted as dropped.
   claim every other in 0..@queue_count() { other == queue or @has_only_dropped(old self, other) }
@@ -338,7 +335,7 @@ pub fn Scheduler.enqueue(edit self, queue: Int, message: [u8]) -> Arrival fails 
   fits = @store.has_room_for(message.size) or @make_room(queue, message.size)
   spec cleared = self
   prove every number in 0..@queue_count() { @sent(number) == lined_up.sent(number) }
-  if fits { @append(u32(queue), message) } else { @dropped[queue].add(message.size) }
+  if fits { @append(u32(queue), message) } else { @losses.add_drop(queue, message.size) }
   prove every number in 0..@queue_count() { @sent(number) == (old self).sent(number) }
   proof drops_carry_over(old self, lined_up, cleared, self, queue, message, fits)
   proof losers_were_over_share(old self, self, queue, message, fits)
@@ -383,7 +380,7 @@ pub fn Scheduler.dequeue(edit self, edit buffer: [u8]) -> Sent? fails BufferTooS
 
   // The messages that are left keep their ages, and nothing expires.
   claim every queue in 0..@queue_count() { @keeps_times_of(old self, queue) }
-  claim @now == old @now and @expiries == old @expiries
+  claim @now == old @now and @losses.expired == old @losses.expired
 
   // An idle queue's record isn't touched.
   claim every queue in 0..@queue_count() {
@@ -409,7 +406,7 @@ pub fn Scheduler.dequeue(edit self, edit buffer: [u8]) -> Sent? fails BufferTooS
   // A failure leaves the store as it was, and each queue's record of what it holds.
   claim if fails {
     identical(@store, old @store)
-      and identical(@dropped, old @dropped)
+      and identical(@losses.dropped, old @losses.dropped)
       and @lone.queue == old @lone.queue
       and @queues.size == old @queues.size
       and every queue in 0..@queues.size {
@@ -455,7 +452,9 @@ pub fn Scheduler.dequeue_dated(edit self, edit buffer: [u8]) -> Dated? fails Buf
         or @waiting(queue) == (old self).waiting(queue))
   }
 
-  claim @now == old @now and @expiries == old @expiries and @largest_sizes == old @largest_sizes
+  claim @now == old @now
+    and @losses.expired == old @losses.expired
+    and @largest_sizes == old @largest_sizes
 
   claim every queue in 0..@queue_count() {
     if (old self).waiting(queue).is_empty() { identical(@queues[queue], (old @queues)[queue]) }
@@ -477,7 +476,7 @@ pub fn Scheduler.dequeue_dated(edit self, edit buffer: [u8]) -> Dated? fails Buf
   }
 
   queue = try @next_sender()
-  age = if @age_limits[queue] is none { none } else { @oldest_age(queue, @now) }
+  age = @oldest_age(queue)
   Dated { queue, size: @send_oldest(queue, edit buffer), age }
 }
 
@@ -504,10 +503,7 @@ pub fn Scheduler.set_time(edit self, now: Int) fails TimeWentBack {
   claim @keeps_places_of(old self) and @largest_sizes == old @largest_sizes
 
   if now < @now { fail TimeWentBack { from: @now, to: now } }
-  if now > @now and @limited_count > 0 {
-    if @lone.size > 0 { @expire_lone(@age_limits[@lone.queue], now) } else { @expire_line(now) }
-  }
-
+  if now > @now and @limited_count > 0 { @expire_all(now) }
   @now = now
 }
 
@@ -551,18 +547,14 @@ pub fn Scheduler.set_age_limit(edit self, queue: Int, limit: Int?) fails LimitRe
   claim if limit == (old self).age_limit(queue) { identical(self, old self) }
 
   if not 0 <= queue < @queues.size { fail :unknown_queue(queue) }
-  if limit is some(number) and number < 1 { fail :under_one(number) }
-  if limit == @age_limits[queue] { return }
+  var checked: AgeLimit? = none
+  if limit is some(number) { checked = AgeLimit.of(number) else fail :under_one(number) }
+  if checked == @age_limits[queue] { return }
 
-  if @lone.size > 0 and @lone.queue == queue {
-    @expire_lone(limit, @now)
-  } else if not @queues[queue].chain.is_empty() {
-    @expire(u32(queue), limit, @now)
-  }
-
+  @expire_queue(queue, checked)
   if @age_limits[queue] is none { @limited_count += 1 }
-  if limit is none { @limited_count -= 1 }
-  @age_limits[queue] = limit
+  if checked is none { @limited_count -= 1 }
+  @age_limits[queue] = checked
 }
 
 pub fn Scheduler.queue_count(self) -> Size {
@@ -587,7 +579,7 @@ pub fn Scheduler.stats(self, queue: Int) -> Stats {
   claim Count.of(result.accepted) == @accepted(queue) and Count.of(result.dropped) == @lost(queue)
   claim Count.of(result.sent) == @sent(queue)
 
-  Stats.new(@queues[queue].accepted, @waiting_tally(queue), @dropped[queue])
+  Stats.new(@queues[queue].accepted, @waiting_tally(queue), @losses.dropped[queue])
 }
 
 // The messages and bytes, among those that `stats` counts as dropped, that were lost to age.
@@ -597,5 +589,5 @@ pub fn Scheduler.expired(self, queue: Int) -> Tally {
   claim never panics
   claim Count.of(result) == @lost_to_age(queue)
 
-  @expiries[queue]
+  @losses.expired[queue]
 }

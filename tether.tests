@@ -35,7 +35,7 @@ test "a refused message isn't counted, and costs nobody anything" {
 fn Scheduler.count_as_dropped(edit self, queue: Int, bytes: Size, times: Int) {
   for _ in 0..times {
     @queues[queue].accepted.add(bytes)
-    @dropped[queue].add(bytes)
+    @losses.add_drop(queue, bytes)
   }
 }
 

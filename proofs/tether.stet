@@ -26,10 +26,7 @@ spec fn Scheduler.has_only_shortened(self, before: Scheduler, queue: Int) -> Boo
     and (every other in 0..@queues.size {
       if @turns.is_busy(other) { @carried(other) == before.carried(other) }
     })
-    and every other in 0..@queues.size {
-      other == queue
-        or (@is_unchanged(before, other) and @lost_to_age(other) == before.lost_to_age(other))
-    }
+    and @has_left_others_alone(before, queue)
 }
 
 // The bytes that a queue in the line has been charged for, counted from some fixed point.
