@@ -15,7 +15,8 @@ inline fn Scheduler.append(edit self, queue: u32, bytes: [u8]) {
   claim @has_shape_of(old self) and @waiting(queue) == (old self).waiting(queue) + [bytes]
   claim @times(queue) == (old self).times(queue) + [@now]
   claim @room() == (old self).room() - blocks_in(bytes.size)
-  claim @accepted(queue) == (old self).accepted(queue) and @lost(queue) == (old self).lost(queue)
+  claim @accepted(queue) == (old self).accepted(queue)
+    and @dropped(queue) == (old self).dropped(queue)
   claim every other in 0..@queue_count() { other == queue or @is_unchanged(old self, other) }
 
   proof about_scheduler(self)

@@ -85,16 +85,16 @@ pub spec fn Scheduler.accepted(self, queue: Int) -> Count {
   if 0 <= queue < @queues.size { Count.of(@queues[queue].accepted) } else { Count {} }
 }
 
-pub spec fn Scheduler.lost(self, queue: Int) -> Count {
+pub spec fn Scheduler.dropped(self, queue: Int) -> Count {
   Count.of(@losses.dropped.get(queue) else Tally {})
 }
 
 pub spec fn Scheduler.sent(self, queue: Int) -> Count {
-  @accepted(queue).minus(count_of(@waiting(queue))).minus(@lost(queue))
+  @accepted(queue).minus(count_of(@waiting(queue))).minus(@dropped(queue))
 }
 
-// This is the count that `expired` gives.
-pub spec fn Scheduler.lost_to_age(self, queue: Int) -> Count {
+// This is the count that `expired` gives. A term can't share that call's name.
+pub spec fn Scheduler.expired_count(self, queue: Int) -> Count {
   Count.of(@losses.expired.get(queue) else Tally {})
 }
 
@@ -109,14 +109,14 @@ spec fn Scheduler.is_unchanged(self, before: Scheduler, queue: Int) -> Bool {
   @waiting(queue) == before.waiting(queue)
     and @times(queue) == before.times(queue)
     and @accepted(queue) == before.accepted(queue)
-    and @lost(queue) == before.lost(queue)
+    and @dropped(queue) == before.dropped(queue)
 }
 
 // No other queue's messages or counts have changed.
 spec fn Scheduler.has_left_others_alone(self, before: Scheduler, queue: Int) -> Bool {
   every other in 0..@queues.size {
     other == queue
-      or (@is_unchanged(before, other) and @lost_to_age(other) == before.lost_to_age(other))
+      or (@is_unchanged(before, other) and @expired_count(other) == before.expired_count(other))
   }
 }
 
@@ -125,8 +125,8 @@ pub spec fn Scheduler.has_only_dropped(self, before: Scheduler, queue: Int) -> B
   @waiting(queue).is_prefix_of(before.waiting(queue))
     and @times(queue).is_prefix_of(before.times(queue))
     and @accepted(queue) == before.accepted(queue)
-    and @lost(queue).plus(count_of(@waiting(queue)))
-      == before.lost(queue).plus(count_of(before.waiting(queue)))
+    and @dropped(queue).plus(count_of(@waiting(queue)))
+      == before.dropped(queue).plus(count_of(before.waiting(queue)))
 }
 
 // Only this queue's oldest messages can have gone, and the rest have the times that they had.
@@ -150,8 +150,8 @@ pub spec fn Scheduler.has_only_expired(
     and @waiting(queue) == before.waiting(queue)[gone..]
     and (every at in 0..gone { is_over(limit, before.times(queue)[at], now) })
     and @accepted(queue) == before.accepted(queue)
-    and @lost(queue) == before.lost(queue).plus(count)
-    and @lost_to_age(queue) == before.lost_to_age(queue).plus(count)
+    and @dropped(queue) == before.dropped(queue).plus(count)
+    and @expired_count(queue) == before.expired_count(queue).plus(count)
 }
 
 // Each queue in the line has the credit that it had, any turn that it had, and the same ones behind
@@ -285,3 +285,8 @@ pub proof fn no_block_is_lost(link: Scheduler) {
   store.totals(link.store)
   waiting_adds_up(link, link.queue_count())
 }
+
+// Former names for two of the counts, kept only because a user's own claims may have them.
+pub spec fn Scheduler.lost(self, queue: Int) -> Count { @dropped(queue) }
+
+pub spec fn Scheduler.lost_to_age(self, queue: Int) -> Count { @expired_count(queue) }

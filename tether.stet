@@ -138,7 +138,9 @@ pub unique type Scheduler {
   claim @longest.queue_count() == @queues.size
   claim every number, queue in @queues { queue.length() <= @longest.limit(number) }
   // No more is waiting or dropped than was accepted.
-  claim every queue in 0..@queues.size { @sent(queue).is_possible() and @lost(queue).is_possible() }
+  claim every queue in 0..@queues.size {
+    @sent(queue).is_possible() and @dropped(queue).is_possible()
+  }
   // No message is empty, so a queue's count of bytes runs out before its count of messages.
   claim every queue in @queues { queue.accepted.messages <= queue.accepted.bytes }
   // No queue carries as much credit from one turn to the next as its largest message costs.
@@ -153,7 +155,8 @@ pub unique type Scheduler {
   }
   // What has expired is among what was dropped.
   claim every queue in 0..@queues.size {
-    @lost_to_age(queue).is_possible() and @lost(queue).minus(@lost_to_age(queue)).is_possible()
+    @expired_count(queue).is_possible()
+      and @dropped(queue).minus(@expired_count(queue)).is_possible()
   }
   // The queues, their weights, the store's size and the limit on a message's size are fixed.
   claim every pub method { @has_shape_of(old self) }
@@ -186,10 +189,10 @@ pub fn Scheduler.new(
   claim every queue in 0..weights.size {
     result.waiting(queue).is_empty()
       and result.accepted(queue) == Count {}
-      and result.lost(queue) == Count {}
+      and result.dropped(queue) == Count {}
       and result.credit_per_turn(queue) == weights[queue] * quantum
       and result.largest(queue) == 0
-      and result.lost_to_age(queue) == Count {}
+      and result.expired_count(queue) == Count {}
       and result.age_limit(queue) == if queue < age_limits.size { age_limits[queue] } else { none }
   }
 
@@ -260,11 +263,11 @@ pub fn Scheduler.enqueue(edit self, queue: Int, message: [u8]) -> Arrival fails 
 
   // The message goes to the back of its queue, or is counted as dropped.
   claim if succeeds {
-    (waiting, lost) = ((old self).waiting(queue), (old self).lost(queue))
+    (waiting, dropped) = ((old self).waiting(queue), (old self).dropped(queue))
     if result == :queued {
-      @waiting(queue) == waiting + [message] and @lost(queue) == lost
+      @waiting(queue) == waiting + [message] and @dropped(queue) == dropped
     } else {
-      @waiting(queue) == waiting and @lost(queue) == lost.plus(count_of([message]))
+      @waiting(queue) == waiting and @dropped(queue) == dropped.plus(count_of([message]))
     }
   }
 
@@ -372,7 +375,7 @@ pub fn Scheduler.dequeue(edit self, edit buffer: [u8]) -> Sent? fails BufferTooS
   // No other queue's messages or counts change, and nothing is counted as accepted or dropped.
   claim every queue in 0..@queue_count() {
     @accepted(queue) == (old self).accepted(queue)
-      and @lost(queue) == (old self).lost(queue)
+      and @dropped(queue) == (old self).dropped(queue)
       and ((succeeds and result is some(sent) and sent.queue == queue)
         or (@waiting(queue) == (old self).waiting(queue)
           and @sent(queue) == (old self).sent(queue)))
@@ -446,7 +449,7 @@ pub fn Scheduler.dequeue_dated(edit self, edit buffer: [u8]) -> Dated? fails Buf
 
   claim every queue in 0..@queue_count() {
     @accepted(queue) == (old self).accepted(queue)
-      and @lost(queue) == (old self).lost(queue)
+      and @dropped(queue) == (old self).dropped(queue)
       and @keeps_times_of(old self, queue)
       and ((succeeds and result is some(sent) and sent.queue == queue)
         or @waiting(queue) == (old self).waiting(queue))
@@ -536,7 +539,7 @@ pub fn Scheduler.set_age_limit(edit self, queue: Int, limit: Int?) fails LimitRe
     other == queue
       or (@age_limit(other) == (old self).age_limit(other)
         and @is_unchanged(old self, other)
-        and @lost_to_age(other) == (old self).lost_to_age(other))
+        and @expired_count(other) == (old self).expired_count(other))
   }
 
   // A queue that still has messages keeps its place, its credit and any turn.
@@ -576,7 +579,8 @@ pub fn Scheduler.stats(self, queue: Int) -> Stats {
   claim never allocates
   claim never panics
   claim Count.of(result.waiting) == count_of(@waiting(queue))
-  claim Count.of(result.accepted) == @accepted(queue) and Count.of(result.dropped) == @lost(queue)
+  claim Count.of(result.accepted) == @accepted(queue)
+    and Count.of(result.dropped) == @dropped(queue)
   claim Count.of(result.sent) == @sent(queue)
 
   Stats.new(@queues[queue].accepted, @waiting_tally(queue), @losses.dropped[queue])
@@ -587,7 +591,7 @@ pub fn Scheduler.expired(self, queue: Int) -> Tally {
   require 0 <= queue < @queue_count()
   claim never allocates
   claim never panics
-  claim Count.of(result) == @lost_to_age(queue)
+  claim Count.of(result) == @expired_count(queue)
 
   @losses.expired[queue]
 }
