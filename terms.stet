@@ -175,6 +175,84 @@ spec fn Scheduler.carried(self, queue: Int) -> Int {
   if 0 <= queue < @queues.size { @turns.carried(queue, @queues[queue].seat) } else { 0 }
 }
 
+// What a dequeue promises when it returns a message. `was` is the buffer as it was passed in.
+spec fn Scheduler.has_sent(
+  self,
+  before: Scheduler,
+  queue: Int,
+  size: Size,
+  was: [u8],
+  buffer: [u8],
+) -> Bool {
+  0 <= queue < @queues.size
+    // It copied out the whole of that queue's oldest message, and left the rest of the buffer.
+    and size <= buffer.size == was.size
+    and before.waiting(queue) == [buffer[..size]] + @waiting(queue)
+    and buffer[size..] == was[size..]
+    and @sent(queue) == before.sent(queue).plus(Count { messages: 1, bytes: size })
+    // A queue that had already been chosen is the one that sent.
+    and (every other in 0..@queues.size {
+      if before.has_turn(other) { other == queue }
+    })
+    // A loop that takes messages until there's none comes to an end.
+    and @backlog() < before.backlog()
+    and @has_only_sent_from(before, queue)
+}
+
+// What a dequeue promises when it returns none.
+spec fn Scheduler.had_nothing_to_send(self, before: Scheduler, was: [u8], buffer: [u8]) -> Bool {
+  (every queue in 0..@queues.size { not before.is_busy(queue) })
+    and buffer == was
+    and @has_only_sent_from(before, turns.no_queue)
+}
+
+// What a dequeue promises when it fails.
+spec fn Scheduler.was_held_up(
+  self,
+  before: Scheduler,
+  needed: Int,
+  was: [u8],
+  buffer: [u8],
+) -> Bool {
+  needed > buffer.size
+    // That's the size of a queue's oldest message.
+    and (any queue in 0..@queues.size {
+      @waiting(queue).first() is some(oldest) and oldest.size == needed
+    })
+    // With a buffer as large as the limit, no message can hold up the link.
+    and buffer.size < @size_limit
+    and buffer == was
+    and @has_only_sent_from(before, turns.no_queue)
+    and @has_records_of(before)
+}
+
+// No other queue's messages or counts have changed, and nothing was counted as accepted or dropped.
+// The messages that are left keep their times, and an idle queue's record wasn't touched.
+spec fn Scheduler.has_only_sent_from(self, before: Scheduler, sender: Int) -> Bool {
+  @queues.size == before.queues.size and every queue in 0..@queues.size {
+    @accepted(queue) == before.accepted(queue)
+      and @dropped(queue) == before.dropped(queue)
+      and @keeps_times_of(before, queue)
+      and (queue == sender
+        or (@waiting(queue) == before.waiting(queue) and @sent(queue) == before.sent(queue)))
+      and (before.is_busy(queue) or identical(@queues[queue], before.queues[queue]))
+  }
+}
+
+// The store is exactly as it was, and so is each queue's record of what it holds.
+spec fn Scheduler.has_records_of(self, before: Scheduler) -> Bool {
+  identical(@store, before.store)
+    and identical(@losses, before.losses)
+    and @lone == Lone { ..before.lone, has_turn: @lone.has_turn }
+    and @queues.size == before.queues.size
+    and every number, queue in @queues {
+      was = before.queues[number]
+      identical(queue.chain, was.chain)
+        and queue.accepted == was.accepted
+        and queue.seat.cost == was.seat.cost
+    }
+}
+
 // The blocks that a queue's waiting messages need.
 pub spec fn Scheduler.length(self, queue: Int) -> Int { blocks_of(@waiting(queue)) }
 

@@ -160,7 +160,11 @@ pub unique type Scheduler {
   }
   // The queues, their weights, the store's size and the limit on a message's size are fixed.
   claim every pub method { @has_shape_of(old self) }
+  // Each of these is changed only by the calls that are named.
+  claim every pub method except [set_time] { @now == old @now }
   claim every pub method except [set_age_limit] { @age_limits == old @age_limits }
+  claim every pub method except [set_time, set_age_limit] { @losses.expired == old @losses.expired }
+  claim every pub method except [enqueue] { @largest_sizes == old @largest_sizes }
   // Any two queues that stay busy keep in step, which bounds how far one can get ahead.
   claim every pub method { @keeps_step_with(old self) }
 
@@ -224,44 +228,36 @@ pub fn Scheduler.enqueue(edit self, queue: Int, message: [u8]) -> Arrival fails 
   claim never frees
   claim never panics
   claim terminates
+
+  // A refusal changes nothing, and gives the first reason that applies.
+  spec is_known = 0 <= queue < (old self).queue_count()
   claim succeeds
-    == (0 <= queue < old @queues.size
-      and 0 < message.size <= old @store.capacity
-      and message.size <= old @size_limit
+    == (is_known
+      and not message.is_empty()
+      and blocks_in(message.size) <= @block_count()
+      and message.size <= @size_limit
       and (old self).accepted(queue).bytes + message.size <= Int.max_value())
   claim if fails { identical(self, old self) }
-
-  // The reason that it gives for a refusal is true.
   claim if fails reason {
-    match reason {
-      :unknown_queue(number) => number == queue and not 0 <= queue < @queue_count()
-      :empty => message.is_empty()
-      :larger_than_store(size) => size == message.size and blocks_in(size) > @block_count()
-      :larger_than_limit(size, limit) =>
-        size == message.size and limit == @size_limit and size > limit
-      :count_is_full => @accepted(queue).bytes + message.size > Int.max_value()
-    }
-  }
-
-  // And it's the first that applies.
-  claim if fails reason {
-    if not 0 <= queue < @queue_count() {
-      reason is :unknown_queue(_)
+    if not is_known {
+      reason is :unknown_queue(number) and number == queue
     } else if message.is_empty() {
       reason is :empty
     } else if blocks_in(message.size) > @block_count() {
-      reason is :larger_than_store(_)
+      reason is :larger_than_store(size) and size == message.size
+    } else if message.size > @size_limit {
+      reason is :larger_than_limit(size, limit) and size == message.size and limit == @size_limit
     } else {
-      message.size <= @size_limit or reason is :larger_than_limit(_, _)
+      reason is :count_is_full
     }
   }
 
+  // Otherwise the message is counted as accepted. It goes to the back of its queue, where its age
+  // is counted from now, or else it's counted as dropped.
   claim if succeeds {
-    (before, after) = ((old self).stats(queue).accepted, @stats(queue).accepted)
-    after.messages == before.messages + 1 and after.bytes == before.bytes + message.size
+    @accepted(queue) == (old self).accepted(queue).plus(count_of([message]))
   }
 
-  // The message goes to the back of its queue, or is counted as dropped.
   claim if succeeds {
     (waiting, dropped) = ((old self).waiting(queue), (old self).dropped(queue))
     if result == :queued {
@@ -271,20 +267,19 @@ pub fn Scheduler.enqueue(edit self, queue: Int, message: [u8]) -> Arrival fails 
     }
   }
 
-  // Its age is counted from now, and nothing expires.
   claim if succeeds {
     @times(queue) == (old self).times(queue) + if result == :queued { [@now] } else { [] }
   }
-
-  claim @now == old @now and @losses.expired == old @losses.expired
 
   // Another queue can only lose whole messages from its back, and those are counted as dropped.
   claim every other in 0..@queue_count() { other == queue or @has_only_dropped(old self, other) }
 
   // The bound on shares goes by the messages that were really accepted.
   claim if succeeds {
-    @largest_sizes
-      == (old @largest_sizes).with_item_at(queue, max((old self).largest(queue), message.size))
+    every number in 0..@queue_count() {
+      before = (old self).largest(number)
+      @largest(number) == if number == queue { max(before, message.size) } else { before }
+    }
   }
 
   // Nothing is counted as sent.
@@ -354,76 +349,13 @@ pub fn Scheduler.dequeue(edit self, edit buffer: [u8]) -> Sent? fails BufferTooS
   claim never panics
   claim terminates
 
-  // It returns none only if nothing is waiting.
-  claim (succeeds and result is none)
-    == every queue in 0..@queue_count() { (old self).waiting(queue).is_empty() }
-
-  // What it copies out is the whole of a queue's oldest message, which is then no longer waiting.
+  // Each way that it can end has a term in terms.stet, which dequeue_dated shares.
   claim if succeeds and result is some(sent) {
-    0 <= sent.queue < @queue_count()
-      and sent.size <= buffer.size
-      and (old self).waiting(sent.queue) == [buffer[..sent.size]] + @waiting(sent.queue)
-      and buffer[sent.size..] == (old buffer)[sent.size..]
+    @has_sent(old self, sent.queue, sent.size, old buffer, buffer)
   }
 
-  claim if fails or result is none { buffer == old buffer }
-  claim @largest_sizes == old @largest_sizes
-
-  // A loop that takes messages until there's none comes to an end.
-  claim if succeeds and result is not none { @backlog() < (old self).backlog() }
-
-  // No other queue's messages or counts change, and nothing is counted as accepted or dropped.
-  claim every queue in 0..@queue_count() {
-    @accepted(queue) == (old self).accepted(queue)
-      and @dropped(queue) == (old self).dropped(queue)
-      and ((succeeds and result is some(sent) and sent.queue == queue)
-        or (@waiting(queue) == (old self).waiting(queue)
-          and @sent(queue) == (old self).sent(queue)))
-  }
-
-  // The messages that are left keep their ages, and nothing expires.
-  claim every queue in 0..@queue_count() { @keeps_times_of(old self, queue) }
-  claim @now == old @now and @losses.expired == old @losses.expired
-
-  // An idle queue's record isn't touched.
-  claim every queue in 0..@queue_count() {
-    if (old self).waiting(queue).is_empty() { identical(@queues[queue], (old @queues)[queue]) }
-  }
-
-  // A queue that has already been chosen is the one that sends.
-  claim if succeeds and result is some(sent) and not (old @turns).is_empty() {
-    first = old @turns.first
-    if (old @queues)[first].seat.can_send() { sent.queue == first }
-  }
-
-  // With a buffer as large as the limit, no message can hold up the link.
-  claim if buffer.size >= @size_limit { succeeds }
-
-  // It fails only for a queue's oldest message that doesn't fit.
-  claim if fails problem {
-    problem.needed > buffer.size and any queue in 0..@queue_count() {
-      @waiting(queue).first() is some(oldest) and oldest.size == problem.needed
-    }
-  }
-
-  // A failure leaves the store as it was, and each queue's record of what it holds.
-  claim if fails {
-    identical(@store, old @store)
-      and identical(@losses.dropped, old @losses.dropped)
-      and @lone.queue == old @lone.queue
-      and @queues.size == old @queues.size
-      and every queue in 0..@queues.size {
-        (before, after) = ((old @queues)[queue], @queues[queue])
-        identical(after.chain, before.chain)
-          and after.accepted == before.accepted
-          and after.seat.cost == before.seat.cost
-      }
-  }
-
-  claim if succeeds and result is some(sent) {
-    (before, after) = ((old self).stats(sent.queue).sent, @stats(sent.queue).sent)
-    after.messages == before.messages + 1 and after.bytes == before.bytes + sent.size
-  }
+  claim if succeeds and result is none { @had_nothing_to_send(old self, old buffer, buffer) }
+  claim if fails problem { @was_held_up(old self, problem.needed, old buffer, buffer) }
 
   queue = try @next_sender()
   Sent { queue, size: @send_oldest(queue, edit buffer) }
@@ -435,41 +367,16 @@ pub fn Scheduler.dequeue_dated(edit self, edit buffer: [u8]) -> Dated? fails Buf
   claim never frees
   claim never panics
   claim terminates
-  claim (succeeds and result is none)
-    == every queue in 0..@queue_count() { (old self).waiting(queue).is_empty() }
-  claim if buffer.size >= @size_limit { succeeds }
-  claim if fails or result is none { buffer == old buffer }
-  claim if succeeds and result is not none { @backlog() < (old self).backlog() }
+
+  // It promises just what dequeue does.
   claim if succeeds and result is some(sent) {
-    0 <= sent.queue < @queue_count()
-      and sent.size <= buffer.size
-      and (old self).waiting(sent.queue) == [buffer[..sent.size]] + @waiting(sent.queue)
-      and buffer[sent.size..] == (old buffer)[sent.size..]
+    @has_sent(old self, sent.queue, sent.size, old buffer, buffer)
   }
 
-  claim every queue in 0..@queue_count() {
-    @accepted(queue) == (old self).accepted(queue)
-      and @dropped(queue) == (old self).dropped(queue)
-      and @keeps_times_of(old self, queue)
-      and ((succeeds and result is some(sent) and sent.queue == queue)
-        or @waiting(queue) == (old self).waiting(queue))
-  }
+  claim if succeeds and result is none { @had_nothing_to_send(old self, old buffer, buffer) }
+  claim if fails problem { @was_held_up(old self, problem.needed, old buffer, buffer) }
 
-  claim @now == old @now
-    and @losses.expired == old @losses.expired
-    and @largest_sizes == old @largest_sizes
-
-  claim every queue in 0..@queue_count() {
-    if (old self).waiting(queue).is_empty() { identical(@queues[queue], (old @queues)[queue]) }
-  }
-
-  claim if fails problem {
-    problem.needed > buffer.size and any queue in 0..@queue_count() {
-      @waiting(queue).first() is some(oldest) and oldest.size == problem.needed
-    }
-  }
-
-  // The age is that message's own, and is never over the limit.
+  // And the age is that message's own, and is never over the limit.
   claim if succeeds and result is some(sent) {
     if @age_limit(sent.queue) is some(limit) {
       sent.age is some(age) and age == @now - (old self).times(sent.queue)[0] and 0 <= age <= limit
@@ -503,7 +410,7 @@ pub fn Scheduler.set_time(edit self, now: Int) fails TimeWentBack {
   }
 
   // A queue that still has messages keeps its place, its credit and any turn.
-  claim @keeps_places_of(old self) and @largest_sizes == old @largest_sizes
+  claim @keeps_places_of(old self)
 
   if now < @now { fail TimeWentBack { from: @now, to: now } }
   if now > @now and @limited_count > 0 { @expire_all(now) }
@@ -517,7 +424,7 @@ pub fn Scheduler.set_age_limit(edit self, queue: Int, limit: Int?) fails LimitRe
   claim never frees
   claim never panics
   claim terminates
-  spec is_known = 0 <= queue < old @queues.size
+  spec is_known = 0 <= queue < (old self).queue_count()
   claim succeeds == (is_known and (limit else 1) >= 1)
   claim if fails reason {
     identical(self, old self) and match reason {
@@ -535,16 +442,13 @@ pub fn Scheduler.set_age_limit(edit self, queue: Int, limit: Int?) fails LimitRe
   }
 
   // No other queue's limit, messages or counts change.
+  claim @has_left_others_alone(old self, queue)
   claim every other in 0..@queue_count() {
-    other == queue
-      or (@age_limit(other) == (old self).age_limit(other)
-        and @is_unchanged(old self, other)
-        and @expired_count(other) == (old self).expired_count(other))
+    other == queue or @age_limit(other) == (old self).age_limit(other)
   }
 
   // A queue that still has messages keeps its place, its credit and any turn.
-  claim @keeps_places_of(old self) and @largest_sizes == old @largest_sizes
-  claim @now == old @now
+  claim @keeps_places_of(old self)
 
   // The limit that it already has changes nothing.
   claim if limit == (old self).age_limit(queue) { identical(self, old self) }
