@@ -1,4 +1,6 @@
 // Works out the messages' ages, and expires those that are over their queue's limit.
+//
+// A `proved require` here says `@queues.size` and not `@queue_count()`, as tether.stet explains.
 
 part of tether
 

@@ -5,6 +5,8 @@
 // first blocks, and joins its queue's chain and the line only if another message arrives.
 //
 // Each function here works on a waiting message of either kind, so no other code has to ask which.
+//
+// A `proved require` here says `@queues.size` and not `@queue_count()`, as tether.stet explains.
 
 part of tether
 
@@ -34,15 +36,14 @@ inline fn Scheduler.hold_if_alone(edit self, queue: u32, message: [u8]) -> Bool 
 }
 
 // Leaves things as if the lone message had been appended like any other.
-//
-// This and make_room are `simd` only so that they aren't inlined, which slows the common path.
-simd fn Scheduler.line_up_lone(edit self) {
+fn Scheduler.line_up_lone(edit self) {
   proved require @lone.size > 0
   claim never panics
   claim terminates
   claim @lone.size == 0 and @has_shape_of(old self) and @room() == (old self).room()
   claim every queue in 0..@queue_count() { @is_unchanged(old self, queue) }
 
+  hint.no_inline()  // Inlining this into enqueue would slow enqueue's common path.
   proof about_scheduler(self)
   spec unchained = @queues
   (queue, size) = (@lone.queue, replace(edit @lone.size, 0))

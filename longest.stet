@@ -24,6 +24,13 @@ pub spec fn Longest.limit(self, queue: Int) -> Int {
   length_in(@nodes[@queue_count() + queue])
 }
 
+// No queue is longer than its limit. This reads `chain.blocks` and not `length()`, since a
+// `proved require` that leads to ordinary code breaks users' releases (see tether.stet).
+pub spec fn Longest.covers(self, queues: [Queue]) -> Bool {
+  queues.size == @queue_count()
+    and every queue in 0..@queue_count() { queues[queue].chain.blocks <= @limit(queue) }
+}
+
 pub fn Longest.new(queue_count: Size) -> Longest {
   proved require queue_count <= 1 << 32
   claim result.queue_count() == queue_count
@@ -58,19 +65,18 @@ pub fn Longest.note_growth(edit self, queue: u32, length: u32) {
 
 // Returns the longest queue, or the last of those that tie. At least one has to hold something.
 pub fn Longest.find(edit self, queues: [Queue]) -> u32 {
-  proved require 0 < @queue_count() and queues.size == @queue_count()
-  proved require every queue in 0..@queue_count() { queues[queue].chain.blocks <= @limit(queue) }
+  proved require 0 < @queue_count() and @covers(queues)
   claim never panics
   claim terminates
   claim @queue_count() == (old self).queue_count() and result < @queue_count()
-  claim every queue in 0..@queue_count() { queues[queue].length() <= @limit(queue) }
+  claim @covers(queues)
   claim every queue in 0..@queue_count() { queues[queue].length() <= queues[result].length() }
   claim every queue in result + 1..@queue_count() {
     queues[queue].length() < queues[result].length() or queues[result].length() == 0
   }
 
   loop {
-    invariant every queue in 0..@queue_count() { queues[queue].length() <= @limit(queue) }
+    invariant @covers(queues)
     decreases @nodes[@nodes.size / 2..].sum()
 
     proof root_is_largest(@nodes)

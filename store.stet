@@ -90,7 +90,7 @@ pub fn Store.with_pages(
   shift: PageShift,
   has_limits: Bool = false,
 ) -> Store {
-  proved require slack_for(min(max(chain_count, 1), block_count), shift) <= block_count / 8
+  proved require extra_needed(block_count, chain_count, shift) <= block_count / 8
   claim never panics
   claim result.is_new(block_count, chain_count)
 
@@ -114,9 +114,15 @@ pub fn Store.with_pages(
 // At worst, each chain that isn't empty uses just one block of its first page, and one of its last.
 fn extra_blocks(block_count: BlockCount, chain_count: Size, shift: PageShift) -> Size {
   claim never panics
-  claim result == slack_for(min(max(chain_count, 1), block_count), shift)
+  claim result == extra_needed(block_count, chain_count, shift)
 
   min(max(chain_count, 1), block_count) * 2 * ((1 << shift) - 1)
+}
+
+// The number that extra_blocks works out. A `proved require` has to use this one, since one that
+// calls ordinary code breaks users' releases (see tether.stet).
+spec fn extra_needed(block_count: Int, chain_count: Int, shift: PageShift) -> Int {
+  slack_for(min(max(chain_count, 1), block_count), shift)
 }
 
 // This counts only the chained messages.

@@ -5,16 +5,19 @@
 // limit, past which its messages expire, and that can be changed at any time. Only Scheduler.new
 // allocates.
 //
-// The claims' terms are defined in terms.stet. `stet doc FILE --code` shows a file without proofs.
+// This file has the public calls and their claims. Their steps are in lone.stet, chained.stet and
+// expiry.stet, and the claims' terms are in terms.stet. `stet doc FILE --code` shows a file without
+// its proofs.
 //
-// No `proved require` in this package may call ordinary code, even queue_count. A user's release
-// would have to assume that it returns, and could then use none of the claims for a `must` line.
-// Only slow/release.sh shows that.
+// No `proved require` in this package may lead to ordinary code, even queue_count, so they use
+// fields and spec functions. A user's release would have to assume that the code returns, and could
+// then use none of the claims for a `must` line. Only slow/release.sh shows that.
 
 pub module
 
 part lone, chained, expiry, terms, proofs/tether
 
+import hint
 import ./longest { Longest }
 import ./queues { Queue }
 import ./resident
@@ -135,8 +138,7 @@ pub unique type Scheduler {
       and (not @turns.is_busy(number) or queue.seat.cost == @store.messages(number)[0].size)
   }
   // The tournament has been told of every queue's growth.
-  claim @longest.queue_count() == @queues.size
-  claim every number, queue in @queues { queue.length() <= @longest.limit(number) }
+  claim @longest.covers(@queues)
   // No more is waiting or dropped than was accepted.
   claim every queue in 0..@queues.size {
     @sent(queue).is_possible() and @dropped(queue).is_possible()

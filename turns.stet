@@ -31,6 +31,10 @@ pub fn Seat.new(weight: Weight, quantum: Quantum) -> Seat {
 
 pub fn Seat.can_send(self) -> Bool { @credit >= @cost }
 
+// The opposite of can_send. A `proved require` has to use this one, since one that calls ordinary
+// code breaks users' releases (see tether.stet).
+pub spec fn Seat.is_short(self) -> Bool { @credit < @cost }
+
 // Charges the chosen queue for its oldest message, if it has another. next_cost is that one's size.
 pub fn Seat.charge(edit self, next_cost: u32) {
   @credit -= @cost
@@ -178,7 +182,7 @@ inline fn Turns.close_ring(self, edit queues: [Queue]) {
 // Turns the ring by one place, so that the first queue becomes the last.
 inline fn Turns.pass_turn(edit self, edit queues: [Queue], next: u32) {
   proved require @is_sound(queues) and @is_ring(queues)
-  proved require queues[@first].seat.stays_short(0) and next == queues[@first].seat.next
+  proved require queues[@first].seat.is_short() and next == queues[@first].seat.next
   claim never panics
   claim @follows(old self, old queues, queues, no_queue) and @is_ring(queues) and @first == next
   claim every queue in 0..queues.size {
@@ -205,7 +209,7 @@ inline fn Turns.pass_turn(edit self, edit queues: [Queue], next: u32) {
 fn Turns.skip_silent_rounds(edit self, edit queues: [Queue]) {
   proved require @is_sound(queues) and @is_ring(queues)
   proved require every queue in 0..queues.size {
-    if @is_busy(queue) { queues[queue].seat.stays_short(0) }
+    if @is_busy(queue) { queues[queue].seat.is_short() }
   }
 
   claim never panics

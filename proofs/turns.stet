@@ -19,9 +19,6 @@ spec fn Turns.is_at(self, queue: Int, steps: Int) -> Bool {
   @is_busy(queue) and @place(queue) == if steps == @busy_count { 0 } else { steps }
 }
 
-// The opposite of can_send, for a `proved require`, which mustn't call ordinary code.
-pub spec fn Seat.is_short(self) -> Bool { @credit < @cost }
-
 spec fn Seat.stays_short(self, rounds: Int) -> Bool { @credit + rounds * @credit_per_turn < @cost }
 
 // Whether it will be able to send on its next turn.
