@@ -10,7 +10,7 @@ import ./resident
 pub type Dates { pub readonly times: List<Int>, pub readonly is_in_use: Bool = false }
   claim @is_in_use or every time in @times { time == 0 }
 
-pub fn Dates.new(block_count: Size, has_limits: Bool = false) -> Dates {
+pub fn Dates.new(block_count: Size, has_limits: Bool) -> Dates {
   claim result.times.size == block_count
 
   Dates { times: resident.filled_if(has_limits, block_count, 0) }

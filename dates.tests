@@ -1,5 +1,5 @@
 test "a time of 0 is written only once there has been another" {
-  var dates = Dates.new(2)
+  var dates = Dates.new(2, has_limits: false)
   dates.set(0, 0)
   expect not dates.is_in_use and dates.times == [0, 0]
   dates.set(1, 7)

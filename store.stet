@@ -11,7 +11,7 @@
 //
 // The store also keeps a time for each chained message.
 //
-// A call's `owner` is the number of its chain. Only the proofs read it, so tests can leave it out.
+// A call's `owner` is the number of its chain. Only the proofs read it.
 
 part proofs/store, proofs/saving, proofs/removing
 
@@ -62,9 +62,6 @@ pub type Store {
   pub readonly held: ProofOnly<List<Held>>,
 }
 
-// A parameter's default can't make a proof-only value itself.
-fn first_owner() -> Borrower { proof_only(0) }
-
 pub fn blocks_for(size: Size) -> Size {
   // They hold the message, and one fewer wouldn't.
   claim (result - 1) * block_size < size <= result * block_size
@@ -74,7 +71,7 @@ pub fn blocks_for(size: Size) -> Size {
 
 // Takes the largest pages for which the extra blocks are at most an eighth of the store. It's all
 // in memory at once, apart from the messages' times if no queue has an age limit.
-pub fn Store.new(block_count: BlockCount, chain_count: Size, has_limits: Bool = false) -> Store {
+pub fn Store.new(block_count: BlockCount, chain_count: Size, has_limits: Bool) -> Store {
   claim never panics
   claim result.is_new(block_count, chain_count)
 
@@ -88,7 +85,7 @@ pub fn Store.with_pages(
   block_count: BlockCount,
   chain_count: Size,
   shift: PageShift,
-  has_limits: Bool = false,
+  has_limits: Bool,
 ) -> Store {
   proved require extra_needed(block_count, chain_count, shift) <= block_count / 8
   claim never panics
@@ -172,12 +169,7 @@ pub fn Store.discard_lone(edit self) {
 }
 
 // Returns a chain of the lone message. It needn't be moved, since fresh pages are lent in order.
-pub fn Store.chain_lone(
-  edit self,
-  size: u32,
-  time: Int = 0,
-  owner: Borrower = first_owner(),
-) -> Chain {
+pub fn Store.chain_lone(edit self, size: u32, time: Int, owner: Borrower) -> Chain {
   require size > 0
   proved require size == @lone_size()
   proved require @is_sound() and 0 <= owner < @chain_count()
@@ -219,7 +211,7 @@ pub fn Store.chain_lone(
   chain
 }
 
-pub inline fn Store.oldest_size(self, chain: Chain, owner: Borrower = first_owner()) -> u32 {
+pub inline fn Store.oldest_size(self, chain: Chain, owner: Borrower) -> u32 {
   proved require @is_sound() and @has_chain(owner, chain) and not @messages(owner).is_empty()
   claim never panics
   claim result == @messages(owner)[0].size
@@ -233,7 +225,7 @@ pub inline fn Store.oldest_size(self, chain: Chain, owner: Borrower = first_owne
   )
 }
 
-pub inline fn Store.oldest_time(self, chain: Chain, owner: Borrower = first_owner()) -> Int {
+pub inline fn Store.oldest_time(self, chain: Chain, owner: Borrower) -> Int {
   proved require @is_sound() and @has_chain(owner, chain) and not @messages(owner).is_empty()
   claim never panics
   claim @times(owner).first() == result
@@ -243,13 +235,7 @@ pub inline fn Store.oldest_time(self, chain: Chain, owner: Borrower = first_owne
 }
 
 // Copies a message to the back of a chain.
-pub inline fn Store.save(
-  edit self,
-  edit chain: Chain,
-  message: [u8],
-  time: Int = 0,
-  owner: Borrower = first_owner(),
-) {
+pub inline fn Store.save(edit self, edit chain: Chain, message: [u8], time: Int, owner: Borrower) {
   require message.size > 0, @has_room_for(message.size)
   proved require @is_sound() and @has_chain(owner, chain) and @lone_size() == 0
   claim never panics
@@ -300,12 +286,7 @@ pub inline fn Store.save(
 }
 
 // Copies a chain's oldest message out, and frees its blocks. `out` has to be that message's size.
-pub inline fn Store.move_out(
-  edit self,
-  edit chain: Chain,
-  edit out: [u8],
-  owner: Borrower = first_owner(),
-) {
+pub inline fn Store.move_out(edit self, edit chain: Chain, edit out: [u8], owner: Borrower) {
   require not chain.is_empty()
   proved require @is_sound() and @has_chain(owner, chain) and out.size == @messages(owner)[0].size
   spec messages = (old self).messages(owner)
@@ -341,7 +322,7 @@ pub inline fn Store.move_out(
 }
 
 // Frees the blocks of a chain's oldest message without reading them, and returns its size.
-pub fn Store.discard_oldest(edit self, edit chain: Chain, owner: Borrower = first_owner()) -> u32 {
+pub fn Store.discard_oldest(edit self, edit chain: Chain, owner: Borrower) -> u32 {
   require not chain.is_empty()
   proved require @is_sound() and @has_chain(owner, chain)
   spec messages = (old self).messages(owner)
@@ -397,7 +378,7 @@ inline fn Store.pass_oldest(edit self, edit chain: Chain, size: u32, end: Block,
 }
 
 // Frees the blocks of a chain's newest message without reading them, and returns its size.
-pub fn Store.discard_newest(edit self, edit chain: Chain, owner: Borrower = first_owner()) -> u32 {
+pub fn Store.discard_newest(edit self, edit chain: Chain, owner: Borrower) -> u32 {
   require not chain.is_empty()
   proved require @is_sound() and @has_chain(owner, chain)
   spec messages = (old self).messages(owner)

@@ -329,7 +329,7 @@ fn Pair.paged(
   age_limits: [AgeLimit?] = [],
 ) -> Pair {
   var pair = Pair.new(weights, blocks, quantum, age_limits: age_limits)
-  pair.link.store = Store.with_pages(blocks, weights.size, shift)
+  pair.link.store = Store.with_pages(blocks, weights.size, shift, has_limits: false)
   pair
 }
 
