@@ -140,64 +140,45 @@ test "the extra blocks are at most an eighth of the store" (count: u16, chain_co
 type Owner = Int where 0 <= it < 3
 type Step = save(Owner, u8) | move_out(Owner) | discard(Owner) | discard_oldest(Owner)
 
-test "no block is ever lost or shared" (shift: PageShift, steps: List<Step>) {
-  var blocks = paged(12, 3, shift), chains = List.filled(3, Chain.new())
-  var held = List.filled(3, List<List<u8>>())
-  for serial, step in steps {
-    match step {
-      :save(owner, size) => if blocks.has_room_for(Int(size) + 1) {
-        bytes = sample(serial, Int(size) + 1)
-        blocks.put(edit chains[owner], bytes)
-        held[owner].push(bytes)
-      }
-      :move_out(owner) => if not held[owner].is_empty() {
-        expect blocks.read_back(edit chains[owner]) == held[owner].remove(0)
-      }
-      :discard(owner) => if held[owner].pop() is some(bytes) {
-        expect blocks.discard_newest(edit chains[owner], any_owner()) == bytes.size
-      }
-      :discard_oldest(owner) => if not held[owner].is_empty() {
-        expect blocks.discard_oldest(edit chains[owner], any_owner()) == held[owner].remove(0).size
-      }
-    }
+data Saved { bytes: List<u8>, time: Int }
 
-    expect owns_each_block_once(blocks, chains)
-    expect chains.map(chain => Int(chain.messages)) == held.map(messages => messages.size)
-  }
-}
-
-test "the store knows the time of each chain's oldest message" (
+test "no block is ever lost or shared, and each chain's oldest message has its time" (
   shift: PageShift,
   steps: List<Step>,
 ) {
   var blocks = paged(12, 3, shift), chains = List.filled(3, Chain.new())
-  var times = List.filled(3, List<Int>())
-  blocks.save_lone("4C")
-  chains[0] = blocks.chain_lone(2, Int.max_value(), any_owner())
-  times[0].push(Int.max_value())
+  var held = List.filled(3, List<Saved>())
+  starts_with_lone = each(false, true)
+  if starts_with_lone {
+    blocks.save_lone("4C")
+    chains[0] = blocks.chain_lone(2, Int.max_value(), any_owner())
+    held[0].push(Saved { bytes: "4C".bytes, time: Int.max_value() })
+  }
 
   for time, step in steps {
     match step {
       :save(owner, size) => if blocks.has_room_for(Int(size) + 1) {
-        blocks.put(edit chains[owner], sample(time, Int(size) + 1), time)
-        times[owner].push(time)
+        bytes = sample(time, Int(size) + 1)
+        blocks.put(edit chains[owner], bytes, time)
+        held[owner].push(Saved { bytes, time })
       }
-      :move_out(owner) => if not times[owner].is_empty() {
-        _ = blocks.read_back(edit chains[owner])
-        _ = times[owner].remove(0)
+      :move_out(owner) => if not held[owner].is_empty() {
+        expect blocks.read_back(edit chains[owner]) == held[owner].remove(0).bytes
       }
-      :discard(owner) => if times[owner].pop() is not none {
-        _ = blocks.discard_newest(edit chains[owner], any_owner())
+      :discard(owner) => if held[owner].pop() is some(newest) {
+        expect blocks.discard_newest(edit chains[owner], any_owner()) == newest.bytes.size
       }
-      :discard_oldest(owner) => if not times[owner].is_empty() {
-        _ = blocks.discard_oldest(edit chains[owner], any_owner())
-        _ = times[owner].remove(0)
+      :discard_oldest(owner) => if not held[owner].is_empty() {
+        oldest = held[owner].remove(0)
+        expect blocks.discard_oldest(edit chains[owner], any_owner()) == oldest.bytes.size
       }
     }
 
+    expect owns_each_block_once(blocks, chains)
     for owner, chain in chains {
-      if times[owner].first() is some(oldest) {
-        expect blocks.oldest_time(chain, any_owner()) == oldest
+      expect chain.messages == held[owner].size
+      if held[owner].first() is some(oldest) {
+        expect blocks.oldest_time(chain, any_owner()) == oldest.time
       }
     }
   }

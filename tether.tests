@@ -421,6 +421,17 @@ fn Pair.audit(self) {
 type Small = Int where 1 <= it <= 8
 type Step = enqueue(u8, u8) | dequeue | dequeue_into(u8)
 
+// Any of those steps, dated or not, or one that has to do with age.
+type TimedStep = plain(Step) | dated(Step) | wait(Small) | set_age_limit(u8, Small?)
+
+fn Pair.play(edit self, step: Step, is_dated: Bool = false) {
+  match step {
+    :enqueue(queue, size) => @enqueue(queue % 3, Int(size) + 1)
+    :dequeue => @dequeue(512, is_dated)
+    :dequeue_into(room) => @dequeue(room, is_dated)
+  }
+}
+
 test "it agrees with the model" (
   weights: [Small; 3],
   quantum: u8,
@@ -430,12 +441,7 @@ test "it agrees with the model" (
 ) {
   var pair = Pair.paged([weights[0], weights[1], weights[2]], 3 + spare, Int(quantum) + 1, shift)
   for step in steps {
-    match step {
-      :enqueue(queue, size) => pair.enqueue(queue % 3, Int(size) + 1)
-      :dequeue => pair.dequeue(512)
-      :dequeue_into(room) => pair.dequeue(room)
-    }
-
+    pair.play(step)
     pair.audit()
   }
 }
@@ -543,14 +549,6 @@ test "it agrees with the model on dozens or hundreds of queues" (seed: u32) {
   pair.flood_and_drain(edit rng)
 }
 
-type TimedStep =
-  | enqueue(u8, u8)
-  | dequeue
-  | dequeue_dated
-  | dequeue_into(u8)
-  | wait(Small)
-  | set_age_limit(u8, Small?)
-
 test "with age limits, it agrees with the model" (
   age_limits: [Small?; 3],
   quantum: u8,
@@ -562,10 +560,8 @@ test "with age limits, it agrees with the model" (
   var pair = Pair.paged([1, 2, 3], 3 + spare, Int(quantum) + 1, shift, limits)
   for step in steps {
     match step {
-      :enqueue(queue, size) => pair.enqueue(queue % 3, Int(size) + 1)
-      :dequeue => pair.dequeue(512)
-      :dequeue_dated => pair.dequeue(512, is_dated: true)
-      :dequeue_into(room) => pair.dequeue(room, is_dated: true)
+      :plain(call) => pair.play(call)
+      :dated(call) => pair.play(call, is_dated: true)
       :wait(time) => pair.set_time(pair.model.now + time)
       :set_age_limit(queue, limit) => pair.set_age_limit(queue % 3, limit)
     }

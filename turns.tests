@@ -19,16 +19,16 @@ fn Line.charge(edit self, next_cost: u32?) {
 
 // Gives each queue messages of these sizes, and returns the queues in the order that they send.
 fn sending_order(weights: [Weight], quantum: Quantum, sizes: [List<u32>]) -> List<u32> {
-  var turns = Line.new(weights, quantum), sent = List.filled(sizes.size, 0), order = List<u32>()
+  var line = Line.new(weights, quantum), sent = List.filled(sizes.size, 0), order = List<u32>()
   for queue, messages in sizes {
-    if messages.first() is some(size) { turns.join(u32(queue), size) }
+    if messages.first() is some(size) { line.join(u32(queue), size) }
   }
 
   loop {
-    queue = turns.choose() else return order
+    queue = line.choose() else return order
     order.push(queue)
     sent[queue] += 1
-    turns.charge(sizes[queue].get(sent[queue]))
+    line.charge(sizes[queue].get(sent[queue]))
   }
 }
 
@@ -52,44 +52,44 @@ test "the largest weight and quantum don't overflow" {
 }
 
 test "a queue that goes idle loses its credit" {
-  var turns = Line.new([1, 1], 10)
-  turns.join(0, 1)
-  expect turns.choose() == 0
-  turns.charge(none)
-  expect turns.choose() is none
+  var line = Line.new([1, 1], 10)
+  line.join(0, 1)
+  expect line.choose() == 0
+  line.charge(none)
+  expect line.choose() is none
 
-  turns.join(0, 11)
-  turns.join(1, 10)
-  expect turns.choose() == 1
+  line.join(0, 11)
+  line.join(1, 10)
+  expect line.choose() == 1
 }
 
 test "a queue whose message goes unsent keeps its credit, and still waits for its turn" {
-  var turns = Line.new([1, 1, 1], 10)
-  for (queue, cost) in [(0, 25), (1, 20), (2, 1000)] { turns.join(u32(queue), u32(cost)) }
-  expect turns.choose() == 1
+  var line = Line.new([1, 1, 1], 10)
+  for (queue, cost) in [(0, 25), (1, 20), (2, 1000)] { line.join(u32(queue), u32(cost)) }
+  expect line.choose() == 1
 
   // Queue 0 has saved 20 bytes of credit, and is last in the line.
-  turns.queues[0].seat.reprice(5)
-  expect turns.choose() == 1
-  turns.charge(1000)
+  line.queues[0].seat.reprice(5)
+  expect line.choose() == 1
+  line.charge(1000)
   for _ in 0..6 {
-    expect turns.choose() == 0
-    turns.charge(5)
+    expect line.choose() == 0
+    line.charge(5)
   }
 
-  expect turns.queues[0].seat.credit == 0
+  expect line.queues[0].seat.credit == 0
 }
 
 test "a queue can leave from anywhere in the line" {
   leaver = each(u32(0), u32(1), u32(2))
-  var turns = Line.new([1, 1, 1], 10)
-  for queue in 0..3 { turns.join(u32(queue), 10) }
-  turns.leave(leaver)
+  var line = Line.new([1, 1, 1], 10)
+  for queue in 0..3 { line.join(u32(queue), 10) }
+  line.leave(leaver)
 
   for queue in 0..6 {
     if queue % 3 == leaver { continue }
-    expect turns.choose() == u32(queue % 3)
-    turns.charge(10)
+    expect line.choose() == u32(queue % 3)
+    line.charge(10)
   }
 }
 
@@ -104,19 +104,19 @@ test "choosing never reads or changes an idle queue" (steps: List<(Sender, u8, B
     next: u32.max_value(),
   }
 
-  var turns = Line.new([1, 1, 1, 1, 1, 1], 10)
-  for edit queue in turns.queues { queue.seat = trap }
+  var line = Line.new([1, 1, 1, 1, 1, 1], 10)
+  for edit queue in line.queues { queue.seat = trap }
   for (queue, size, has_more) in steps {
-    if turns.queues[queue].seat == trap {
-      turns.queues[queue].seat = Seat { credit_per_turn: 10 }
-      turns.join(queue, u32(size) + 1)
+    if line.queues[queue].seat == trap {
+      line.queues[queue].seat = Seat { credit_per_turn: 10 }
+      line.join(queue, u32(size) + 1)
       continue
     }
 
-    idle = turns.queues.map(other => other.seat == trap)
-    chosen = turns.choose() else panic("a queue is busy")
-    expect not idle[chosen] and turns.queues.map(other => other.seat == trap) == idle
-    turns.charge(if has_more { u32(size) + 1 } else { none })
-    if not has_more { turns.queues[chosen].seat = trap }
+    idle = line.queues.map(other => other.seat == trap)
+    chosen = line.choose() else panic("a queue is busy")
+    expect not idle[chosen] and line.queues.map(other => other.seat == trap) == idle
+    line.charge(if has_more { u32(size) + 1 } else { none })
+    if not has_more { line.queues[chosen].seat = trap }
   }
 }

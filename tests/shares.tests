@@ -1,32 +1,58 @@
 // What an instrument can count on, whatever the others do. These see only what a user would.
 
 import random
-import tether { AgeLimit, Scheduler, Weight }
+import tether { AgeLimit, BlockCount, Quantum, Scheduler, Weight }
 
 // The least and the most that one queue has led another by, since both became busy.
 data Leads { least: Int, most: Int }
 
-// A test that calls this runs with no age limits, and again with one for each of its four queues.
-fn draw_age_limits(edit rng: random.Rng) -> List<AgeLimit?> {
-  List.filled_by(each(0, 4), _ => AgeLimit.of(1 << rng.below(8)))
+// Four queues, each with its weight and the size of its largest message.
+data Instruments { weights: List<Weight>, largest: List<Int>, quantum: Quantum }
+
+fn Instruments.draw(edit rng: random.Rng) -> Instruments {
+  Instruments {
+    weights: List<Weight>.filled_by(4, _ => 1 + rng.below(8)),
+    largest: List.filled_by(4, _ => 1 << rng.below(10)),
+    quantum: 1 << rng.below(9),
+  }
 }
 
-// Over every stretch in which two queues both stay busy, their bytes per unit of weight differ by
-// at most quantum + largest / weight + largest / other weight. Here both sides are multiplied by
-// the two weights. Meanwhile queues fill, empty, and lose messages to a full store or to age.
+// A test that calls this runs with no age limits, and again with one for each queue.
+fn Instruments.connect(self, block_count: BlockCount, edit rng: random.Rng) -> Scheduler {
+  age_limits = List.filled_by(each(0, 4), _ => AgeLimit.of(1 << rng.below(8)))
+  Scheduler.new(@weights, block_count, @quantum, age_limits: age_limits)
+}
+
+fn Instruments.draw_size(self, queue: Int, edit rng: random.Rng) -> Int {
+  1 + rng.below(@largest[queue])
+}
+
+// How many more bytes a has sent than b, for each unit of weight. This and the bound are both
+// multiplied by the two weights.
+fn Instruments.lead(self, link: Scheduler, a: Int, b: Int) -> Int {
+  link.stats(a).sent.bytes * @weights[b] - link.stats(b).sent.bytes * @weights[a]
+}
+
+// The most that a lead may move: quantum + largest / weight + largest / other weight.
+fn Instruments.bound(self, a: Int, b: Int) -> Int {
+  one_turn = @quantum * @weights[a] * @weights[b]
+  one_message_each = @largest[a] * @weights[b] + @largest[b] * @weights[a]
+  one_turn + one_message_each
+}
+
+// The bound holds over every stretch in which two queues both stay busy. Meanwhile queues fill,
+// empty, and lose messages to a full store or to age.
 test "busy queues get bytes in proportion to their weights" (seed: u32) {
   var rng = random.new(seed), buffer = [u8(0); 512], leads = Map<(Int, Int), Leads>()
-  weights = List<Weight>.filled_by(4, _ => 1 + rng.below(8))
-  size_limits = List.filled_by(4, _ => 1 << rng.below(10))
-  quantum = 1 << rng.below(9)
-  var link = Scheduler.new(weights, 64, quantum, age_limits: draw_age_limits(edit rng))
+  instruments = Instruments.draw(edit rng)
+  var link = instruments.connect(64, edit rng)
 
   for now in 0..500 {
     if now % 5 == 0 {
       link.set_time(now)
     } else if rng.chance(0.65) {
       queue = rng.below(4)
-      _ = link.enqueue(queue, buffer[..1 + rng.below(size_limits[queue])])
+      _ = link.enqueue(queue, buffer[..instruments.draw_size(queue, edit rng)])
     } else {
       _ = link.dequeue(edit buffer)
     }
@@ -38,12 +64,10 @@ test "busy queues get bytes in proportion to their weights" (seed: u32) {
           continue
         }
 
-        lead = link.stats(a).sent.bytes * weights[b] - link.stats(b).sent.bytes * weights[a]
+        lead = instruments.lead(link, a, b)
         edit seen = leads.get_or_insert((a, b), Leads { least: lead, most: lead })
         seen = Leads { least: min(seen.least, lead), most: max(seen.most, lead) }
-        one_turn = quantum * weights[a] * weights[b]
-        one_message_each = size_limits[a] * weights[b] + size_limits[b] * weights[a]
-        expect seen.most - seen.least <= one_turn + one_message_each
+        expect seen.most - seen.least <= instruments.bound(a, b)
       }
     }
   }
@@ -73,8 +97,6 @@ test "a queue can't get ahead by going idle and coming back" {
   expect link.stats(0).sent.messages == 30 and link.stats(1).sent.messages == 30
 }
 
-// The proved bound is only about queues that both stay busy. Here one does, and the rest keep going
-// idle, by sending, by drops or by expiry. None of those may gain more on it than that same bound.
 // Queue 0 is topped up to `kept` messages before each is taken, beside a busy queue of weight 1.
 fn sent_when_keeping(kept: Int, weight: Weight, total: Int) -> Int {
   var link = Scheduler.new([weight, 1], 1024), buffer = [u8(0); 64]
@@ -97,13 +119,13 @@ test "a queue that keeps two messages waiting gets its weight" {
   expect sent_when_keeping(2, 100, 1616) == 1600
 }
 
+// The proved bound is only about queues that both stay busy. Here one does, and the rest keep going
+// idle, by sending, by drops or by expiry. None of those may gain more on it than that same bound.
 test "queues that come and go can't take a busy queue's share" (seed: u32) {
   var rng = random.new(seed), buffer = [u8(0); 512], least_leads = Map<Int, Int>()
-  weights = List<Weight>.filled_by(4, _ => 1 + rng.below(8))
-  size_limits = List.filled_by(4, _ => 1 << rng.below(10))
-  quantum = 1 << rng.below(9)
-  var link =
-    Scheduler.new(weights, rng.between(16, 40), quantum, age_limits: draw_age_limits(edit rng))
+  instruments = Instruments.draw(edit rng)
+  block_count = rng.between(16, 40)
+  var link = instruments.connect(block_count, edit rng)
   do_limits_change = each(false, true)
 
   for now in 0..600 {
@@ -115,7 +137,7 @@ test "queues that come and go can't take a busy queue's share" (seed: u32) {
     if link.stats(0).waiting.messages == 0 { least_leads.clear() }
     for queue in 0..4 {
       if link.stats(queue).waiting.messages < (if queue == 0 { 2 } else { 1 }) and rng.chance(0.9) {
-        _ = link.enqueue(queue, buffer[..1 + rng.below(size_limits[queue])])
+        _ = link.enqueue(queue, buffer[..instruments.draw_size(queue, edit rng)])
       }
 
       if link.stats(0).waiting.messages == 0 { least_leads.clear() }
@@ -128,12 +150,10 @@ test "queues that come and go can't take a busy queue's share" (seed: u32) {
     }
 
     for other in 1..4 {
-      lead = link.stats(other).sent.bytes * weights[0] - link.stats(0).sent.bytes * weights[other]
+      lead = instruments.lead(link, other, 0)
       edit least = least_leads.get_or_insert(other, lead)
       least = min(least, lead)
-      one_turn = quantum * weights[0] * weights[other]
-      one_message_each = size_limits[0] * weights[other] + size_limits[other] * weights[0]
-      expect lead - least <= one_turn + one_message_each
+      expect lead - least <= instruments.bound(other, 0)
     }
   }
 }
