@@ -1,4 +1,4 @@
-import ./helpers { sample }
+import ./test/helpers { sample }
 
 test "a reading of any size comes back intact, whatever its block held before" {
   size = each(8..=64)

@@ -1,4 +1,4 @@
-import ./helpers { sample }
+import ./test/helpers { sample }
 
 // Only the proofs read a call's owner, so it makes no difference to a test.
 fn any_owner() -> Borrower { proof_only(0) }

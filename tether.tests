@@ -1,6 +1,6 @@
 import random
-import ./helpers { sample }
-import ./model { Message, Model }
+import ./test/helpers { sample }
+import ./test/model { Message, Model }
 import ./pages { PageShift }
 
 // Sends everything that's waiting, and returns it as "queue:text" in the order that it went.

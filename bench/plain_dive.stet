@@ -1,8 +1,8 @@
 // Plays dive.stet's offers through a plain scheduler that shares no code with the real one, and
 // prints the answers that the real one should give, first without age limits and then with them.
 //
-// The model in model.tests keeps every byte and recounts the store for each message, so it's far
-// too slow for 50 million of them.
+// The model in test/model.tests keeps every byte and recounts the store for each message, so it's
+// far too slow for 50 million of them.
 
 import ./dated_dive { age_limit_of, tick_length }
 import ./dive { block_count, message_count, offer_count, queue_count }

@@ -5,7 +5,7 @@ import tasks
 import tether {
   AgeLimit, BufferTooSmall, Dated, Scheduler, Sent, Stats, Tally, TimeWentBack, Weight,
 }
-import /helpers { sample }
+import ./helpers { sample }
 
 fn offer(edit link: Scheduler, queue: Int, sizes: [Int]) {
   for size in sizes { expect link.enqueue(queue, sample(size, size)) == :queued }
