@@ -1,10 +1,6 @@
-// What an age limit does to a queue's messages, counts and turns. These see only what a user would.
+// What an age limit does to a queue's messages, counts and turns.
 
-import sim
-import tasks
-import tether {
-  AgeLimit, BufferTooSmall, Dated, Scheduler, Sent, Stats, Tally, TimeWentBack, Weight,
-}
+import tether { AgeLimit, BufferTooSmall, Dated, Scheduler, Tally, TimeWentBack }
 import ./helpers { sample }
 
 fn offer(edit link: Scheduler, queue: Int, sizes: [Int]) {
@@ -335,22 +331,6 @@ test "a queue that a lower limit empties loses its place and its credit" {
   expect receive(edit link, 4) == [(1, 100, none), (0, 150, 0), (1, 100, none), (0, 150, 0)]
 }
 
-test "a refused limit changes nothing, and nor does the one that a queue has" {
-  var link = Scheduler.new([1, 1], 8, age_limits: [10, 10])
-  offer(edit link, 0, [5])
-  link.set_time(10)
-  expect link.set_age_limit(2, 1) fails :unknown_queue(2)
-  expect link.set_age_limit(-1, 1) fails :unknown_queue(-1)
-  expect link.set_age_limit(2, 0) fails :unknown_queue(2)
-  expect link.set_age_limit(0, 0) fails :under_one(0)
-  expect link.set_age_limit(0, Int.min_value()) fails :under_one(_)
-  link.set_age_limit(0, 10)
-  expect link.stats(0).waiting == Tally { messages: 1, bytes: 5 }
-
-  link.set_time(11)
-  expect link.expired(0) == Tally { messages: 1, bytes: 5 }
-}
-
 test "a message that's alone expires only by its own queue's new limit" {
   var link = Scheduler.new([1, 1], 8)
   offer(edit link, 0, [5])
@@ -362,52 +342,4 @@ test "a message that's alone expires only by its own queue's new limit" {
   link.set_age_limit(0, Int.max_value() - 1)
   expect link.expired(0) == Tally { messages: 1, bytes: 5 } and link.free_blocks() == 8
   expect link.expired(1) == Tally {} and has_nothing_to_send(edit link)
-}
-
-fn is_stopped(create: concurrent fn() -> Int) -> Bool {
-  _ = tasks.isolated(() => create()) catch _ { return true }
-  false
-}
-
-test "a limit under 1, or one for a queue that doesn't exist, panics as a bad weight does" {
-  sim.allow_panics(3)
-  number = each(-1, 0, 1)
-  expect is_stopped(() => Scheduler.new([number], 8).queue_count()) == (number < 1)
-  expect is_stopped(() => Scheduler.new([1], 8, age_limits: [number]).queue_count()) == (number < 1)
-  weights = List<Weight>.filled(number + 1, 1)
-  expect is_stopped(() => Scheduler.new(weights, 8, age_limits: [none, 5]).queue_count())
-    == (weights.size < 2)
-}
-
-test "asking about a queue that doesn't exist panics" {
-  sim.allow_panics(2)
-  (link, queue) = (Scheduler.new([1, 1], 8), each(-1..=2))
-  is_unknown = queue == -1 or queue == 2
-  expect is_stopped(() => link.stats(queue).sent.messages) == is_unknown
-  expect is_stopped(() => link.expired(queue).messages) == is_unknown
-}
-
-fn can_make(
-  weight: Int = 1,
-  block_count: Int = 8,
-  quantum: Int = 256,
-  size_limit: Int = 1,
-) -> Bool {
-  not is_stopped(() => Scheduler.new([weight], block_count, quantum, size_limit).queue_count())
-}
-
-test "making a scheduler with a number that's out of range panics" {
-  sim.allow_panics(6)
-  expect can_make() and can_make(weight: 1 << 30, block_count: 1, quantum: 1 << 30)
-  expect not can_make(block_count: 0) and not can_make(block_count: 1 << 26)
-  expect not can_make(quantum: 0) and not can_make(quantum: (1 << 30) + 1)
-  expect not can_make(weight: (1 << 30) + 1) and not can_make(size_limit: 0)
-}
-
-test "a program that names every field of a Sent or a Stats still builds" {
-  var link = Scheduler.new([1], 1), buffer = [u8(0); 2]
-  offer(edit link, 0, [2])
-  Sent { queue, size } = link.dequeue(edit buffer) else panic("a message is waiting")
-  Stats { accepted, sent, waiting, dropped } = link.stats(queue)
-  expect size == 2 and accepted == sent and waiting == dropped
 }

@@ -1,4 +1,4 @@
-// What an instrument can count on, whatever the others do. These see only what a user would.
+// What an instrument can count on, whatever the others do.
 
 import random
 import tether { AgeLimit, BlockCount, Quantum, Scheduler, Weight }
