@@ -2,14 +2,13 @@
 // and then set_time as all of those expire at once. It fails if one expires at any other time.
 
 import tether { AgeLimit, Scheduler, Weight }
+import ./report { Broken }
 
 const busy_queues = 48
 const queue_count = busy_queues + 1_000_000
 const message_count = 1_000_000
 const age_limit = 1_000_000
 const change_count = 10_000_000
-
-data Broken { problem: Text }
 
 fn main() {
   weights = List<Weight>.filled(queue_count, 1)
@@ -31,8 +30,7 @@ fn main() {
 
   link.set_time(age_limit + 1)
   end = Clock.monotonic()
-  var expired = 0
-  for queue in 0..queue_count { expired += link.expired(queue).messages }
+  expired = report.totals_of(link).expired
   if expired != message_count or link.free_blocks() != message_count {
     fail Broken { problem: "a stale message didn't expire" }
   }

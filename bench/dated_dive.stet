@@ -1,29 +1,17 @@
-// Times dive.stet's long dive with age limits on three queues in four. Time is counted in offers.
+// Times the long dive of workload.stet, with its age limits.
 //
-// It has its own loop, since one that could do either dive inlines less, and slows them both.
+// It doesn't share dive.stet's loop, since one that could do either inlines less, and slows both.
 
-import tether { AgeLimit, Scheduler, Weight }
-import ./dive { Broken, Offer, largest, message_count, offer_count, queue_count, spell_length }
-
-// The time is set once in this many offers.
-pub const tick_length = 100
-
-// Readings go stale soonest, then packets, and then pings.
-pub fn age_limit_of(queue: Size) -> AgeLimit? {
-  if queue % 4 == 3 { return none }
-  match queue {
-    0..=35 => 200
-    36..=43 => 5000
-    else => 20_000
-  }
-}
+import tether { Scheduler }
+import ./report
+import ./workload { Offer, largest, message_count, offer_count, spell_length, tick_length }
 
 // Returns a digest of what the ship received, in order, with the ages.
 fn dive_by_the_clock(edit link: Scheduler, offers: [Offer]) -> u64 {
   var message = List.filled_by(largest, at => u8(at % 251)), buffer = List.filled(largest, u8(0))
   var digest: u64 = 0, allowance = 0
   for first in 0..message_count by spell_length {
-    pace = dive.pace_at(first)
+    pace = workload.pace_at(first)
     for number in first..first + spell_length {
       if number % tick_length == 0 { link.set_time(number) }
       offer = offers[number % offer_count]
@@ -48,28 +36,16 @@ fn dive_by_the_clock(edit link: Scheduler, offers: [Offer]) -> u64 {
 }
 
 fn main() {
-  offers = dive.draw_offers()
-  weights = List<Weight>.filled_by(queue_count, queue => dive.weight_of(queue))
-  age_limits = List.filled_by(queue_count, queue => age_limit_of(queue))
-  var link = Scheduler.new(weights, dive.block_count, age_limits: age_limits)
+  offers = workload.draw_offers()
+  age_limits = List.filled_by(workload.queue_count, queue => workload.age_limit_of(queue))
+  var link = Scheduler.new(workload.weights(), workload.block_count, age_limits: age_limits)
 
   start = Clock.monotonic()
   digest = dive_by_the_clock(edit link, offers)
   elapsed = Clock.monotonic() - start
 
-  var sent = 0, waiting = 0, dropped = 0, expired = 0
-  for queue in 0..queue_count {
-    stats = link.stats(queue)
-    sent += stats.sent.messages
-    waiting += stats.waiting.messages
-    dropped += stats.dropped.messages
-    expired += link.expired(queue).messages
-  }
-
-  if sent + waiting + dropped != message_count { fail Broken { problem: "a message is missing" } }
-  Console.print("{sent} sent, {waiting} waiting, {dropped} dropped, digest {digest}")
-  Console.print("{expired} expired")
-  Log.line(
-    "{elapsed.ms()} ms, {(F64(elapsed.micros()) * 1000.0 / F64(message_count)).to_fixed(1)} ns each"
-  )
+  totals = report.totals_of(link)
+  report.print_answers(totals, message_count, digest)
+  Console.print("{totals.expired} expired")
+  report.log_time(elapsed, message_count)
 }

@@ -2,6 +2,7 @@
 
 import random
 import tether { Quantum, Scheduler, Weight }
+import ./report { Broken }
 
 data Load {
   name: Text,
@@ -27,8 +28,6 @@ const loads: List<Load> = [
 const header_size = 8
 
 data Offer { queue: Int, size: Int }
-
-data Broken { problem: Text }
 
 // These are drawn beforehand and used in rotation, so that drawing them isn't timed.
 fn make_offers(load: Load) -> List<Offer> {
@@ -76,8 +75,7 @@ fn run(load: Load) {
   ship.receive(edit link, load.messages)
   elapsed = Clock.monotonic() - start
 
-  var dropped = 0
-  for queue in 0..link.queue_count() { dropped += link.stats(queue).dropped.messages }
+  dropped = report.totals_of(link).dropped
   if ship.received + dropped != load.messages { fail Broken { problem: "a message is missing" } }
   if link.free_blocks() != block_count { fail Broken { problem: "a block is missing" } }
 

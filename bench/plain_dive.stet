@@ -1,11 +1,12 @@
-// Plays dive.stet's offers through a plain scheduler that shares no code with the real one, and
+// Plays the long dive through a plain scheduler that shares no code with the real one, and
 // prints the answers that the real one should give, first without age limits and then with them.
 //
 // The model in test/model.tests keeps every byte and recounts the store for each message, so it's
 // far too slow for 50 million of them.
 
-import ./dated_dive { age_limit_of, tick_length }
-import ./dive { block_count, message_count, offer_count, queue_count }
+import ./workload {
+  age_limit_of, block_count, message_count, offer_count, queue_count, tick_length,
+}
 
 // Of a message's contents, the dive reads only the number that it begins with.
 data Message { queue: Int, number: Int, size: Int, accepted_at: Int }
@@ -47,7 +48,7 @@ fn Link.dequeue(edit self) -> Message? {
   loop {
     queue = copy try @line.first()
     edit sender = @queues[queue]
-    if not @is_paid { sender.credit += dive.weight_of(queue) * 256 }
+    if not @is_paid { sender.credit += workload.weight_of(queue) * 256 }
     @is_paid = true
     if sender.messages[0].size <= sender.credit {
       message = sender.messages.pop_front() else panic("a queue in the line isn't empty")
@@ -87,14 +88,14 @@ fn Link.release(edit self, message: Message) {
 }
 
 fn run(is_dated: Bool) {
-  offers = dive.draw_offers()
+  offers = workload.draw_offers()
   var link = Link { queues: List.filled(queue_count, Queue {}) }
   var digest: u64 = 0, allowance = 0, sent = 0
   for number in 0..message_count {
     if is_dated and number % tick_length == 0 { link.set_time(number) }
     offer = offers[number % offer_count]
     link.enqueue(Message { queue: offer.queue, number, size: offer.size, accepted_at: link.now })
-    allowance += dive.pace_at(number) * Int(offer.size)
+    allowance += workload.pace_at(number) * Int(offer.size)
     while allowance > 0 {
       message = link.dequeue() else {
         allowance = 0

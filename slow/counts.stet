@@ -3,13 +3,7 @@
 // run by hand.
 
 import tether { Scheduler, Sent }
-
-const block_count = (1 << 26) - 1
-const store_size = block_count * tether.block_size
-
-fn check(holds: Bool, what: Str) {
-  if not holds { panic("it's false that {what}") }
-}
+import ./common { block_count, check, store_size }
 
 fn main() {
   var link = Scheduler.new([1, 1], block_count)

@@ -3,13 +3,7 @@
 // needs about 10 GB of memory, so it's run by hand.
 
 import tether { Dated, Scheduler, Sent, Tally }
-
-const block_count = (1 << 26) - 1
-const store_size = block_count * tether.block_size
-
-fn check(holds: Bool, what: Str) {
-  if not holds { panic("it's false that {what}") }
-}
+import ./common { block_count, check, store_size }
 
 fn fill_and_send() {
   var link = Scheduler.new([1, 1 << 30], block_count, quantum: 1)
