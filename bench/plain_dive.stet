@@ -1,5 +1,5 @@
-// Plays the long dive through a plain scheduler that shares no code with the real one, and
-// prints the answers that the real one should give, first without age limits and then with them.
+// Plays the long dive through a plain scheduler that shares no code with the real one, and prints
+// the answers that the real one should give, first without age limits and then with them.
 //
 // The model in test/model.tests keeps every byte and recounts the store for each message, so it's
 // far too slow for 50 million of them.
