@@ -32,7 +32,7 @@ inline fn Scheduler.append(edit self, queue: u32, bytes: [u8]) {
 
 // Moves the oldest message of the queue that has the turn into the buffer, and returns its size.
 inline fn Scheduler.send_chained(edit self, queue: u32, edit buffer: [u8]) -> Size {
-  proved require @has_turn(queue)
+  proved require @is_chosen(queue)
 
   edit sender = @queues[queue]
   size = sender.seat.cost

@@ -4,7 +4,8 @@
 // Such a lone message goes next whatever its queue's credit. So it's just copied to the store's
 // first blocks, and joins its queue's chain and the line only if another message arrives.
 //
-// Each function here works on a waiting message of either kind, so no other code has to ask which.
+// The public calls reach waiting messages through this file, so they never ask which kind they
+// have.
 //
 // A `proved require` here says `@queues.size` and not `@queue_count()`, as tether.stet explains.
 
@@ -16,8 +17,8 @@ type Lone { size: u32 = 0, queue: u32 = 0, time: Int = 0, has_turn: Bool = false
 
 inline fn Lone.is_in(self, queue: Int) -> Bool { @size > 0 and @queue == queue }
 
-// Keeps an arrival and returns true if nothing is waiting. Otherwise it leaves every waiting
-// message in a chain, ready for the arrival to join them.
+// If nothing is waiting, this keeps the arrival as the lone message, and returns true. Otherwise it
+// leaves every waiting message in a chain, ready for the arrival to join them.
 inline fn Scheduler.hold_if_alone(edit self, queue: u32, message: [u8]) -> Bool {
   proved require queue < @queues.size and 0 < message.size <= @store.capacity
   proved require @sent(queue).messages >= 1 and @sent(queue).bytes >= message.size
@@ -62,7 +63,7 @@ inline fn Scheduler.next_sender(edit self) -> u32? {
 
 // Moves the oldest message of the queue that next_sender chose into the buffer. Returns its size.
 inline fn Scheduler.send_oldest(edit self, queue: u32, edit buffer: [u8]) -> Size {
-  proved require @has_turn(queue) or (@lone.size > 0 and @lone.queue == queue)
+  proved require @is_chosen(queue) or (@lone.size > 0 and @lone.queue == queue)
 
   if not @turns.is_empty() { return @send_chained(queue, edit buffer) }
   size = @lone.size

@@ -433,7 +433,7 @@ pub fn Store.discard_newest(edit self, edit chain: Chain, owner: Borrower) -> u3
 
 // Borrows more pages as it needs them. Returns one past the message's last block.
 //
-// `simd` gives this and read_pages wider copies, and keeps them from crowding a reading's path.
+// `simd` gives this wider copies, and keeps it from crowding a reading's path.
 simd fn Store.write_pages(edit self, first: Block, message: [u8], owner: Borrower) -> Block {
   proved require @has_geometry() and @pages.is_sound() and 0 <= owner < @held.size
   spec from = (old self).loan(owner).end() - (old @pages).page_size() + (old @pages).offset(first)
@@ -483,6 +483,8 @@ simd fn Store.write_pages(edit self, first: Block, message: [u8], owner: Borrowe
 }
 
 // Gives back each of the message's pages but the last. Returns one past its last block.
+//
+// It's `simd` for the same reasons as write_pages.
 simd fn Store.read_pages(edit self, first: Block, edit out: [u8], owner: Borrower) -> Block {
   proved require @is_sound() and not @messages(owner).is_empty()
   spec loan = (old self).loan(owner)

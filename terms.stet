@@ -39,8 +39,8 @@ pub spec fn Scheduler.is_fresh(self, queue: Int, now: Int) -> Bool {
   @is_within(queue, @age_limit(queue), now)
 }
 
-// This queue is first in the line, and can afford its oldest message. So it has been chosen.
-spec fn Scheduler.has_turn(self, queue: Int) -> Bool {
+// This queue is first in the line, and can afford its oldest message.
+spec fn Scheduler.is_chosen(self, queue: Int) -> Bool {
   0 <= queue < @queues.size
     and @turns.is_busy(queue)
     and @turns.first == queue
@@ -192,7 +192,7 @@ spec fn Scheduler.has_sent(
     and @sent(queue) == before.sent(queue).plus(Count { messages: 1, bytes: size })
     // A queue that had already been chosen is the one that sent.
     and (every other in 0..@queues.size {
-      if before.has_turn(other) { other == queue }
+      if before.is_chosen(other) { other == queue }
     })
     // A loop that takes messages until there's none comes to an end.
     and @backlog() < before.backlog()

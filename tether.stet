@@ -162,7 +162,7 @@ pub unique type Scheduler {
   }
   // The queues, their weights, the store's size and the limit on a message's size are fixed.
   claim every pub method { @has_shape_of(old self) }
-  // Each of these is changed only by the calls that are named.
+  // Only the calls after `except` change each of these.
   claim every pub method except [set_time] { @now == old @now }
   claim every pub method except [set_age_limit] { @age_limits == old @age_limits }
   claim every pub method except [set_time, set_age_limit] { @losses.expired == old @losses.expired }
