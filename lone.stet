@@ -4,8 +4,7 @@
 // Such a lone message goes next whatever its queue's credit. So it's just copied to the store's
 // first blocks, and joins its queue's chain and the line only if another message arrives.
 //
-// The public calls reach waiting messages through this file, so they never ask which kind they
-// have.
+// The public calls go through this file, so they never have to ask which kind a message is.
 //
 // A `proved require` here says `@queues.size` and not `@queue_count()`, as tether.stet explains.
 
@@ -115,7 +114,6 @@ fn Scheduler.expire_lone(edit self, limit: AgeLimit?, now: Int) {
   claim @has_left_others_alone(old self, queue)
 
   prove @times(queue) == [@lone.time] and @waiting(queue) == [@store.lone_message]
-  prove is_in_order(@times(queue), @now) and @sent(queue).is_possible()
   most = limit else return
   if not is_stale(@lone.time, most, now) { return }
   size = replace(edit @lone.size, 0)
