@@ -52,7 +52,10 @@ inline fn Scheduler.send_chained(edit self, queue: u32, edit buffer: [u8]) -> Si
 
 // Drops other queues' messages until an arrival of this size fits. Returns false if it gets to
 // where the arrival's own queue would be the longest.
-fn Scheduler.make_room(edit self, queue: Int, size: Size) -> Bool {
+//
+// It needs no vectors. `simd` keeps it from being inlined, since a copy of it inside enqueue would
+// slow enqueue's common path.
+simd fn Scheduler.make_room(edit self, queue: Int, size: Size) -> Bool {
   proved require 0 <= queue < @queues.size and @lone.size == 0 and size <= @store.capacity
   claim never panics
   claim terminates
@@ -67,7 +70,6 @@ fn Scheduler.make_room(edit self, queue: Int, size: Size) -> Bool {
 
   claim @has_dropped_no_more_than(old self, blocks_in(size))
 
-  hint.no_inline()  // Inlining this into enqueue would slow enqueue's common path.
   spec before = self
   while not @store.has_room_for(size) {
     invariant @has_shape_of(before) and @lone.size == 0 and @is_unchanged(before, queue)

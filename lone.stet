@@ -36,14 +36,16 @@ inline fn Scheduler.hold_if_alone(edit self, queue: u32, message: [u8]) -> Bool 
 }
 
 // Leaves things as if the lone message had been appended like any other.
-fn Scheduler.line_up_lone(edit self) {
+//
+// It needs no vectors. `simd` keeps it from being inlined, since a copy of it inside enqueue would
+// slow enqueue's common path.
+simd fn Scheduler.line_up_lone(edit self) {
   proved require @lone.size > 0
   claim never panics
   claim terminates
   claim @lone.size == 0 and @has_shape_of(old self) and @room() == (old self).room()
   claim every queue in 0..@queue_count() { @is_unchanged(old self, queue) }
 
-  hint.no_inline()  // Inlining this into enqueue would slow enqueue's common path.
   proof about_scheduler(self)
   spec unchained = @queues
   (queue, size) = (@lone.queue, replace(edit @lone.size, 0))

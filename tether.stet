@@ -17,7 +17,6 @@ pub module
 
 part lone, chained, expiry, terms, proofs/tether
 
-import hint
 import ./longest { Longest }
 import ./queues { Queue }
 import ./resident
